@@ -1,0 +1,157 @@
+// The heap's memory, and where each block goes in it.
+//
+// Memory is a row of slots with nothing between them, numbered in the order of their addresses. A
+// slot holds at most one block, followed by a gap. Each call site has its own pool of slots for
+// each size class, so a write through a stale address can only land in a block from the same site.
+// A pool is kept at least half vacant, and hands out its slots in an order that the layout chooses.
+//
+// A pool grows by a region of equal slots. After each region is a moat, which is one slot of a
+// random size that's never handed out.
+
+import random
+import ./pattern { Pattern }
+
+// Addresses are stored in 32 bits.
+pub const max_capacity = 0xffff_ffff
+
+// Addresses below this are never valid, so that a null address faults.
+pub const first_address = 256
+
+// No two regions touch the same page, so an address's page says which region it's in.
+const page_size = 256
+
+pub type Capacity = Int where 1024 <= it <= max_capacity
+
+pub type State = unused | live | freed
+
+// The bookkeeping is kept apart from the memory, where no stray write can reach it.
+pub data Slot {
+  address: u32,
+  end: u32,
+  owner: u32 = 0,
+  class: u8 = 0,
+  state: State = :unused,
+
+  // The size of the block that's here, or that was here last.
+  size: u32 = 0,
+}
+
+type Pool { slot_count: Size = 0, vacant: List<u32> = [] }
+type Region { address: u32, slot_size: u32, first_slot: u32, slot_count: u32 }
+
+pub type Arena {
+  pub memory: List<u8> = [],
+  pub slots: List<Slot> = [],
+  capacity: Capacity,
+  key: u64,
+  rng: random.Rng,
+
+  // Indexed by owner, and then by size class.
+  pools: List<List<Pool>> = [],
+  regions: List<Region> = [],
+  region_of_page: List<u32> = [],
+}
+
+pub fn Arena.new(layout: u64, capacity: Capacity) -> Arena {
+  var rng = random.new(layout)
+  key = rng.next()
+  var arena = Arena { capacity, key, rng }
+  arena.add_slot(first_address + 16 * (1 + arena.rng.below(16)))
+  arena
+}
+
+pub fn Arena.pattern(self, index: u32) -> Pattern { Pattern(@key, index) }
+
+pub fn Arena.bytes(self, index: u32) -> edit [u8] {
+  @memory[@slots[index].address..@slots[index].end]
+}
+
+// Takes a vacant slot of at least `size` bytes from one of the owner's pools. Returns none if there
+// is no room for one. Owners are numbered from 0.
+pub fn Arena.take_slot(edit self, owner: u32, size: Int) -> u32? {
+  require size > 0
+
+  if size > @capacity { return none }
+  (class, slot_size) = size_class(size)
+  if owner >= @pools.size { @pools.grow_to(Int(owner) + 1, []) }
+  if class >= @pools[owner].size { @pools[owner].grow_to(Int(class) + 1, Pool {}) }
+  if 2 * @pools[owner][class].vacant.size <= @pools[owner][class].slot_count {
+    @grow_pool(owner, class, slot_size)
+  }
+
+  @pools[owner][class].vacant.pop()
+}
+
+// Puts a slot in its pool's list at a random place, which keeps the list shuffled.
+pub fn Arena.return_slot(edit self, index: u32) {
+  edit vacant = @pools[@slots[index].owner][@slots[index].class].vacant
+  vacant.push(index)
+  vacant.swap(@rng.below(vacant.size), vacant.size - 1)
+}
+
+// Finds the slot that starts at an address. A moat is never found.
+pub fn Arena.slot_at(self, address: Int) -> u32? {
+  if address < 0 { return none }
+  region = @regions[try @region_of_page.get(address / page_size)]
+  offset = try u32.of(address - region.address)
+  position = offset / region.slot_size
+  if offset % region.slot_size != 0 or position >= region.slot_count { return none }
+  region.first_slot + position
+}
+
+// Adds a region to a pool. Near the capacity it adds a smaller one, or none.
+fn Arena.grow_pool(edit self, owner: u32, class: u8, slot_size: Int) {
+  require slot_size > 0
+
+  least = max(@pools[owner][class].slot_count / 4, (4096 / slot_size).clamp(2, 16))
+  wanted = least + @rng.below(least / 2)
+  room = (@capacity - @memory.size - 3 * page_size) / slot_size
+
+  // What's left of the capacity is kept for blocks that need it, and not spent on vacancies.
+  slot_count = if wanted <= room / 2 {
+    wanted
+  } else if @pools[owner][class].vacant.is_empty() {
+    min(wanted, max(room / 2, 1))
+  } else {
+    0
+  }
+
+  if not 0 < slot_count <= room { return }
+
+  @regions.push(Region {
+    address: u32(@memory.size),
+    slot_size: u32(slot_size),
+    first_slot: u32(@slots.size),
+    slot_count: u32(slot_count),
+  })
+
+  @pools[owner][class].slot_count += slot_count
+  for _ in 0..slot_count {
+    index = u32(@slots.size)
+    @add_slot(slot_size)
+    @slots[index].owner = owner
+    @slots[index].class = class
+    @return_slot(index)
+  }
+
+  page_count = @memory.size.ceil_div(page_size)
+  @region_of_page.grow_to(page_count, u32(@regions.size - 1))
+  @add_slot((page_count + 1) * page_size + 16 * @rng.below(16) - @memory.size)
+}
+
+fn Arena.add_slot(edit self, size: Int) {
+  index = u32(@slots.size)
+  @slots.push(Slot { address: u32(@memory.size), end: u32(@memory.size + size) })
+  @memory.grow_by(size, 0)
+  @pattern(index).fill(edit @bytes(index), 0)
+}
+
+// Returns a size's class, and the size of that class's slots. They go up by 16 to 128 bytes, and
+// then by four steps to each doubling.
+fn size_class(size: Int) -> (u8, Int) {
+  require 0 < size <= max_capacity
+
+  shift = max(u64(size - 1).bit_width() - 3, 4)
+  steps = ((size - 1) >> shift) + 1
+  (u8(4 * (shift - 4) + steps), steps << shift)
+}
