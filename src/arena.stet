@@ -14,6 +14,9 @@ import ./pattern { Pattern }
 // Addresses are stored in 32 bits.
 pub const max_capacity = 0xffff_ffff
 
+// The least that's left between a block and the end of its slot.
+pub const gap_size = 16
+
 // Addresses below this are never valid, so that a null address faults.
 pub const first_address = 256
 
@@ -42,7 +45,7 @@ type Region { address: u32, slot_size: u32, first_slot: u32, slot_count: u32 }
 pub type Arena {
   pub memory: List<u8> = [],
   pub slots: List<Slot> = [],
-  capacity: Capacity,
+  pub readonly capacity: Capacity,
   key: u64,
   rng: random.Rng,
 
@@ -97,6 +100,15 @@ pub fn Arena.slot_at(self, address: Int) -> u32? {
   position = offset / region.slot_size
   if offset % region.slot_size != 0 or position >= region.slot_count { return none }
   region.first_slot + position
+}
+
+// Makes sure that memory reaches to `end`, by adding a moat if it doesn't. Returns false if that
+// would exceed the capacity.
+pub fn Arena.extend_to(edit self, end: Int) -> Bool {
+  if end <= @memory.size { return true }
+  if end > @capacity - page_size { return false }
+  @add_slot(end.round_up(page_size) - @memory.size)
+  true
 }
 
 // Adds a region to a pool. Near the capacity it adds a smaller one, or none.

@@ -1,0 +1,83 @@
+// The heap as an ordinary allocator.
+
+import mendheap { Fault, MendHeap, NotABlock, OutOfMemory }
+
+type BlockSize = Int where 0 <= it <= 300
+type SiteNumber = u64 where it < 3
+type Step = allocate(BlockSize, SiteNumber) | fill(u8, u8) | free(u8)
+data Block { address: Int, bytes: List<u8> }
+
+test "a correct program's blocks behave like separate lists" (layout: u64, steps: List<Step>) {
+  var heap = MendHeap(layout), blocks = List<Block>()
+  for step in steps {
+    match step {
+      :allocate(size, site) => {
+        address = heap.allocate(size, site)
+        expect address % 16 == 0 and blocks.all(block => block.address != address)
+        blocks.push(Block { address, bytes: List.filled(size, 0) })
+      }
+      :fill(pick, byte) => if not blocks.is_empty() {
+        edit block = blocks[Int(pick) % blocks.size]
+        block.bytes.fill(byte)
+        heap.write(block.address, block.bytes)
+      }
+      :free(pick) => if not blocks.is_empty() {
+        heap.free(blocks.swap_remove(Int(pick) % blocks.size).address)
+      }
+    }
+
+    for block in blocks {
+      expect heap.read(block.address, block.bytes.size) == block.bytes
+    }
+  }
+}
+
+test "a steady turnover of blocks needs no more memory" {
+  var heap = MendHeap(1, capacity: 8192)
+  for _ in 0..5000 { expect heap.free(heap.allocate(100, 1)) succeeds }
+}
+
+test "a word is stored little-endian" {
+  var heap = MendHeap(1)
+  block = heap.allocate(8, 1)
+  heap.store32(block + 1, 0x6463_6261)
+  expect heap.read(block + 1, 4) == "abcd".bytes and heap.load32(block + 1) == 0x6463_6261
+}
+
+test "only a block's own address can be freed" {
+  var heap = MendHeap(1)
+  block = heap.allocate(40, 1)
+  address = each(block + 1, block + 16, block + 64, block - 64, -1, 1 << 40, Int.min_value())
+  expect heap.free(address) fails NotABlock { .. }
+  expect heap.free(0) succeeds
+}
+
+test "a second free doesn't put a slot in use twice" {
+  var heap = MendHeap(1)
+  block = heap.allocate(40, 1)
+  heap.free(block)
+  heap.free(block)
+  expect Set.of(List.filled_by(500, _ => heap.allocate(40, 1))).size == 500
+}
+
+test "an address outside the heap faults" {
+  var heap = MendHeap(1)
+  _ = heap.allocate(40, 1)
+  address = each(0, 8, -4, 1 << 20, Int.max_value(), Int.min_value())
+  expect heap.load32(address) fails Fault { .. }
+  expect heap.store32(address, 1) fails Fault { .. }
+}
+
+test "a write may run off the end of the heap, up to its capacity" {
+  var heap = MendHeap(1, capacity: 1 << 16)
+  block = heap.allocate(40, 1)
+  heap.write(block, "x".repeat(20_000))
+  expect heap.read(block + 19_999, 1) == "x".bytes
+  expect heap.write(block, "x".repeat(1 << 16)) fails Fault { .. }
+}
+
+test "a block that doesn't fit is refused, and the heap goes on" {
+  var heap = MendHeap(1, capacity: 1 << 16)
+  expect heap.allocate(each(1 << 16, 1 << 32, 1 << 56), 1) fails OutOfMemory { .. }
+  expect heap.allocate(40_000, 1) succeeds
+}
