@@ -3,11 +3,16 @@
 
 pub module
 
-import ./src/arena { Arena, first_address, gap_size, max_capacity }
+import ./src/arena { first_address, max_capacity }
+import ./src/evidence
+import ./src/inspector { Inspector }
 
 // Names a call that allocates. It can be any number that's the same in every run, such as a return
 // address.
-pub type Site = u64
+pub type Site = evidence.Site
+
+// The damage that one run found, and who could have done it.
+pub type Evidence = evidence.Evidence
 
 // The most memory that a heap's slots may take, in bytes.
 pub type Capacity = arena.Capacity
@@ -38,7 +43,7 @@ Fault is Shown {
 
 // One run's heap.
 pub unique type MendHeap {
-  arena: Arena,
+  inspector: Inspector,
 
   // Each site's number among the arena's owners.
   owners: Map<Site, u32> = Map(),
@@ -46,46 +51,45 @@ pub unique type MendHeap {
 
 // The layout decides where blocks go and which patterns are used. Give each run a different one.
 pub fn MendHeap.new(layout: u64, capacity: Capacity = max_capacity) -> MendHeap {
-  MendHeap { arena: Arena(layout, capacity) }
+  MendHeap { inspector: Inspector(layout, capacity) }
 }
 
 // Returns the address of a new block of zeros. It's a multiple of 16, and fits in 32 bits.
 pub fn MendHeap.allocate(edit self, size: Size, site: Site) -> Int fails OutOfMemory {
   owner = @owner_of(site)
-  index = @arena.take_slot(owner, size + gap_size)
-    else fail OutOfMemory { size, capacity: @arena.capacity }
+  index = @inspector.allocate(owner, size)
+    else fail OutOfMemory { size, capacity: @inspector.arena.capacity }
 
-  @arena.bytes(index)[..size].fill(0)
-  edit slot = @arena.slots[index]
-  slot.state = :live
-  slot.size = u32(size)
-  slot.address
+  @inspector.arena.slots[index].address
 }
 
 // Frees a block. Freeing it a second time, or freeing address 0, does no harm.
 pub fn MendHeap.free(edit self, address: Int) fails NotABlock {
   if address == 0 { return }
-  index = @arena.slot_at(address) else fail NotABlock { address }
-  match @arena.slots[index].state {
+  index = @inspector.arena.slot_at(address) else fail NotABlock { address }
+  match @inspector.arena.slots[index].state {
     :unused => fail NotABlock { address }
-    :live => @release(index)
-    :freed => {}
+    :live => @inspector.free(index)
+    :freed => @inspector.log_second_free(index)
   }
 }
 
 // Reads and writes aren't checked against any block, just as in the program that's being run.
 pub fn MendHeap.read(self, address: Int, size: Size) -> [u8] fails Fault {
-  if not first_address <= address <= @arena.memory.size - size { fail Fault { address, size } }
-  @arena.memory[address..address + size]
+  if not first_address <= address <= @inspector.arena.memory.size - size {
+    fail Fault { address, size }
+  }
+
+  @inspector.arena.memory[address..address + size]
 }
 
 // A write that runs off the end of the heap extends it, so that its length can be measured.
 pub fn MendHeap.write(edit self, address: Int, bytes: [u8]) fails Fault {
-  is_in_heap =
-    first_address <= address <= @arena.memory.size and @arena.extend_to(address + bytes.size)
+  is_in_heap = first_address <= address <= @inspector.arena.memory.size
+    and @inspector.arena.extend_to(address + bytes.size)
 
   if not is_in_heap { fail Fault { address, size: bytes.size } }
-  @arena.memory[address..address + bytes.size].copy_from(bytes)
+  @inspector.arena.memory[address..address + bytes.size].copy_from(bytes)
 }
 
 // Reads a little-endian word, at any alignment.
@@ -95,15 +99,12 @@ pub fn MendHeap.store32(edit self, address: Int, word: u32) fails Fault {
   @write(address, word.le_bytes())
 }
 
+// Checks the whole heap, and returns all the damage that has been found so far. The run can go on.
+pub fn MendHeap.evidence(edit self) -> Evidence { @inspector.evidence() }
+
 fn MendHeap.owner_of(edit self, site: Site) -> u32 {
   if @owners.get(site) is some(owner) { return owner }
-  owner = u32(@owners.size)
+  owner = @inspector.add_site(site)
   @owners[site] = owner
   owner
-}
-
-fn MendHeap.release(edit self, index: u32) {
-  @arena.pattern(index).fill(edit @arena.bytes(index), 0)
-  @arena.slots[index].state = :freed
-  @arena.return_slot(index)
 }

@@ -35,8 +35,21 @@ pub data Slot {
   class: u8 = 0,
   state: State = :unused,
 
-  // The size of the block that's here, or that was here last.
+  // The size of the block that's here, or that was here last, and its number within its site.
   size: u32 = 0,
+  serial: u32 = 0,
+
+  // When a block here was last freed, by its site's count of frees.
+  was_freed: Bool = false,
+  freed_at: u32 = 0,
+}
+
+// The addresses from start up to, but not including, end.
+pub data Span { start: u32, end: u32 }
+
+// Where the pattern starts within the slot.
+fn Slot.pattern_offset(self) -> u32 {
+  if @state is :live { @size } else { 0 }
 }
 
 type Pool { slot_count: Size = 0, vacant: List<u32> = [] }
@@ -63,10 +76,35 @@ pub fn Arena.new(layout: u64, capacity: Capacity) -> Arena {
   arena
 }
 
-pub fn Arena.pattern(self, index: u32) -> Pattern { Pattern(@key, index) }
+fn Arena.pattern(self, index: u32) -> Pattern { Pattern(@key, index) }
 
 pub fn Arena.bytes(self, index: u32) -> edit [u8] {
   @memory[@slots[index].address..@slots[index].end]
+}
+
+pub fn Arena.pattern_start(self, index: u32) -> u32 {
+  @slots[index].address + @slots[index].pattern_offset()
+}
+
+pub fn Arena.is_intact(self, index: u32) -> Bool {
+  @pattern(index).is_intact(@bytes(index), @slots[index].pattern_offset())
+}
+
+// Whether damage reaches the end of a slot, and so may go on into the next.
+pub fn Arena.is_breached(self, index: u32) -> Bool {
+  @pattern(index).is_breached(@memory, @slots[index].end)
+}
+
+// Finds the part of a slot's pattern that has been overwritten.
+pub fn Arena.damage(self, index: u32) -> Span? {
+  slot = @slots[index]
+  changes = try @pattern(index).changes(@bytes(index), slot.pattern_offset())
+  Span { start: u32(slot.address + changes.first), end: u32(slot.address + changes.last + 1) }
+}
+
+// Writes the pattern over all of a slot but the block that's in use there.
+pub fn Arena.repair(edit self, index: u32) {
+  @pattern(index).fill(edit @bytes(index), @slots[index].pattern_offset())
 }
 
 // Takes a vacant slot of at least `size` bytes from one of the owner's pools. Returns none if there
@@ -155,7 +193,7 @@ fn Arena.add_slot(edit self, size: Int) {
   index = u32(@slots.size)
   @slots.push(Slot { address: u32(@memory.size), end: u32(@memory.size + size) })
   @memory.grow_by(size, 0)
-  @pattern(index).fill(edit @bytes(index), 0)
+  @repair(index)
 }
 
 // Returns a size's class, and the size of that class's slots. They go up by 16 to 128 bytes, and

@@ -43,7 +43,7 @@ test "slots tile the memory, and each is found by its address alone" (
   var end = 0
   for index, slot in arena.slots {
     expect slot.address == end and slot.address % 16 == 0
-    expect arena.pattern(u32(index)).is_intact(arena.bytes(u32(index)), 0)
+    expect arena.is_intact(u32(index))
     expect arena.slot_at(slot.address) == if slot.class == 0 { none } else { some(u32(index)) }
     expect arena.slot_at(Int(slot.address) + 8) is none
     end = slot.end

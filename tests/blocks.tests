@@ -7,7 +7,10 @@ type SiteNumber = u64 where it < 3
 type Step = allocate(BlockSize, SiteNumber) | fill(u8, u8) | free(u8)
 data Block { address: Int, bytes: List<u8> }
 
-test "a correct program's blocks behave like separate lists" (layout: u64, steps: List<Step>) {
+test "a correct program's blocks behave like separate lists, and leave no evidence" (
+  layout: u64,
+  steps: List<Step>,
+) {
   var heap = MendHeap(layout), blocks = List<Block>()
   for step in steps {
     match step {

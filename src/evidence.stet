@@ -1,0 +1,64 @@
+// What one run learned: the damage that it found, and who could have done it.
+
+// Names a call that allocates. It can be any number that's the same in every run, such as a return
+// address.
+pub type Site = u64
+
+// The size of a remedy: bytes of padding, or how many later frees from the same site to wait for.
+pub type Amount = Int where 1 <= it <= 1 << 33
+
+// What a suspect would have had to do.
+pub type Sign =
+  // It wrote past its block, starting this many bytes after the end.
+  | overrun(u32)
+  // It wrote to its block after freeing it, starting at this offset.
+  | stale_write(u32)
+  | second_free
+
+pub data Cause { site: Site, sign: Sign }
+
+// One way to explain some damage, and the amount of remedy that would then have prevented it.
+// `blocks` has the serial numbers, within their site, of the first few blocks under suspicion.
+pub data Suspect { cause: Cause, need: Amount, blocks: List<u32> }
+
+// If damage is direct, it's in the very block of its first suspect, or in that block's gap. Any
+// other suspect was only nearby.
+pub data Damage { is_direct: Bool, suspects: List<Suspect>, times: Size = 1 }
+
+// How a site used the heap, which says what a remedy for it would cost.
+pub data Profile { site: Site, block_count: Size = 0, most_live: u32 = 0, largest: u32 = 0 }
+
+pub type Evidence {
+  internal layout: u64,
+  internal damage: List<Damage>,
+  internal profiles: List<Profile>,
+}
+
+// How many times the run found damage.
+pub fn Evidence.damage_count(self) -> Int { @damage.sum(damage => Int(damage.times)) }
+
+// How many of a suspect's blocks are remembered, for comparing with other layouts.
+const sampled_blocks = 16
+
+// Collects damage as it's found. Damage with the same suspects is merged, so that a bug which
+// strikes a million times doesn't take a million entries.
+pub type DamageLog { entries: Map<(Bool, List<Cause>), Damage> = Map() }
+
+pub fn DamageLog.new() -> DamageLog { DamageLog {} }
+
+pub fn DamageLog.add(edit self, is_direct: Bool, take suspects: List<Suspect>) {
+  key = (is_direct, suspects.map(suspect => suspect.cause))
+  edit earlier = @entries.get(key) else {
+    @entries[key] = Damage { is_direct, suspects }
+    return
+  }
+
+  earlier.times += 1
+  for at, suspect in suspects {
+    edit merged = earlier.suspects[at]
+    merged.need = max(merged.need, suspect.need)
+    if merged.blocks.size < sampled_blocks { merged.blocks.extend(suspect.blocks) }
+  }
+}
+
+pub fn DamageLog.damage(self) -> List<Damage> { @entries.values() }

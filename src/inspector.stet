@@ -1,0 +1,178 @@
+// Hands out and takes back the arena's slots, and checks their patterns as it does.
+//
+// Damage is traced from its first byte to its last, logged with its suspects, and then repaired, so
+// that it's only counted once. The blocks that an overrun merely ran over aren't suspected.
+
+import hint
+import ./arena { Arena, Capacity, Span, gap_size }
+import ./evidence { Amount, Cause, DamageLog, Evidence, Profile, Sign, Site, Suspect }
+
+// How many slots back to look for a block whose overrun may have jumped its own gap.
+const reach = 4
+
+// A freed block is checked again after this many more frees from its site. Otherwise a prompt
+// write to it wouldn't be seen until the slot was reused, and would seem to need a long delay.
+const second_look = 16
+
+type Tally {
+  profile: Profile,
+  live: u32 = 0,
+
+  // This is the site's clock. It wraps around, and only differences are used.
+  frees: u32 = 0,
+  recently_freed: [u32; second_look] = [0; second_look],
+}
+
+pub type Inspector {
+  pub arena: Arena,
+  layout: u64,
+  log: DamageLog = DamageLog(),
+
+  // Indexed by owner.
+  tallies: List<Tally> = [],
+}
+
+pub fn Inspector.new(layout: u64, capacity: Capacity) -> Inspector {
+  Inspector { arena: Arena(layout, capacity), layout }
+}
+
+// Returns the site's number among the arena's owners.
+pub fn Inspector.add_site(edit self, site: Site) -> u32 {
+  @tallies.push(Tally { profile: Profile { site } })
+  u32(@tallies.size - 1)
+}
+
+// Returns the slot of a new block of zeros, or none if there's no room.
+pub fn Inspector.allocate(edit self, owner: u32, size: Size) -> u32? {
+  index = try @arena.take_slot(owner, size + gap_size)
+  @check(index)
+  @arena.bytes(index)[..size].fill(0)
+
+  edit tally = @tallies[owner]
+  edit slot = @arena.slots[index]
+  slot.state = :live
+  slot.size = u32(size)
+  slot.serial = u32.wrap(tally.profile.block_count)
+
+  tally.live += 1
+  tally.profile.block_count += 1
+  tally.profile.most_live = max(tally.profile.most_live, tally.live)
+  tally.profile.largest = max(tally.profile.largest, slot.size)
+  index
+}
+
+// Frees a live block, and fills it with the pattern.
+pub fn Inspector.free(edit self, index: u32) {
+  @check(index)
+
+  edit slot = @arena.slots[index]
+  edit tally = @tallies[slot.owner]
+  tally.live -= 1
+  tally.frees +%= 1
+  slot.state = :freed
+  slot.was_freed = true
+  slot.freed_at = tally.frees
+  earlier = replace(edit tally.recently_freed[slot.freed_at % second_look], index)
+
+  @arena.repair(index)
+  @arena.return_slot(index)
+  if @arena.slots[earlier].state is :freed { @check(earlier) }
+}
+
+// A second free shows that the first one came too soon.
+pub fn Inspector.log_second_free(edit self, index: u32) {
+  @log.add(true, [@suspect(index, :second_free, @delay_needed(index))])
+}
+
+// Checks every slot, and returns all that has been found so far.
+pub fn Inspector.evidence(edit self) -> Evidence {
+  for index in 0..@arena.slots.size { @trace(u32(index)) }
+  Evidence {
+    layout: @layout,
+    damage: @log.damage(),
+    profiles: @tallies.map(tally => tally.profile),
+  }
+}
+
+// Checks a slot that's about to change hands. That includes the end of the slot before it, since an
+// overrun from there may have stopped inside this slot's block, where there's no pattern.
+fn Inspector.check(edit self, index: u32) {
+  if @arena.is_intact(index) and not @arena.is_breached(index - 1) { return }
+
+  hint.cold_path()
+  var origin = index
+  while origin > 0 and @arena.is_breached(origin - 1) { origin -= 1 }
+  for damaged in origin..=index { @trace(damaged) }
+}
+
+// Logs and repairs any damage that starts in this slot, following it into the slots after it.
+fn Inspector.trace(edit self, origin: u32) {
+  var damage = @arena.damage(origin) else return
+  var index = origin
+  loop {
+    runs_on = @arena.is_breached(index) and index < @arena.slots.size - 1
+    @arena.repair(index)
+    if not runs_on { break }
+
+    // A write that vanishes into a block is taken to reach that block's end, since too much
+    // padding is safer than too little.
+    index += 1
+    resumes_at = @arena.pattern_start(index)
+    if @arena.slots[index].state is :live { damage.end = resumes_at }
+    more = @arena.damage(index) else break
+    if more.start > resumes_at + 1 { break }
+    damage.end = more.end
+  }
+
+  @accuse(origin, damage)
+}
+
+// Logs the ways in which damage that starts in this slot could have come about.
+fn Inspector.accuse(edit self, origin: u32, damage: Span) {
+  slot = @arena.slots[origin]
+  offset = damage.start - slot.address
+  stale_write: Sign = :stale_write(offset)
+  var suspects = List<Suspect>()
+  match slot.state {
+    :unused => {}
+    :freed => suspects.push(@suspect(origin, stale_write, @delay_needed(origin)))
+    :live => {
+      suspects.push(@overrun_by(origin, damage))
+
+      // What's now a gap may have been part of an earlier, larger block.
+      if slot.was_freed and offset < @tallies[slot.owner].profile.largest {
+        suspects.push(Suspect {
+          ..@suspect(origin, stale_write, @delay_needed(origin)),
+          blocks: [],
+        })
+      }
+    }
+  }
+
+  // Damage that starts right at the end of a live block is too telling to have come from afar.
+  if not (slot.state is :live and offset == slot.size) {
+    for index in reverse origin.saturating_sub(reach)..origin {
+      if @arena.slots[index].state is not :unused { suspects.push(@overrun_by(index, damage)) }
+    }
+  }
+
+  @log.add(slot.state is :live or offset < slot.size, suspects)
+}
+
+fn Inspector.overrun_by(self, index: u32, damage: Span) -> Suspect {
+  block_end = @arena.slots[index].address + @arena.slots[index].size
+  @suspect(index, :overrun(damage.start - block_end), damage.end - block_end)
+}
+
+fn Inspector.suspect(self, index: u32, sign: Sign, need: Amount) -> Suspect {
+  slot = @arena.slots[index]
+  cause = Cause { site: @tallies[slot.owner].profile.site, sign }
+  Suspect { cause, need, blocks: [slot.serial] }
+}
+
+// Twice the delay that would have kept the slot's last freed block until now. The margin is for
+// an address that's from an earlier block in the slot, or that the program will use again.
+fn Inspector.delay_needed(self, index: u32) -> Amount {
+  slot = @arena.slots[index]
+  2 * (Int(@tallies[slot.owner].frees -% slot.freed_at) + 1)
+}
