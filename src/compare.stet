@@ -1,0 +1,137 @@
+// Compares the evidence of several runs, to decide which suspect did each piece of damage.
+//
+// Bystanders change from one layout to the next, and the culprit doesn't. So the causes that could
+// explain the most damage are tried first, and one that the layouts agree on takes all of its
+// damage, which clears that damage's other suspects. Layouts can agree in two ways:
+// - They name the same block. That's enough for any suspect, but it needs runs that did the same
+//   work in the same order.
+// - They have direct damage of the same sign, in any of the site's blocks.
+
+import ./blame { Target }
+import ./evidence { Cause, Damage, Evidence, Suspect }
+
+// Where to find one suspect of one piece of damage, in a list of runs.
+pub data Charge { run: Size, damage: Size, suspect: Size }
+
+pub fn Charge.find_suspect(self, runs: [Evidence]) -> read Suspect {
+  runs[@run].damage[@damage].suspects[@suspect]
+}
+
+pub fn target_of(cause: Cause) -> Target {
+  Target { site: cause.site, kind: if cause.sign is :overrun(_) { :pad } else { :delay } }
+}
+
+type Inquiry {
+  runs: [Evidence],
+  upheld: List<Charge> = [],
+
+  // Indexed by run, and then by damage.
+  is_explained: List<List<Bool>>,
+
+  // How often each run found damage that's neither direct nor explained. Stray writes also hit
+  // blocks, so this is about how much direct damage the run could have by chance.
+  strays: List<Int>,
+}
+
+// Returns the charges that stand, at most one for each piece of damage.
+pub fn attribute(runs: [Evidence]) -> List<Charge> {
+  var inquiry = Inquiry {
+    runs,
+    is_explained: runs.map(run => List.filled(run.damage.size, false)),
+    strays: runs.map(run => run.damage.sum(each => if each.is_direct {
+      0
+    } else {
+      Int(each.times)
+    })),
+  }
+
+  // Explaining some strays can let a cause through that was tried before them.
+  candidates = charges_by_cause(runs).sorted_by(charges => inquiry.rank(charges))
+  loop {
+    before = inquiry.upheld.size
+    for charges in reverse candidates {
+      open = charges.filter(charge => inquiry.is_open(charge))
+      if inquiry.agrees_directly(open) or inquiry.agrees_on_blocks(open) {
+        for charge in open { inquiry.uphold(charge) }
+      }
+    }
+
+    if inquiry.upheld.size == before { break }
+  }
+
+  // A site that's known to be guilty also answers for the rest of its direct damage.
+  guilty = Set.of(inquiry.upheld.map(charge => target_of(charge.find_suspect(runs).cause)))
+  for charges in candidates {
+    for charge in charges {
+      is_guilty = guilty.has(target_of(charge.find_suspect(runs).cause))
+      if is_guilty and inquiry.is_direct(charge) { inquiry.uphold(charge) }
+    }
+  }
+
+  inquiry.upheld
+}
+
+fn charges_by_cause(runs: [Evidence]) -> List<List<Charge>> {
+  var by_cause = Map<Cause, List<Charge>>()
+  for run, evidence in runs {
+    for damage, found in evidence.damage {
+      for suspect, each in found.suspects {
+        by_cause.get_or_insert(each.cause, []).push(Charge { run, damage, suspect })
+      }
+    }
+  }
+
+  by_cause.values()
+}
+
+fn Inquiry.damage(self, charge: Charge) -> read Damage { @runs[charge.run].damage[charge.damage] }
+
+fn Inquiry.is_open(self, charge: Charge) -> Bool { not @is_explained[charge.run][charge.damage] }
+
+fn Inquiry.is_direct(self, charge: Charge) -> Bool {
+  charge.suspect == 0 and @damage(charge).is_direct
+}
+
+// A cause with a greater rank is tried sooner.
+fn Inquiry.rank(self, charges: [Charge]) -> (Int, Bool, Int) {
+  (
+    charges.sum(charge => Int(@damage(charge).times)),
+    @agrees_on_blocks(charges),
+    charges.count(charge => @is_direct(charge)),
+  )
+}
+
+// Whether runs with two layouts each have more of this direct damage than chance would give them.
+fn Inquiry.agrees_directly(self, charges: [Charge]) -> Bool {
+  var layouts = Set<u64>()
+  for in_one_run in charges.chunks_by(charge => charge.run) {
+    run = in_one_run[0].run
+    times =
+      in_one_run.sum(charge => if @is_direct(charge) { Int(@damage(charge).times) } else { 0 })
+    if times > @strays[run] { layouts.add(@runs[run].layout) }
+  }
+
+  layouts.size > 1
+}
+
+// Whether the same blocks are suspected in different layouts. Among many bystanders a few will
+// recur by chance, so at least a quarter of the blocks have to.
+fn Inquiry.agrees_on_blocks(self, charges: [Charge]) -> Bool {
+  var first_layout = Map<u32, u64>(), recurring = Set<u32>()
+  for charge in charges {
+    layout = @runs[charge.run].layout
+    for block in charge.find_suspect(@runs).blocks {
+      if first_layout.get_or_insert(block, layout) != layout { recurring.add(block) }
+    }
+  }
+
+  not recurring.is_empty() and 4 * recurring.size >= first_layout.size
+}
+
+fn Inquiry.uphold(edit self, charge: Charge) {
+  if not @is_open(charge) { return }
+
+  @is_explained[charge.run][charge.damage] = true
+  if not @damage(charge).is_direct { @strays[charge.run] -= @damage(charge).times }
+  @upheld.push(charge)
+}

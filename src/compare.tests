@@ -1,0 +1,63 @@
+import ./evidence { Sign, Site }
+
+fn suspect(site: Site, sign: Sign, block: u32) -> Suspect {
+  Suspect { cause: Cause { site, sign }, need: 1, blocks: [block] }
+}
+
+fn direct(take suspects: List<Suspect>) -> Damage { Damage { is_direct: true, suspects } }
+
+fn stray(take suspects: List<Suspect>) -> Damage { Damage { is_direct: false, suspects } }
+
+fn run(layout: u64, take damage: List<Damage>) -> Evidence {
+  Evidence { layout, damage, profiles: [] }
+}
+
+fn culprits(runs: [Evidence]) -> List<Site> {
+  attribute(runs).map(charge => charge.find_suspect(runs).cause.site).sorted()
+}
+
+expect culprits([]).is_empty()
+
+test "direct damage agrees across layouts, even in different blocks" {
+  first = run(1, [direct([suspect(7, :overrun(0), 1)])])
+  expect culprits([first, run(2, [direct([suspect(7, :overrun(0), 2)])])]) == [7, 7]
+  expect culprits([first, run(1, [direct([suspect(7, :overrun(0), 1)])])]).is_empty()
+  expect culprits([first, run(2, [direct([suspect(7, :overrun(4), 2)])])]).is_empty()
+}
+
+test "a block that's only nearby has to be the same one in both layouts" {
+  first = run(1, [stray([suspect(7, :overrun(40), 1)])])
+  expect culprits([first, run(2, [stray([suspect(7, :overrun(40), 1)])])]) == [7, 7]
+  expect culprits([first, run(2, [stray([suspect(7, :overrun(40), 2)])])]).is_empty()
+}
+
+test "a block that recurs clears the bystanders that it hit" {
+  culprit = suspect(7, :overrun(40), 1)
+  first = run(1, [direct([suspect(8, :stale_write(0), 3), culprit])])
+  second = run(2, [direct([suspect(8, :stale_write(0), 4), culprit])])
+  expect culprits([first, second]) == [7, 7]
+}
+
+test "direct damage clears a neighbor that recurs by chance" {
+  damage = direct([suspect(7, :stale_write(0), 3), suspect(8, :overrun(40), 1)])
+  expect culprits([run(1, [damage]), run(2, [damage])]) == [7, 7]
+}
+
+test "in a run with stray writes, direct damage alone doesn't count" {
+  first = run(1, [direct([suspect(7, :stale_write(0), 1)]), stray([])])
+  expect culprits([first, run(2, [direct([suspect(7, :stale_write(0), 2)])])]).is_empty()
+  expect culprits([first, run(2, [direct([suspect(7, :stale_write(0), 1)])])]) == [7, 7]
+}
+
+test "strays that are explained don't stand in the way" {
+  jump = stray([suspect(8, :overrun(40), 1)])
+  first = run(1, [jump, direct([suspect(7, :stale_write(0), 1)])])
+  many = Damage { ..direct([suspect(7, :stale_write(0), 2)]), times: 9 }
+  expect culprits([first, run(2, [jump, many])]) == [7, 7, 8, 8]
+}
+
+test "a guilty site answers for the rest of its direct damage of that kind" {
+  overrun = direct([suspect(7, :overrun(0), 1)])
+  others = [direct([suspect(7, :overrun(4), 2)]), direct([suspect(7, :second_free, 2)])]
+  expect culprits([run(1, [overrun]), run(2, [overrun]), run(3, copy others[..])]) == [7, 7, 7]
+}
