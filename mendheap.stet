@@ -4,8 +4,11 @@
 pub module
 
 import ./src/arena { first_address, max_capacity }
+import ./src/blame
+import ./src/diagnosis
 import ./src/evidence
 import ./src/inspector { Inspector }
+import ./src/remedies
 
 // Names a call that allocates. It can be any number that's the same in every run, such as a return
 // address.
@@ -13,6 +16,14 @@ pub type Site = evidence.Site
 
 // The damage that one run found, and who could have done it.
 pub type Evidence = evidence.Evidence
+
+pub type Diagnosis = diagnosis.Diagnosis
+pub type Finding = blame.Finding
+pub type Target = blame.Target
+pub type Table = remedies.Table
+pub type Remedy = remedies.Remedy
+pub type Kind = blame.Kind
+pub type Amount = evidence.Amount
 
 // The most memory that a heap's slots may take, in bytes.
 pub type Capacity = arena.Capacity
@@ -40,6 +51,10 @@ Fault is Shown {
     "the {@size} bytes at address {@address} aren't all in the heap"
   }
 }
+
+// Compares the evidence of several runs, and works out a remedy for each site that runs with
+// different layouts agree on.
+pub fn learn(runs: [Evidence]) -> Diagnosis { diagnosis.diagnose(runs) }
 
 // One run's heap.
 pub unique type MendHeap {

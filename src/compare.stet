@@ -94,14 +94,10 @@ fn Inquiry.is_direct(self, charge: Charge) -> Bool {
 
 // A cause with a greater rank is tried sooner.
 fn Inquiry.rank(self, charges: [Charge]) -> (Int, Bool, Int) {
-  (
-    charges.sum(charge => Int(@damage(charge).times)),
-    @agrees_on_blocks(charges),
-    charges.count(charge => @is_direct(charge)),
-  )
+  (@times(charges), @agrees_on_blocks(charges), charges.count(charge => @is_direct(charge)))
 }
 
-// Whether runs with two layouts each have more of this direct damage than chance would give them.
+// Whether enough layouts each have more of this direct damage than chance would give them.
 fn Inquiry.agrees_directly(self, charges: [Charge]) -> Bool {
   var layouts = Set<u64>()
   for in_one_run in charges.chunks_by(charge => charge.run) {
@@ -111,21 +107,33 @@ fn Inquiry.agrees_directly(self, charges: [Charge]) -> Bool {
     if times > @strays[run] { layouts.add(@runs[run].layout) }
   }
 
-  layouts.size > 1
+  layouts.size >= @layouts_needed(charges)
 }
 
 // Whether the same blocks are suspected in different layouts. Among many bystanders a few will
 // recur by chance, so at least a quarter of the blocks have to.
 fn Inquiry.agrees_on_blocks(self, charges: [Charge]) -> Bool {
-  var first_layout = Map<u32, u64>(), recurring = Set<u32>()
+  var layouts_of_block = Map<u32, List<u64>>()
   for charge in charges {
-    layout = @runs[charge.run].layout
     for block in charge.find_suspect(@runs).blocks {
-      if first_layout.get_or_insert(block, layout) != layout { recurring.add(block) }
+      layouts_of_block.get_or_insert(block, []).push_unique(@runs[charge.run].layout)
     }
   }
 
-  not recurring.is_empty() and 4 * recurring.size >= first_layout.size
+  needed = @layouts_needed(charges)
+  recurring = layouts_of_block.count((_, layouts) => layouts.size >= needed)
+  recurring > 0 and 4 * recurring >= layouts_of_block.size
+}
+
+// How many layouts have to agree. Every stray has bystanders, so two aren't enough for a cause that
+// explains little beside the number of strays.
+fn Inquiry.layouts_needed(self, charges: [Charge]) -> Int {
+  if 2 * @times(charges) > @strays.sum() { return 2 }
+  max(3, @strays.count(strays => strays > 0) / 2)
+}
+
+fn Inquiry.times(self, charges: [Charge]) -> Int {
+  charges.sum(charge => Int(@damage(charge).times))
 }
 
 fn Inquiry.uphold(edit self, charge: Charge) {

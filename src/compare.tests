@@ -61,3 +61,10 @@ test "a guilty site answers for the rest of its direct damage of that kind" {
   others = [direct([suspect(7, :overrun(4), 2)]), direct([suspect(7, :second_free, 2)])]
   expect culprits([run(1, [overrun]), run(2, [overrun]), run(3, copy others[..])]) == [7, 7, 7]
 }
+
+test "among many strays, it takes a third layout" {
+  noise = Damage { ..stray([]), times: 5 }
+  runs = [u64(1), 2, 3].map(layout => run(layout, [noise, stray([suspect(7, :overrun(40), 1)])]))
+  expect culprits(runs[..2]).is_empty()
+  expect culprits(runs) == [7, 7, 7]
+}

@@ -1,0 +1,130 @@
+// Turns the evidence of several runs into a table of remedies.
+
+import ./arena { gap_size, max_capacity }
+import ./blame { Finding, Kind, Target, blame }
+import ./compare { attribute, target_of }
+import ./evidence { Amount, Evidence, Profile, Site }
+import ./remedies { Remedy, Table }
+
+pub data Diagnosis {
+  // The cheapest remedies come first, so that a short budget mends as many bugs as it can.
+  table: Table,
+
+  // The damage that was attributed to a site.
+  findings: List<Finding>,
+
+  // How many times damage was found that no two layouts agree on. More runs may explain it.
+  unexplained: Int,
+}
+
+pub fn diagnose(runs: [Evidence]) -> Diagnosis {
+  // A remedy is only for a site that runs with two different layouts both suspect.
+  claim every remedy in result.table.remedies() {
+    any a in runs {
+      any b in runs {
+        a.layout != b.layout and suspects(a, remedy.target()) and suspects(b, remedy.target())
+      }
+    }
+  }
+
+  // There's a remedy exactly when findings from two layouts agree.
+  claim every remedy in result.table.remedies() {
+    any a in result.findings {
+      any b in result.findings {
+        a.target == remedy.target() and b.target == remedy.target() and a.layout != b.layout
+      }
+    }
+  }
+
+  claim every a in result.findings {
+    every b in result.findings {
+      if a.target == b.target and a.layout != b.layout {
+        any remedy in result.table.remedies() { remedy.target() == a.target }
+      }
+    }
+  }
+
+  // It covers every finding against its site.
+  claim every remedy in result.table.remedies() {
+    every finding in result.findings {
+      if finding.target == remedy.target() { remedy.amount >= finding.need }
+    }
+  }
+
+  var findings = List<Finding>(), unexplained = runs.sum(run => run.damage_count())
+  for charge in attribute(runs) {
+    invariant every finding in findings {
+      any run in runs {
+        run.layout == finding.layout and suspects(run, finding.target)
+      }
+    }
+
+    run = runs[charge.run]
+    suspect = charge.find_suspect(runs)
+    findings.push(Finding {
+      layout: run.layout,
+      target: target_of(suspect.cause),
+      need: suspect.need,
+    })
+
+    unexplained -= run.damage[charge.damage].times
+  }
+
+  Diagnosis { table: priced(blame(findings), busiest_profiles(runs)), findings, unexplained }
+}
+
+// Whether the run found any damage that this site could have done by this kind of bug.
+spec fn suspects(run: Evidence, target: Target) -> Bool {
+  any damage in run.damage {
+    any suspect in damage.suspects {
+      suspect.cause.site == target.site
+        and (suspect.cause.sign is :overrun(_)) == (target.kind is :pad)
+    }
+  }
+}
+
+fn priced(amounts: Map<Target, Amount>, profiles: Map<Site, Profile>) -> Table {
+  claim every remedy in result.entries { amounts.get(remedy.target()) == remedy.amount }
+  claim every target, _ in amounts {
+    any remedy in result.entries { remedy.target() == target }
+  }
+
+  var entries = amounts.map((target, amount) => {
+    profile = profiles.get(target.site) else panic("a run profiles every site that it suspects")
+    padding = amounts.get(Target { site: target.site, kind: :pad }) else 0
+    Remedy {
+      site: target.site,
+      kind: target.kind,
+      amount,
+      space: space(target.kind, amount, padding, profile),
+    }
+  })
+
+  entries.sort_by(remedy => (remedy.space, remedy.site))
+  Table { entries }
+}
+
+// The space that a remedy would have taken at its peak, which can't be more than a heap holds.
+fn space(kind: Kind, amount: Amount, padding: Int, profile: Profile) -> Size {
+  bytes = match kind {
+    :pad => i128(amount) * profile.most_live
+    :delay => i128(min(amount, profile.block_count)) * (padding + profile.largest + gap_size)
+  }
+
+  Int(min(bytes, max_capacity))
+}
+
+// The most that each site used in any run.
+fn busiest_profiles(runs: [Evidence]) -> Map<Site, Profile> {
+  var busiest = Map<Site, Profile>()
+  for run in runs {
+    for profile in run.profiles {
+      edit most = busiest.get_or_insert(profile.site, profile)
+      most.block_count = max(most.block_count, profile.block_count)
+      most.most_live = max(most.most_live, profile.most_live)
+      most.largest = max(most.largest, profile.largest)
+    }
+  }
+
+  busiest
+}

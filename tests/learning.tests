@@ -1,0 +1,81 @@
+// From a buggy program's runs to its table.
+
+import mendheap { Fault, Kind, MendHeap, Remedy, Site, Table, learn }
+import ./programs { Bug, Slip, gather, guilty_site, layouts_from, run_program }
+
+type Length = Int where 1 <= it <= 400
+
+fn targets(table: Table) -> List<(Site, Kind)> {
+  table.remedies().map(remedy => (remedy.site, remedy.kind))
+}
+
+test "a correct program gets no remedy" (first: u64, work: u8) {
+  diagnosis = learn(gather(layouts_from(first, 2), work, []))
+  expect diagnosis.table.remedies().is_empty() and diagnosis.unexplained == 0
+}
+
+test "runs with one layout blame nobody" {
+  diagnosis = learn(gather([5, 5, 5], 1, [Bug { slip: :overrun(0, 3), every_nth: 100 }]))
+  expect diagnosis.table.remedies().is_empty() and diagnosis.unexplained == 3
+}
+
+test "two layouts find an overrun, and its padding covers it" (
+  first: u64,
+  work: u8,
+  length: Length,
+) {
+  bug = Bug { slip: :overrun(0, length), every_nth: each(1, 100) }
+  diagnosis = learn(gather(layouts_from(first, 2), work, [bug]))
+  expect targets(diagnosis.table) == [(guilty_site, :pad)]
+  expect diagnosis.table.remedies()[0].amount >= length
+}
+
+test "runs that did different work agree, and the longest overrun counts" {
+  runs = gather([1], 1, [Bug { slip: :overrun(0, 9), every_nth: 100 }])
+    + gather([2], 2, [Bug { slip: :overrun(0, 3), every_nth: 30 }])
+
+  [remedy] = copy learn(runs).table.remedies() else panic("there should be one remedy")
+  expect remedy.site == guilty_site and remedy.kind == :pad and remedy.amount == 9
+}
+
+test "an early free is found" (first: u64, work: u8) {
+  slip = each<Slip>(:stale_write(0), :stale_write(3), :second_free(0))
+  diagnosis = learn(gather(layouts_from(first, 3), work, [Bug { slip, every_nth: 5 }]))
+  expect targets(diagnosis.table) == [(guilty_site, :delay)]
+}
+
+test "remedies are priced by their site's use of the heap, and the cheapest comes first" {
+  runs = [u64(1), 2].map(layout => {
+    var heap = MendHeap(layout)
+    blocks = List.filled_by(10, _ => heap.allocate(24, 7))
+    heap.write(blocks[0], "x".repeat(29))
+    lone = heap.allocate(20, 8)
+    heap.free(lone)
+    heap.store32(lone, 0)
+    heap.evidence()
+  })
+
+  expect learn(runs).table.remedies() == [
+    Remedy { site: 8, kind: :delay, amount: 2, space: 20 + 16 },
+    Remedy { site: 7, kind: :pad, amount: 5, space: 10 * 5 },
+  ]
+}
+
+test "an overrun that jumps its gap is found by comparing layouts" {
+  bug = Bug { slip: :overrun(60, 4), every_nth: 10 }
+  table = learn(gather(layouts_from(1, 3), each(0..10), [bug])).table
+  expect targets(table) == [(guilty_site, :pad)] and table.remedies()[0].amount >= 64
+}
+
+test "writes that land far away blame none of the sites that they hit" {
+  bug = Bug { slip: :overrun(600, 4), every_nth: 3 }
+  work = each(0..10)
+  diagnosis = learn(layouts_from(1, 3).map(layout => {
+    // One that starts outside the heap crashes the program, and what it did till then is evidence.
+    var heap = MendHeap(layout)
+    _ = run_program(edit heap, work, [bug]) catch Fault(_) { 0 }
+    heap.evidence()
+  }))
+
+  expect diagnosis.table.remedies().is_empty() and diagnosis.unexplained > 0
+}
