@@ -21,6 +21,7 @@ pub type Diagnosis = diagnosis.Diagnosis
 pub type Finding = blame.Finding
 pub type Target = blame.Target
 pub type Table = remedies.Table
+pub type BadTable = remedies.BadTable
 pub type Remedy = remedies.Remedy
 pub type Kind = blame.Kind
 pub type Amount = evidence.Amount
