@@ -5,10 +5,12 @@ pub module
 
 import ./src/arena { first_address, max_capacity }
 import ./src/blame
+import ./src/budget { Budget }
 import ./src/diagnosis
 import ./src/evidence
 import ./src/inspector { Inspector }
 import ./src/remedies
+import ./src/report
 
 // Names a call that allocates. It can be any number that's the same in every run, such as a return
 // address.
@@ -25,6 +27,8 @@ pub type BadTable = remedies.BadTable
 pub type Remedy = remedies.Remedy
 pub type Kind = blame.Kind
 pub type Amount = evidence.Amount
+pub type Report = report.Report
+pub type Usage = report.Usage
 
 // The most memory that a heap's slots may take, in bytes.
 pub type Capacity = arena.Capacity
@@ -60,22 +64,58 @@ pub fn learn(runs: [Evidence]) -> Diagnosis { diagnosis.diagnose(runs) }
 // One run's heap.
 pub unique type MendHeap {
   inspector: Inspector,
+  budget: Budget,
 
-  // Each site's number among the arena's owners.
+  // Where each remedy is in the table, and so among the budget's accounts.
+  entries: Map<Target, Size>,
+
+  // Each site's number among the arena's owners, which indexes `treatments`.
   owners: Map<Site, u32> = Map(),
+  treatments: List<Treatment> = [],
 }
+
+// The remedies that the table has for one site.
+type Treatment { pad: Dose? }
+
+type Dose { entry: Size, amount: Amount }
 
 // The layout decides where blocks go and which patterns are used. Give each run a different one.
 pub fn MendHeap.new(layout: u64, capacity: Capacity = max_capacity) -> MendHeap {
-  MendHeap { inspector: Inspector(layout, capacity) }
+  MendHeap.with_remedies(layout, Table.empty(), 0, capacity)
+}
+
+// A heap that applies a table, and lets its remedies take at most `budget` bytes at any time. It
+// still gathers evidence.
+pub fn MendHeap.with_remedies(
+  layout: u64,
+  table: Table,
+  budget: Size,
+  capacity: Capacity = max_capacity,
+) -> MendHeap {
+  var entries = Map<Target, Size>()
+  for entry, remedy in table.remedies() { entries[remedy.target()] = entry }
+  MendHeap {
+    inspector: Inspector(layout, capacity),
+    budget: Budget(budget, table.remedies()),
+    entries,
+  }
 }
 
 // Returns the address of a new block of zeros. It's a multiple of 16, and fits in 32 bits.
 pub fn MendHeap.allocate(edit self, size: Size, site: Site) -> Int fails OutOfMemory {
   owner = @owner_of(site)
-  index = @inspector.allocate(owner, size)
+  pad = @treatments[owner].pad
+  padding = if pad is some(dose) and @budget.can_afford(dose.entry, dose.amount) {
+    dose.amount
+  } else {
+    0
+  }
+
+  index = @inspector.allocate(owner, size, padding)
     else fail OutOfMemory { size, capacity: @inspector.arena.capacity }
 
+  // The budget only hears of the block once it exists. It counts one that it couldn't afford.
+  if pad is some(dose) { _ = @budget.spend(dose.entry, dose.amount) }
   @inspector.arena.slots[index].address
 }
 
@@ -85,7 +125,7 @@ pub fn MendHeap.free(edit self, address: Int) fails NotABlock {
   index = @inspector.arena.slot_at(address) else fail NotABlock { address }
   match @inspector.arena.slots[index].state {
     :unused => fail NotABlock { address }
-    :live => @inspector.free(index)
+    :live => @free_live(index)
     :freed => @inspector.log_second_free(index)
   }
 }
@@ -116,11 +156,42 @@ pub fn MendHeap.store32(edit self, address: Int, word: u32) fails Fault {
 }
 
 // Checks the whole heap, and returns all the damage that has been found so far. The run can go on.
-pub fn MendHeap.evidence(edit self) -> Evidence { @inspector.evidence() }
+pub fn MendHeap.evidence(edit self) -> Evidence {
+  @inspector.check_all()
+  @inspector.evidence()
+}
+
+// Checks the whole heap, and says what has become of each remedy so far. The run can go on.
+pub fn MendHeap.report(edit self) -> Report {
+  claim result.peak_space <= result.budget and result.budget == old @budget.limit
+
+  @inspector.check_all()
+  strikes = @budget.accounts.map(account => {
+    owner = @owners.get(account.remedy.site) else return 0
+    @inspector.strikes(owner, account.remedy.kind)
+  })
+
+  report.summarize(@budget, strikes)
+}
 
 fn MendHeap.owner_of(edit self, site: Site) -> u32 {
   if @owners.get(site) is some(owner) { return owner }
   owner = @inspector.add_site(site)
   @owners[site] = owner
+  @treatments.push(Treatment { pad: @dose(site, :pad) })
   owner
+}
+
+fn MendHeap.dose(self, site: Site, kind: Kind) -> Dose? {
+  entry = try @entries.get(Target { site, kind })
+  Dose { entry, amount: @budget.accounts[entry].remedy.amount }
+}
+
+fn MendHeap.free_live(edit self, index: u32) {
+  slot = @inspector.arena.slots[index]
+  if slot.is_padded and @treatments[slot.owner].pad is some(pad) {
+    @budget.refund(pad.entry, pad.amount)
+  }
+
+  @inspector.free(index)
 }

@@ -38,6 +38,7 @@ pub data Slot {
   // The size of the block that's here, or that was here last, and its number within its site.
   size: u32 = 0,
   serial: u32 = 0,
+  is_padded: Bool = false,
 
   // When a block here was last freed, by its site's count of frees.
   was_freed: Bool = false,

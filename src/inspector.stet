@@ -5,6 +5,7 @@
 
 import hint
 import ./arena { Arena, Capacity, Span, gap_size }
+import ./blame { Kind }
 import ./evidence { Amount, Cause, DamageLog, Evidence, Profile, Sign, Site, Suspect }
 
 // How many slots back to look for a block whose overrun may have jumped its own gap.
@@ -17,6 +18,9 @@ const second_look = 16
 type Tally {
   profile: Profile,
   live: u32 = 0,
+
+  // How many times a bug has struck a block that had a remedy for it, by the remedy's kind.
+  strikes: [Size; 2] = [0; 2],
 
   // This is the site's clock. It wraps around, and only differences are used.
   frees: u32 = 0,
@@ -42,9 +46,14 @@ pub fn Inspector.add_site(edit self, site: Site) -> u32 {
   u32(@tallies.size - 1)
 }
 
-// Returns the slot of a new block of zeros, or none if there's no room.
-pub fn Inspector.allocate(edit self, owner: u32, size: Size) -> u32? {
-  index = try @arena.take_slot(owner, size + gap_size)
+pub fn Inspector.strikes(self, owner: u32, kind: Kind) -> Size {
+  @tallies[owner].strikes[Int(kind)]
+}
+
+// Returns the slot of a new block of zeros, or none if there's no room. Its padding holds the
+// pattern, as part of a longer gap, so an overrun that the padding absorbs is still seen.
+pub fn Inspector.allocate(edit self, owner: u32, size: Size, padding: Size) -> u32? {
+  index = try @arena.take_slot(owner, size + padding + gap_size)
   @check(index)
   @arena.bytes(index)[..size].fill(0)
 
@@ -52,6 +61,7 @@ pub fn Inspector.allocate(edit self, owner: u32, size: Size) -> u32? {
   edit slot = @arena.slots[index]
   slot.state = :live
   slot.size = u32(size)
+  slot.is_padded = padding > 0
   slot.serial = u32.wrap(tally.profile.block_count)
 
   tally.live += 1
@@ -84,9 +94,12 @@ pub fn Inspector.log_second_free(edit self, index: u32) {
   @log.add(true, [@suspect(index, :second_free, @delay_needed(index))])
 }
 
-// Checks every slot, and returns all that has been found so far.
-pub fn Inspector.evidence(edit self) -> Evidence {
+pub fn Inspector.check_all(edit self) {
   for index in 0..@arena.slots.size { @trace(u32(index)) }
+}
+
+// All that has been found so far.
+pub fn Inspector.evidence(self) -> Evidence {
   Evidence {
     layout: @layout,
     damage: @log.damage(),
@@ -138,6 +151,7 @@ fn Inspector.accuse(edit self, origin: u32, damage: Span) {
     :freed => suspects.push(@suspect(origin, stale_write, @delay_needed(origin)))
     :live => {
       suspects.push(@overrun_by(origin, damage))
+      if slot.is_padded { @count_strike(origin, :pad) }
 
       // What's now a gap may have been part of an earlier, larger block.
       if slot.was_freed and offset < @tallies[slot.owner].profile.largest {
@@ -157,6 +171,10 @@ fn Inspector.accuse(edit self, origin: u32, damage: Span) {
   }
 
   @log.add(slot.state is :live or offset < slot.size, suspects)
+}
+
+fn Inspector.count_strike(edit self, index: u32, kind: Kind) {
+  @tallies[@arena.slots[index].owner].strikes[Int(kind)] += 1
 }
 
 fn Inspector.overrun_by(self, index: u32, damage: Span) -> Suspect {

@@ -1,0 +1,78 @@
+// Later runs, with padding.
+
+import mendheap { MendHeap, OutOfMemory, Table, learn }
+import ./programs { Bug, gather, guilty_site, layouts_from, run_program }
+
+type Length = Int where 1 <= it <= 400
+
+fn heap_with(table: Str, budget: Size, layout: u64 = 1) -> MendHeap {
+  MendHeap.with_remedies(layout, Table.parse(table), budget)
+}
+
+test "a learned pad makes an overrun harmless, within its expected space" (
+  first: u64,
+  work: u8,
+  length: Length,
+) {
+  bugs = [Bug { slip: :overrun(0, length), every_nth: 10 }]
+  table = learn(gather(layouts_from(first, 2), work, bugs)).table
+  var heap = MendHeap.with_remedies(first +% 2, table, table.remedies()[0].space)
+  expect run_program(edit heap, work, bugs) == 0
+
+  report = heap.report()
+  expect report.in_use() == table.remedies() and report.left_out().is_empty()
+  expect report.peak_space == report.budget
+}
+
+test "padded runs measure an overrun exactly, so learning from them tightens the pad" {
+  bugs = [Bug { slip: :overrun(0, 40), every_nth: 1 }]
+  table = learn(gather([1, 2], 1, bugs)).table
+  expect table.remedies()[0].amount > 40
+
+  runs = [u64(3), 4].map(layout => {
+    var heap = MendHeap.with_remedies(layout, table, 1 << 20)
+    _ = run_program(edit heap, 1, bugs)
+    heap.evidence()
+  })
+
+  expect learn(runs).table.remedies().map(each => (each.site, each.amount)) == [(guilty_site, 40)]
+}
+
+test "a site that isn't in the table is laid out as if there were no table" (layout: u64) {
+  var plain = MendHeap(layout), padded = heap_with("site 0x7 pad 500 space 500", 500, layout)
+  for _ in 0..50 { expect padded.allocate(24, 8) == plain.allocate(24, 8) }
+  expect padded.report().peak_space == 0 and padded.report().usages[0].applied == 0
+}
+
+test "a pad whose bug has gone is no longer in use" {
+  var heap = heap_with("site 0xbad pad 8 space 800", 800)
+  _ = run_program(edit heap, 1, [])
+  expect heap.report().in_use().is_empty() and heap.report().usages[0].applied > 0
+}
+
+test "a remedy that doesn't fit the budget is left out, and a later one that does is applied" {
+  var heap = heap_with("site 0x7 pad 100 space 100\nsite 0x8 pad 99 space 99", 99)
+  _ = heap.allocate(24, 7)
+  _ = heap.allocate(24, 8)
+  report = heap.report()
+  expect report.left_out().map(remedy => remedy.site) == [7] and report.peak_space == 99
+}
+
+test "blocks beyond the budget go unpadded and are listed, until a free makes room" {
+  var heap = heap_with("site 0x7 pad 100 space 100", 250)
+  blocks = List.filled_by(3, _ => heap.allocate(24, 7))
+  heap.free(blocks[2])
+  _ = heap.allocate(24, 7)
+  heap.free(blocks[0])
+  _ = heap.allocate(24, 7)
+
+  report = heap.report()
+  expect report.usages[0].applied == 3 and report.usages[0].skipped == 2
+  expect report.left_out().size == 1 and report.peak_space == 200
+}
+
+test "a block that's refused takes none of the budget" {
+  var heap = heap_with("site 0x7 pad 100 space 100", 100)
+  expect heap.allocate(1 << 56, 7) fails OutOfMemory { .. }
+  expect heap.report().peak_space == 0
+}
