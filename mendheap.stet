@@ -3,7 +3,7 @@
 
 pub module
 
-import ./src/arena { first_address, max_capacity }
+import ./src/arena { first_address, gap_size, max_capacity }
 import ./src/blame
 import ./src/budget { Budget }
 import ./src/diagnosis
@@ -74,8 +74,8 @@ pub unique type MendHeap {
   treatments: List<Treatment> = [],
 }
 
-// The remedies that the table has for one site.
-type Treatment { pad: Dose? }
+// The remedies that the table has for one site, and the slots that its delay holds, oldest first.
+type Treatment { pad: Dose?, delay: Dose?, held: Deque<u32> = Deque() }
 
 type Dose { entry: Size, amount: Amount }
 
@@ -126,7 +126,7 @@ pub fn MendHeap.free(edit self, address: Int) fails NotABlock {
   match @inspector.arena.slots[index].state {
     :unused => fail NotABlock { address }
     :live => @free_live(index)
-    :freed => @inspector.log_second_free(index)
+    :held | :freed => @inspector.log_second_free(index)
   }
 }
 
@@ -178,7 +178,7 @@ fn MendHeap.owner_of(edit self, site: Site) -> u32 {
   if @owners.get(site) is some(owner) { return owner }
   owner = @inspector.add_site(site)
   @owners[site] = owner
-  @treatments.push(Treatment { pad: @dose(site, :pad) })
+  @treatments.push(Treatment { pad: @dose(site, :pad), delay: @dose(site, :delay) })
   owner
 }
 
@@ -188,10 +188,40 @@ fn MendHeap.dose(self, site: Site, kind: Kind) -> Dose? {
 }
 
 fn MendHeap.free_live(edit self, index: u32) {
-  slot = @inspector.arena.slots[index]
-  if slot.is_padded and @treatments[slot.owner].pad is some(pad) {
+  owner = @inspector.arena.slots[index].owner
+  if @inspector.arena.slots[index].is_padded and @treatments[owner].pad is some(pad) {
     @budget.refund(pad.entry, pad.amount)
   }
 
-  @inspector.free(index)
+  if @treatments[owner].delay is some(delay) {
+    @free_later(index, owner, delay)
+  } else {
+    @inspector.retire(index)
+    @inspector.release(index)
+  }
+}
+
+// Releases the blocks whose delay ends with this free, and then holds this one if there's room.
+fn MendHeap.free_later(edit self, index: u32, owner: u32, delay: Dose) {
+  while @treatments[owner].held.first() is some(oldest)
+      and @inspector.age(oldest) + 1 >= delay.amount {
+    @treatments[owner].held.pop_front()
+    @budget.refund(delay.entry, @held_space(oldest))
+    @inspector.release(oldest)
+  }
+
+  @inspector.retire(index)
+  if @budget.spend(delay.entry, @held_space(index)) {
+    @inspector.hold(index)
+    @treatments[owner].held.push_back(index)
+  } else {
+    @inspector.release(index)
+  }
+}
+
+// What it costs to hold a block. That includes its gap, so that even an empty block counts.
+fn MendHeap.held_space(self, index: u32) -> Size {
+  slot = @inspector.arena.slots[index]
+  padding = if slot.is_padded and @treatments[slot.owner].pad is some(pad) { pad.amount } else { 0 }
+  padding + slot.size + gap_size
 }

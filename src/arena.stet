@@ -25,7 +25,8 @@ const page_size = 256
 
 pub type Capacity = Int where 1024 <= it <= max_capacity
 
-pub type State = unused | live | freed
+// A held block has been freed by the program, but is being kept as it was.
+pub type State = unused | live | held | freed
 
 // The bookkeeping is kept apart from the memory, where no stray write can reach it.
 pub data Slot {
@@ -43,14 +44,19 @@ pub data Slot {
   // When a block here was last freed, by its site's count of frees.
   was_freed: Bool = false,
   freed_at: u32 = 0,
+
+  // A held block has no pattern in it, so this is what shows a write.
+  checksum: u32 = 0,
 }
 
 // The addresses from start up to, but not including, end.
 pub data Span { start: u32, end: u32 }
 
+pub fn Slot.has_block(self) -> Bool { @state is :live | :held }
+
 // Where the pattern starts within the slot.
 fn Slot.pattern_offset(self) -> u32 {
-  if @state is :live { @size } else { 0 }
+  if @has_block() { @size } else { 0 }
 }
 
 type Pool { slot_count: Size = 0, vacant: List<u32> = [] }
@@ -106,6 +112,16 @@ pub fn Arena.damage(self, index: u32) -> Span? {
 // Writes the pattern over all of a slot but the block that's in use there.
 pub fn Arena.repair(edit self, index: u32) {
   @pattern(index).fill(edit @bytes(index), @slots[index].pattern_offset())
+}
+
+// Sums a slot's block, in a way that differs by layout.
+pub fn Arena.checksum(self, index: u32) -> u32 {
+  var sum = @key
+  for word in @bytes(index)[..@slots[index].size].chunks(8) {
+    sum = ((sum ^ word.load_le64_padded()) *% 0x9e37_79b9_7f4a_7c15).rotate_left(32)
+  }
+
+  u32.wrap(sum)
 }
 
 // Takes a vacant slot of at least `size` bytes from one of the owner's pools. Returns none if there

@@ -13,6 +13,8 @@ pub type Sign =
   | overrun(u32)
   // It wrote to its block after freeing it, starting at this offset.
   | stale_write(u32)
+  // It wrote somewhere in its block while a delay was keeping it.
+  | held_write
   | second_free
 
 pub data Cause { site: Site, sign: Sign }

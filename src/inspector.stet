@@ -71,31 +71,56 @@ pub fn Inspector.allocate(edit self, owner: u32, size: Size, padding: Size) -> u
   index
 }
 
-// Frees a live block, and fills it with the pattern.
-pub fn Inspector.free(edit self, index: u32) {
+// Notes that the program has freed a live block, which then has to be held or released.
+pub fn Inspector.retire(edit self, index: u32) {
   @check(index)
 
   edit slot = @arena.slots[index]
   edit tally = @tallies[slot.owner]
   tally.live -= 1
   tally.frees +%= 1
-  slot.state = :freed
   slot.was_freed = true
   slot.freed_at = tally.frees
-  earlier = replace(edit tally.recently_freed[slot.freed_at % second_look], index)
+}
+
+// Keeps a retired block as it is, for the program to go on using.
+pub fn Inspector.hold(edit self, index: u32) {
+  @arena.slots[index].state = :held
+  @arena.slots[index].checksum = @arena.checksum(index)
+}
+
+// Fills a retired block with the pattern, and lets its slot be reused.
+pub fn Inspector.release(edit self, index: u32) {
+  if @arena.slots[index].state is :held {
+    @check(index)
+    @check_held(index)
+  }
+
+  edit slot = @arena.slots[index]
+  slot.state = :freed
+  earlier = replace(edit @tallies[slot.owner].recently_freed[slot.freed_at % second_look], index)
 
   @arena.repair(index)
   @arena.return_slot(index)
   if @arena.slots[earlier].state is :freed { @check(earlier) }
 }
 
+// How many more blocks its site has freed since a block in this slot was last freed.
+pub fn Inspector.age(self, index: u32) -> Int {
+  @tallies[@arena.slots[index].owner].frees -% @arena.slots[index].freed_at
+}
+
 // A second free shows that the first one came too soon.
 pub fn Inspector.log_second_free(edit self, index: u32) {
+  if @arena.slots[index].state is :held { @count_strike(index, :delay) }
   @log.add(true, [@suspect(index, :second_free, @delay_needed(index))])
 }
 
 pub fn Inspector.check_all(edit self) {
-  for index in 0..@arena.slots.size { @trace(u32(index)) }
+  for index in 0..u32(@arena.slots.size) {
+    @trace(index)
+    if @arena.slots[index].state is :held { @check_held(index) }
+  }
 }
 
 // All that has been found so far.
@@ -118,6 +143,15 @@ fn Inspector.check(edit self, index: u32) {
   for damaged in origin..=index { @trace(damaged) }
 }
 
+// The delay worked, so it needs no margin. One would double it each time that it was learned again.
+fn Inspector.check_held(edit self, index: u32) {
+  checksum = @arena.checksum(index)
+  if replace(edit @arena.slots[index].checksum, checksum) == checksum { return }
+
+  @count_strike(index, :delay)
+  @log.add(true, [@suspect(index, :held_write, @age(index) + 1)])
+}
+
 // Logs and repairs any damage that starts in this slot, following it into the slots after it.
 fn Inspector.trace(edit self, origin: u32) {
   var damage = @arena.damage(origin) else return
@@ -131,10 +165,15 @@ fn Inspector.trace(edit self, origin: u32) {
     // padding is safer than too little.
     index += 1
     resumes_at = @arena.pattern_start(index)
-    if @arena.slots[index].state is :live { damage.end = resumes_at }
+    if @arena.slots[index].has_block() { damage.end = resumes_at }
     more = @arena.damage(index) else break
     if more.start > resumes_at + 1 { break }
     damage.end = more.end
+  }
+
+  // What the overrun wrote in a held block says nothing about that block's site.
+  for victim in origin + 1..=index {
+    if @arena.slots[victim].state is :held { @hold(victim) }
   }
 
   @accuse(origin, damage)
@@ -149,7 +188,7 @@ fn Inspector.accuse(edit self, origin: u32, damage: Span) {
   match slot.state {
     :unused => {}
     :freed => suspects.push(@suspect(origin, stale_write, @delay_needed(origin)))
-    :live => {
+    :live | :held => {
       suspects.push(@overrun_by(origin, damage))
       if slot.is_padded { @count_strike(origin, :pad) }
 
@@ -163,14 +202,14 @@ fn Inspector.accuse(edit self, origin: u32, damage: Span) {
     }
   }
 
-  // Damage that starts right at the end of a live block is too telling to have come from afar.
-  if not (slot.state is :live and offset == slot.size) {
+  // Damage that starts right at the end of a block is too telling to have come from afar.
+  if not (slot.has_block() and offset == slot.size) {
     for index in reverse origin.saturating_sub(reach)..origin {
       if @arena.slots[index].state is not :unused { suspects.push(@overrun_by(index, damage)) }
     }
   }
 
-  @log.add(slot.state is :live or offset < slot.size, suspects)
+  @log.add(slot.has_block() or offset < slot.size, suspects)
 }
 
 fn Inspector.count_strike(edit self, index: u32, kind: Kind) {
@@ -190,7 +229,4 @@ fn Inspector.suspect(self, index: u32, sign: Sign, need: Amount) -> Suspect {
 
 // Twice the delay that would have kept the slot's last freed block until now. The margin is for
 // an address that's from an earlier block in the slot, or that the program will use again.
-fn Inspector.delay_needed(self, index: u32) -> Amount {
-  slot = @arena.slots[index]
-  2 * (Int(@tallies[slot.owner].frees -% slot.freed_at) + 1)
-}
+fn Inspector.delay_needed(self, index: u32) -> Amount { 2 * (@age(index) + 1) }

@@ -1,13 +1,9 @@
 // Later runs, with padding.
 
-import mendheap { MendHeap, OutOfMemory, Table, learn }
-import ./programs { Bug, gather, guilty_site, layouts_from, run_program }
+import mendheap { MendHeap, OutOfMemory, learn }
+import ./programs { Bug, gather, guilty_site, heap_with, layouts_from, run_program }
 
 type Length = Int where 1 <= it <= 400
-
-fn heap_with(table: Str, budget: Size, layout: u64 = 1) -> MendHeap {
-  MendHeap.with_remedies(layout, Table.parse(table), budget)
-}
 
 test "a learned pad makes an overrun harmless, within its expected space" (
   first: u64,

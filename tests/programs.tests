@@ -1,6 +1,6 @@
 // A program to run on the heap, with bugs that a test chooses.
 
-import mendheap { Evidence, MendHeap, Site }
+import mendheap { Evidence, MendHeap, Site, Table }
 import random
 
 pub const guilty_site: Site = 0xbad
@@ -80,4 +80,8 @@ pub fn gather(layouts: [u64], work: Int, bugs: [Bug]) -> List<Evidence> {
 // Different layouts, chosen by a generated number.
 pub fn layouts_from(first: u64, count: Size) -> List<u64> {
   List.filled_by(count, n => first +% u64(n))
+}
+
+pub fn heap_with(table: Str, budget: Size, layout: u64 = 1) -> MendHeap {
+  MendHeap.with_remedies(layout, Table.parse(table), budget)
 }
