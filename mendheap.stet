@@ -18,6 +18,7 @@ pub type Site = evidence.Site
 
 // The damage that one run found, and who could have done it.
 pub type Evidence = evidence.Evidence
+pub type BadEvidence = evidence.BadEvidence
 
 pub type Diagnosis = diagnosis.Diagnosis
 pub type Finding = blame.Finding

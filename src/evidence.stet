@@ -1,7 +1,8 @@
 // What one run learned: the damage that it found, and who could have done it.
 
-// Names a call that allocates. It can be any number that's the same in every run, such as a return
-// address.
+import bytes { Bytes }
+import crc
+
 pub type Site = u64
 
 // The size of a remedy: bytes of padding, or how many later frees from the same site to wait for.
@@ -38,6 +39,37 @@ pub type Evidence {
 
 // How many times the run found damage.
 pub fn Evidence.damage_count(self) -> Int { @damage.sum(damage => Int(damage.times)) }
+
+Evidence is Bytes { is_saved = true }
+
+// The bytes aren't what `to_bytes` wrote, or have been damaged since.
+pub data BadEvidence {}
+
+BadEvidence is Shown {
+  fn text(self) -> Text { "this isn't a run's evidence, or it has been damaged" }
+}
+
+// For keeping until other runs have been made. It ends with a checksum, since one changed byte
+// could otherwise become a huge remedy.
+pub fn Evidence.to_bytes(self) -> List<u8> {
+  var saved = bytes.encode(self)
+  saved.put_le32(crc.crc32(0, saved))
+  saved
+}
+
+pub fn Evidence.from_bytes(saved: [u8]) -> Evidence fails BadEvidence {
+  body = saved.slice(0, saved.size - 4) else fail BadEvidence {}
+  if saved.load_le32(body.size) != crc.crc32(0, body) { fail BadEvidence {} }
+  evidence = bytes.try_decode<Evidence>(body) else fail BadEvidence {}
+  if not evidence.profiles_its_suspects() { fail BadEvidence {} }
+  evidence
+}
+
+// A site's remedy can't be priced without its profile.
+fn Evidence.profiles_its_suspects(self) -> Bool {
+  sites = Set.of(@profiles.map(profile => profile.site))
+  @damage.all(damage => damage.suspects.all(suspect => sites.has(suspect.cause.site)))
+}
 
 // How many of a suspect's blocks are remembered, for comparing with other layouts.
 const sampled_blocks = 16

@@ -1,0 +1,30 @@
+fn sample() -> Evidence {
+  suspect = Suspect { cause: Cause { site: 7, sign: :overrun(0) }, need: 12, blocks: [3] }
+  Evidence {
+    layout: 0xffff_ffff_ffff_fff0,
+    damage: [Damage { is_direct: true, suspects: [suspect], times: 2 }],
+    profiles: [Profile { site: 7, block_count: 9, most_live: 4, largest: 24 }],
+  }
+}
+
+test "evidence reads back the same" (layout: u64, damage: List<Damage>) {
+  profiles =
+    damage.flat_map(each => each.suspects.map(suspect => Profile { site: suspect.cause.site }))
+  evidence = Evidence { layout, damage, profiles }
+  expect Evidence.from_bytes(evidence.to_bytes()) == evidence
+}
+
+test "evidence that's cut short or has a changed byte is refused" {
+  var saved = sample().to_bytes()
+  expect Evidence.from_bytes(saved) == sample()
+  for at in 0..saved.size {
+    expect Evidence.from_bytes(saved[..at]) fails BadEvidence {}
+    saved[at] ^= 1
+    expect Evidence.from_bytes(saved) fails BadEvidence {}
+    saved[at] ^= 1
+  }
+}
+
+test "evidence against a site that it doesn't profile is refused" {
+  expect Evidence.from_bytes(Evidence { ..sample(), profiles: [] }.to_bytes()) fails BadEvidence {}
+}
