@@ -71,8 +71,7 @@ pub type Arena {
 
   // Indexed by owner, and then by size class.
   pools: List<List<Pool>> = [],
-  regions: List<Region> = [],
-  region_of_page: List<u32> = [],
+  region_of_page: List<Region> = [],
 }
 
 pub fn Arena.new(layout: u64, capacity: Capacity) -> Arena {
@@ -93,13 +92,18 @@ pub fn Arena.pattern_start(self, index: u32) -> u32 {
   @slots[index].address + @slots[index].pattern_offset()
 }
 
-pub fn Arena.is_intact(self, index: u32) -> Bool {
+pub inline fn Arena.is_intact(self, index: u32) -> Bool {
   @pattern(index).is_intact(@bytes(index), @slots[index].pattern_offset())
 }
 
 // Whether damage reaches the end of a slot, and so may go on into the next.
 pub fn Arena.is_breached(self, index: u32) -> Bool {
   @pattern(index).is_breached(@memory, @slots[index].end)
+}
+
+// The same as `is_breached(index - 1)`, but it doesn't have to fetch that slot's bookkeeping.
+pub inline fn Arena.is_entered(self, index: u32) -> Bool {
+  index > 0 and @pattern(index - 1).is_breached(@memory, @slots[index].address)
 }
 
 // Finds the part of a slot's pattern that has been overwritten.
@@ -113,6 +117,9 @@ pub fn Arena.damage(self, index: u32) -> Span? {
 pub fn Arena.repair(edit self, index: u32) {
   @pattern(index).fill(edit @bytes(index), @slots[index].pattern_offset())
 }
+
+// Writes the pattern over all of a slot.
+pub inline fn Arena.wipe(edit self, index: u32) { @pattern(index).fill_all(edit @bytes(index)) }
 
 // Sums a slot's block, in a way that differs by layout.
 pub fn Arena.checksum(self, index: u32) -> u32 {
@@ -137,7 +144,18 @@ pub fn Arena.take_slot(edit self, owner: u32, size: Int) -> u32? {
     @grow_pool(owner, class, slot_size)
   }
 
-  @pools[owner][class].vacant.pop()
+  // Slots are scattered, so each is fetched before its turn. Its bookkeeping comes a turn sooner
+  // still, since that has its address.
+  edit vacant = @pools[owner][class].vacant
+  if vacant.size >= 3 {
+    @slots.prefetch(vacant[vacant.size - 3])
+    next = @slots[vacant[vacant.size - 2]]
+    @memory.prefetch(Int(next.address) - 8)
+    @memory.prefetch(Int(next.address) + 56)
+    @memory.prefetch(Int(next.end) - 1)
+  }
+
+  vacant.pop()
 }
 
 // Puts a slot in its pool's list at a random place, which keeps the list shuffled.
@@ -150,7 +168,9 @@ pub fn Arena.return_slot(edit self, index: u32) {
 // Finds the slot that starts at an address. A moat is never found.
 pub fn Arena.slot_at(self, address: Int) -> u32? {
   if address < 0 { return none }
-  region = @regions[try @region_of_page.get(address / page_size)]
+  @memory.prefetch(address - 8)
+  @memory.prefetch(address + 56)
+  region = try @region_of_page.get(address / page_size)
   offset = try u32.of(address - region.address)
   position = offset / region.slot_size
   if offset % region.slot_size != 0 or position >= region.slot_count { return none }
@@ -185,12 +205,12 @@ fn Arena.grow_pool(edit self, owner: u32, class: u8, slot_size: Int) {
 
   if not 0 < slot_count <= room { return }
 
-  @regions.push(Region {
+  region = Region {
     address: u32(@memory.size),
     slot_size: u32(slot_size),
     first_slot: u32(@slots.size),
     slot_count: u32(slot_count),
-  })
+  }
 
   @pools[owner][class].slot_count += slot_count
   for _ in 0..slot_count {
@@ -202,7 +222,7 @@ fn Arena.grow_pool(edit self, owner: u32, class: u8, slot_size: Int) {
   }
 
   page_count = @memory.size.ceil_div(page_size)
-  @region_of_page.grow_to(page_count, u32(@regions.size - 1))
+  @region_of_page.grow_to(page_count, region)
   @add_slot((page_count + 1) * page_size + 16 * @rng.below(16) - @memory.size)
 }
 
@@ -210,7 +230,7 @@ fn Arena.add_slot(edit self, size: Int) {
   index = u32(@slots.size)
   @slots.push(Slot { address: u32(@memory.size), end: u32(@memory.size + size) })
   @memory.grow_by(size, 0)
-  @repair(index)
+  @wipe(index)
 }
 
 // Returns a size's class, and the size of that class's slots. They go up by 16 to 128 bytes, and

@@ -100,7 +100,7 @@ pub fn Inspector.release(edit self, index: u32) {
   slot.state = :freed
   earlier = replace(edit @tallies[slot.owner].recently_freed[slot.freed_at % second_look], index)
 
-  @arena.repair(index)
+  @arena.wipe(index)
   @arena.return_slot(index)
   if @arena.slots[earlier].state is :freed { @check(earlier) }
 }
@@ -134,12 +134,15 @@ pub fn Inspector.evidence(self) -> Evidence {
 
 // Checks a slot that's about to change hands. That includes the end of the slot before it, since an
 // overrun from there may have stopped inside this slot's block, where there's no pattern.
-fn Inspector.check(edit self, index: u32) {
-  if @arena.is_intact(index) and not @arena.is_breached(index - 1) { return }
+inline fn Inspector.check(edit self, index: u32) {
+  if not @arena.is_intact(index) or @arena.is_entered(index) { @investigate(index) }
+}
 
-  hint.cold_path()
+fn Inspector.investigate(edit self, index: u32) {
+  hint.no_inline()
+
   var origin = index
-  while origin > 0 and @arena.is_breached(origin - 1) { origin -= 1 }
+  while @arena.is_entered(origin) { origin -= 1 }
   for damaged in origin..=index { @trace(damaged) }
 }
 

@@ -1,7 +1,7 @@
 // The known bytes that fill gaps and freed blocks.
 //
 // A pattern is one word, repeated. These functions take a whole slot, whose size is a multiple of
-// 8, and work on it a word at a time.
+// 16, and work on it two words at a time.
 
 pub type Pattern { word: u64 }
 
@@ -14,6 +14,16 @@ pub fn Pattern.new(key: u64, slot: u32) -> Pattern {
   Pattern { word: ((mixed ^ (mixed >> 32)) & 0x7c7c_7c7c_7c7c_7c7c) | 0x8182_8182_8182_8182 }
 }
 
+// Writes the pattern over a whole slot.
+pub inline fn Pattern.fill_all(self, edit slot: [u8]) {
+  var at = slot.size
+  while at >= 16 {
+    at -= 16
+    slot.store_le64(at, @word)
+    slot.store_le64(at + 8, @word)
+  }
+}
+
 // Writes the pattern over slot[from..].
 pub fn Pattern.fill(self, edit slot: [u8], from: Size) {
   require from < slot.size
@@ -24,14 +34,20 @@ pub fn Pattern.fill(self, edit slot: [u8], from: Size) {
   for at in first + 8..slot.size by 8 { slot.store_le64(at, @word) }
 }
 
-// Whether slot[from..] still holds the pattern.
-pub fn Pattern.is_intact(self, slot: [u8], from: Size) -> Bool {
-  require from < slot.size
+// Whether slot[from..], which is at least 16 bytes, still holds the pattern.
+pub inline fn Pattern.is_intact(self, slot: [u8], from: Size) -> Bool {
+  require from + 16 <= slot.size
 
-  first = from & ~7
-  var changes = (slot.load_le64(first) ^ @word) & ~low_bytes(from & 7)
-  for at in first + 8..slot.size by 8 { changes |= slot.load_le64(at) ^ @word }
-  changes == 0
+  // The first 16 bytes are read unaligned, against the pattern as it looks from there. The rest are
+  // read from the end, and may overlap them. Most gaps then take no branch that depends on a size.
+  shifted = @word.rotate_right(8 * (from & 7))
+  var changes = (slot.load_le64(from) ^ shifted) | (slot.load_le64(from + 8) ^ shifted)
+  var at = slot.size - 16
+  loop {
+    changes |= (slot.load_le64(at) ^ @word) | (slot.load_le64(at + 8) ^ @word)
+    if changes != 0 or at <= from + 16 { return changes == 0 }
+    at -= 16
+  }
 }
 
 // Whether either of the two bytes before `end`, where a slot ends, has changed. One byte could
@@ -43,7 +59,7 @@ pub fn Pattern.is_breached(self, memory: [u8], end: Size) -> Bool {
 // The offsets of the first and the last byte that changed.
 pub data Changes { first: Size, last: Size }
 
-// Finds the bytes of slot[from..] that no longer hold the pattern.
+// Finds the bytes of slot[from..], which is at least 16 bytes, that no longer hold the pattern.
 pub fn Pattern.changes(self, slot: [u8], from: Size) -> Changes? {
   if @is_intact(slot, from) { return none }
 

@@ -1,8 +1,11 @@
 type Offset = Int where 0 <= it < 48
 
+// A gap is never shorter than 16 bytes.
+type GapStart = Int where 0 <= it <= 32
+
 fn filled(pattern: Pattern) -> List<u8> {
   var slot = List.filled(48, u8(0))
-  pattern.fill(edit slot, 0)
+  pattern.fill_all(edit slot)
   slot
 }
 
@@ -22,7 +25,7 @@ test "filling leaves the bytes before it alone" (key: u64, from: Offset) {
 
 test "changes are found as a byte-by-byte search finds them" (
   key: u64,
-  from: Offset,
+  from: GapStart,
   writes: List<(Offset, u8)>,
 ) {
   pattern = Pattern(key, 0)
