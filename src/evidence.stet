@@ -74,14 +74,33 @@ fn Evidence.profiles_its_suspects(self) -> Bool {
 // How many of a suspect's blocks are remembered, for comparing with other layouts.
 const sampled_blocks = 16
 
+// How many different sets of bystanders are remembered for one direct cause. By then they have
+// shown what they can, and a site with blocks of many sizes would never run out of new ones.
+const sampled_bystanders = 1000
+
 // Collects damage as it's found. Damage with the same suspects is merged, so that a bug which
 // strikes a million times doesn't take a million entries.
-pub type DamageLog { entries: Map<(Bool, List<Cause>), Damage> = Map() }
+pub type DamageLog {
+  entries: Map<(Bool, List<Cause>), Damage> = Map(),
+
+  // How many entries each direct cause has.
+  entry_counts: Map<Cause, Int> = Map(),
+}
 
 pub fn DamageLog.new() -> DamageLog { DamageLog {} }
 
 pub fn DamageLog.add(edit self, is_direct: Bool, take suspects: List<Suspect>) {
-  key = (is_direct, suspects.map(suspect => suspect.cause))
+  var key = (is_direct, suspects.map(suspect => suspect.cause))
+  if is_direct and not @entries.has(key) {
+    edit entry_count = @entry_counts.get_or_insert(suspects[0].cause, 0)
+    if entry_count < sampled_bystanders {
+      entry_count += 1
+    } else {
+      suspects.truncate(1)
+      key.1.truncate(1)
+    }
+  }
+
   edit earlier = @entries.get(key) else {
     @entries[key] = Damage { is_direct, suspects }
     return

@@ -28,3 +28,17 @@ test "evidence that's cut short or has a changed byte is refused" {
 test "evidence against a site that it doesn't profile is refused" {
   expect Evidence.from_bytes(Evidence { ..sample(), profiles: [] }.to_bytes()) fails BadEvidence {}
 }
+
+test "a bug with ever-changing bystanders stops taking new entries, but is still measured" {
+  var log = DamageLog()
+  for n in 1..=3000 {
+    log.add(true, [
+      Suspect { cause: Cause { site: 7, sign: :stale_write(0) }, need: n, blocks: [] },
+      Suspect { cause: Cause { site: 7, sign: :overrun(u32(n)) }, need: 1, blocks: [] },
+    ])
+  }
+
+  damage = log.damage()
+  expect damage.size == 1001 and damage.sum(each => Int(each.times)) == 3000
+  expect damage.map(each => each.suspects[0].need).max() == 3000
+}
