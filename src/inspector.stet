@@ -3,7 +3,6 @@
 // Damage is traced from its first byte to its last, logged with its suspects, and then repaired, so
 // that it's only counted once. The blocks that an overrun merely ran over aren't suspected.
 
-import hint
 import ./arena { Arena, Capacity, Span, gap_size }
 import ./blame { Kind }
 import ./evidence { Amount, Cause, DamageLog, Evidence, Profile, Sign, Site, Suspect }
@@ -139,8 +138,6 @@ inline fn Inspector.check(edit self, index: u32) {
 }
 
 fn Inspector.investigate(edit self, index: u32) {
-  hint.no_inline()
-
   var origin = index
   while @arena.is_entered(origin) { origin -= 1 }
   for damaged in origin..=index { @trace(damaged) }
