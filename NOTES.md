@@ -1,8 +1,9 @@
 # Notes
 
 ## Open questions
-- **Whose memory is it?** Stet has no raw pointers, so the heap owns one run of bytes, and the old program reaches it by numeric addresses that aren't checked against any block. The caller names each call site by a number.
-- **What does the budget count?** The spec doesn't say. Here it's the bytes that remedies add at any one time: the padding of live blocks, and the blocks whose free is being delayed.
+- **Whose memory is it?** Stet has no raw pointers, so the heap owns one run of bytes, and the old program reaches it by numeric addresses. Addresses fit in 32 bits, so a heap is under 4 GiB. The caller names each call site by a number.
+- **What does the budget count?** Here it's the bytes that remedies add at any one time: the padding of live blocks, and each held block with its padding and its 16-byte gap. The heap also rounds sizes up and keeps half of its slots vacant, for remedies as for any other bytes, and the budget doesn't count that.
+- **When is a remedy "still being used"?** Here, when its bug struck a block that had it. A read leaves no damage, so a delay that only protects reads shows as applied but never struck. The report gives both counts.
 
 ## Rules that always hold
 1. No site is blamed on the word of one layout, however many runs had that layout.
@@ -12,3 +13,28 @@
 5. Every remedy that was left out, for the whole run or for one block, is listed.
 6. The heap never changes the bytes of a block that's in use, and never gives two blocks the same bytes.
 7. A program with no memory bugs leaves no evidence.
+
+## Other rules
+### Noticing damage
+- Only writes and second frees are noticed. Reads aren't, and nor is a write that lands wholly inside a live block.
+- A pattern never holds ASCII, 0 or 0xff. Any other byte can match it by chance, and make an overrun look a byte short.
+- An overrun that vanishes into another block counts as reaching that block's end, and overruns that touch count as one. So a first pad can be too large. Learning again from padded runs alone gives the exact length.
+- A write that runs off the end of the heap extends it, up to its capacity. One that starts outside the heap faults.
+- If a freed block's slot has been reused, a second free frees the new block, which is from the same site.
+
+### Blame
+- Layouts agree if damage starts at the same offset in a site's blocks or their gaps, even if the runs did different work.
+- An overrun that jumps its block's gap is traced back up to four slots, and only between runs that did the same work. Its site may get a needless delay too.
+- Writes that land further away, or before a block, have no remedy of their own. They count as unexplained, and can occasionally get a bystander blamed. Where they outnumber a bug's damage, it takes three or more layouts that did the same work to blame that bug.
+- Overruns and early frees are blamed separately, and each needs two layouts.
+- A delay is twice the longest wait that was seen, counted in frees from the same site. If that's too short, runs with it show so, and the next table's is longer.
+- `learn` knows only the runs that it's given. To keep a remedy whose bug is rare, keep the evidence for it.
+
+### The budget
+- A remedy's `space` is what it would have taken in the busiest run. A learned table lists the cheapest first.
+- A remedy is admitted if its `space` fits in what earlier lines left. It can then also borrow what wasn't set aside for any remedy.
+- A block that can't be afforded goes unpadded, or is freed at once, and its remedy is listed as left out.
+
+### Memory
+- A freed slot is only reused by the same site and size class, and the heap never shrinks.
+- The `capacity` that a heap may be given limits its slots. Their bookkeeping is another 32 bytes each.

@@ -20,14 +20,19 @@ pub type Site = evidence.Site
 pub type Evidence = evidence.Evidence
 pub type BadEvidence = evidence.BadEvidence
 
+// What `learn` concludes.
 pub type Diagnosis = diagnosis.Diagnosis
 pub type Finding = blame.Finding
 pub type Target = blame.Target
+
+// The remedies that later runs apply.
 pub type Table = remedies.Table
 pub type BadTable = remedies.BadTable
 pub type Remedy = remedies.Remedy
 pub type Kind = blame.Kind
 pub type Amount = evidence.Amount
+
+// What became of each remedy in a run.
 pub type Report = report.Report
 pub type Usage = report.Usage
 
