@@ -98,6 +98,9 @@ pub fn MendHeap.with_remedies(
   budget: Size,
   capacity: Capacity = max_capacity,
 ) -> MendHeap {
+  claim result.budget.limit == budget
+  claim every at, remedy in table.remedies() { result.budget.accounts[at].remedy == remedy }
+
   var entries = Map<Target, Size>()
   for entry, remedy in table.remedies() { entries[remedy.target()] = entry }
   MendHeap {
@@ -170,6 +173,9 @@ pub fn MendHeap.evidence(edit self) -> Evidence {
 // Checks the whole heap, and says what has become of each remedy so far. The run can go on.
 pub fn MendHeap.report(edit self) -> Report {
   claim result.peak_space <= result.budget and result.budget == old @budget.limit
+  claim every account in old @budget.accounts {
+    if not account.is_admitted or account.skipped > 0 { result.left_out().has(account.remedy) }
+  }
 
   @inspector.check_all()
   strikes = @budget.accounts.map(account => {

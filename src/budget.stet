@@ -43,6 +43,17 @@ pub type Budget {
   claim @taken == @accounts.sum(account => account.space)
   claim @spare + @accounts.sum(account => account.claimed(account.space)) == @limit
 
+  // The limit stays as it was given, and a remedy that was turned away is never forgotten.
+  claim every method {
+    @limit == old @limit
+      and @accounts.size == old @accounts.size
+      and every at, before in old @accounts {
+        @accounts[at].remedy == before.remedy
+          and @accounts[at].is_admitted == before.is_admitted
+          and @accounts[at].skipped >= before.skipped
+      }
+  }
+
 pub fn Budget.new(limit: Size, remedies: [Remedy]) -> Budget {
   claim result.limit == limit and result.accounts.size == remedies.size
 
@@ -76,7 +87,7 @@ pub fn Budget.spend(edit self, entry: Size, bytes: Size) -> Bool {
 
   // An admitted remedy always gets its share, whatever the others have taken.
   claim if before.is_admitted and before.space + bytes <= before.remedy.space { result }
-  claim result == (old self).can_afford(entry, bytes) and @limit == old @limit
+  claim result == (old self).can_afford(entry, bytes)
   claim if result {
     before.is_admitted and @accounts[entry].space == before.space + bytes
   } else {
@@ -100,7 +111,7 @@ pub fn Budget.spend(edit self, entry: Size, bytes: Size) -> Bool {
 // Gives back space that `spend` took.
 pub fn Budget.refund(edit self, entry: Size, bytes: Size) {
   require entry < @accounts.size and bytes <= @accounts[entry].space
-  claim @accounts[entry].space == old @accounts[entry].space - bytes and @limit == old @limit
+  claim @accounts[entry].space == old @accounts[entry].space - bytes
 
   edit account = @accounts[entry]
   @spare += account.claimed(account.space) - account.claimed(account.space - bytes)
