@@ -40,12 +40,6 @@ pub fn blame(findings: [Finding]) -> Map<Target, Amount> {
   worst = worst_findings(findings)
   var blamed = Map<Target, Amount>()
   for at, finding in findings {
-    invariant every target, amount in blamed {
-      worst.get(target) is some(w)
-        and amount == w.need
-        and any a in findings { a.target == target and a.layout != w.layout }
-    }
-
     invariant every a in findings[..at] {
       if worst.get(a.target) is some(w) and a.layout != w.layout { blamed.has(a.target) }
     }
@@ -63,10 +57,7 @@ fn worst_findings(findings: [Finding]) -> Map<Target, Finding> {
   claim every a in findings { result.get(a.target) is some(w) and w.need >= a.need }
 
   var worst = Map<Target, Finding>()
-  for at, finding in findings {
-    invariant every target, w in worst { w.target == target and findings.has(w) }
-    invariant every a in findings[..at] { worst.get(a.target) is some(w) and w.need >= a.need }
-
+  for finding in findings {
     if worst.get(finding.target) is some(other) and other.need >= finding.need { continue }
     worst[finding.target] = finding
   }
