@@ -1,0 +1,96 @@
+// The space that a learned delay asks for.
+
+import mendheap { Evidence, MendHeap, learn }
+
+// Some visits in a row, with blocks of one size.
+data Visits { count: Int, size: Size }
+
+const x_ray_and_notes: List<Visits> = [
+  Visits { count: 1, size: 500_000 },
+  Visits { count: 199, size: 32 },
+]
+
+const notes_only: List<Visits> = [Visits { count: 200, size: 32 }]
+
+// Each visit writes to its block just after freeing it.
+fn visit(edit heap: MendHeap, work: [Visits], overrun: Str = "") {
+  for visits in work {
+    for _ in 0..visits.count {
+      block = heap.allocate(visits.size, 1)
+      heap.write(block + visits.size, overrun)
+      heap.free(block)
+      heap.write(block, [7, 7, 7, 7])
+    }
+  }
+}
+
+fn watch(layout: u64, work: [Visits], overrun: Str = "") -> Evidence {
+  var heap = MendHeap(layout)
+  visit(edit heap, work, overrun)
+  heap.evidence()
+}
+
+fn watch_twice(work: [Visits], overrun: Str = "") -> List<Evidence> {
+  [watch(1, work, overrun), watch(2, work, overrun)]
+}
+
+fn delay_space(runs: [Evidence]) -> Size {
+  [delay] = learn(runs).table.remedies().filter(remedy => remedy.kind is :delay)
+    else panic("there should be one delay")
+
+  expect delay.site == 1 and delay.amount == 34
+  delay.space
+}
+
+test "one large block among small ones doesn't keep a delay out of a budget that it fits" {
+  runs = watch_twice(x_ray_and_notes)
+  var heap = MendHeap.with_remedies(3, learn(runs).table, 1_100_000)
+  visit(edit heap, x_ray_and_notes)
+
+  report = heap.report()
+  expect report.usages[0].applied == 200 and report.left_out().is_empty()
+  expect report.peak_space == 501_600
+  expect 501_600 <= delay_space(runs) <= 1_003_200
+}
+
+test "a block that's never freed costs a delay nothing" {
+  runs = [u64(1), 2].map(layout => {
+    var heap = MendHeap(layout)
+    _ = heap.allocate(500_000, 1)
+    visit(edit heap, [Visits { count: 199, size: 32 }])
+    heap.evidence()
+  })
+
+  expect 1632 <= delay_space(runs) <= 3264
+}
+
+test "large blocks that are freed far apart aren't added up" {
+  round: List<Visits> = [Visits { count: 1, size: 10_000 }, Visits { count: 99, size: 32 }]
+  expect 11_600 <= delay_space(watch_twice(List.filled(40, round).join([]))) <= 23_200
+}
+
+test "large blocks that are freed together are added up" {
+  notes = Visits { count: 1000, size: 32 }
+  expect delay_space(watch_twice([notes, Visits { count: 40, size: 10_000 }, notes])) == 340_544
+}
+
+test "the run in which a delay would have taken most sets its space" {
+  expect 501_600 <= delay_space([watch(1, notes_only), watch(2, x_ray_and_notes)]) <= 1_003_200
+}
+
+test "a delay's space includes the padding that was learned with it" {
+  runs = watch_twice(x_ray_and_notes, overrun: "abcdefgh")
+  expect learn(runs).table.text().starts_with("site 0x1 pad 8 space 8\n")
+  expect 501_872 <= delay_space(runs) <= 1_003_744
+}
+
+test "blocks of one size are priced exactly" { expect delay_space(watch_twice(notes_only)) == 1632 }
+
+// Runs of `x_ray_and_notes`, as the package's first version saved them. They can't be made again.
+const early_first: [u8] = embed "early_evidence/layout_1.bin"
+const early_second: [u8] = embed "early_evidence/layout_2.bin"
+
+test "early evidence opens, alone or beside new evidence, and its space isn't too small" {
+  first = each(Evidence.from_bytes(early_first), watch(1, x_ray_and_notes), watch(1, notes_only))
+  expect 501_600 <= delay_space([first, Evidence.from_bytes(early_second)]) <= 17_000_544
+}
