@@ -1,0 +1,106 @@
+// A learned table's spaces, beside what its remedies really take.
+
+import mendheap { MendHeap }
+
+type Count = Int where 1 <= it <= 100
+type BlockSize = Int where 0 <= it <= 3000
+type Delay = Int where 1 <= it <= 150
+type Overrun = Int where 0 <= it <= 12
+
+type Step =
+  // Allocates blocks, and frees each one at once.
+  | turn_over(Count, BlockSize)
+  | turn_over_elsewhere(Count, BlockSize)
+  | keep(Count, BlockSize)
+  // Frees the blocks that were kept last, so that frees come in another order than allocations.
+  | free_kept(Count)
+  | free_twice(BlockSize)
+  // Overruns a block, frees it and writes to it.
+  | misuse(Overrun)
+  | look
+
+const site: Site = 1
+
+// Returns the sizes of the site's blocks, in the order that they were freed.
+fn perform(edit heap: MendHeap, work: [Step]) -> List<Int> {
+  var kept = List<(Int, Int)>(), freed = List<Int>()
+  for step in work {
+    match step {
+      :turn_over(count, size) => for _ in 0..count {
+        heap.free(heap.allocate(size, site))
+        freed.push(size)
+      }
+      :turn_over_elsewhere(count, size) => for _ in 0..count {
+        heap.free(heap.allocate(size, site + 1))
+      }
+      :keep(count, size) => for _ in 0..count { kept.push((heap.allocate(size, site), size)) }
+      :free_kept(count) => for _ in 0..count {
+        (block, size) = kept.pop() else break
+        heap.free(block)
+        freed.push(size)
+      }
+      :free_twice(size) => {
+        block = heap.allocate(size, site)
+        for _ in 0..2 { heap.free(block) }
+        freed.push(size)
+      }
+      :misuse(overrun) => {
+        block = heap.allocate(4, site)
+        heap.write(block + 4, "x".repeat(overrun))
+        heap.free(block)
+        heap.store32(block, 7)
+        freed.push(4)
+      }
+      :look => _ = heap.evidence()
+    }
+  }
+
+  freed
+}
+
+// A delay holds each block, with its padding and its gap, until `delay` more have been freed.
+fn would_have_taken(freed: [Int], delay: Int, padding: Int) -> Int {
+  var most = 0
+  for count in 0..=freed.size {
+    most = max(most, freed[..count].last_items(delay).sum(size => size + padding + 16))
+  }
+
+  most
+}
+
+fn remedy_for(table: Table, kind: Kind) -> Remedy? {
+  table.remedies().first_where(remedy => remedy.target() == Target { site, kind })
+}
+
+test "a delay's space is from what it would have taken to twice that, and is enough" (
+  delay: Delay,
+  overrun: Overrun,
+  first: List<Step>,
+  second: List<Step>,
+) {
+  // A write to a held block is learned as the delay that held it. So the first two runs choose the
+  // remedies, and the others can do any work, however short.
+  lesson: List<Step> = [:misuse(overrun)] + List.filled(delay, :turn_over(1, 0))
+  works = [lesson, lesson, first, second]
+  teacher = Table.parse("site 0x1 delay {delay} space 0")
+  var runs = List<Evidence>(), freed = List<List<Int>>()
+  for layout, work in works {
+    var heap = MendHeap.with_remedies(u64(layout), teacher, if layout < 2 { 1 << 20 } else { 0 })
+    freed.push(perform(edit heap, work))
+    runs.push(heap.evidence())
+  }
+
+  table = diagnose(runs).table
+  remedy = remedy_for(table, :delay) else panic("there should be a delay")
+  padding = remedy_for(table, :pad)?.amount else 0
+  expect remedy.amount >= delay and padding >= overrun
+
+  taken = freed.map(sizes => would_have_taken(sizes, remedy.amount, padding)).max() else 0
+  expect taken <= remedy.space <= 2 * taken
+
+  for work in works {
+    var heap = MendHeap.with_remedies(9, table, table.remedies().sum(each => each.space))
+    _ = perform(edit heap, work)
+    expect heap.report().left_out().is_empty()
+  }
+}
