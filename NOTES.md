@@ -4,6 +4,7 @@
 - **Whose memory is it?** Stet has no raw pointers, so the heap owns one run of bytes, and the old program reaches it by numeric addresses. Addresses fit in 32 bits, so a heap is under 4 GiB. The caller names each call site by a number.
 - **What does the budget count?** Here it's the bytes that remedies add at any one time: the padding of live blocks, and each held block with its padding and its 16-byte gap. The heap also rounds sizes up and keeps half of its slots vacant, for remedies as for any other bytes, and the budget doesn't count that.
 - **When is a remedy "still being used"?** Here, when its bug struck a block that had it. A read leaves no damage, so a delay that only protects reads shows as applied but never struck. The report gives both counts.
+- **What would a delay have taken, if a second free hit a reused block?** The heap can't tell that free from the new block's own, so it prices the frees in the order that it saw them. With the delay they'd come in another order, which can take more space or less. Rule 9 excepts such a run, and rule 8 is read as being about the order that was seen.
 
 ## Rules that always hold
 1. No site is blamed on the word of one layout, however many runs had that layout.
@@ -13,6 +14,8 @@
 5. Every remedy that was left out, for the whole run or for one block, is listed.
 6. The heap never changes the bytes of a block that's in use, and never gives two blocks the same bytes.
 7. A program with no memory bugs leaves no evidence.
+8. A learned delay's space is at least what it would have taken, up to what a heap can hold. From evidence that has a summary of its frees, it's at most twice that.
+9. If the budget is the sum of a learned table's spaces, repeating the work of any run that it was learned from leaves nothing out, unless a second free in that run hit a reused block.
 
 ## Other rules
 ### Noticing damage
@@ -31,10 +34,11 @@
 - `learn` knows only the runs that it's given. To keep a remedy whose bug is rare, keep the evidence for it.
 
 ### The budget
-- A remedy's `space` is what it would have taken in the busiest run. A learned table lists the cheapest first.
+- A pad's `space` is what it would have taken in the busiest run, and README.md has the limits on a delay's. A learned table lists the cheapest first.
 - A remedy is admitted if its `space` fits in what earlier lines left. It can then also borrow what wasn't set aside for any remedy.
 - A block that can't be afforded goes unpadded, or is freed at once, and its remedy is listed as left out.
 
 ### Memory
 - A freed slot is only reused by the same site and size class, and the heap never shrinks.
 - The `capacity` that a heap may be given limits its slots. Their bookkeeping is another 32 bytes each.
+- A site's summary of its frees grows by two numbers each time that their count doubles. The package's first version can't open evidence that has one.

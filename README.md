@@ -52,6 +52,14 @@ A table has a line for each remedy, and earlier lines are preferred when the bud
     site 0x51c8 delay 34 space 840   # Keep each block until the site has freed 34 more.
     site 0x4a10 pad 32 space 960     # Add 32 bytes to each block. Set 960 aside for that.
 
+A learned `space` is for the run in which the remedy would have taken most, with the whole table applied and no limit. A held block costs its size, its padding and 16 bytes, and a block that's never freed costs a delay nothing. A run keeps only a summary of its frees, so a delay's space has these limits:
+- It's at least the most that its held blocks would have cost at once, and at most twice that.
+- It's never more than if every block had been freed, and been as large as the site's largest.
+- Like a pad's, it's never more than a heap can hold, which is 4 GiB less a byte.
+- Evidence that this package's first version saved has no summary. It still opens, alone or beside new evidence, but can raise the space as far as the second limit.
+
+So a budget that's the sum of a table's spaces leaves nothing out when the work of one of those runs is repeated. The exception is a run in which a second free hit a reused block, since the heap then saw the frees in the wrong order.
+
 demo/ is a week at a dental office, and `stet build demo/main.stet -o tmp/demo` builds it. NOTES.md has the finer rules, and what the heap can't see.
 
 ## How it works
@@ -69,6 +77,7 @@ In bench/, a free and an allocation of up to 128 bytes took about 0.3 µs with 1
 - Finding and measuring damage, and attributing it to the right site. That depends on chance, and stray writes can mislead it.
 - That the heap applies remedies only to the table's sites, and asks the budget about every block that it pads or holds.
 - That blocks never overlap, that the heap never changes a live block, and that a correct program leaves no evidence. These are compared with a plain model.
+- The limits on a delay's space, and that the sum of the spaces is budget enough. These are compared with a plain model, on generated work.
 - The counts behind `in_use()`, and that tables and evidence read back the same.
 
 The heap's own indexes and sums are checked as it runs.

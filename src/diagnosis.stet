@@ -4,6 +4,7 @@ import ./arena { gap_size, max_capacity }
 import ./blame { Finding, Kind, Target, blame }
 import ./compare { attribute, target_of }
 import ./evidence { Amount, Evidence, Profile, Site }
+import ./frees { Frees }
 import ./remedies { Remedy, Table }
 
 pub data Diagnosis {
@@ -70,7 +71,7 @@ pub fn diagnose(runs: [Evidence]) -> Diagnosis {
     unexplained -= run.damage[charge.damage].times
   }
 
-  Diagnosis { table: priced(blame(findings), busiest_profiles(runs)), findings, unexplained }
+  Diagnosis { table: priced(blame(findings), profiles_by_site(runs)), findings, unexplained }
 }
 
 // Whether the run found any damage that this site could have done by this kind of bug.
@@ -83,20 +84,20 @@ spec fn suspects(run: Evidence, target: Target) -> Bool {
   }
 }
 
-fn priced(amounts: Map<Target, Amount>, profiles: Map<Site, Profile>) -> Table {
+fn priced(amounts: Map<Target, Amount>, profiles: Map<Site, List<Profile>>) -> Table {
   claim every remedy in result.entries { amounts.get(remedy.target()) == remedy.amount }
   claim every target, _ in amounts {
     any remedy in result.entries { remedy.target() == target }
   }
 
   var entries = amounts.map((target, amount) => {
-    profile = profiles.get(target.site) else panic("a run profiles every site that it suspects")
+    in_each_run = profiles.get(target.site) else panic("a run profiles every site that it suspects")
     padding = amounts.get(Target { site: target.site, kind: :pad }) else 0
     Remedy {
       site: target.site,
       kind: target.kind,
       amount,
-      space: space(target.kind, amount, padding, profile),
+      space: space(target.kind, amount, padding, in_each_run),
     }
   })
 
@@ -104,27 +105,32 @@ fn priced(amounts: Map<Target, Amount>, profiles: Map<Site, Profile>) -> Table {
   Table { entries }
 }
 
-// The space that a remedy would have taken at its peak, which can't be more than a heap holds.
-fn space(kind: Kind, amount: Amount, padding: Int, profile: Profile) -> Size {
-  bytes = match kind {
-    :pad => i128(amount) * profile.most_live
-    :delay => i128(min(amount, profile.block_count)) * (padding + profile.largest + gap_size)
+// The space that a remedy would have taken at its peak in any one run, which can't be more than a
+// heap holds.
+fn space(kind: Kind, amount: Amount, padding: Int, profiles: [Profile]) -> Size {
+  var most: i128 = 0
+  for profile in profiles {
+    bytes = match kind {
+      :pad => i128(amount) * profile.most_live
+      :delay => held_bytes(amount, padding, profile)
+    }
+
+    most = max(most, bytes)
   }
 
-  Int(min(bytes, max_capacity))
+  Int(min(most, max_capacity))
 }
 
-// The most that each site used in any run.
-fn busiest_profiles(runs: [Evidence]) -> Map<Site, Profile> {
-  var busiest = Map<Site, Profile>()
-  for run in runs {
-    for profile in run.profiles {
-      edit most = busiest.get_or_insert(profile.site, profile)
-      most.block_count = max(most.block_count, profile.block_count)
-      most.most_live = max(most.most_live, profile.most_live)
-      most.largest = max(most.largest, profile.largest)
-    }
-  }
+// A delay holds its site's last frees, each with its padding and its gap.
+fn held_bytes(delay: Amount, padding: Int, profile: Profile) -> i128 {
+  // With no record of the frees, every block may have been freed, and been the largest.
+  frees = profile.frees
+    else Frees { count: profile.block_count, largest: profile.largest, scales: [] }
 
-  busiest
+  frees.most_bytes(delay) + i128(min(delay, frees.count)) * (padding + gap_size)
+}
+
+// Each site's profiles, from the runs that used it.
+fn profiles_by_site(runs: [Evidence]) -> Map<Site, List<Profile>> {
+  runs.flat_map(run => run.profiles).group_by(profile => profile.site)
 }

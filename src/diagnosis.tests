@@ -98,9 +98,26 @@ test "a delay's space is from what it would have taken to twice that, and is eno
   taken = freed.map(sizes => would_have_taken(sizes, remedy.amount, padding)).max() else 0
   expect taken <= remedy.space <= 2 * taken
 
+  // Evidence with no record of the frees can only raise it, and not past a bound for all the runs.
+  profiles = runs.flat_map(run => run.profiles).filter(profile => profile.site == site)
+  block_count = profiles.map(profile => profile.block_count).max() else 0
+  largest = profiles.map(profile => profile.largest).max() else 0
+  for at in reverse 0..runs.size {
+    for edit profile in runs[at].profiles { profile.frees = none }
+    rough = remedy_for(diagnose(runs).table, :delay)?.space else 0
+    expect remedy.space <= rough <= min(remedy.amount, block_count) * (largest + padding + 16)
+  }
+
   for work in works {
     var heap = MendHeap.with_remedies(9, table, table.remedies().sum(each => each.space))
     _ = perform(edit heap, work)
     expect heap.report().left_out().is_empty()
   }
+}
+
+test "a delay's space is no more than a heap can hold" {
+  most = u32.max_value()
+  frees = each<Frees?>(none, Frees { count: 1 << 56, largest: most, scales: [] })
+  profile = Profile { site, block_count: 1 << 56, largest: most, frees }
+  expect space(:delay, each(2, 1 << 33), each(0, 1 << 33), [profile]) == 0xffff_ffff
 }

@@ -2,6 +2,7 @@
 
 import bytes { Bytes }
 import crc
+import ./frees { Frees }
 
 pub type Site = u64
 
@@ -29,7 +30,15 @@ pub data Suspect { cause: Cause, need: Amount, blocks: List<u32> }
 pub data Damage { is_direct: Bool, suspects: List<Suspect>, times: Size = 1 }
 
 // How a site used the heap, which says what a remedy for it would cost.
-pub data Profile { site: Site, block_count: Size = 0, most_live: u32 = 0, largest: u32 = 0 }
+pub data Profile {
+  site: Site,
+  block_count: Size = 0,
+  most_live: u32 = 0,
+  largest: u32 = 0,
+
+  // Evidence that the package's first version saved doesn't have this.
+  frees: Frees? = none,
+}
 
 pub type Evidence {
   internal layout: u64,

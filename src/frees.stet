@@ -13,7 +13,8 @@ pub data Frees { count: Size, largest: u32, scales: List<Peaks> }
 
 pub data Peaks { of_three: u64 = 0, of_four: u64 = 0 }
 
-// Returns at least the most bytes in any `length` frees in a row, and at most twice that.
+// Returns at least the most bytes in any `length` frees in a row, and at most twice that. With no
+// scales to go by, it only knows that none was above the largest.
 pub fn Frees.most_bytes(self, length: Size) -> i128 {
   row = min(length, @count)
   if_all_largest = i128(row) * @largest

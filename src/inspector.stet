@@ -6,6 +6,7 @@
 import ./arena { Arena, Capacity, Span, gap_size }
 import ./blame { Kind }
 import ./evidence { Amount, Cause, DamageLog, Evidence, Profile, Sign, Site, Suspect }
+import ./frees { FreeLog }
 
 // How many slots back to look for a block whose overrun may have jumped its own gap.
 const reach = 4
@@ -16,6 +17,7 @@ const second_look = 16
 
 type Tally {
   profile: Profile,
+  free_log: FreeLog = FreeLog(),
   live: u32 = 0,
 
   // How many times a bug has struck a block that had a remedy for it, by the remedy's kind.
@@ -78,6 +80,7 @@ pub fn Inspector.retire(edit self, index: u32) {
   edit tally = @tallies[slot.owner]
   tally.live -= 1
   tally.frees +%= 1
+  tally.free_log.add(slot.size)
   slot.was_freed = true
   slot.freed_at = tally.frees
 }
@@ -127,7 +130,7 @@ pub fn Inspector.evidence(self) -> Evidence {
   Evidence {
     layout: @layout,
     damage: @log.damage(),
-    profiles: @tallies.map(tally => tally.profile),
+    profiles: @tallies.map(tally => Profile { ..tally.profile, frees: tally.free_log.frees() }),
   }
 }
 

@@ -86,6 +86,19 @@ test "a delay's space includes the padding that was learned with it" {
 
 test "blocks of one size are priced exactly" { expect delay_space(watch_twice(notes_only)) == 1632 }
 
+test "a run that frees nothing adds nothing, even after it has been saved" {
+  var heap = MendHeap(3)
+  _ = heap.allocate(500_000, 1)
+  runs = watch_twice(notes_only) + [heap.evidence()]
+  expect delay_space(runs.map(run => Evidence.from_bytes(run.to_bytes()))) == 1632
+}
+
+test "a long run's evidence stays small" {
+  var heap = MendHeap(1)
+  for n in 0..200_000 { heap.free(heap.allocate(n % 1000, 1)) }
+  expect heap.evidence().to_bytes().size < 400
+}
+
 // Runs of `x_ray_and_notes`, as the package's first version saved them. They can't be made again.
 const early_first: [u8] = embed "early_evidence/layout_1.bin"
 const early_second: [u8] = embed "early_evidence/layout_2.bin"
