@@ -27,7 +27,7 @@ pub fn Frees.most_bytes(self, length: Size) -> i128 {
   if_all_largest
 }
 
-// Collects a site's frees as they happen. Each one ends two batches, on average.
+// Collects a site's frees as they happen.
 pub type FreeLog { count: Size = 0, largest: u32 = 0, total: u64 = 0, scales: List<Scale> = [] }
 
 // `starts` has the log's total as each of the last four batches began, with the current one first.
@@ -40,17 +40,22 @@ pub fn FreeLog.add(edit self, size: u32) {
   @largest = max(@largest, size)
   @total += size
 
-  last_ended = @count.trailing_zeros()
-  if last_ended == @scales.size { @scales.push(Scale {}) }
-  for edit scale in @scales[..=last_ended] {
-    scale.peaks = scale.peaks_at(@total)
-    scale.starts = [@total, scale.starts[0], scale.starts[1], scale.starts[2]]
-  }
+  // Each free ends a batch of one. The larger scales take turns, so that it ends just one of
+  // theirs: batches of 2 end at frees 1, 3, 5 and so on, and batches of 4 at 2, 6, 10.
+  turn = @count.trailing_zeros() + 1
+  if turn >= @scales.size { @scales.grow_to(turn + 1, Scale {}) }
+  @scales[0].end_batch(@total)
+  @scales[turn].end_batch(@total)
 }
 
 // All the frees so far, including those in batches that haven't ended.
 pub fn FreeLog.frees(self) -> Frees {
   Frees { count: @count, largest: @largest, scales: @scales.map(scale => scale.peaks_at(@total)) }
+}
+
+fn Scale.end_batch(edit self, total: u64) {
+  @peaks = @peaks_at(total)
+  @starts = [total, @starts[0], @starts[1], @starts[2]]
 }
 
 // What the peaks would be if the current batch ended at this total.

@@ -42,9 +42,9 @@ test "large frees that are evenly spaced count at most twice" {
   }
 }
 
-test "a million frees of the largest size take 20 scales" {
+test "a million frees of the largest size take 21 scales" {
   frees = frees_of(List.filled(1_000_000, u32.max_value()))
-  expect frees.scales.size == 20
+  expect frees.scales.size == 21
   length = each(1, 34, 65_537, 999_999, 1 << 33)
   expect frees.most_bytes(length) == i128(min(length, 1_000_000)) * u32.max_value()
 }
