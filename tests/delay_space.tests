@@ -64,6 +64,17 @@ test "a block that's never freed costs a delay nothing" {
   expect 1632 <= delay_space(runs) <= 3264
 }
 
+test "a run with fewer frees than the delay is priced by those alone" {
+  runs = [u64(1), 2].map(layout => {
+    var heap = MendHeap(layout)
+    for _ in 0..50 { _ = heap.allocate(1000, 1) }
+    visit(edit heap, [Visits { count: 1, size: 32 }])
+    heap.evidence()
+  })
+
+  expect learn(runs).table.text() == "site 0x1 delay 2 space 48\n"
+}
+
 test "large blocks that are freed far apart aren't added up" {
   round: List<Visits> = [Visits { count: 1, size: 10_000 }, Visits { count: 99, size: 32 }]
   expect 11_600 <= delay_space(watch_twice(List.filled(40, round).join([]))) <= 23_200
