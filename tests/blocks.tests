@@ -1,17 +1,21 @@
 // The heap as an ordinary allocator.
 
 import mendheap { Fault, MendHeap, NotABlock, OutOfMemory }
+import random
+import ./programs { heap_with }
 
 type BlockSize = Int where 0 <= it <= 300
 type SiteNumber = u64 where it < 3
-type Step = allocate(BlockSize, SiteNumber) | fill(u8, u8) | free(u8)
+type Step = allocate(BlockSize, SiteNumber) | fill(u8, u8) | free(u8) | look
 data Block { address: Int, bytes: List<u8> }
+
+const table = "site 0x1 pad 20 space 40\nsite 0x1 delay 2 space 0\nsite 0x2 delay 3 space 60"
 
 test "a correct program's blocks behave like separate lists, and leave no evidence" (
   layout: u64,
   steps: List<Step>,
 ) {
-  var heap = MendHeap(layout), blocks = List<Block>()
+  var heap = heap_with(each("", table), 500, layout), blocks = List<Block>()
   for step in steps {
     match step {
       :allocate(size, site) => {
@@ -27,12 +31,31 @@ test "a correct program's blocks behave like separate lists, and leave no eviden
       :free(pick) => if not blocks.is_empty() {
         heap.free(blocks.swap_remove(Int(pick) % blocks.size).address)
       }
+      :look => expect heap.evidence().damage_count() == 0
     }
 
     for block in blocks {
       expect heap.read(block.address, block.bytes.size) == block.bytes
     }
   }
+
+  expect heap.evidence().damage_count() == 0 and heap.report().in_use().is_empty()
+}
+
+// Generated runs are too short to use a slot again, for a block of another size.
+test "a long correct run leaves no evidence, though its slots are reused" (layout: u64) {
+  var heap = heap_with(each("", table), 500, layout), rng = random.new(layout)
+  var blocks = List.filled_by(9, at => heap.allocate(0, u64(at % 3)))
+  for _ in 0..600 {
+    at = rng.below(blocks.size)
+    size = rng.below(50)
+    heap.free(blocks[at])
+    blocks[at] = heap.allocate(size, u64(at % 3))
+    expect heap.read(blocks[at], size) == List.filled(size, u8(0))
+    heap.write(blocks[at], List.filled_by(size, _ => u8(rng.below(256))))
+  }
+
+  expect heap.evidence().damage_count() == 0 and heap.report().in_use().is_empty()
 }
 
 test "a steady turnover of blocks needs no more memory" {
