@@ -21,41 +21,54 @@ type Step =
 
 const site: Site = 1
 
+// One site's part in a run. `freed` has the sizes of its blocks, in the order that they were freed.
+type Caller { site: Site, kept: List<(Int, Int)> = [], freed: List<Int> = [], most_live: Int = 0 }
+
+fn Caller.allocate(edit self, edit heap: MendHeap, size: Size) -> Int {
+  @most_live = max(@most_live, @kept.size + 1)
+  heap.allocate(size, @site)
+}
+
+fn Caller.free(edit self, edit heap: MendHeap, block: Int, size: Int) {
+  heap.free(block)
+  @freed.push(size)
+}
+
+fn Caller.perform(edit self, edit heap: MendHeap, step: Step) {
+  match step {
+    :turn_over(count, size) => for _ in 0..count {
+      block = @allocate(edit heap, size)
+      @free(edit heap, block, size)
+    }
+    :turn_over_elsewhere(count, size) => for _ in 0..count { heap.free(heap.allocate(size, 99)) }
+    :keep(count, size) => for _ in 0..count {
+      block = @allocate(edit heap, size)
+      @kept.push((block, size))
+    }
+    :free_kept(count) => for _ in 0..count {
+      (block, size) = @kept.pop() else break
+      @free(edit heap, block, size)
+    }
+    :free_twice(size) => {
+      block = @allocate(edit heap, size)
+      @free(edit heap, block, size)
+      heap.free(block)
+    }
+    :misuse(overrun) => {
+      block = @allocate(edit heap, 4)
+      heap.write(block + 4, "x".repeat(overrun))
+      @free(edit heap, block, 4)
+      heap.store32(block, 7)
+    }
+    :look => _ = heap.evidence()
+  }
+}
+
 // Returns the sizes of the site's blocks, in the order that they were freed.
 fn perform(edit heap: MendHeap, work: [Step]) -> List<Int> {
-  var kept = List<(Int, Int)>(), freed = List<Int>()
-  for step in work {
-    match step {
-      :turn_over(count, size) => for _ in 0..count {
-        heap.free(heap.allocate(size, site))
-        freed.push(size)
-      }
-      :turn_over_elsewhere(count, size) => for _ in 0..count {
-        heap.free(heap.allocate(size, site + 1))
-      }
-      :keep(count, size) => for _ in 0..count { kept.push((heap.allocate(size, site), size)) }
-      :free_kept(count) => for _ in 0..count {
-        (block, size) = kept.pop() else break
-        heap.free(block)
-        freed.push(size)
-      }
-      :free_twice(size) => {
-        block = heap.allocate(size, site)
-        for _ in 0..2 { heap.free(block) }
-        freed.push(size)
-      }
-      :misuse(overrun) => {
-        block = heap.allocate(4, site)
-        heap.write(block + 4, "x".repeat(overrun))
-        heap.free(block)
-        heap.store32(block, 7)
-        freed.push(4)
-      }
-      :look => _ = heap.evidence()
-    }
-  }
-
-  freed
+  var caller = Caller { site }
+  for step in work { caller.perform(edit heap, step) }
+  caller.freed
 }
 
 // A delay holds each block, with its padding and its gap, until `delay` more have been freed.
@@ -111,6 +124,62 @@ test "a delay's space is from what it would have taken to twice that, and is eno
   for work in works {
     var heap = MendHeap.with_remedies(9, table, table.remedies().sum(each => each.space))
     _ = perform(edit heap, work)
+    expect heap.report().left_out().is_empty()
+  }
+}
+
+type SiteNumber = u64 where it < 3
+type Work = List<(SiteNumber, Step)>
+
+fn perform_together(edit heap: MendHeap, work: Work) -> List<Caller> {
+  var callers = List.filled_by(3, number => Caller { site: u64(number) })
+  for (number, step) in work { callers[Int(number)].perform(edit heap, step) }
+  callers
+}
+
+test "with bugs at several sites, each space is within its limits, and their sum is enough" (
+  bugs: [(Delay, Overrun); 3],
+  first: Work,
+  second: Work,
+) {
+  var lesson = Work(), teacher = ""
+  for number, (delay, overrun) in bugs {
+    teacher.add("site 0x{number} delay {delay} space 0\n")
+    lesson.push((u64(number), :misuse(overrun)))
+    for _ in 0..delay { lesson.push((u64(number), :turn_over(1, 0))) }
+  }
+
+  works = [lesson, lesson, first, second]
+  var runs = List<Evidence>(), callers = List<Caller>()
+  for layout, work in works {
+    budget = if layout < 2 { 1 << 20 } else { 0 }
+    var heap = MendHeap.with_remedies(u64(layout), Table.parse(teacher), budget)
+    callers.append(perform_together(edit heap, work))
+    runs.push(heap.evidence())
+  }
+
+  table = diagnose(runs).table
+  remedies = table.remedies()
+  expect remedies.count(remedy => remedy.kind is :delay) == 3
+  expect remedies.map(remedy => remedy.space).is_sorted()
+  for remedy in remedies {
+    own = callers.filter(caller => caller.site == remedy.site)
+    padding =
+      remedies.first_where(other => other.site == remedy.site and other.kind is :pad)?.amount else 0
+
+    expect padding >= bugs[Int(remedy.site)].1
+    match remedy.kind {
+      :pad => expect remedy.space == own.map(caller => padding * caller.most_live).max()
+      :delay => {
+        taken = own.map(each => would_have_taken(each.freed, remedy.amount, padding)).max() else 0
+        expect taken <= remedy.space <= 2 * taken
+      }
+    }
+  }
+
+  for work in works {
+    var heap = MendHeap.with_remedies(9, table, remedies.sum(remedy => remedy.space))
+    _ = perform_together(edit heap, work)
     expect heap.report().left_out().is_empty()
   }
 }
