@@ -2,7 +2,7 @@
 
 import ./arena { gap_size, max_capacity }
 import ./blame { Finding, Kind, Target, blame }
-import ./compare { attribute, target_of }
+import ./compare { Charge, attribute, target_of }
 import ./evidence { Amount, Evidence, Profile, Site }
 import ./frees { Frees }
 import ./remedies { Remedy, Table }
@@ -52,6 +52,10 @@ pub fn diagnose(runs: [Evidence]) -> Diagnosis {
     }
   }
 
+  // Each charge that stands is a finding, with its suspect's whole need.
+  claim result.findings.size == attribute(runs).size
+  claim every at, charge in attribute(runs) { is_finding_of(result.findings[at], charge, runs) }
+
   var findings = List<Finding>(), unexplained = runs.sum(run => run.damage_count())
   for charge in attribute(runs) {
     invariant every finding in findings {
@@ -72,6 +76,16 @@ pub fn diagnose(runs: [Evidence]) -> Diagnosis {
   }
 
   Diagnosis { table: priced(blame(findings), profiles_by_site(runs)), findings, unexplained }
+}
+
+spec fn is_finding_of(finding: Finding, charge: Charge, runs: [Evidence]) -> Bool {
+  runs.get(charge.run) is some(run)
+    and run.damage.get(charge.damage) is some(damage)
+    and damage.suspects.get(charge.suspect) is some(suspect)
+    and finding.layout == run.layout
+    and finding.target.site == suspect.cause.site
+    and (finding.target.kind is :pad) == (suspect.cause.sign is :overrun(_))
+    and finding.need == suspect.need
 }
 
 // Whether the run found any damage that this site could have done by this kind of bug.

@@ -94,11 +94,37 @@ pub type DamageLog {
 
   // How many entries each direct cause has.
   entry_counts: Map<Cause, Int> = Map(),
+
+  // All the damage that was added, as it was before any merging.
+  pub readonly found: ProofOnly<List<Damage>> = proof_only([]),
+}
+  claim every key, entry in @entries {
+    entry.is_direct == key.0 and entry.suspects.map(suspect => suspect.cause) == key.1
+  }
+
+  claim every each in @found {
+    any _, entry in @entries { covers(entry, each) }
+  }
+
+  claim @entries.values().sum(entry => entry.times) == @found.size
+
+// Whether an entry has the suspects of some damage, each with at least the need that it had there.
+// Direct damage may have lost its bystanders, but never its first suspect.
+pub spec fn covers(entry: Damage, found: Damage) -> Bool {
+  entry.is_direct == found.is_direct
+    and (entry.suspects.size == found.suspects.size
+      or (entry.is_direct and entry.suspects.size == 1 and found.suspects.size > 1))
+    and every at, suspect in entry.suspects {
+      suspect.cause == found.suspects[at].cause and suspect.need >= found.suspects[at].need
+    }
 }
 
 pub fn DamageLog.new() -> DamageLog { DamageLog {} }
 
 pub fn DamageLog.add(edit self, is_direct: Bool, take suspects: List<Suspect>) {
+  claim @found == old @found + [Damage { is_direct, suspects: old suspects }]
+
+  @found = proof_only(@found + [Damage { is_direct, suspects }])
   var key = (is_direct, suspects.map(suspect => suspect.cause))
   if is_direct and not @entries.has(key) {
     edit entry_count = @entry_counts.get_or_insert(suspects[0].cause, 0)
@@ -115,12 +141,33 @@ pub fn DamageLog.add(edit self, is_direct: Bool, take suspects: List<Suspect>) {
     return
   }
 
-  earlier.times += 1
+  earlier.merge(suspects)
+}
+
+// Counts the same damage once more. Each suspect keeps the greater of its two needs.
+fn Damage.merge(edit self, suspects: [Suspect]) {
+  proved require suspects.size == @suspects.size
+  claim @is_direct == old @is_direct and @times == old @times + 1
+  claim @suspects.size == suspects.size and every at, before in old @suspects {
+    @suspects[at].cause == before.cause
+      and @suspects[at].need == max(before.need, suspects[at].need)
+  }
+
+  @times += 1
   for at, suspect in suspects {
-    edit merged = earlier.suspects[at]
+    edit merged = @suspects[at]
     merged.need = max(merged.need, suspect.need)
     if merged.blocks.size < sampled_blocks { merged.blocks.extend(suspect.blocks) }
   }
 }
 
-pub fn DamageLog.damage(self) -> List<Damage> { @entries.values() }
+pub fn DamageLog.damage(self) -> List<Damage> {
+  // Merging loses no need, and no count.
+  claim every each in @found {
+    any entry in result { covers(entry, each) }
+  }
+
+  claim result.sum(entry => entry.times) == @found.size
+
+  @entries.values()
+}

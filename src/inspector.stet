@@ -127,6 +127,11 @@ pub fn Inspector.check_all(edit self) {
 
 // All that has been found so far.
 pub fn Inspector.evidence(self) -> Evidence {
+  claim result.layout == @layout
+  claim every found in @log.found {
+    any entry in result.damage { evidence.covers(entry, found) }
+  }
+
   Evidence {
     layout: @layout,
     damage: @log.damage(),
