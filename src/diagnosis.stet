@@ -99,9 +99,9 @@ spec fn suspects(run: Evidence, target: Target) -> Bool {
 }
 
 fn priced(amounts: Map<Target, Amount>, profiles: Map<Site, List<Profile>>) -> Table {
-  claim every remedy in result.entries { amounts.get(remedy.target()) == remedy.amount }
+  claim every remedy in result.remedies() { amounts.get(remedy.target()) == remedy.amount }
   claim every target, _ in amounts {
-    any remedy in result.entries { remedy.target() == target }
+    any remedy in result.remedies() { remedy.target() == target }
   }
 
   var entries = amounts.map((target, amount) => {
@@ -116,7 +116,7 @@ fn priced(amounts: Map<Target, Amount>, profiles: Map<Site, List<Profile>>) -> T
   })
 
   entries.sort_by(remedy => (remedy.space, remedy.site))
-  Table { entries }
+  Table.of(entries)
 }
 
 // The space that a remedy would have taken at its peak in any one run, which can't be more than a

@@ -11,7 +11,20 @@ pub fn Remedy.target(self) -> Target { Target { site: @site, kind: @kind } }
 
 // When the budget is short, the remedies that come first are preferred. A site has at most one of
 // each kind.
-pub type Table { internal entries: List<Remedy> }
+pub type Table { entries: List<Remedy> }
+  claim have_own_targets(@entries)
+
+pub spec fn have_own_targets(remedies: [Remedy]) -> Bool {
+  every later, remedy in remedies {
+    every earlier in 0..later { remedies[earlier].target() != remedy.target() }
+  }
+}
+
+internal fn Table.of(take entries: List<Remedy>) -> Table {
+  proved require have_own_targets(entries)
+
+  Table { entries }
+}
 
 pub fn Table.empty() -> Table { Table { entries: [] } }
 
@@ -44,6 +57,8 @@ pub Table is Shown {
 pub fn Table.parse(text: Str) -> Table fails BadTable {
   var entries = List<Remedy>(), targets = Set<Target>()
   for index, line in text.lines() {
+    invariant have_own_targets(entries) and every entry in entries { targets.has(entry.target()) }
+
     (content, _) = line.cut('#')
     if content.is_blank() { continue }
     remedy = parse_remedy(content) else fail :malformed(index + 1)
