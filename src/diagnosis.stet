@@ -4,8 +4,8 @@ import ./arena { gap_size, max_capacity }
 import ./blame { Finding, Kind, Target, blame }
 import ./compare { Charge, attribute, target_of }
 import ./evidence { Amount, Evidence, Profile, Site }
-import ./frees { Frees }
-import ./remedies { Remedy, Table }
+import ./frees { Frees, at_most_all_largest, most_in_row }
+import ./remedies { Remedy, Table, have_own_targets }
 
 pub data Diagnosis {
   // The cheapest remedies come first, so that a short budget mends as many bugs as it can.
@@ -56,6 +56,11 @@ pub fn diagnose(runs: [Evidence]) -> Diagnosis {
   claim result.findings.size == attribute(runs).size
   claim every at, charge in attribute(runs) { is_finding_of(result.findings[at], charge, runs) }
 
+  // Its space is enough for every run, and isn't more than twice enough for one of them.
+  claim every remedy in result.table.remedies() {
+    is_priced(remedy, result.table.padding(remedy.site), runs.flat_map(run => run.profiles))
+  }
+
   var findings = List<Finding>(), unexplained = runs.sum(run => run.damage_count())
   for charge in attribute(runs) {
     invariant every finding in findings {
@@ -75,7 +80,8 @@ pub fn diagnose(runs: [Evidence]) -> Diagnosis {
     unexplained -= run.damage[charge.damage].times
   }
 
-  Diagnosis { table: priced(blame(findings), profiles_by_site(runs)), findings, unexplained }
+  profiles = runs.flat_map(run => run.profiles)
+  Diagnosis { table: priced(blame(findings), profiles), findings, unexplained }
 }
 
 spec fn is_finding_of(finding: Finding, charge: Charge, runs: [Evidence]) -> Bool {
@@ -98,30 +104,129 @@ spec fn suspects(run: Evidence, target: Target) -> Bool {
   }
 }
 
-fn priced(amounts: Map<Target, Amount>, profiles: Map<Site, List<Profile>>) -> Table {
+// The most that a delay takes at once, if nothing limits it and its site frees blocks of these
+// sizes.
+pub spec fn delay_takes(sizes: [u32], delay: Int, padding: Int) -> Int {
+  most_in_row(sizes, delay) + min(delay, sizes.size) * (padding + gap_size)
+}
+
+// Whether a run with this profile could have freed blocks of these sizes.
+pub spec fn could_free(profile: Profile, sizes: [u32]) -> Bool {
+  if profile.frees is some(frees) { return frees.summarizes(sizes) }
+  sizes.size <= profile.block_count and every size in sizes { size <= profile.largest }
+}
+
+// Whether a remedy's space is all that it would have taken in a run, or all that a heap can hold.
+pub spec fn is_enough(remedy: Remedy, padding: Int, profile: Profile) -> Bool {
+  opaque
+
+  match remedy.kind {
+    :pad => remedy.space >= min(remedy.amount * profile.most_live, max_capacity)
+    :delay => every sizes: List<u32> {
+      if could_free(profile, sizes) {
+        remedy.space >= min(delay_takes(sizes, remedy.amount, padding), max_capacity)
+      }
+    }
+  }
+}
+
+// Whether a run accounts for all of a remedy's space.
+spec fn is_justified(remedy: Remedy, padding: Int, profile: Profile) -> Bool {
+  opaque
+
+  if remedy.kind is :pad { return remedy.space <= remedy.amount * profile.most_live }
+  frees = profile.frees
+    else return remedy.space
+      <= min(remedy.amount, profile.block_count) * (profile.largest + padding + gap_size)
+
+  every sizes: List<u32> {
+    if frees.summarizes(sizes) {
+      remedy.space <= 2 * delay_takes(sizes, remedy.amount, padding)
+    }
+  }
+}
+
+pub spec fn is_priced(remedy: Remedy, padding: Int, profiles: [Profile]) -> Bool {
+  opaque
+
+  remedy.space <= max_capacity
+    and (every profile in profiles {
+      if profile.site == remedy.site { is_enough(remedy, padding, profile) }
+    })
+    and any profile in profiles {
+      profile.site == remedy.site and is_justified(remedy, padding, profile)
+    }
+}
+
+fn priced(amounts: Map<Target, Amount>, profiles: [Profile]) -> Table {
+  claim every remedy in result.remedies() {
+    is_priced(remedy, result.padding(remedy.site), profiles)
+  }
+
   claim every remedy in result.remedies() { amounts.get(remedy.target()) == remedy.amount }
   claim every target, _ in amounts {
     any remedy in result.remedies() { remedy.target() == target }
   }
 
-  var entries = amounts.map((target, amount) => {
-    in_each_run = profiles.get(target.site) else panic("a run profiles every site that it suspects")
-    padding = amounts.get(Target { site: target.site, kind: :pad }) else 0
-    Remedy {
-      site: target.site,
-      kind: target.kind,
-      amount,
-      space: space(target.kind, amount, padding, in_each_run),
+  by_site = profiles.group_by(profile => profile.site)
+  var entries = List<Remedy>()
+  for target, amount in amounts {
+    invariant have_own_targets(entries)
+      and every remedy in entries { not _rest.has(remedy.target()) }
+    invariant every remedy in entries {
+      amounts.get(remedy.target()) == remedy.amount
+        and is_priced(remedy, padding_for(remedy.site, amounts), profiles)
     }
-  })
+
+    invariant every other, _ in amounts {
+      _rest.has(other) or any remedy in entries { remedy.target() == other }
+    }
+
+    in_each_run = by_site.get(target.site) else panic("a run profiles every site that it suspects")
+    padding = padding_for(target.site, amounts)
+    remedy = remedy_of(target, amount, padding, in_each_run)
+    proof other_sites_are_ignored(remedy, padding, in_each_run, profiles)
+    entries.push(remedy)
+  }
 
   entries.sort_by(remedy => (remedy.space, remedy.site))
-  Table.of(entries)
+  table = Table.of(entries)
+  proof paddings_agree(table, amounts)
+  table
+}
+
+proof fn paddings_agree(table: Table, amounts: Map<Target, Amount>) {
+  require every remedy in table.remedies() { amounts.get(remedy.target()) == remedy.amount }
+  require every target, _ in amounts {
+    any remedy in table.remedies() { remedy.target() == target }
+  }
+
+  claim every site: Site { table.padding(site) == padding_for(site, amounts) }
+}
+
+fn padding_for(site: Site, amounts: Map<Target, Amount>) -> Size {
+  amounts.get(Target { site, kind: :pad }) else 0
+}
+
+proof fn other_sites_are_ignored(remedy: Remedy, padding: Int, own: [Profile], all: [Profile]) {
+  require own == all.filter(profile => profile.site == remedy.site)
+  require is_priced(remedy, padding, own)
+  claim is_priced(remedy, padding, all)
+}
+
+fn remedy_of(target: Target, amount: Amount, padding: Size, profiles: [Profile]) -> Remedy {
+  proved require profiles.size > 0 and every profile in profiles { profile.site == target.site }
+  claim result.target() == target
+    and result.amount == amount
+    and is_priced(result, padding, profiles)
+
+  Target { site, kind } = target
+  Remedy { site, kind, amount, space: space(kind, amount, padding, profiles) }
 }
 
 // The space that a remedy would have taken at its peak in any one run, which can't be more than a
 // heap holds.
-fn space(kind: Kind, amount: Amount, padding: Int, profiles: [Profile]) -> Size {
+fn space(kind: Kind, amount: Amount, padding: Size, profiles: [Profile]) -> Size {
   var most: i128 = 0
   for profile in profiles {
     bytes = match kind {
@@ -136,15 +241,18 @@ fn space(kind: Kind, amount: Amount, padding: Int, profiles: [Profile]) -> Size 
 }
 
 // A delay holds its site's last frees, each with its padding and its gap.
-fn held_bytes(delay: Amount, padding: Int, profile: Profile) -> i128 {
+fn held_bytes(delay: Amount, padding: Size, profile: Profile) -> i128 {
+  claim every sizes: List<u32> {
+    if could_free(profile, sizes) { result >= delay_takes(sizes, delay, padding) }
+  } by {
+    if profile.frees is none {
+      at_most_all_largest(sizes, delay, profile.block_count, profile.largest)
+    }
+  }
+
   // With no record of the frees, every block may have been freed, and been the largest.
   frees = profile.frees
     else Frees { count: profile.block_count, largest: profile.largest, scales: [] }
 
   frees.most_bytes(delay) + i128(min(delay, frees.count)) * (padding + gap_size)
-}
-
-// Each site's profiles, from the runs that used it.
-fn profiles_by_site(runs: [Evidence]) -> Map<Site, List<Profile>> {
-  runs.flat_map(run => run.profiles).group_by(profile => profile.site)
 }

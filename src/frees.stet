@@ -60,6 +60,9 @@ pub fn Frees.most_bytes(self, length: Size) -> i128 {
     within_twice(self, sizes, length, result)
   }
 
+  claim if @scales.is_empty() { result == min(length, @count) * @largest }
+  claim result <= min(length, @count) * @largest
+
   row = min(length, @count)
   if_all_largest = i128(row) * @largest
   for scale, peaks in @scales {
@@ -71,6 +74,20 @@ pub fn Frees.most_bytes(self, length: Size) -> i128 {
   }
 
   if_all_largest
+}
+
+// A row has no more bytes than if each of its frees had been the largest.
+pub proof fn at_most_all_largest(sizes: [u32], length: Int, count: Int, largest: u32) {
+  require length >= 0, sizes.size <= count, every size in sizes { size <= largest }
+  claim most_in_row(sizes, length) <= min(length, count) * largest
+
+  prove every at in 1..=sizes.size { row_bytes(sizes, at, 1) <= largest } by {
+    prove sizes[..at] == sizes[..at - 1] + [sizes[at - 1]]
+  }
+
+  row_with_most(sizes, sizes.size, 1, largest)
+  longer_rows(sizes, length, min(length, count))
+  all_largest(sizes, min(length, count))
 }
 
 // Collects a site's frees as they happen.

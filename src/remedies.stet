@@ -30,6 +30,11 @@ pub fn Table.empty() -> Table { Table { entries: [] } }
 
 pub fn Table.remedies(self) -> [Remedy] { @entries }
 
+// How many bytes the table adds to each of a site's blocks.
+pub spec fn Table.padding(self, site: Site) -> Int {
+  @entries.first_where(remedy => remedy.site == site and remedy.kind is :pad)?.amount else 0
+}
+
 // A line of a table's text isn't a remedy, or repeats an earlier line's site and kind.
 pub type BadTable = malformed(Int) | repeated(Int)
 
