@@ -150,11 +150,7 @@ pub fn MendHeap.read(self, address: Int, size: Size) -> [u8] fails Fault {
 
 // A write that runs off the end of the heap extends it, so that its length can be measured.
 pub fn MendHeap.write(edit self, address: Int, bytes: [u8]) fails Fault {
-  is_in_heap = first_address <= address <= @inspector.arena.memory.size
-    and @inspector.arena.extend_to(address + bytes.size)
-
-  if not is_in_heap { fail Fault { address, size: bytes.size } }
-  @inspector.arena.memory[address..address + bytes.size].copy_from(bytes)
+  if not @inspector.write(address, bytes) { fail Fault { address, size: bytes.size } }
 }
 
 // Reads a little-endian word, at any alignment.

@@ -63,8 +63,8 @@ type Pool { slot_count: Size = 0, vacant: List<u32> = [] }
 type Region { address: u32, slot_size: u32, first_slot: u32, slot_count: u32 }
 
 pub type Arena {
-  pub memory: List<u8> = [],
-  pub slots: List<Slot> = [],
+  pub readonly memory: List<u8> = [],
+  pub readonly slots: List<Slot> = [],
   pub readonly capacity: Capacity,
   key: u64,
   rng: random.Rng,
@@ -84,9 +84,7 @@ pub fn Arena.new(layout: u64, capacity: Capacity) -> Arena {
 
 fn Arena.pattern(self, index: u32) -> Pattern { Pattern(@key, index) }
 
-pub fn Arena.bytes(self, index: u32) -> edit [u8] {
-  @memory[@slots[index].address..@slots[index].end]
-}
+fn Arena.bytes(self, index: u32) -> edit [u8] { @memory[@slots[index].address..@slots[index].end] }
 
 pub fn Arena.pattern_start(self, index: u32) -> u32 {
   @slots[index].address + @slots[index].pattern_offset()
@@ -119,10 +117,10 @@ pub fn Arena.repair(edit self, index: u32) {
 }
 
 // Writes the pattern over all of a slot.
-pub inline fn Arena.wipe(edit self, index: u32) { @pattern(index).fill_all(edit @bytes(index)) }
+inline fn Arena.wipe(edit self, index: u32) { @pattern(index).fill_all(edit @bytes(index)) }
 
 // Sums a slot's block, in a way that differs by layout.
-pub fn Arena.checksum(self, index: u32) -> u32 {
+fn Arena.checksum(self, index: u32) -> u32 {
   var sum = @key
   for word in @bytes(index)[..@slots[index].size].chunks(8) {
     sum = ((sum ^ word.load_le64_padded()) *% 0x9e37_79b9_7f4a_7c15).rotate_left(32)
@@ -158,8 +156,44 @@ pub fn Arena.take_slot(edit self, owner: u32, size: Int) -> u32? {
   vacant.pop()
 }
 
+// Puts a block of zeros in a slot that `take_slot` returned.
+pub inline fn Arena.occupy(edit self, index: u32, size: Size, padding: Size, serial: u32) {
+  @bytes(index)[..size].fill(0)
+
+  edit slot = @slots[index]
+  slot.state = :live
+  slot.size = u32(size)
+  slot.is_padded = padding > 0
+  slot.serial = serial
+}
+
+pub inline fn Arena.note_free(edit self, index: u32, freed_at: u32) {
+  edit slot = @slots[index]
+  slot.was_freed = true
+  slot.freed_at = freed_at
+}
+
+// Keeps a block as it is, for the program to go on using.
+pub fn Arena.hold(edit self, index: u32) {
+  @slots[index].state = :held
+  _ = @update_checksum(index)
+}
+
+// Returns whether the slot's block has changed since its checksum was last updated.
+pub fn Arena.update_checksum(edit self, index: u32) -> Bool {
+  checksum = @checksum(index)
+  replace(edit @slots[index].checksum, checksum) != checksum
+}
+
+// Fills a block's slot with the pattern, and lets it be reused.
+pub inline fn Arena.vacate(edit self, index: u32) {
+  @slots[index].state = :freed
+  @wipe(index)
+  @return_slot(index)
+}
+
 // Puts a slot in its pool's list at a random place, which keeps the list shuffled.
-pub fn Arena.return_slot(edit self, index: u32) {
+fn Arena.return_slot(edit self, index: u32) {
   edit vacant = @pools[@slots[index].owner][@slots[index].class].vacant
   vacant.push(index)
   vacant.swap(@rng.below(vacant.size), vacant.size - 1)
@@ -177,9 +211,19 @@ pub fn Arena.slot_at(self, address: Int) -> u32? {
   region.first_slot + position
 }
 
+// Returns false if the bytes start outside the memory, or would take it past its capacity.
+pub fn Arena.write(edit self, address: Int, bytes: [u8]) -> Bool {
+  if not (first_address <= address <= @memory.size and @extend_to(address + bytes.size)) {
+    return false
+  }
+
+  @memory[address..address + bytes.size].copy_from(bytes)
+  true
+}
+
 // Makes sure that memory reaches to `end`, by adding a moat if it doesn't. Returns false if that
 // would exceed the capacity.
-pub fn Arena.extend_to(edit self, end: Int) -> Bool {
+fn Arena.extend_to(edit self, end: Int) -> Bool {
   if end <= @memory.size { return true }
   if end > @capacity - page_size { return false }
   @add_slot(end.round_up(page_size) - @memory.size)

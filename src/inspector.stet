@@ -29,7 +29,7 @@ type Tally {
 }
 
 pub type Inspector {
-  pub arena: Arena,
+  pub readonly arena: Arena,
   layout: u64,
   log: DamageLog = DamageLog(),
 
@@ -56,19 +56,13 @@ pub fn Inspector.strikes(self, owner: u32, kind: Kind) -> Size {
 pub fn Inspector.allocate(edit self, owner: u32, size: Size, padding: Size) -> u32? {
   index = try @arena.take_slot(owner, size + padding + gap_size)
   @check(index)
-  @arena.bytes(index)[..size].fill(0)
 
   edit tally = @tallies[owner]
-  edit slot = @arena.slots[index]
-  slot.state = :live
-  slot.size = u32(size)
-  slot.is_padded = padding > 0
-  slot.serial = u32.wrap(tally.profile.block_count)
-
+  @arena.occupy(index, size, padding, u32.wrap(tally.profile.block_count))
   tally.live += 1
   tally.profile.block_count += 1
   tally.profile.most_live = max(tally.profile.most_live, tally.live)
-  tally.profile.largest = max(tally.profile.largest, slot.size)
+  tally.profile.largest = max(tally.profile.largest, u32(size))
   index
 }
 
@@ -76,20 +70,15 @@ pub fn Inspector.allocate(edit self, owner: u32, size: Size, padding: Size) -> u
 pub fn Inspector.retire(edit self, index: u32) {
   @check(index)
 
-  edit slot = @arena.slots[index]
-  edit tally = @tallies[slot.owner]
+  edit tally = @tallies[@arena.slots[index].owner]
   tally.live -= 1
   tally.frees +%= 1
-  tally.free_log.add(slot.size)
-  slot.was_freed = true
-  slot.freed_at = tally.frees
+  tally.free_log.add(@arena.slots[index].size)
+  @arena.note_free(index, tally.frees)
 }
 
 // Keeps a retired block as it is, for the program to go on using.
-pub fn Inspector.hold(edit self, index: u32) {
-  @arena.slots[index].state = :held
-  @arena.slots[index].checksum = @arena.checksum(index)
-}
+pub fn Inspector.hold(edit self, index: u32) { @arena.hold(index) }
 
 // Fills a retired block with the pattern, and lets its slot be reused.
 pub fn Inspector.release(edit self, index: u32) {
@@ -98,13 +87,15 @@ pub fn Inspector.release(edit self, index: u32) {
     @check_held(index)
   }
 
-  edit slot = @arena.slots[index]
-  slot.state = :freed
+  slot = @arena.slots[index]
   earlier = replace(edit @tallies[slot.owner].recently_freed[slot.freed_at % second_look], index)
-
-  @arena.wipe(index)
-  @arena.return_slot(index)
+  @arena.vacate(index)
   if @arena.slots[earlier].state is :freed { @check(earlier) }
+}
+
+// Passes on the program's own write, which may land anywhere.
+pub fn Inspector.write(edit self, address: Int, bytes: [u8]) -> Bool {
+  @arena.write(address, bytes)
 }
 
 // How many more blocks its site has freed since a block in this slot was last freed.
@@ -153,8 +144,7 @@ fn Inspector.investigate(edit self, index: u32) {
 
 // The delay worked, so it needs no margin. One would double it each time that it was learned again.
 fn Inspector.check_held(edit self, index: u32) {
-  checksum = @arena.checksum(index)
-  if replace(edit @arena.slots[index].checksum, checksum) == checksum { return }
+  if not @arena.update_checksum(index) { return }
 
   @count_strike(index, :delay)
   @log.add(true, [@suspect(index, :held_write, @age(index) + 1)])
@@ -181,7 +171,7 @@ fn Inspector.trace(edit self, origin: u32) {
 
   // What the overrun wrote in a held block says nothing about that block's site.
   for victim in origin + 1..=index {
-    if @arena.slots[victim].state is :held { @hold(victim) }
+    if @arena.slots[victim].state is :held { _ = @arena.update_checksum(victim) }
   }
 
   @accuse(origin, damage)
