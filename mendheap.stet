@@ -3,7 +3,7 @@
 
 pub module
 
-import ./src/arena { first_address, gap_size, max_capacity }
+import ./src/arena { Arena, Slot, first_address, gap_size, is_distinct, max_capacity }
 import ./src/blame
 import ./src/budget { Budget }
 import ./src/diagnosis
@@ -79,6 +79,12 @@ pub unique type MendHeap {
   owners: Map<Site, u32> = Map(),
   treatments: List<Treatment> = [],
 }
+  // A site's queue has only its own held blocks, each once.
+  claim every owner, treatment in @treatments {
+    is_distinct(treatment.held.items()) and every index in treatment.held {
+      @inspector.arena.block(index) is some(block) and block.is_held and block.owner == owner
+    }
+  }
 
 // The remedies that the table has for one site, and the slots that its delay holds, oldest first.
 type Treatment { pad: Dose?, delay: Dose?, held: Deque<u32> = Deque() }
@@ -112,6 +118,30 @@ pub fn MendHeap.with_remedies(
 
 // Returns the address of a new block of zeros. It's a multiple of 16, and fits in 32 bits.
 pub fn MendHeap.allocate(edit self, size: Size, site: Site) -> Int fails OutOfMemory {
+  spec before = old @inspector.arena
+
+  // The block is new, and every other block is left as it was.
+  claim if succeeds {
+    any index: u32 {
+      before.block(index) is none
+        and @inspector.arena.block(index) is some(block)
+        and block.address == result
+        and @inspector.arena.holds_new(index, block.owner, size, block.padding)
+        and @inspector.arena.keeps_others(before, index)
+    }
+  } else {
+    @inspector.arena.keeps_all(before)
+  }
+
+  // It shares no byte with another block, or with that block's padding or gap.
+  claim if succeeds {
+    result % 16 == 0 and every index: u32 {
+      if before.block(index) is some(other) {
+        result + size + gap_size <= other.address or other.room_end() <= result
+      }
+    }
+  }
+
   owner = @owner_of(site)
   pad = @treatments[owner].pad
   padding = if pad is some(dose) and @budget.can_afford(dose.entry, dose.amount) {
@@ -130,6 +160,21 @@ pub fn MendHeap.allocate(edit self, size: Size, site: Site) -> Int fails OutOfMe
 
 // Frees a block. Freeing it a second time, or freeing address 0, does no harm.
 pub fn MendHeap.free(edit self, address: Int) fails NotABlock {
+  spec before = old @inspector.arena
+
+  // No other live block is touched, and a block keeps its bytes for as long as it's held.
+  claim every index: u32 {
+    if before.block(index) is some(block) and not block.is_held and block.address != address {
+      @inspector.arena.block(index) == block
+    }
+  }
+
+  claim every index: u32 {
+    if @inspector.arena.block(index) is not none {
+      before.block(index) is not none and @inspector.arena.contents(index) == before.contents(index)
+    }
+  }
+
   if address == 0 { return }
   index = @inspector.arena.slot_at(address) else fail NotABlock { address }
   match @inspector.arena.slots[index].state {
@@ -162,12 +207,15 @@ pub fn MendHeap.store32(edit self, address: Int, word: u32) fails Fault {
 
 // Checks the whole heap, and returns all the damage that has been found so far. The run can go on.
 pub fn MendHeap.evidence(edit self) -> Evidence {
+  claim @inspector.arena.keeps_all(old @inspector.arena)
+
   @inspector.check_all()
   @inspector.evidence()
 }
 
 // Checks the whole heap, and says what has become of each remedy so far. The run can go on.
 pub fn MendHeap.report(edit self) -> Report {
+  claim @inspector.arena.keeps_all(old @inspector.arena)
   claim result.peak_space <= result.budget and result.budget == old @budget.limit
   claim every account in old @budget.accounts {
     if not account.is_admitted or account.skipped > 0 { result.left_out().has(account.remedy) }
@@ -196,40 +244,45 @@ fn MendHeap.dose(self, site: Site, kind: Kind) -> Dose? {
 }
 
 fn MendHeap.free_live(edit self, index: u32) {
-  owner = @inspector.arena.slots[index].owner
-  if @inspector.arena.slots[index].is_padded and @treatments[owner].pad is some(pad) {
-    @budget.refund(pad.entry, pad.amount)
-  }
+  proved require @inspector.arena.block(index) is some(block) and not block.is_held
 
-  if @treatments[owner].delay is some(delay) {
-    @free_later(index, owner, delay)
+  slot = @inspector.arena.slots[index]
+  (pad, delay) = (@treatments[slot.owner].pad, @treatments[slot.owner].delay)
+  if delay is some(dose) { @release_due(slot.owner, dose) }
+  if slot.is_padded and pad is some(dose) { @budget.refund(dose.entry, dose.amount) }
+
+  @inspector.retire(index)
+  if delay is some(dose) and @budget.spend(dose.entry, held_space(slot, pad)) {
+    @inspector.hold(index)
+    @treatments[slot.owner].held.push_back(index)
   } else {
-    @inspector.retire(index)
     @inspector.release(index)
   }
 }
 
-// Releases the blocks whose delay ends with this free, and then holds this one if there's room.
-fn MendHeap.free_later(edit self, index: u32, owner: u32, delay: Dose) {
+// Releases the blocks whose delay ends with their site's next free.
+fn MendHeap.release_due(edit self, owner: u32, delay: Dose) {
+  claim has_only_released(old @inspector.arena, @inspector.arena)
+
   while @treatments[owner].held.first() is some(oldest)
       and @inspector.age(oldest) + 1 >= delay.amount {
+    invariant has_only_released(old @inspector.arena, @inspector.arena)
+
     @treatments[owner].held.pop_front()
-    @budget.refund(delay.entry, @held_space(oldest))
+    @budget.refund(delay.entry, held_space(@inspector.arena.slots[oldest], @treatments[owner].pad))
     @inspector.release(oldest)
   }
+}
 
-  @inspector.retire(index)
-  if @budget.spend(delay.entry, @held_space(index)) {
-    @inspector.hold(index)
-    @treatments[owner].held.push_back(index)
-  } else {
-    @inspector.release(index)
+spec fn has_only_released(before: Arena, after: Arena) -> Bool {
+  every index: u32 {
+    (after.block(index) == before.block(index) and after.contents(index) == before.contents(index))
+      or (before.block(index) is some(block) and block.is_held and after.block(index) is none)
   }
 }
 
 // What it costs to hold a block. That includes its gap, so that even an empty block counts.
-fn MendHeap.held_space(self, index: u32) -> Size {
-  slot = @inspector.arena.slots[index]
-  padding = if slot.is_padded and @treatments[slot.owner].pad is some(pad) { pad.amount } else { 0 }
+fn held_space(slot: Slot, pad: Dose?) -> Size {
+  padding = if slot.is_padded and pad is some(dose) { dose.amount } else { 0 }
   padding + slot.size + gap_size
 }

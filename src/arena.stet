@@ -40,6 +40,7 @@ pub data Slot {
   size: u32 = 0,
   serial: u32 = 0,
   is_padded: Bool = false,
+  padding: ProofOnly<Size> = proof_only(0),
 
   // When a block here was last freed, by its site's count of frees.
   was_freed: Bool = false,
@@ -59,6 +60,31 @@ fn Slot.pattern_offset(self) -> u32 {
   if @has_block() { @size } else { 0 }
 }
 
+// A block that's live or held, as claims see it.
+pub spec data Block {
+  address: Int,
+  size: Int,
+  padding: Int,
+  owner: Int,
+  is_held: Bool,
+  freed_at: Int,
+}
+
+pub spec fn Slot.block(self) -> Block? {
+  if @state is not (:live | :held) { return none }
+  Block {
+    address: @address,
+    size: @size,
+    padding: @padding,
+    owner: @owner,
+    is_held: @state is :held,
+    freed_at: @freed_at,
+  }
+}
+
+// Where a block's padding and the gap after that end.
+pub spec fn Block.room_end(self) -> Int { @address + @size + @padding + gap_size }
+
 type Pool { slot_count: Size = 0, vacant: List<u32> = [] }
 type Region { address: u32, slot_size: u32, first_slot: u32, slot_count: u32 }
 
@@ -73,8 +99,101 @@ pub type Arena {
   pools: List<List<Pool>> = [],
   region_of_page: List<Region> = [],
 }
+  // A slot has room for its block, its padding and its gap, and shares no byte with another.
+  claim every slot in @slots {
+    slot.address + slot.size + slot.padding + gap_size <= slot.end <= @memory.size
+      and slot.end - slot.address >= class_size(slot.class)
+      and slot.is_padded == (slot.padding > 0)
+  }
+
+  claim @memory.size % 16 == 0 and every slot in @slots { slot.address % 16 == 0 }
+  claim every later, slot in @slots {
+    every earlier in 0..later { @slots[earlier].end <= slot.address }
+  }
+
+  // A pool lists only its own slots, each once, and none that has a block.
+  claim every owner, by_class in @pools {
+    every class, pool in by_class {
+      is_distinct(pool.vacant) and every index in pool.vacant {
+        @slots.get(index) is some(slot)
+          and slot.owner == owner
+          and slot.class == class
+          and slot.block() is none
+      }
+    }
+  }
+
+  claim every region in @region_of_page { region.is_in(@slots) }
+
+pub spec fn is_distinct(indexes: [u32]) -> Bool {
+  every later, index in indexes {
+    every earlier in 0..later { indexes[earlier] != index }
+  }
+}
+
+spec fn Region.is_in(self, slots: [Slot]) -> Bool {
+  @first_slot + @slot_count <= slots.size
+    and every index in @first_slot..@first_slot + @slot_count {
+      slots[index].address == @address + (index - @first_slot) * @slot_size
+    }
+}
+
+pub spec fn Arena.block(self, index: Int) -> Block? { (try @slots.get(index)).block() }
+
+// The bytes of a slot's block, if it has one.
+pub spec fn Arena.contents(self, index: Int) -> [u8] {
+  block = @block(index) else return []
+  @memory[block.address..block.address + block.size]
+}
+
+// Whether each slot has the block that it had before, with the same bytes, or has none as before.
+pub spec fn Arena.keeps_all(self, before: Arena) -> Bool { @keeps_others(before, -1) }
+
+pub spec fn Arena.keeps_others(self, before: Arena, changed: Int) -> Bool {
+  every index: u32 {
+    index == changed
+      or (@block(index) == before.block(index) and @contents(index) == before.contents(index))
+  }
+}
+
+// Whether a slot has a live block of zeros, as it was asked for.
+pub spec fn Arena.holds_new(self, index: Int, owner: Int, size: Int, padding: Int) -> Bool {
+  @block(index) is some(block)
+    and block.owner == owner
+    and block.size == size
+    and block.padding == padding
+    and not block.is_held
+    and every byte in @contents(index) { byte == 0 }
+}
+
+// Whether a slot is ready for an owner's block, and nobody else can be given it.
+pub spec fn Arena.is_taken(self, index: u32, owner: u32, size: Int) -> Bool {
+  @slots.get(index) is some(slot)
+    and slot.block() is none
+    and slot.owner == owner
+    and slot.end - slot.address >= size
+    and not @is_listed(index)
+}
+
+spec fn Arena.is_listed(self, index: u32) -> Bool {
+  any by_class in @pools {
+    any pool in by_class { pool.vacant.has(index) }
+  }
+}
+
+// Whether all that has changed is patterns and checksums.
+pub spec fn Arena.is_repair_of(self, before: Arena) -> Bool {
+  @keeps_all(before)
+    and @pools == before.pools
+    and @slots.size == before.slots.size
+    and every index, slot in @slots {
+      identical(slot, Slot { ..before.slots[index], checksum: slot.checksum })
+    }
+}
 
 pub fn Arena.new(layout: u64, capacity: Capacity) -> Arena {
+  claim every index: u32 { result.block(index) is none }
+
   var rng = random.new(layout)
   key = rng.next()
   var arena = Arena { capacity, key, rng }
@@ -113,6 +232,8 @@ pub fn Arena.damage(self, index: u32) -> Span? {
 
 // Writes the pattern over all of a slot but the block that's in use there.
 pub fn Arena.repair(edit self, index: u32) {
+  claim @is_repair_of(old self)
+
   @pattern(index).fill(edit @bytes(index), @slots[index].pattern_offset())
 }
 
@@ -133,6 +254,8 @@ fn Arena.checksum(self, index: u32) -> u32 {
 // is no room for one. Owners are numbered from 0.
 pub fn Arena.take_slot(edit self, owner: u32, size: Int) -> u32? {
   require size > 0
+  claim @keeps_all(old self)
+  claim if result is some(index) { @is_taken(index, owner, size) }
 
   if size > @capacity { return none }
   (class, slot_size) = size_class(size)
@@ -158,16 +281,25 @@ pub fn Arena.take_slot(edit self, owner: u32, size: Int) -> u32? {
 
 // Puts a block of zeros in a slot that `take_slot` returned.
 pub inline fn Arena.occupy(edit self, index: u32, size: Size, padding: Size, serial: u32) {
+  proved require index < @slots.size
+    and @is_taken(index, @slots[index].owner, size + padding + gap_size)
+  claim @keeps_others(old self, index)
+    and @holds_new(index, (old @slots)[index].owner, size, padding)
+
   @bytes(index)[..size].fill(0)
 
   edit slot = @slots[index]
   slot.state = :live
   slot.size = u32(size)
   slot.is_padded = padding > 0
+  slot.padding = proof_only(padding)
   slot.serial = serial
 }
 
 pub inline fn Arena.note_free(edit self, index: u32, freed_at: u32) {
+  claim @keeps_others(old self, index) and @contents(index) == (old self).contents(index)
+  claim @block(index) == (old self).block(index).map(block => Block { ..block, freed_at })
+
   edit slot = @slots[index]
   slot.was_freed = true
   slot.freed_at = freed_at
@@ -175,18 +307,27 @@ pub inline fn Arena.note_free(edit self, index: u32, freed_at: u32) {
 
 // Keeps a block as it is, for the program to go on using.
 pub fn Arena.hold(edit self, index: u32) {
+  proved require @block(index) is not none
+  claim @keeps_others(old self, index) and @contents(index) == (old self).contents(index)
+  claim @block(index) == (old self).block(index).map(block => Block { ..block, is_held: true })
+
   @slots[index].state = :held
   _ = @update_checksum(index)
 }
 
 // Returns whether the slot's block has changed since its checksum was last updated.
 pub fn Arena.update_checksum(edit self, index: u32) -> Bool {
+  claim @is_repair_of(old self)
+
   checksum = @checksum(index)
   replace(edit @slots[index].checksum, checksum) != checksum
 }
 
 // Fills a block's slot with the pattern, and lets it be reused.
 pub inline fn Arena.vacate(edit self, index: u32) {
+  proved require @block(index) is not none
+  claim @keeps_others(old self, index) and @block(index) is none
+
   @slots[index].state = :freed
   @wipe(index)
   @return_slot(index)
@@ -194,6 +335,8 @@ pub inline fn Arena.vacate(edit self, index: u32) {
 
 // Puts a slot in its pool's list at a random place, which keeps the list shuffled.
 fn Arena.return_slot(edit self, index: u32) {
+  proved require @block(index) is none and not @is_listed(index)
+
   edit vacant = @pools[@slots[index].owner][@slots[index].class].vacant
   vacant.push(index)
   vacant.swap(@rng.below(vacant.size), vacant.size - 1)
@@ -201,6 +344,8 @@ fn Arena.return_slot(edit self, index: u32) {
 
 // Finds the slot that starts at an address. A moat is never found.
 pub fn Arena.slot_at(self, address: Int) -> u32? {
+  claim if result is some(index) { index < @slots.size and @slots[index].address == address }
+
   if address < 0 { return none }
   @memory.prefetch(address - 8)
   @memory.prefetch(address + 56)
@@ -213,6 +358,12 @@ pub fn Arena.slot_at(self, address: Int) -> u32? {
 
 // Returns false if the bytes start outside the memory, or would take it past its capacity.
 pub fn Arena.write(edit self, address: Int, bytes: [u8]) -> Bool {
+  claim every index: u32 { @block(index) == (old self).block(index) }
+  claim if result { @memory[address..address + bytes.size] == bytes }
+  claim every at, byte in old @memory {
+    (result and address <= at < address + bytes.size) or @memory[at] == byte
+  }
+
   if not (first_address <= address <= @memory.size and @extend_to(address + bytes.size)) {
     return false
   }
@@ -233,6 +384,8 @@ fn Arena.extend_to(edit self, end: Int) -> Bool {
 // Adds a region to a pool. Near the capacity it adds a smaller one, or none.
 fn Arena.grow_pool(edit self, owner: u32, class: u8, slot_size: Int) {
   require slot_size > 0
+  proved require slot_size >= gap_size and slot_size % 16 == 0 and slot_size == class_size(class)
+  claim @keeps_all(old self)
 
   least = max(@pools[owner][class].slot_count / 4, (4096 / slot_size).clamp(2, 16))
   wanted = least + @rng.below(least / 2)
@@ -257,7 +410,15 @@ fn Arena.grow_pool(edit self, owner: u32, class: u8, slot_size: Int) {
   }
 
   @pools[owner][class].slot_count += slot_count
-  for _ in 0..slot_count {
+  for added in 0..slot_count {
+    invariant @slots.size == region.first_slot + added
+    invariant @memory.size == region.address + added * slot_size
+    invariant every index in region.first_slot..@slots.size {
+      @slots[index].address == region.address + (index - region.first_slot) * slot_size
+    }
+
+    invariant @keeps_all(old self)
+
     index = u32(@slots.size)
     @add_slot(slot_size)
     @slots[index].owner = owner
@@ -271,6 +432,9 @@ fn Arena.grow_pool(edit self, owner: u32, class: u8, slot_size: Int) {
 }
 
 fn Arena.add_slot(edit self, size: Int) {
+  proved require size >= gap_size and size % 16 == 0
+  claim @keeps_all(old self)
+
   index = u32(@slots.size)
   @slots.push(Slot { address: u32(@memory.size), end: u32(@memory.size + size) })
   @memory.grow_by(size, 0)
@@ -281,8 +445,13 @@ fn Arena.add_slot(edit self, size: Int) {
 // then by four steps to each doubling.
 fn size_class(size: Int) -> (u8, Int) {
   require 0 < size <= max_capacity
+  claim result.1 == class_size(result.0) and result.1 >= max(size, gap_size) and result.1 % 16 == 0
 
   shift = max(u64(size - 1).bit_width() - 3, 4)
   steps = ((size - 1) >> shift) + 1
   (u8(4 * (shift - 4) + steps), steps << shift)
+}
+
+spec fn class_size(class: Int) -> Int {
+  if class <= 8 { 16 * class } else { (5 + (class - 9) % 4) << (5 + (class - 9) / 4) }
 }

@@ -3,7 +3,7 @@
 // Damage is traced from its first byte to its last, logged with its suspects, and then repaired, so
 // that it's only counted once. The blocks that an overrun merely ran over aren't suspected.
 
-import ./arena { Arena, Capacity, Span, gap_size }
+import ./arena { Arena, Block, Capacity, Span, gap_size }
 import ./blame { Kind }
 import ./evidence { Amount, Cause, DamageLog, Evidence, Profile, Sign, Site, Suspect }
 import ./frees { FreeLog }
@@ -54,6 +54,14 @@ pub fn Inspector.strikes(self, owner: u32, kind: Kind) -> Size {
 // Returns the slot of a new block of zeros, or none if there's no room. Its padding holds the
 // pattern, as part of a longer gap, so an overrun that the padding absorbs is still seen.
 pub fn Inspector.allocate(edit self, owner: u32, size: Size, padding: Size) -> u32? {
+  claim if result is some(index) {
+    (old @arena).block(index) is none
+      and @arena.keeps_others(old @arena, index)
+      and @arena.holds_new(index, owner, size, padding)
+  } else {
+    @arena.keeps_all(old @arena)
+  }
+
   index = try @arena.take_slot(owner, size + padding + gap_size)
   @check(index)
 
@@ -68,6 +76,11 @@ pub fn Inspector.allocate(edit self, owner: u32, size: Size, padding: Size) -> u
 
 // Notes that the program has freed a live block, which then has to be held or released.
 pub fn Inspector.retire(edit self, index: u32) {
+  claim @arena.keeps_others(old @arena, index)
+  claim @arena.contents(index) == (old @arena).contents(index)
+  claim @arena.block(index) == (old @arena).block(index)
+    .map(block => Block { ..block, freed_at: @tallies[block.owner].frees })
+
   @check(index)
 
   edit tally = @tallies[@arena.slots[index].owner]
@@ -78,10 +91,17 @@ pub fn Inspector.retire(edit self, index: u32) {
 }
 
 // Keeps a retired block as it is, for the program to go on using.
-pub fn Inspector.hold(edit self, index: u32) { @arena.hold(index) }
+pub fn Inspector.hold(edit self, index: u32) {
+  proved require @arena.block(index) is not none
+
+  @arena.hold(index)
+}
 
 // Fills a retired block with the pattern, and lets its slot be reused.
 pub fn Inspector.release(edit self, index: u32) {
+  proved require @arena.block(index) is not none
+  claim @arena.keeps_others(old @arena, index) and @arena.block(index) is none
+
   if @arena.slots[index].state is :held {
     @check(index)
     @check_held(index)
@@ -110,7 +130,11 @@ pub fn Inspector.log_second_free(edit self, index: u32) {
 }
 
 pub fn Inspector.check_all(edit self) {
+  claim @arena.is_repair_of(old @arena)
+
   for index in 0..u32(@arena.slots.size) {
+    invariant @arena.is_repair_of(old @arena)
+
     @trace(index)
     if @arena.slots[index].state is :held { @check_held(index) }
   }
@@ -133,17 +157,27 @@ pub fn Inspector.evidence(self) -> Evidence {
 // Checks a slot that's about to change hands. That includes the end of the slot before it, since an
 // overrun from there may have stopped inside this slot's block, where there's no pattern.
 inline fn Inspector.check(edit self, index: u32) {
+  claim @arena.is_repair_of(old @arena)
+
   if not @arena.is_intact(index) or @arena.is_entered(index) { @investigate(index) }
 }
 
 fn Inspector.investigate(edit self, index: u32) {
+  claim @arena.is_repair_of(old @arena)
+
   var origin = index
   while @arena.is_entered(origin) { origin -= 1 }
-  for damaged in origin..=index { @trace(damaged) }
+  for damaged in origin..=index {
+    invariant @arena.is_repair_of(old @arena)
+
+    @trace(damaged)
+  }
 }
 
 // The delay worked, so it needs no margin. One would double it each time that it was learned again.
 fn Inspector.check_held(edit self, index: u32) {
+  claim @arena.is_repair_of(old @arena)
+
   if not @arena.update_checksum(index) { return }
 
   @count_strike(index, :delay)
@@ -152,9 +186,13 @@ fn Inspector.check_held(edit self, index: u32) {
 
 // Logs and repairs any damage that starts in this slot, following it into the slots after it.
 fn Inspector.trace(edit self, origin: u32) {
+  claim @arena.is_repair_of(old @arena)
+
   var damage = @arena.damage(origin) else return
   var index = origin
   loop {
+    invariant @arena.is_repair_of(old @arena)
+
     runs_on = @arena.is_breached(index) and index < @arena.slots.size - 1
     @arena.repair(index)
     if not runs_on { break }
@@ -171,6 +209,8 @@ fn Inspector.trace(edit self, origin: u32) {
 
   // What the overrun wrote in a held block says nothing about that block's site.
   for victim in origin + 1..=index {
+    invariant @arena.is_repair_of(old @arena)
+
     if @arena.slots[victim].state is :held { _ = @arena.update_checksum(victim) }
   }
 

@@ -27,6 +27,7 @@ pub inline fn Pattern.fill_all(self, edit slot: [u8]) {
 // Writes the pattern over slot[from..].
 pub fn Pattern.fill(self, edit slot: [u8], from: Size) {
   require from < slot.size
+  claim slot[..from] == (old slot)[..from]
 
   first = from & ~7
   kept = low_bytes(from & 7)
