@@ -3,14 +3,17 @@
 
 pub module
 
-import ./src/arena { Arena, Slot, first_address, gap_size, is_distinct, max_capacity }
+import ./src/arena { Arena, Block, Slot, first_address, gap_size, is_distinct, max_capacity }
 import ./src/blame
 import ./src/budget { Budget }
+import ./src/census { counts_nothing, one_block_changes, total }
 import ./src/diagnosis
 import ./src/evidence
 import ./src/inspector { Inspector }
 import ./src/remedies
 import ./src/report
+
+part src/proofs/heap
 
 // Names a call that allocates. It can be any number that's the same in every run, such as a return
 // address.
@@ -79,6 +82,34 @@ pub unique type MendHeap {
   owners: Map<Site, u32> = Map(),
   treatments: List<Treatment> = [],
 }
+  // Remedies never take more space than the budget, counting the blocks that are really there.
+  claim total(@inspector.arena, :remedy_space) == @budget.taken
+
+  // Each remedy is charged for exactly the blocks that have it.
+  claim every entry, account in @budget.accounts {
+    @entries.get(account.remedy.target()) == entry
+      and account.space
+        == space_of(account.remedy.kind, @owners.get(account.remedy.site), @inspector.arena)
+  }
+
+  // A block has no remedy but what the table gives its own site.
+  claim every index: u32 {
+    if @inspector.arena.block(index) is some(block) {
+      @treatments.get(block.owner) is some(treatment) and treatment.allows(block, @budget)
+    }
+  }
+
+  claim @treatments.size == @inspector.owner_count() and every owner, treatment in @treatments {
+    @inspector.history(owner) is some(history)
+      and @owners.get(history.site) is some(number)
+      and number == owner
+      and is_dose(treatment.pad, Target { site: history.site, kind: :pad }, @entries, @budget)
+      and is_dose(treatment.delay, Target { site: history.site, kind: :delay }, @entries, @budget)
+  }
+
+  claim every site, owner in @owners { @inspector.history(owner)?.site == site }
+  claim every target, entry in @entries { @budget.accounts.get(entry)?.remedy.target() == target }
+
   // A site's queue has only its own held blocks, each once.
   claim every owner, treatment in @treatments {
     is_distinct(treatment.held.items()) and every index in treatment.held {
@@ -109,11 +140,9 @@ pub fn MendHeap.with_remedies(
 
   var entries = Map<Target, Size>()
   for entry, remedy in table.remedies() { entries[remedy.target()] = entry }
-  MendHeap {
-    inspector: Inspector(layout, capacity),
-    budget: Budget(budget, table.remedies()),
-    entries,
-  }
+  inspector = Inspector(layout, capacity)
+  proof counts_nothing(inspector.arena, :remedy_space)
+  MendHeap { inspector, budget: Budget(budget, table.remedies()), entries }
 }
 
 // Returns the address of a new block of zeros. It's a multiple of 16, and fits in 32 bits.
@@ -150,8 +179,12 @@ pub fn MendHeap.allocate(edit self, size: Size, site: Site) -> Int fails OutOfMe
     0
   }
 
-  index = @inspector.allocate(owner, size, padding)
-    else fail OutOfMemory { size, capacity: @inspector.arena.capacity }
+  index = @inspector.allocate(owner, size, padding) else {
+    proof one_block_changes(before, @inspector.arena, -1)
+    fail OutOfMemory { size, capacity: @inspector.arena.capacity }
+  }
+
+  proof one_block_changes(before, @inspector.arena, index)
 
   // The budget only hears of the block once it exists. It counts one that it couldn't afford.
   if pad is some(dose) { _ = @budget.spend(dose.entry, dose.amount) }
@@ -180,7 +213,10 @@ pub fn MendHeap.free(edit self, address: Int) fails NotABlock {
   match @inspector.arena.slots[index].state {
     :unused => fail NotABlock { address }
     :live => @free_live(index)
-    :held | :freed => @inspector.log_second_free(index)
+    :held | :freed => {
+      @inspector.log_second_free(index)
+      proof one_block_changes(old @inspector.arena, @inspector.arena, -1)
+    }
   }
 }
 
@@ -195,7 +231,9 @@ pub fn MendHeap.read(self, address: Int, size: Size) -> [u8] fails Fault {
 
 // A write that runs off the end of the heap extends it, so that its length can be measured.
 pub fn MendHeap.write(edit self, address: Int, bytes: [u8]) fails Fault {
-  if not @inspector.write(address, bytes) { fail Fault { address, size: bytes.size } }
+  is_in_heap = @inspector.write(address, bytes)
+  proof one_block_changes(old @inspector.arena, @inspector.arena, -1)
+  if not is_in_heap { fail Fault { address, size: bytes.size } }
 }
 
 // Reads a little-endian word, at any alignment.
@@ -210,6 +248,7 @@ pub fn MendHeap.evidence(edit self) -> Evidence {
   claim @inspector.arena.keeps_all(old @inspector.arena)
 
   @inspector.check_all()
+  proof one_block_changes(old @inspector.arena, @inspector.arena, -1)
   @inspector.evidence()
 }
 
@@ -222,6 +261,7 @@ pub fn MendHeap.report(edit self) -> Report {
   }
 
   @inspector.check_all()
+  proof one_block_changes(old @inspector.arena, @inspector.arena, -1)
   strikes = @budget.accounts.map(account => {
     owner = @owners.get(account.remedy.site) else return 0
     @inspector.strikes(owner, account.remedy.kind)
@@ -232,9 +272,12 @@ pub fn MendHeap.report(edit self) -> Report {
 
 fn MendHeap.owner_of(edit self, site: Site) -> u32 {
   if @owners.get(site) is some(owner) { return owner }
+  treatment = Treatment { pad: @dose(site, :pad), delay: @dose(site, :delay) }
   owner = @inspector.add_site(site)
+  proof counts_nothing(@inspector.arena, :padding_of(owner))
+  proof counts_nothing(@inspector.arena, :held_by(owner))
   @owners[site] = owner
-  @treatments.push(Treatment { pad: @dose(site, :pad), delay: @dose(site, :delay) })
+  @treatments.push(treatment)
   owner
 }
 
@@ -249,6 +292,7 @@ fn MendHeap.free_live(edit self, index: u32) {
   slot = @inspector.arena.slots[index]
   (pad, delay) = (@treatments[slot.owner].pad, @treatments[slot.owner].delay)
   if delay is some(dose) { @release_due(slot.owner, dose) }
+  spec before = @inspector.arena
   if slot.is_padded and pad is some(dose) { @budget.refund(dose.entry, dose.amount) }
 
   @inspector.retire(index)
@@ -258,19 +302,25 @@ fn MendHeap.free_live(edit self, index: u32) {
   } else {
     @inspector.release(index)
   }
+
+  proof one_block_changes(before, @inspector.arena, index)
 }
 
 // Releases the blocks whose delay ends with their site's next free.
 fn MendHeap.release_due(edit self, owner: u32, delay: Dose) {
+  proved require @treatments.get(owner)?.delay == delay
   claim has_only_released(old @inspector.arena, @inspector.arena)
 
   while @treatments[owner].held.first() is some(oldest)
       and @inspector.age(oldest) + 1 >= delay.amount {
     invariant has_only_released(old @inspector.arena, @inspector.arena)
 
+    prove @inspector.arena.block(oldest) is some(block) and block.is_held and block.owner == owner
     @treatments[owner].held.pop_front()
     @budget.refund(delay.entry, held_space(@inspector.arena.slots[oldest], @treatments[owner].pad))
+    spec before = @inspector.arena
     @inspector.release(oldest)
+    proof one_block_changes(before, @inspector.arena, oldest)
   }
 }
 

@@ -35,7 +35,9 @@ pub type Budget {
 
   // The most space that the remedies have taken at once.
   pub readonly peak: Size = 0,
-  taken: Size = 0,
+
+  // The space that they're taking now.
+  pub readonly taken: Size = 0,
   spare: Size,
 }
   // Remedies never exceed the budget.
@@ -56,6 +58,7 @@ pub type Budget {
 
 pub fn Budget.new(limit: Size, remedies: [Remedy]) -> Budget {
   claim result.limit == limit and result.accounts.size == remedies.size
+  claim every account in result.accounts { account.space == 0 and account.skipped == 0 }
 
   // Every remedy is accounted for, and is only left out if there's no room for it.
   claim every at, account in result.accounts {
@@ -94,6 +97,9 @@ pub fn Budget.spend(edit self, entry: Size, bytes: Size) -> Bool {
     @accounts[entry].skipped == before.skipped + 1 and @accounts[entry].space == before.space
   }
 
+  claim @taken == old @taken + if result { bytes } else { 0 }
+  claim every other, account in old @accounts { other == entry or @accounts[other] == account }
+
   if not @can_afford(entry, bytes) {
     @accounts[entry].skipped += 1
     return false
@@ -112,6 +118,8 @@ pub fn Budget.spend(edit self, entry: Size, bytes: Size) -> Bool {
 pub fn Budget.refund(edit self, entry: Size, bytes: Size) {
   require entry < @accounts.size and bytes <= @accounts[entry].space
   claim @accounts[entry].space == old @accounts[entry].space - bytes
+  claim @taken == old @taken - bytes
+  claim every other, account in old @accounts { other == entry or @accounts[other] == account }
 
   edit account = @accounts[entry]
   @spare += account.claimed(account.space) - account.claimed(account.space - bytes)

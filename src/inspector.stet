@@ -37,6 +37,33 @@ pub type Inspector {
   tallies: List<Tally> = [],
 }
 
+// How a site has used the heap, as claims see it. `freed` has the size of each block that it freed.
+pub spec data History { site: Site, live: Int, most_live: Int, freed: List<u32> }
+
+pub spec fn Inspector.history(self, owner: Int) -> History? {
+  tally = try @tallies.get(owner)
+  History {
+    site: tally.profile.site,
+    live: tally.live,
+    most_live: tally.profile.most_live,
+    freed: tally.free_log.sizes,
+  }
+}
+
+pub spec fn Inspector.owner_count(self) -> Int { @tallies.size }
+
+// Whether every site but one has the history that it had before.
+pub spec fn Inspector.keeps_histories(self, before: Inspector, changed: Int) -> Bool {
+  @owner_count() == before.owner_count() and every owner in 0..@owner_count() {
+    owner == changed or @history(owner) == before.history(owner)
+  }
+}
+
+// Whether all that has happened is that damage was logged and repaired.
+pub spec fn Inspector.has_only_looked(self, before: Inspector) -> Bool {
+  @arena.is_repair_of(before.arena) and @keeps_histories(before, -1)
+}
+
 pub fn Inspector.new(layout: u64, capacity: Capacity) -> Inspector {
   Inspector { arena: Arena(layout, capacity), layout }
 }
@@ -62,6 +89,13 @@ pub fn Inspector.allocate(edit self, owner: u32, size: Size, padding: Size) -> u
     @arena.keeps_all(old @arena)
   }
 
+  claim @keeps_histories(old self, owner)
+  claim @history(owner) == (old self).history(owner).map(before => if result is none {
+    before
+  } else {
+    History { ..before, live: before.live + 1, most_live: max(before.most_live, before.live + 1) }
+  })
+
   index = try @arena.take_slot(owner, size + padding + gap_size)
   @check(index)
 
@@ -76,6 +110,12 @@ pub fn Inspector.allocate(edit self, owner: u32, size: Size, padding: Size) -> u
 
 // Notes that the program has freed a live block, which then has to be held or released.
 pub fn Inspector.retire(edit self, index: u32) {
+  proved require @arena.block(index) is not none
+  spec slot = (old @arena).slots[index]
+  claim @keeps_histories(old self, slot.owner)
+  claim @history(slot.owner) == (old self).history(slot.owner)
+    .map(before => History { ..before, live: before.live - 1, freed: before.freed + [slot.size] })
+
   claim @arena.keeps_others(old @arena, index)
   claim @arena.contents(index) == (old @arena).contents(index)
   claim @arena.block(index) == (old @arena).block(index)
@@ -101,6 +141,7 @@ pub fn Inspector.hold(edit self, index: u32) {
 pub fn Inspector.release(edit self, index: u32) {
   proved require @arena.block(index) is not none
   claim @arena.keeps_others(old @arena, index) and @arena.block(index) is none
+  claim @keeps_histories(old self, -1)
 
   if @arena.slots[index].state is :held {
     @check(index)
@@ -125,15 +166,17 @@ pub fn Inspector.age(self, index: u32) -> Int {
 
 // A second free shows that the first one came too soon.
 pub fn Inspector.log_second_free(edit self, index: u32) {
+  claim @has_only_looked(old self)
+
   if @arena.slots[index].state is :held { @count_strike(index, :delay) }
   @log.add(true, [@suspect(index, :second_free, @delay_needed(index))])
 }
 
 pub fn Inspector.check_all(edit self) {
-  claim @arena.is_repair_of(old @arena)
+  claim @has_only_looked(old self)
 
   for index in 0..u32(@arena.slots.size) {
-    invariant @arena.is_repair_of(old @arena)
+    invariant @has_only_looked(old self)
 
     @trace(index)
     if @arena.slots[index].state is :held { @check_held(index) }
@@ -157,18 +200,18 @@ pub fn Inspector.evidence(self) -> Evidence {
 // Checks a slot that's about to change hands. That includes the end of the slot before it, since an
 // overrun from there may have stopped inside this slot's block, where there's no pattern.
 inline fn Inspector.check(edit self, index: u32) {
-  claim @arena.is_repair_of(old @arena)
+  claim @has_only_looked(old self)
 
   if not @arena.is_intact(index) or @arena.is_entered(index) { @investigate(index) }
 }
 
 fn Inspector.investigate(edit self, index: u32) {
-  claim @arena.is_repair_of(old @arena)
+  claim @has_only_looked(old self)
 
   var origin = index
   while @arena.is_entered(origin) { origin -= 1 }
   for damaged in origin..=index {
-    invariant @arena.is_repair_of(old @arena)
+    invariant @has_only_looked(old self)
 
     @trace(damaged)
   }
@@ -176,7 +219,7 @@ fn Inspector.investigate(edit self, index: u32) {
 
 // The delay worked, so it needs no margin. One would double it each time that it was learned again.
 fn Inspector.check_held(edit self, index: u32) {
-  claim @arena.is_repair_of(old @arena)
+  claim @has_only_looked(old self)
 
   if not @arena.update_checksum(index) { return }
 
@@ -186,12 +229,12 @@ fn Inspector.check_held(edit self, index: u32) {
 
 // Logs and repairs any damage that starts in this slot, following it into the slots after it.
 fn Inspector.trace(edit self, origin: u32) {
-  claim @arena.is_repair_of(old @arena)
+  claim @has_only_looked(old self)
 
   var damage = @arena.damage(origin) else return
   var index = origin
   loop {
-    invariant @arena.is_repair_of(old @arena)
+    invariant @has_only_looked(old self)
 
     runs_on = @arena.is_breached(index) and index < @arena.slots.size - 1
     @arena.repair(index)
@@ -209,7 +252,7 @@ fn Inspector.trace(edit self, origin: u32) {
 
   // What the overrun wrote in a held block says nothing about that block's site.
   for victim in origin + 1..=index {
-    invariant @arena.is_repair_of(old @arena)
+    invariant @has_only_looked(old self)
 
     if @arena.slots[victim].state is :held { _ = @arena.update_checksum(victim) }
   }
@@ -219,6 +262,8 @@ fn Inspector.trace(edit self, origin: u32) {
 
 // Logs the ways in which damage that starts in this slot could have come about.
 fn Inspector.accuse(edit self, origin: u32, damage: Span) {
+  claim @has_only_looked(old self)
+
   slot = @arena.slots[origin]
   offset = damage.start - slot.address
   stale_write: Sign = :stale_write(offset)
