@@ -110,6 +110,9 @@ pub unique type MendHeap {
   claim every site, owner in @owners { @inspector.history(owner)?.site == site }
   claim every target, entry in @entries { @budget.accounts.get(entry)?.remedy.target() == target }
 
+  // It keeps the table and the budget that it was given, and forgets no block that was skipped.
+  claim every method { @budget.follows(old @budget) }
+
   // A site's queue has only its own held blocks, each once.
   claim every owner, treatment in @treatments {
     is_distinct(treatment.held.items()) and every index in treatment.held {
@@ -162,6 +165,24 @@ pub fn MendHeap.allocate(edit self, size: Size, site: Site) -> Int fails OutOfMe
     @inspector.arena.keeps_all(before)
   }
 
+  // If its site has a pad, the block has all of it, or else the pad is noted as left out.
+  claim if succeeds {
+    any index: u32 {
+      @block(index) is some(block)
+        and block.address == result
+        and @site_of(block) == site
+        and every entry, account in old @budget.accounts {
+          if @is_for(account.remedy, :pad, block) {
+            if (old @budget).can_afford(entry, account.remedy.amount) {
+              block.padding == account.remedy.amount
+            } else {
+              @budget.accounts[entry].skipped > account.skipped
+            }
+          }
+        }
+    }
+  }
+
   // It shares no byte with another block, or with that block's padding or gap.
   claim if succeeds {
     result % 16 == 0 and every index: u32 {
@@ -205,6 +226,27 @@ pub fn MendHeap.free(edit self, address: Int) fails NotABlock {
   claim every index: u32 {
     if @inspector.arena.block(index) is not none {
       before.block(index) is not none and @inspector.arena.contents(index) == before.contents(index)
+    }
+  }
+
+  // The block is no longer live. If its site has a delay, it's held, or else the delay is noted as
+  // left out.
+  claim every index: u32 {
+    if succeeds
+        and address != 0
+        and before.block(index) is some(block)
+        and block.address == address
+        and not block.is_held {
+      @is_freed(index, block, old @budget)
+    }
+  }
+
+  // No held block is let go before its delay is over.
+  claim every index: u32 {
+    if before.block(index) is some(block) and block.is_held and @block(index) != block {
+      @treatments[block.owner].delay is some(delay)
+        and (old self).wait(block) + 1 >= delay.amount
+        and @inspector.history(block.owner) != (old @inspector).history(block.owner)
     }
   }
 
@@ -309,11 +351,11 @@ fn MendHeap.free_live(edit self, index: u32) {
 // Releases the blocks whose delay ends with their site's next free.
 fn MendHeap.release_due(edit self, owner: u32, delay: Dose) {
   proved require @treatments.get(owner)?.delay == delay
-  claim has_only_released(old @inspector.arena, @inspector.arena)
+  claim @has_only_released(old self, owner, delay)
 
   while @treatments[owner].held.first() is some(oldest)
       and @inspector.age(oldest) + 1 >= delay.amount {
-    invariant has_only_released(old @inspector.arena, @inspector.arena)
+    invariant @has_only_released(old self, owner, delay)
 
     prove @inspector.arena.block(oldest) is some(block) and block.is_held and block.owner == owner
     @treatments[owner].held.pop_front()
@@ -321,13 +363,6 @@ fn MendHeap.release_due(edit self, owner: u32, delay: Dose) {
     spec before = @inspector.arena
     @inspector.release(oldest)
     proof one_block_changes(before, @inspector.arena, oldest)
-  }
-}
-
-spec fn has_only_released(before: Arena, after: Arena) -> Bool {
-  every index: u32 {
-    (after.block(index) == before.block(index) and after.contents(index) == before.contents(index))
-      or (before.block(index) is some(block) and block.is_held and after.block(index) is none)
   }
 }
 

@@ -46,15 +46,17 @@ pub type Budget {
   claim @spare + @accounts.sum(account => account.claimed(account.space)) == @limit
 
   // The limit stays as it was given, and a remedy that was turned away is never forgotten.
-  claim every method {
-    @limit == old @limit
-      and @accounts.size == old @accounts.size
-      and every at, before in old @accounts {
-        @accounts[at].remedy == before.remedy
-          and @accounts[at].is_admitted == before.is_admitted
-          and @accounts[at].skipped >= before.skipped
-      }
-  }
+  claim every method { @follows(old self) }
+
+pub spec fn Budget.follows(self, earlier: Budget) -> Bool {
+  @limit == earlier.limit
+    and @accounts.size == earlier.accounts.size
+    and every at, before in earlier.accounts {
+      @accounts[at].remedy == before.remedy
+        and @accounts[at].is_admitted == before.is_admitted
+        and @accounts[at].skipped >= before.skipped
+    }
+}
 
 pub fn Budget.new(limit: Size, remedies: [Remedy]) -> Budget {
   claim result.limit == limit and result.accounts.size == remedies.size

@@ -36,6 +36,7 @@ pub type Inspector {
   // Indexed by owner.
   tallies: List<Tally> = [],
 }
+  claim every tally in @tallies { tally.frees == tally.free_log.sizes.size % (1 << 32) }
 
 // How a site has used the heap, as claims see it. `freed` has the size of each block that it freed.
 pub spec data History { site: Site, live: Int, most_live: Int, freed: List<u32> }

@@ -26,3 +26,46 @@ spec fn space_of(kind: Kind, owner: u32?, arena: Arena) -> Int {
   number = owner else return 0
   total(arena, if kind is :pad { :padding_of(number) } else { :held_by(number) })
 }
+
+spec fn MendHeap.block(self, index: Int) -> Block? { @inspector.arena.block(index) }
+
+spec fn MendHeap.site_of(self, block: Block) -> Site? { @inspector.history(block.owner)?.site }
+
+// Whether a block is from a remedy's site, and the remedy is of this kind.
+spec fn MendHeap.is_for(self, remedy: Remedy, kind: Kind, block: Block) -> Bool {
+  remedy.kind == kind and @site_of(block) == remedy.site
+}
+
+// How many blocks its site has freed since a held block was freed. It wraps, as the site's clock
+// does.
+spec fn MendHeap.wait(self, block: Block) -> Int {
+  history = @inspector.history(block.owner) else return 0
+  (history.freed.size - block.freed_at).floor_mod(1 << 32)
+}
+
+spec fn MendHeap.is_freed(self, index: Int, block: Block, before: Budget) -> Bool {
+  if @block(index) is some(now) { return now.is_held }
+  every entry, account in before.accounts {
+    if @is_for(account.remedy, :delay, block) {
+      @budget.accounts.get(entry) is some(after) and after.skipped > account.skipped
+    }
+  }
+}
+
+// Whether all that has happened is that some of an owner's held blocks, which were due, were let
+// go.
+spec fn MendHeap.has_only_released(self, before: MendHeap, owner: u32, delay: Dose) -> Bool {
+  @inspector.keeps_histories(before.inspector, -1)
+    and @budget.follows(before.budget)
+    and every index: u32 {
+      if @block(index) == before.block(index) {
+        @inspector.arena.contents(index) == before.inspector.arena.contents(index)
+      } else {
+        @block(index) is none
+          and before.block(index) is some(block)
+          and block.is_held
+          and block.owner == owner
+          and before.wait(block) + 1 >= delay.amount
+      }
+    }
+}
