@@ -5,11 +5,12 @@ pub module
 
 import ./src/arena { Arena, Block, Slot, first_address, gap_size, is_distinct, max_capacity }
 import ./src/blame
-import ./src/budget { Budget }
-import ./src/census { counts_nothing, one_block_changes, total }
-import ./src/diagnosis
+import ./src/budget { Account, Budget }
+import ./src/census { counts_nothing, one_block_changes, padding_at_most, total }
+import ./src/diagnosis { delay_takes }
 import ./src/evidence
-import ./src/inspector { Inspector }
+import ./src/holding { Held, are_frees_after, clock_is_exact, costs_at_most, takes_no_less }
+import ./src/inspector { History, Inspector }
 import ./src/remedies
 import ./src/report
 
@@ -110,6 +111,29 @@ pub unique type MendHeap {
   claim every site, owner in @owners { @inspector.history(owner)?.site == site }
   claim every target, entry in @entries { @budget.accounts.get(entry)?.remedy.target() == target }
 
+  // An admitted remedy is only left out of a block if its space is less than this run would take.
+  claim every owner, treatment in @treatments {
+    @inspector.history(owner) is some(history) and treatment.pads_in_full(history, @budget)
+  }
+
+  claim every owner, treatment in @treatments {
+    @inspector.history(owner) is some(history) and treatment.delays_in_full(history, @budget)
+  }
+
+  claim every account in @budget.accounts {
+    @owners.has(account.remedy.site) or account.skipped == 0
+  }
+  claim every owner: u32 {
+    if @inspector.history(owner) is some(history) {
+      history.live == total(@inspector.arena, :live_count(owner))
+    }
+  }
+
+  claim every treatment in @treatments { treatment.describes_queue(@inspector.arena) }
+  claim every owner, treatment in @treatments {
+    @inspector.history(owner) is some(history) and treatment.holds_last(history, @budget, 0)
+  }
+
   // It keeps the table and the budget that it was given, and forgets no block that was skipped.
   claim every method { @budget.follows(old @budget) }
 
@@ -121,7 +145,12 @@ pub unique type MendHeap {
   }
 
 // The remedies that the table has for one site, and the slots that its delay holds, oldest first.
-type Treatment { pad: Dose?, delay: Dose?, held: Deque<u32> = Deque() }
+type Treatment {
+  pad: Dose?,
+  delay: Dose?,
+  held: Deque<u32> = Deque(),
+  holding: ProofOnly<List<Held>> = proof_only([]),
+}
 
 type Dose { entry: Size, amount: Amount }
 
@@ -194,6 +223,7 @@ pub fn MendHeap.allocate(edit self, size: Size, site: Site) -> Int fails OutOfMe
 
   owner = @owner_of(site)
   pad = @treatments[owner].pad
+  proof padding_at_most(@inspector.arena, owner, @treatments[owner].padding())
   padding = if pad is some(dose) and @budget.can_afford(dose.entry, dose.amount) {
     dose.amount
   } else {
@@ -318,6 +348,7 @@ fn MendHeap.owner_of(edit self, site: Site) -> u32 {
   owner = @inspector.add_site(site)
   proof counts_nothing(@inspector.arena, :padding_of(owner))
   proof counts_nothing(@inspector.arena, :held_by(owner))
+  proof counts_nothing(@inspector.arena, :live_count(owner))
   @owners[site] = owner
   @treatments.push(treatment)
   owner
@@ -337,10 +368,20 @@ fn MendHeap.free_live(edit self, index: u32) {
   spec before = @inspector.arena
   if slot.is_padded and pad is some(dose) { @budget.refund(dose.entry, dose.amount) }
 
+  spec earlier = @inspector.history(slot.owner)?.freed else []
+  spec padding = @treatments[slot.owner].padding()
+  spec holding = @treatments[slot.owner].holding
+    + [Held { nth: earlier.size + 1, cost: slot.size + slot.padding + gap_size }]
+  proof if delay is some(dose) and dose.amount <= 1 << 32 {
+    takes_no_less(earlier, slot.size, dose.amount, padding)
+    costs_at_most(holding, dose.amount, earlier + [slot.size], padding)
+  }
+
   @inspector.retire(index)
   if delay is some(dose) and @budget.spend(dose.entry, held_space(slot, pad)) {
     @inspector.hold(index)
     @treatments[slot.owner].held.push_back(index)
+    @treatments[slot.owner].holding = proof_only(holding)
   } else {
     @inspector.release(index)
   }
@@ -352,18 +393,37 @@ fn MendHeap.free_live(edit self, index: u32) {
 fn MendHeap.release_due(edit self, owner: u32, delay: Dose) {
   proved require @treatments.get(owner)?.delay == delay
   claim @has_only_released(old self, owner, delay)
+  claim @inspector.history(owner) is some(history)
+    and @treatments[owner].holds_last(history, @budget, 1)
 
   while @treatments[owner].held.first() is some(oldest)
       and @inspector.age(oldest) + 1 >= delay.amount {
     invariant @has_only_released(old self, owner, delay)
 
-    prove @inspector.arena.block(oldest) is some(block) and block.is_held and block.owner == owner
-    @treatments[owner].held.pop_front()
-    @budget.refund(delay.entry, held_space(@inspector.arena.slots[oldest], @treatments[owner].pad))
-    spec before = @inspector.arena
-    @inspector.release(oldest)
-    proof one_block_changes(before, @inspector.arena, oldest)
+    @release_oldest(owner, delay)
   }
+
+  proof if @treatments[owner].held.first() is some(oldest) and delay.amount <= 1 << 32 {
+    spec nth = @treatments[owner].holding[0].nth
+    spec count = @inspector.history(owner)?.freed.size else 0
+    prove 0 <= count - nth < delay.amount
+    clock_is_exact(count, nth)
+    prove count - nth + 1 < delay.amount
+  }
+}
+
+fn MendHeap.release_oldest(edit self, owner: u32, delay: Dose) {
+  proved require @treatments.get(owner)?.delay == delay and @treatments[owner].held.size > 0
+  spec oldest = (old @treatments)[owner].held[0]
+  claim (old self).block(oldest) is some(block) and block.is_held and block.owner == owner
+  claim @inspector.arena.keeps_others(old @inspector.arena, oldest) and @block(oldest) is none
+  claim @inspector.keeps_histories(old @inspector, -1) and @has_doses_of(old self)
+
+  index = @treatments[owner].held.pop_front() else panic("the site has a held block")
+  @treatments[owner].holding = proof_only(@treatments[owner].holding[1..])
+  @budget.refund(delay.entry, held_space(@inspector.arena.slots[index], @treatments[owner].pad))
+  @inspector.release(index)
+  proof one_block_changes(old @inspector.arena, @inspector.arena, index)
 }
 
 // What it costs to hold a block. That includes its gap, so that even an empty block counts.

@@ -45,6 +45,11 @@ pub type Budget {
   claim @taken == @accounts.sum(account => account.space)
   claim @spare + @accounts.sum(account => account.claimed(account.space)) == @limit
 
+  // If there's room for all of the remedies, they're all admitted.
+  claim if @accounts.sum(account => account.remedy.space) <= @limit {
+    every account in @accounts { account.is_admitted }
+  }
+
   // The limit stays as it was given, and a remedy that was turned away is never forgotten.
   claim every method { @follows(old self) }
 
@@ -100,6 +105,7 @@ pub fn Budget.spend(edit self, entry: Size, bytes: Size) -> Bool {
   }
 
   claim @taken == old @taken + if result { bytes } else { 0 }
+  claim if result { @accounts[entry].skipped == before.skipped }
   claim every other, account in old @accounts { other == entry or @accounts[other] == account }
 
   if not @can_afford(entry, bytes) {
@@ -121,6 +127,7 @@ pub fn Budget.refund(edit self, entry: Size, bytes: Size) {
   require entry < @accounts.size and bytes <= @accounts[entry].space
   claim @accounts[entry].space == old @accounts[entry].space - bytes
   claim @taken == old @taken - bytes
+  claim @accounts[entry].skipped == old @accounts[entry].skipped
   claim every other, account in old @accounts { other == entry or @accounts[other] == account }
 
   edit account = @accounts[entry]

@@ -9,6 +9,8 @@ pub type Measure =
   | held_by(u32)
   // Both of those, for every owner.
   | remedy_space
+  // How many live blocks one owner has.
+  | live_count(u32)
 
 pub spec fn Measure.of(self, found: Block?) -> Int {
   block = found else return 0
@@ -17,6 +19,7 @@ pub spec fn Measure.of(self, found: Block?) -> Int {
     :padding_of(owner) => if block.owner == owner and not block.is_held { space } else { 0 }
     :held_by(owner) => if block.owner == owner and block.is_held { space } else { 0 }
     :remedy_space => space
+    :live_count(owner) => Int(block.owner == owner and not block.is_held)
   }
 }
 
@@ -72,4 +75,29 @@ pub proof fn counts_nothing(arena: Arena, measure: Measure) {
 proof fn nothing_before(arena: Arena, measure: Measure, end: Int) {
   require end <= 1 << 32, every index: u32 { measure.of(arena.block(index)) == 0 }
   claim total_before(arena, measure, end) == 0
+}
+
+// An owner's padding is at most what it would be if each of its live blocks had the whole pad.
+pub proof fn padding_at_most(arena: Arena, owner: u32, amount: Int) {
+  require amount >= 0,
+    every index: u32 {
+      if arena.block(index) is some(block) and block.owner == owner { block.padding <= amount }
+    }
+
+  claim total(arena, :padding_of(owner)) <= amount * total(arena, :live_count(owner))
+
+  padding_before(arena, owner, amount, 1 << 32)
+}
+
+proof fn padding_before(arena: Arena, owner: u32, amount: Int, end: Int) {
+  require end <= 1 << 32,
+    amount >= 0,
+    every index: u32 {
+      if arena.block(index) is some(block) and block.owner == owner { block.padding <= amount }
+    }
+
+  claim total_before(arena, :padding_of(owner), end)
+    <= amount * total_before(arena, :live_count(owner), end)
+
+  if end > 0 { padding_before(arena, owner, amount, end - 1) }
 }

@@ -162,6 +162,11 @@ pub fn Inspector.write(edit self, address: Int, bytes: [u8]) -> Bool {
 
 // How many more blocks its site has freed since a block in this slot was last freed.
 pub fn Inspector.age(self, index: u32) -> Int {
+  claim if @arena.block(index) is some(block) {
+    @history(block.owner) is some(history)
+      and result == (history.freed.size - block.freed_at).floor_mod(1 << 32)
+  }
+
   @tallies[@arena.slots[index].owner].frees -% @arena.slots[index].freed_at
 }
 

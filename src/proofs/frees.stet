@@ -66,7 +66,7 @@ proof fn same_total(sizes: [u32], size: u32, end: Int) {
   claim total_at(sizes + [size], end) == total_at(sizes, end)
 }
 
-proof fn one_more(sizes: [u32], size: u32, length: Int) {
+pub proof fn one_more(sizes: [u32], size: u32, length: Int) {
   require length >= 0
   claim most_in_row(sizes + [size], length)
     == max(most_in_row(sizes, length), row_bytes(sizes + [size], sizes.size + 1, length))
@@ -136,7 +136,7 @@ proof fn batch_ends(before: Scale, after: Scale, sizes: [u32], batch: Int, total
 }
 
 // No row has more than `most_in_row`, even one that runs past the first or the last free.
-proof fn any_row(sizes: [u32], end: Int, length: Int) {
+pub proof fn any_row(sizes: [u32], end: Int, length: Int) {
   require length >= 0
   claim 0 <= row_bytes(sizes, end, length) <= most_in_row(sizes, length)
 
@@ -145,6 +145,13 @@ proof fn any_row(sizes: [u32], end: Int, length: Int) {
     totals_rise(sizes, sizes.size - length, end - length)
     prove row_bytes(sizes, end, length) <= row_bytes(sizes, sizes.size, length)
   }
+}
+
+pub proof fn last_in_row(sizes: [u32], end: Int, length: Int) {
+  require 0 < end <= sizes.size
+  claim row_bytes(sizes, end, length) == row_bytes(sizes, end - 1, length - 1) + sizes[end - 1]
+
+  prove sizes[..end] == sizes[..end - 1] + [sizes[end - 1]]
 }
 
 proof fn row_with_most(sizes: [u32], end: Int, length: Int, limit: Int) {

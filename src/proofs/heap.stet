@@ -57,6 +57,7 @@ spec fn MendHeap.is_freed(self, index: Int, block: Block, before: Budget) -> Boo
 spec fn MendHeap.has_only_released(self, before: MendHeap, owner: u32, delay: Dose) -> Bool {
   @inspector.keeps_histories(before.inspector, -1)
     and @budget.follows(before.budget)
+    and @has_doses_of(before)
     and every index: u32 {
       if @block(index) == before.block(index) {
         @inspector.arena.contents(index) == before.inspector.arena.contents(index)
@@ -68,4 +69,58 @@ spec fn MendHeap.has_only_released(self, before: MendHeap, owner: u32, delay: Do
           and before.wait(block) + 1 >= delay.amount
       }
     }
+}
+
+spec fn Treatment.padding(self) -> Int { @pad?.amount else 0 }
+
+spec fn account_of(dose: Dose?, budget: Budget) -> Account? {
+  budget.accounts.get((try dose).entry)
+}
+
+// Whether an admitted pad has only been left out of a block if its space was too little for the
+// most blocks that its site has had at once.
+spec fn Treatment.pads_in_full(self, history: History, budget: Budget) -> Bool {
+  account = account_of(@pad, budget) else return true
+  not account.is_admitted
+    or account.skipped == 0
+    or account.remedy.space < account.remedy.amount * history.most_live
+}
+
+// The same for a delay, and the blocks that its site has freed. A site's clock wraps at 2^32, so a
+// longer delay never ends.
+spec fn Treatment.delays_in_full(self, history: History, budget: Budget) -> Bool {
+  account = account_of(@delay, budget) else return true
+  not account.is_admitted
+    or account.skipped == 0
+    or account.remedy.amount > 1 << 32
+    or account.remedy.space < delay_takes(history.freed, account.remedy.amount, @padding())
+}
+
+// Whether `holding` describes the blocks that are in the queue.
+spec fn Treatment.describes_queue(self, arena: Arena) -> Bool {
+  @holding.size == @held.size and every at, index in @held {
+    arena.block(index) is some(block)
+      and block.freed_at == @holding[at].nth % (1 << 32)
+      and block.size + block.padding + gap_size == @holding[at].cost
+  }
+}
+
+// Whether a delay is charged just for blocks from among its site's last frees, leaving out the
+// oldest `early` of those.
+spec fn Treatment.holds_last(self, history: History, budget: Budget, early: Int) -> Bool {
+  account = account_of(@delay, budget) else return true
+  account.space == @holding.sum(each => each.cost)
+    and (account.remedy.amount > 1 << 32
+      or are_frees_after(
+        @holding,
+        history.freed.size - account.remedy.amount + early,
+        history.freed,
+        @padding(),
+      ))
+}
+
+spec fn MendHeap.has_doses_of(self, before: MendHeap) -> Bool {
+  @treatments.size == before.treatments.size and every owner, treatment in before.treatments {
+    @treatments[owner].pad == treatment.pad and @treatments[owner].delay == treatment.delay
+  }
 }
