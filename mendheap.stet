@@ -7,14 +7,14 @@ import ./src/arena { Arena, Block, Slot, first_address, gap_size, is_distinct, m
 import ./src/blame
 import ./src/budget { Account, Budget }
 import ./src/census { counts_nothing, one_block_changes, padding_at_most, total }
-import ./src/diagnosis { delay_takes }
-import ./src/evidence
+import ./src/diagnosis { delay_takes, is_enough, is_priced }
+import ./src/evidence { Profile, profiles_of }
 import ./src/holding { Held, are_frees_after, clock_is_exact, costs_at_most, takes_no_less }
 import ./src/inspector { History, Inspector }
 import ./src/remedies
 import ./src/report
 
-part src/proofs/heap
+part src/proofs/heap, src/proofs/learning
 
 // Names a call that allocates. It can be any number that's the same in every run, such as a return
 // address.
@@ -134,8 +134,10 @@ pub unique type MendHeap {
     @inspector.history(owner) is some(history) and treatment.holds_last(history, @budget, 0)
   }
 
-  // It keeps the table and the budget that it was given, and forgets no block that was skipped.
-  claim every method { @budget.follows(old @budget) }
+  // It keeps the layout, table and budget that it was given, and forgets no block that was skipped.
+  claim every method {
+    @budget.follows(old @budget) and @inspector.layout == old @inspector.layout
+  }
 
   // A site's queue has only its own held blocks, each once.
   claim every owner, treatment in @treatments {
@@ -168,6 +170,7 @@ pub fn MendHeap.with_remedies(
   capacity: Capacity = max_capacity,
 ) -> MendHeap {
   claim result.budget.limit == budget
+  claim result.inspector.layout == layout and result.budget.accounts.size == table.remedies().size
   claim every at, remedy in table.remedies() { result.budget.accounts[at].remedy == remedy }
 
   var entries = Map<Target, Size>()
@@ -318,6 +321,7 @@ pub fn MendHeap.store32(edit self, address: Int, word: u32) fails Fault {
 // Checks the whole heap, and returns all the damage that has been found so far. The run can go on.
 pub fn MendHeap.evidence(edit self) -> Evidence {
   claim @inspector.arena.keeps_all(old @inspector.arena)
+  claim @inspector.is_covered_by(result) and @inspector.is_described_by(result)
 
   @inspector.check_all()
   proof one_block_changes(old @inspector.arena, @inspector.arena, -1)
@@ -328,6 +332,11 @@ pub fn MendHeap.evidence(edit self) -> Evidence {
 pub fn MendHeap.report(edit self) -> Report {
   claim @inspector.arena.keeps_all(old @inspector.arena)
   claim result.peak_space <= result.budget and result.budget == old @budget.limit
+  claim result.peak_space >= total(@inspector.arena, :remedy_space)
+  claim if every account in old @budget.accounts { account.is_admitted and account.skipped == 0 } {
+    result.left_out().is_empty()
+  }
+
   claim every account in old @budget.accounts {
     if not account.is_admitted or account.skipped > 0 { result.left_out().has(account.remedy) }
   }

@@ -3,7 +3,7 @@
 import ./arena { gap_size, max_capacity }
 import ./blame { Finding, Kind, Target, blame }
 import ./compare { Charge, attribute, target_of }
-import ./evidence { Amount, Evidence, Profile, Site }
+import ./evidence { Amount, Evidence, Profile, Site, profiles_of }
 import ./frees { Frees, at_most_all_largest, most_in_row }
 import ./remedies { Remedy, Table, have_own_targets }
 
@@ -58,7 +58,7 @@ pub fn diagnose(runs: [Evidence]) -> Diagnosis {
 
   // Its space is enough for every run, and isn't more than twice enough for one of them.
   claim every remedy in result.table.remedies() {
-    is_priced(remedy, result.table.padding(remedy.site), runs.flat_map(run => run.profiles))
+    is_priced(remedy, result.table.padding(remedy.site), profiles_of(runs))
   }
 
   var findings = List<Finding>(), unexplained = runs.sum(run => run.damage_count())

@@ -46,6 +46,8 @@ pub type Evidence {
   internal profiles: List<Profile>,
 }
 
+pub spec fn profiles_of(runs: [Evidence]) -> [Profile] { runs.flat_map(run => run.profiles) }
+
 // How many times the run found damage.
 pub fn Evidence.damage_count(self) -> Int { @damage.sum(damage => Int(damage.times)) }
 

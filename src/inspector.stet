@@ -30,7 +30,7 @@ type Tally {
 
 pub type Inspector {
   pub readonly arena: Arena,
-  layout: u64,
+  pub readonly layout: u64,
   log: DamageLog = DamageLog(),
 
   // Indexed by owner.
@@ -48,6 +48,29 @@ pub spec fn Inspector.history(self, owner: Int) -> History? {
     live: tally.live,
     most_live: tally.profile.most_live,
     freed: tally.free_log.sizes,
+  }
+}
+
+pub spec fn History.is_described_by(self, profile: Profile) -> Bool {
+  profile.site == @site
+    and profile.most_live == @most_live
+    and profile.frees is some(frees)
+    and frees.summarizes(@freed)
+}
+
+// Whether some evidence has a true profile of each of this run's sites.
+pub spec fn Inspector.is_described_by(self, run: Evidence) -> Bool {
+  every owner in 0..@owner_count() {
+    @history(owner) is some(history)
+      and any profile in run.profiles { history.is_described_by(profile) }
+  }
+}
+
+// Whether some evidence is from this run's layout, and understates none of the damage that it
+// found.
+pub spec fn Inspector.is_covered_by(self, run: Evidence) -> Bool {
+  run.layout == @layout and every found in @log.found {
+    any entry in run.damage { evidence.covers(entry, found) }
   }
 }
 
@@ -191,10 +214,8 @@ pub fn Inspector.check_all(edit self) {
 
 // All that has been found so far.
 pub fn Inspector.evidence(self) -> Evidence {
-  claim result.layout == @layout
-  claim every found in @log.found {
-    any entry in result.damage { evidence.covers(entry, found) }
-  }
+  claim @is_covered_by(result) and @is_described_by(result)
+  claim result.profiles.size == @owner_count()
 
   Evidence {
     layout: @layout,

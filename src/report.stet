@@ -28,6 +28,10 @@ pub fn summarize(budget: Budget, strikes: [Size]) -> Report {
     if not account.is_admitted or account.skipped > 0 { result.left_out().has(account.remedy) }
   }
 
+  claim if every account in budget.accounts { account.is_admitted and account.skipped == 0 } {
+    result.left_out().is_empty()
+  }
+
   usages = List.filled_by(strikes.size, entry => usage_of(budget.accounts[entry], strikes[entry]))
   Report { budget: budget.limit, peak_space: budget.peak, usages }
 }
