@@ -297,6 +297,8 @@ pub fn MendHeap.free(edit self, address: Int) fails NotABlock {
 
 // Reads and writes aren't checked against any block, just as in the program that's being run.
 pub fn MendHeap.read(self, address: Int, size: Size) -> [u8] fails Fault {
+  claim if succeeds { result == @inspector.arena.memory[address..address + size] }
+
   if not first_address <= address <= @inspector.arena.memory.size - size {
     fail Fault { address, size }
   }
@@ -306,6 +308,17 @@ pub fn MendHeap.read(self, address: Int, size: Size) -> [u8] fails Fault {
 
 // A write that runs off the end of the heap extends it, so that its length can be measured.
 pub fn MendHeap.write(edit self, address: Int, bytes: [u8]) fails Fault {
+  // It changes those bytes and no others, and can't reach the heap's bookkeeping.
+  claim if succeeds {
+    @inspector.arena.memory[address..address + bytes.size] == bytes
+  }
+
+  claim every at, byte in old @inspector.arena.memory {
+    (succeeds and address <= at < address + bytes.size) or @inspector.arena.memory[at] == byte
+  }
+
+  claim every index: u32 { @block(index) == (old self).block(index) }
+
   is_in_heap = @inspector.write(address, bytes)
   proof one_block_changes(old @inspector.arena, @inspector.arena, -1)
   if not is_in_heap { fail Fault { address, size: bytes.size } }

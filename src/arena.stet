@@ -146,6 +146,14 @@ pub spec fn Arena.contents(self, index: Int) -> [u8] {
   @memory[block.address..block.address + block.size]
 }
 
+// An overrun that stays within a block's padding, or the gap after that, can't reach another block.
+pub proof fn blocks_are_apart(arena: Arena, first: u32, second: u32) {
+  claim if arena.block(first) is some(a) and arena.block(second) is some(b) {
+    a.room_end() <= arena.memory.size
+      and (first == second or a.room_end() <= b.address or b.room_end() <= a.address)
+  }
+}
+
 // Whether each slot has the block that it had before, with the same bytes, or has none as before.
 pub spec fn Arena.keeps_all(self, before: Arena) -> Bool { @keeps_others(before, -1) }
 
