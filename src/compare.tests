@@ -68,3 +68,25 @@ test "among many strays, it takes a third layout" {
   expect culprits(runs[..2]).is_empty()
   expect culprits(runs) == [7, 7, 7]
 }
+
+type Few = u32 where it < 2
+data Sighting { layout: Few, is_direct: Bool, suspects: List<(Few, Bool, Few)> }
+
+test "no damage is charged twice, and one layout alone is never believed" (found: List<Sighting>) {
+  runs = found.chunks(3).map(some_of => run(some_of[0].layout, some_of.map(each => Damage {
+    is_direct: each.is_direct,
+    suspects: each.suspects.map(
+      ((site, is_overrun, block)) => suspect(
+        site,
+        if is_overrun { :overrun(0) } else { :second_free },
+        block,
+      )
+    ),
+  })))
+
+  charges = attribute(runs)
+  expect Set.of(charges.map(charge => (charge.run, charge.damage))).size == charges.size
+  for _, against in charges.group_by(charge => target_of(charge.find_suspect(runs).cause)) {
+    expect Set.of(against.map(charge => runs[charge.run].layout)).size == 2
+  }
+}

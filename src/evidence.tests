@@ -42,3 +42,9 @@ test "a bug with ever-changing bystanders stops taking new entries, but is still
   expect damage.size == 1001 and damage.sum(each => Int(each.times)) == 3000
   expect damage.map(each => each.suspects[0].need).max() == 3000
 }
+
+test "bytes that aren't evidence are refused, even with the right checksum" {
+  var saved: List<u8> = copy "not evidence".bytes
+  saved.put_le32(crc.crc32(0, saved))
+  expect Evidence.from_bytes(saved) fails BadEvidence {}
+}
