@@ -14,10 +14,22 @@ pub fn Pattern.new(key: u64, slot: u32) -> Pattern {
   Pattern { word: ((mixed ^ (mixed >> 32)) & 0x7c7c_7c7c_7c7c_7c7c) | 0x8182_8182_8182_8182 }
 }
 
+// Whether each byte of slot[from..] is the pattern's.
+pub spec fn Pattern.fills(self, slot: [u8], from: Int) -> Bool {
+  every at in max(from, 0)..slot.size { slot[at] == @byte_at(at) }
+}
+
+pub spec fn Pattern.byte_at(self, at: Int) -> u8 { byte_of(@word, at.floor_mod(8)) }
+
 // Writes the pattern over a whole slot.
 pub inline fn Pattern.fill_all(self, edit slot: [u8]) {
+  claim if slot.size % 16 == 0 { @fills(slot, 0) }
+
   var at = slot.size
   while at >= 16 {
+    invariant 0 <= at <= slot.size
+    invariant if slot.size % 16 == 0 { at % 16 == 0 and @fills(slot, at) }
+
     at -= 16
     slot.store_le64(at, @word)
     slot.store_le64(at + 8, @word)
@@ -38,13 +50,26 @@ pub fn Pattern.fill(self, edit slot: [u8], from: Size) {
 // Whether slot[from..], which is at least 16 bytes, still holds the pattern.
 pub inline fn Pattern.is_intact(self, slot: [u8], from: Size) -> Bool {
   require from + 16 <= slot.size
+  claim if slot.size % 16 == 0 { result == @fills(slot, from) }
 
   // The first 16 bytes are read unaligned, against the pattern as it looks from there. The rest are
   // read from the end, and may overlap them. Most gaps then take no branch that depends on a size.
   shifted = @word.rotate_right(8 * (from & 7))
   var changes = (slot.load_le64(from) ^ shifted) | (slot.load_le64(from + 8) ^ shifted)
   var at = slot.size - 16
+  proof word_is_pattern(self, slot, from, shifted)
+  proof word_is_pattern(self, slot, from + 8, shifted)
   loop {
+    invariant from <= at <= slot.size - 16 and at % 16 == slot.size % 16
+    invariant if slot.size % 16 == 0 {
+      (changes == 0) == (@fills(slot[..from + 16], from) and @fills(slot, at + 16))
+    }
+
+    proof if slot.size % 16 == 0 {
+      word_is_pattern(self, slot, at, @word)
+      word_is_pattern(self, slot, at + 8, @word)
+    }
+
     changes |= (slot.load_le64(at) ^ @word) | (slot.load_le64(at + 8) ^ @word)
     if changes != 0 or at <= from + 16 { return changes == 0 }
     at -= 16
@@ -54,6 +79,9 @@ pub inline fn Pattern.is_intact(self, slot: [u8], from: Size) -> Bool {
 // Whether either of the two bytes before `end`, where a slot ends, has changed. One byte could
 // match by chance, and so hide a write that ran on into the next slot.
 pub fn Pattern.is_breached(self, memory: [u8], end: Size) -> Bool {
+  claim result == (memory[end - 2] != @byte_at(6) or memory[end - 1] != @byte_at(7))
+
+  proof if 8 <= end <= memory.size { loaded_word_has_bytes(memory, end - 8) }
   (memory.load_le64(end - 8) ^ @word) >> 48 != 0
 }
 
@@ -62,6 +90,13 @@ pub data Changes { first: Size, last: Size }
 
 // Finds the bytes of slot[from..], which is at least 16 bytes, that no longer hold the pattern.
 pub fn Pattern.changes(self, slot: [u8], from: Size) -> Changes? {
+  claim if slot.size % 16 == 0 { (result is none) == @fills(slot, from) }
+
+  // No byte outside them has changed.
+  claim if result is some(found) {
+    every at in from..slot.size { found.first <= at <= found.last or slot[at] == @byte_at(at) }
+  }
+
   if @is_intact(slot, from) { return none }
 
   expected = @word.le_bytes()
@@ -75,4 +110,27 @@ fn low_bytes(count: Int) -> u64 {
   require 0 <= count < 8
 
   (u64(1) << (count * 8)) - 1
+}
+
+// A word that's read at any offset shows whether its eight bytes are the pattern's.
+proof fn word_is_pattern(pattern: Pattern, slot: [u8], at: Int, shifted: u64) {
+  require 0 <= at <= slot.size - 8, shifted == pattern.word.rotate_right(8 * (at % 8))
+  claim ((slot.load_le64(at) ^ shifted) == 0)
+    == every k in at..at + 8 { slot[k] == pattern.byte_at(k) }
+
+  spec loaded = slot.load_le64(at)
+  loaded_word_has_bytes(slot, at)
+  prove every k in 0..8 { byte_of(shifted, k) == byte_of(pattern.word, (at + k) % 8) } by bits
+  prove if every k in 0..8 { byte_of(loaded, k) == byte_of(shifted, k) } {
+    loaded == shifted
+  } by bits
+
+  prove ((loaded ^ shifted) == 0) == (loaded == shifted) by bits
+  prove every k in at..at + 8 {
+    slot[k] == byte_of(loaded, k - at) and pattern.byte_at(k) == byte_of(shifted, k - at)
+  }
+
+  prove every k in 0..8 {
+    slot[at + k] == byte_of(loaded, k) and pattern.byte_at(at + k) == byte_of(shifted, k)
+  }
 }
