@@ -170,6 +170,7 @@ pub fn MendHeap.with_remedies(
   capacity: Capacity = max_capacity,
 ) -> MendHeap {
   claim result.budget.limit == budget
+  claim result.is_undamaged()
   claim result.inspector.layout == layout and result.budget.accounts.size == table.remedies().size
   claim every at, remedy in table.remedies() { result.budget.accounts[at].remedy == remedy }
 
@@ -183,6 +184,8 @@ pub fn MendHeap.with_remedies(
 // Returns the address of a new block of zeros. It's a multiple of 16, and fits in 32 bits.
 pub fn MendHeap.allocate(edit self, size: Size, site: Site) -> Int fails OutOfMemory {
   spec before = old @inspector.arena
+
+  claim if (old self).is_undamaged() { @is_undamaged() }
 
   // The block is new, and every other block is left as it was.
   claim if succeeds {
@@ -248,6 +251,12 @@ pub fn MendHeap.allocate(edit self, size: Size, site: Site) -> Int fails OutOfMe
 // Frees a block. Freeing it a second time, or freeing address 0, does no harm.
 pub fn MendHeap.free(edit self, address: Int) fails NotABlock {
   spec before = old @inspector.arena
+
+  // Only a second free can do damage.
+  claim if (old self).is_undamaged()
+      and (fails or address == 0 or before.has_live_block_at(address)) {
+    @is_undamaged()
+  }
 
   // No other live block is touched, and a block keeps its bytes for as long as it's held.
   claim every index: u32 {
@@ -319,6 +328,12 @@ pub fn MendHeap.write(edit self, address: Int, bytes: [u8]) fails Fault {
 
   claim every index: u32 { @block(index) == (old self).block(index) }
 
+  // A write that stays within a live block does no damage.
+  claim if (old self).is_undamaged()
+      and (old @inspector.arena).is_in_live_block(address, bytes.size) {
+    @is_undamaged()
+  }
+
   is_in_heap = @inspector.write(address, bytes)
   proof one_block_changes(old @inspector.arena, @inspector.arena, -1)
   if not is_in_heap { fail Fault { address, size: bytes.size } }
@@ -335,6 +350,7 @@ pub fn MendHeap.store32(edit self, address: Int, word: u32) fails Fault {
 pub fn MendHeap.evidence(edit self) -> Evidence {
   claim @inspector.arena.keeps_all(old @inspector.arena)
   claim @inspector.is_covered_by(result) and @inspector.is_described_by(result)
+  claim if (old self).is_undamaged() { @is_undamaged() and result.damage_count() == 0 }
 
   @inspector.check_all()
   proof one_block_changes(old @inspector.arena, @inspector.arena, -1)
@@ -343,6 +359,7 @@ pub fn MendHeap.evidence(edit self) -> Evidence {
 
 // Checks the whole heap, and says what has become of each remedy so far. The run can go on.
 pub fn MendHeap.report(edit self) -> Report {
+  claim if (old self).is_undamaged() { @is_undamaged() }
   claim @inspector.arena.keeps_all(old @inspector.arena)
   claim result.peak_space <= result.budget and result.budget == old @budget.limit
   claim result.peak_space >= total(@inspector.arena, :remedy_space)
@@ -383,22 +400,17 @@ fn MendHeap.dose(self, site: Site, kind: Kind) -> Dose? {
 
 fn MendHeap.free_live(edit self, index: u32) {
   proved require @inspector.arena.block(index) is some(block) and not block.is_held
+  claim if (old self).is_undamaged() { @is_undamaged() }
 
   slot = @inspector.arena.slots[index]
   (pad, delay) = (@treatments[slot.owner].pad, @treatments[slot.owner].delay)
   if delay is some(dose) { @release_due(slot.owner, dose) }
-  spec before = @inspector.arena
+
+  spec before = self
+  spec holding = @holding_with(slot)
+  proof is_affordable(self, slot)
+
   if slot.is_padded and pad is some(dose) { @budget.refund(dose.entry, dose.amount) }
-
-  spec earlier = @inspector.history(slot.owner)?.freed else []
-  spec padding = @treatments[slot.owner].padding()
-  spec holding = @treatments[slot.owner].holding
-    + [Held { nth: earlier.size + 1, cost: slot.size + slot.padding + gap_size }]
-  proof if delay is some(dose) and dose.amount <= 1 << 32 {
-    takes_no_less(earlier, slot.size, dose.amount, padding)
-    costs_at_most(holding, dose.amount, earlier + [slot.size], padding)
-  }
-
   @inspector.retire(index)
   if delay is some(dose) and @budget.spend(dose.entry, held_space(slot, pad)) {
     @inspector.hold(index)
@@ -408,7 +420,18 @@ fn MendHeap.free_live(edit self, index: u32) {
     @inspector.release(index)
   }
 
-  proof one_block_changes(before, @inspector.arena, index)
+  // Only this block has changed, and only its site's accounts.
+  proof one_block_changes(before.inspector.arena, @inspector.arena, index)
+  prove every owner, treatment in before.treatments {
+    owner == slot.owner
+      or (identical(@treatments[owner], treatment)
+        and @inspector.history(owner) == before.inspector.history(owner)
+        and account_of(treatment.pad, @budget) == account_of(treatment.pad, before.budget)
+        and account_of(treatment.delay, @budget) == account_of(treatment.delay, before.budget))
+  }
+
+  prove @inspector.history(slot.owner) is some(history)
+    and @treatments[slot.owner].holds_last(history, @budget, 0)
 }
 
 // Releases the blocks whose delay ends with their site's next free.
@@ -440,6 +463,7 @@ fn MendHeap.release_oldest(edit self, owner: u32, delay: Dose) {
   claim (old self).block(oldest) is some(block) and block.is_held and block.owner == owner
   claim @inspector.arena.keeps_others(old @inspector.arena, oldest) and @block(oldest) is none
   claim @inspector.keeps_histories(old @inspector, -1) and @has_doses_of(old self)
+  claim if (old self).is_undamaged() { @is_undamaged() }
 
   index = @treatments[owner].held.pop_front() else panic("the site has a held block")
   @treatments[owner].holding = proof_only(@treatments[owner].holding[1..])

@@ -106,10 +106,14 @@ pub type Arena {
       and slot.is_padded == (slot.padding > 0)
   }
 
+  claim @slots.size <= 1 << 32
   claim @memory.size % 16 == 0 and every slot in @slots { slot.address % 16 == 0 }
   claim every later, slot in @slots {
     every earlier in 0..later { @slots[earlier].end <= slot.address }
   }
+
+  claim every index in 1..@slots.size { @slots[index - 1].end == @slots[index].address }
+  claim (@slots.last()?.end else 0) == @memory.size
 
   // A pool lists only its own slots, each once, and none that has a block.
   claim every owner, by_class in @pools {
@@ -164,6 +168,34 @@ pub spec fn Arena.keeps_others(self, before: Arena, changed: Int) -> Bool {
   }
 }
 
+// Whether every pattern is whole, and every held block is as it was left.
+pub spec fn Arena.is_clean(self) -> Bool {
+  every index, slot in @slots {
+    slot.is_clean(@memory[slot.address..slot.end], @pattern(u32(index)), @key)
+  }
+}
+
+spec fn Slot.is_clean(self, bytes: [u8], pattern: Pattern, key: u64) -> Bool {
+  pattern.fills(bytes, @pattern_offset())
+    and (@state is not :held
+      or (@size <= bytes.size and @checksum == checksum_of(bytes[..@size], key)))
+}
+
+pub spec fn Arena.has_live_block_at(self, address: Int) -> Bool {
+  any index: u32 {
+    @block(index) is some(block) and not block.is_held and block.address == address
+  }
+}
+
+pub spec fn Arena.is_in_live_block(self, address: Int, size: Int) -> Bool {
+  any index: u32 {
+    @block(index) is some(block)
+      and not block.is_held
+      and block.address <= address
+      and address + size <= block.address + block.size
+  }
+}
+
 // Whether a slot has a live block of zeros, as it was asked for.
 pub spec fn Arena.holds_new(self, index: Int, owner: Int, size: Int, padding: Int) -> Bool {
   @block(index) is some(block)
@@ -201,6 +233,7 @@ pub spec fn Arena.is_repair_of(self, before: Arena) -> Bool {
 
 pub fn Arena.new(layout: u64, capacity: Capacity) -> Arena {
   claim every index: u32 { result.block(index) is none }
+  claim result.is_clean()
 
   var rng = random.new(layout)
   key = rng.next()
@@ -218,6 +251,8 @@ pub fn Arena.pattern_start(self, index: u32) -> u32 {
 }
 
 pub inline fn Arena.is_intact(self, index: u32) -> Bool {
+  claim if @is_clean() { result }
+
   @pattern(index).is_intact(@bytes(index), @slots[index].pattern_offset())
 }
 
@@ -228,11 +263,15 @@ pub fn Arena.is_breached(self, index: u32) -> Bool {
 
 // The same as `is_breached(index - 1)`, but it doesn't have to fetch that slot's bookkeeping.
 pub inline fn Arena.is_entered(self, index: u32) -> Bool {
+  claim if @is_clean() { not result }
+
   index > 0 and @pattern(index - 1).is_breached(@memory, @slots[index].address)
 }
 
 // Finds the part of a slot's pattern that has been overwritten.
 pub fn Arena.damage(self, index: u32) -> Span? {
+  claim if @is_clean() { result is none }
+
   slot = @slots[index]
   changes = try @pattern(index).changes(@bytes(index), slot.pattern_offset())
   Span { start: u32(slot.address + changes.first), end: u32(slot.address + changes.last + 1) }
@@ -248,10 +287,10 @@ pub fn Arena.repair(edit self, index: u32) {
 // Writes the pattern over all of a slot.
 inline fn Arena.wipe(edit self, index: u32) { @pattern(index).fill_all(edit @bytes(index)) }
 
-// Sums a slot's block, in a way that differs by layout.
-fn Arena.checksum(self, index: u32) -> u32 {
-  var sum = @key
-  for word in @bytes(index)[..@slots[index].size].chunks(8) {
+// Sums a block, in a way that differs by layout.
+fn checksum_of(block: [u8], key: u64) -> u32 {
+  var sum = key
+  for word in block.chunks(8) {
     sum = ((sum ^ word.load_le64_padded()) *% 0x9e37_79b9_7f4a_7c15).rotate_left(32)
   }
 
@@ -264,6 +303,7 @@ pub fn Arena.take_slot(edit self, owner: u32, size: Int) -> u32? {
   require size > 0
   claim @keeps_all(old self)
   claim if result is some(index) { @is_taken(index, owner, size) }
+  claim if (old self).is_clean() { @is_clean() }
 
   if size > @capacity { return none }
   (class, slot_size) = size_class(size)
@@ -293,6 +333,7 @@ pub inline fn Arena.occupy(edit self, index: u32, size: Size, padding: Size, ser
     and @is_taken(index, @slots[index].owner, size + padding + gap_size)
   claim @keeps_others(old self, index)
     and @holds_new(index, (old @slots)[index].owner, size, padding)
+  claim if (old self).is_clean() { @is_clean() }
 
   @bytes(index)[..size].fill(0)
 
@@ -307,6 +348,7 @@ pub inline fn Arena.occupy(edit self, index: u32, size: Size, padding: Size, ser
 pub inline fn Arena.note_free(edit self, index: u32, freed_at: u32) {
   claim @keeps_others(old self, index) and @contents(index) == (old self).contents(index)
   claim @block(index) == (old self).block(index).map(block => Block { ..block, freed_at })
+  claim if (old self).is_clean() { @is_clean() }
 
   edit slot = @slots[index]
   slot.was_freed = true
@@ -318,16 +360,20 @@ pub fn Arena.hold(edit self, index: u32) {
   proved require @block(index) is not none
   claim @keeps_others(old self, index) and @contents(index) == (old self).contents(index)
   claim @block(index) == (old self).block(index).map(block => Block { ..block, is_held: true })
+  claim if (old self).is_clean() { @is_clean() }
 
-  @slots[index].state = :held
   _ = @update_checksum(index)
+  @slots[index].state = :held
 }
 
 // Returns whether the slot's block has changed since its checksum was last updated.
 pub fn Arena.update_checksum(edit self, index: u32) -> Bool {
+  claim if (old self).is_clean() { @is_clean() }
+  claim if (old self).is_clean() and @slots[index].state is :held { not result }
   claim @is_repair_of(old self)
+  claim @slots[index].checksum == checksum_of(@bytes(index)[..@slots[index].size], @key)
 
-  checksum = @checksum(index)
+  checksum = checksum_of(@bytes(index)[..@slots[index].size], @key)
   replace(edit @slots[index].checksum, checksum) != checksum
 }
 
@@ -335,6 +381,7 @@ pub fn Arena.update_checksum(edit self, index: u32) -> Bool {
 pub inline fn Arena.vacate(edit self, index: u32) {
   proved require @block(index) is not none
   claim @keeps_others(old self, index) and @block(index) is none
+  claim if (old self).is_clean() { @is_clean() }
 
   @slots[index].state = :freed
   @wipe(index)
@@ -367,6 +414,10 @@ pub fn Arena.slot_at(self, address: Int) -> u32? {
 // Returns false if the bytes start outside the memory, or would take it past its capacity.
 pub fn Arena.write(edit self, address: Int, bytes: [u8]) -> Bool {
   claim every index: u32 { @block(index) == (old self).block(index) }
+  claim if (old self).is_clean() and (old self).is_in_live_block(address, bytes.size) {
+    @is_clean()
+  }
+
   claim if result { @memory[address..address + bytes.size] == bytes }
   claim every at, byte in old @memory {
     (result and address <= at < address + bytes.size) or @memory[at] == byte
@@ -393,6 +444,7 @@ fn Arena.extend_to(edit self, end: Int) -> Bool {
 fn Arena.grow_pool(edit self, owner: u32, class: u8, slot_size: Int) {
   require slot_size > 0
   proved require slot_size >= gap_size and slot_size % 16 == 0 and slot_size == class_size(class)
+  claim if (old self).is_clean() { @is_clean() }
   claim @keeps_all(old self)
 
   least = max(@pools[owner][class].slot_count / 4, (4096 / slot_size).clamp(2, 16))
@@ -426,6 +478,7 @@ fn Arena.grow_pool(edit self, owner: u32, class: u8, slot_size: Int) {
     }
 
     invariant @keeps_all(old self)
+    invariant if (old self).is_clean() { @is_clean() }
 
     index = u32(@slots.size)
     @add_slot(slot_size)
@@ -441,6 +494,7 @@ fn Arena.grow_pool(edit self, owner: u32, class: u8, slot_size: Int) {
 
 fn Arena.add_slot(edit self, size: Int) {
   proved require size >= gap_size and size % 16 == 0
+  claim if (old self).is_clean() { @is_clean() }
   claim @keeps_all(old self)
 
   index = u32(@slots.size)

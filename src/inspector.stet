@@ -83,12 +83,17 @@ pub spec fn Inspector.keeps_histories(self, before: Inspector, changed: Int) -> 
   }
 }
 
+// Whether there's no damage, either logged or waiting to be found.
+pub spec fn Inspector.is_undamaged(self) -> Bool { @arena.is_clean() and @log.found.size == 0 }
+
 // Whether all that has happened is that damage was logged and repaired.
 pub spec fn Inspector.has_only_looked(self, before: Inspector) -> Bool {
   @arena.is_repair_of(before.arena) and @keeps_histories(before, -1)
 }
 
 pub fn Inspector.new(layout: u64, capacity: Capacity) -> Inspector {
+  claim result.is_undamaged()
+
   Inspector { arena: Arena(layout, capacity), layout }
 }
 
@@ -105,6 +110,7 @@ pub fn Inspector.strikes(self, owner: u32, kind: Kind) -> Size {
 // Returns the slot of a new block of zeros, or none if there's no room. Its padding holds the
 // pattern, as part of a longer gap, so an overrun that the padding absorbs is still seen.
 pub fn Inspector.allocate(edit self, owner: u32, size: Size, padding: Size) -> u32? {
+  claim if (old self).is_undamaged() { @is_undamaged() }
   claim if result is some(index) {
     (old @arena).block(index) is none
       and @arena.keeps_others(old @arena, index)
@@ -136,6 +142,7 @@ pub fn Inspector.allocate(edit self, owner: u32, size: Size, padding: Size) -> u
 pub fn Inspector.retire(edit self, index: u32) {
   proved require @arena.block(index) is not none
   spec slot = (old @arena).slots[index]
+  claim if (old self).is_undamaged() { @is_undamaged() }
   claim @keeps_histories(old self, slot.owner)
   claim @history(slot.owner) == (old self).history(slot.owner)
     .map(before => History { ..before, live: before.live - 1, freed: before.freed + [slot.size] })
@@ -166,6 +173,7 @@ pub fn Inspector.release(edit self, index: u32) {
   proved require @arena.block(index) is not none
   claim @arena.keeps_others(old @arena, index) and @arena.block(index) is none
   claim @keeps_histories(old self, -1)
+  claim if (old self).is_undamaged() { @is_undamaged() }
 
   if @arena.slots[index].state is :held {
     @check(index)
@@ -202,9 +210,11 @@ pub fn Inspector.log_second_free(edit self, index: u32) {
 }
 
 pub fn Inspector.check_all(edit self) {
+  claim if (old self).is_undamaged() { @is_undamaged() }
   claim @has_only_looked(old self)
 
   for index in 0..u32(@arena.slots.size) {
+    invariant if (old self).is_undamaged() { @is_undamaged() }
     invariant @has_only_looked(old self)
 
     @trace(index)
@@ -216,6 +226,7 @@ pub fn Inspector.check_all(edit self) {
 pub fn Inspector.evidence(self) -> Evidence {
   claim @is_covered_by(result) and @is_described_by(result)
   claim result.profiles.size == @owner_count()
+  claim if @is_undamaged() { result.damage_count() == 0 }
 
   Evidence {
     layout: @layout,
@@ -227,6 +238,7 @@ pub fn Inspector.evidence(self) -> Evidence {
 // Checks a slot that's about to change hands. That includes the end of the slot before it, since an
 // overrun from there may have stopped inside this slot's block, where there's no pattern.
 inline fn Inspector.check(edit self, index: u32) {
+  claim if (old self).is_undamaged() { @is_undamaged() }
   claim @has_only_looked(old self)
 
   if not @arena.is_intact(index) or @arena.is_entered(index) { @investigate(index) }
@@ -246,6 +258,8 @@ fn Inspector.investigate(edit self, index: u32) {
 
 // The delay worked, so it needs no margin. One would double it each time that it was learned again.
 fn Inspector.check_held(edit self, index: u32) {
+  proved require @arena.block(index) is some(block) and block.is_held
+  claim if (old self).is_undamaged() { @is_undamaged() }
   claim @has_only_looked(old self)
 
   if not @arena.update_checksum(index) { return }
@@ -256,6 +270,7 @@ fn Inspector.check_held(edit self, index: u32) {
 
 // Logs and repairs any damage that starts in this slot, following it into the slots after it.
 fn Inspector.trace(edit self, origin: u32) {
+  claim if (old self).is_undamaged() { @is_undamaged() }
   claim @has_only_looked(old self)
 
   var damage = @arena.damage(origin) else return

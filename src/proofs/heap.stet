@@ -29,6 +29,8 @@ spec fn space_of(kind: Kind, owner: u32?, arena: Arena) -> Int {
 
 spec fn MendHeap.block(self, index: Int) -> Block? { @inspector.arena.block(index) }
 
+spec fn MendHeap.is_undamaged(self) -> Bool { @inspector.is_undamaged() }
+
 spec fn MendHeap.site_of(self, block: Block) -> Site? { @inspector.history(block.owner)?.site }
 
 // Whether a block is from a remedy's site, and the remedy is of this kind.
@@ -58,6 +60,7 @@ spec fn MendHeap.has_only_released(self, before: MendHeap, owner: u32, delay: Do
   @inspector.keeps_histories(before.inspector, -1)
     and @budget.follows(before.budget)
     and @has_doses_of(before)
+    and (not before.is_undamaged() or @is_undamaged())
     and every index: u32 {
       if @block(index) == before.block(index) {
         @inspector.arena.contents(index) == before.inspector.arena.contents(index)
@@ -122,5 +125,42 @@ spec fn Treatment.holds_last(self, history: History, budget: Budget, early: Int)
 spec fn MendHeap.has_doses_of(self, before: MendHeap) -> Bool {
   @treatments.size == before.treatments.size and every owner, treatment in before.treatments {
     @treatments[owner].pad == treatment.pad and @treatments[owner].delay == treatment.delay
+  }
+}
+
+// What a slot's site would be holding, if it freed that slot's block and held it too.
+spec fn MendHeap.holding_with(self, slot: Slot) -> [Held] {
+  history = @inspector.history(slot.owner) else return []
+  treatment = @treatments.get(slot.owner) else return []
+  treatment.holding
+    + [Held { nth: history.freed.size + 1, cost: slot.size + slot.padding + gap_size }]
+}
+
+// Once the blocks that are due have gone, holding one more costs no more than the run would take.
+proof fn is_affordable(heap: MendHeap, slot: Slot) {
+  require slot.owner < heap.treatments.size
+    and slot.padding <= heap.treatments[slot.owner].padding()
+
+  spec treatment = heap.treatments[slot.owner]
+  spec freed = heap.inspector.history(slot.owner)?.freed else []
+
+  require heap.inspector.history(slot.owner) is some(history)
+    and treatment.holds_last(history, heap.budget, 1)
+
+  claim if treatment.delay is some(delay) and delay.amount <= 1 << 32 {
+    spec takes = delay_takes(freed + [slot.size], delay.amount, treatment.padding())
+    delay_takes(freed, delay.amount, treatment.padding()) <= takes
+      and heap.holding_with(slot).sum(each => each.cost) <= takes
+      and are_frees_after(
+        heap.holding_with(slot),
+        freed.size + 1 - delay.amount,
+        freed + [slot.size],
+        treatment.padding(),
+      )
+  }
+
+  if treatment.delay is some(delay) and delay.amount <= 1 << 32 {
+    takes_no_less(freed, slot.size, delay.amount, treatment.padding())
+    costs_at_most(heap.holding_with(slot), delay.amount, freed + [slot.size], treatment.padding())
   }
 }
