@@ -453,7 +453,6 @@ fn MendHeap.release_due(edit self, owner: u32, delay: Dose) {
     spec count = @inspector.history(owner)?.freed.size else 0
     prove 0 <= count - nth < delay.amount
     clock_is_exact(count, nth)
-    prove count - nth + 1 < delay.amount
   }
 }
 

@@ -68,13 +68,6 @@ proof fn changes_before(before: Arena, after: Arena, changed: Int, measure: Meas
 pub proof fn counts_nothing(arena: Arena, measure: Measure) {
   require every index: u32 { measure.of(arena.block(index)) == 0 }
   claim total(arena, measure) == 0
-
-  nothing_before(arena, measure, 1 << 32)
-}
-
-proof fn nothing_before(arena: Arena, measure: Measure, end: Int) {
-  require end <= 1 << 32, every index: u32 { measure.of(arena.block(index)) == 0 }
-  claim total_before(arena, measure, end) == 0
 }
 
 // An owner's padding is at most what it would be if each of its live blocks had the whole pad.

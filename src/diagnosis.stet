@@ -178,10 +178,6 @@ fn priced(amounts: Map<Target, Amount>, profiles: [Profile]) -> Table {
         and is_priced(remedy, padding_for(remedy.site, amounts), profiles)
     }
 
-    invariant every other, _ in amounts {
-      _rest.has(other) or any remedy in entries { remedy.target() == other }
-    }
-
     in_each_run = by_site.get(target.site) else panic("a run profiles every site that it suspects")
     padding = padding_for(target.site, amounts)
     remedy = remedy_of(target, amount, padding, in_each_run)

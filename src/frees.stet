@@ -81,10 +81,6 @@ pub proof fn at_most_all_largest(sizes: [u32], length: Int, count: Int, largest:
   require length >= 0, sizes.size <= count, every size in sizes { size <= largest }
   claim most_in_row(sizes, length) <= min(length, count) * largest
 
-  prove every at in 1..=sizes.size { row_bytes(sizes, at, 1) <= largest } by {
-    prove sizes[..at] == sizes[..at - 1] + [sizes[at - 1]]
-  }
-
   row_with_most(sizes, sizes.size, 1, largest)
   longer_rows(sizes, length, min(length, count))
   all_largest(sizes, min(length, count))
@@ -114,7 +110,6 @@ pub fn FreeLog.add(edit self, size: u32) {
 
   spec before = @sizes
   @sizes = proof_only(@sizes + [size])
-  proof one_more(before, size, 1)
   @count += 1
   proof turns(@count)
   @largest = max(@largest, size)
@@ -130,8 +125,6 @@ pub fn FreeLog.add(edit self, size: u32) {
   } by {
     if level < (old @scales).size {
       still_follows(scale, before, size, 1 << level, began(@count - 1, level))
-    } else {
-      starts_late(@sizes, level)
     }
   }
 

@@ -2,7 +2,7 @@
 
 import ./arena { gap_size }
 import ./diagnosis { delay_takes }
-import ./frees { any_row, last_in_row, one_more, row_bytes }
+import ./frees { row_bytes }
 
 // A held block, which was its site's `nth` free, counting from 1.
 pub spec data Held { nth: Int, cost: Int }
@@ -23,8 +23,6 @@ pub proof fn costs_at_most(held: [Held], delay: Int, sizes: [u32], padding: Int)
 
   spec length = min(delay, sizes.size)
   costs_up_to(held, sizes.size, length, sizes, padding)
-  any_row(sizes, sizes.size, delay)
-  prove row_bytes(sizes, sizes.size, length) == row_bytes(sizes, sizes.size, delay)
 }
 
 proof fn costs_up_to(held: [Held], end: Int, length: Int, sizes: [u32], padding: Int) {
@@ -34,10 +32,7 @@ proof fn costs_up_to(held: [Held], end: Int, length: Int, sizes: [u32], padding:
   claim held.sum(each => each.cost) <= row_bytes(sizes, end, length) + length * (padding + gap_size)
   decreases length
 
-  if length == 0 {
-    prove held.size == 0 or held[0].nth <= end
-  } else {
-    last_in_row(sizes, end, length)
+  if length > 0 {
     spec rest = if held.last()?.nth == end { held[..held.size - 1] } else { held }
     costs_up_to(rest, end - 1, length - 1, sizes, padding)
   }
@@ -46,8 +41,6 @@ proof fn costs_up_to(held: [Held], end: Int, length: Int, sizes: [u32], padding:
 pub proof fn takes_no_less(sizes: [u32], size: u32, delay: Int, padding: Int) {
   require delay >= 0, padding >= 0
   claim delay_takes(sizes, delay, padding) <= delay_takes(sizes + [size], delay, padding)
-
-  one_more(sizes, size, delay)
 }
 
 // A site's clock wraps, but still tells the time between two frees that aren't too far apart.

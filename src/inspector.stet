@@ -214,7 +214,6 @@ pub fn Inspector.check_all(edit self) {
   claim @has_only_looked(old self)
 
   for index in 0..u32(@arena.slots.size) {
-    invariant if (old self).is_undamaged() { @is_undamaged() }
     invariant @has_only_looked(old self)
 
     @trace(index)
@@ -249,11 +248,7 @@ fn Inspector.investigate(edit self, index: u32) {
 
   var origin = index
   while @arena.is_entered(origin) { origin -= 1 }
-  for damaged in origin..=index {
-    invariant @has_only_looked(old self)
-
-    @trace(damaged)
-  }
+  for damaged in origin..=index { @trace(damaged) }
 }
 
 // The delay worked, so it needs no margin. One would double it each time that it was learned again.
@@ -276,8 +271,6 @@ fn Inspector.trace(edit self, origin: u32) {
   var damage = @arena.damage(origin) else return
   var index = origin
   loop {
-    invariant @has_only_looked(old self)
-
     runs_on = @arena.is_breached(index) and index < @arena.slots.size - 1
     @arena.repair(index)
     if not runs_on { break }

@@ -27,7 +27,6 @@ pub inline fn Pattern.fill_all(self, edit slot: [u8]) {
 
   var at = slot.size
   while at >= 16 {
-    invariant 0 <= at <= slot.size
     invariant if slot.size % 16 == 0 { at % 16 == 0 and @fills(slot, at) }
 
     at -= 16
@@ -81,7 +80,6 @@ pub inline fn Pattern.is_intact(self, slot: [u8], from: Size) -> Bool {
 pub fn Pattern.is_breached(self, memory: [u8], end: Size) -> Bool {
   claim result == (memory[end - 2] != @byte_at(6) or memory[end - 1] != @byte_at(7))
 
-  proof if 8 <= end <= memory.size { loaded_word_has_bytes(memory, end - 8) }
   (memory.load_le64(end - 8) ^ @word) >> 48 != 0
 }
 

@@ -56,24 +56,7 @@ proof fn same_up_to(sizes: [u32], size: u32, end: Int, length: Int) {
   require end <= sizes.size, length >= 0
   claim most_up_to(sizes + [size], end, length) == most_up_to(sizes, end, length)
 
-  same_total(sizes, size, end)
-  same_total(sizes, size, end - length)
   if end > 0 { same_up_to(sizes, size, end - 1, length) }
-}
-
-proof fn same_total(sizes: [u32], size: u32, end: Int) {
-  require end <= sizes.size
-  claim total_at(sizes + [size], end) == total_at(sizes, end)
-}
-
-pub proof fn one_more(sizes: [u32], size: u32, length: Int) {
-  require length >= 0
-  claim most_in_row(sizes + [size], length)
-    == max(most_in_row(sizes, length), row_bytes(sizes + [size], sizes.size + 1, length))
-
-  claim row_bytes(sizes + [size], sizes.size + 1, 1) == size
-
-  same_up_to(sizes, size, sizes.size, length)
 }
 
 proof fn still_follows(scale: Scale, sizes: [u32], size: u32, batch: Int, start: Int) {
@@ -82,22 +65,9 @@ proof fn still_follows(scale: Scale, sizes: [u32], size: u32, batch: Int, start:
 
   prove every back in 0..4 {
     total_at(sizes + [size], start - back * batch) == total_at(sizes, start - back * batch)
-  } by {
-    same_total(sizes, size, start - back * batch)
   }
 
   same_up_to(sizes, size, start, 2 * batch + 1)
-  same_up_to(sizes, size, start, 3 * batch + 1)
-  one_more(sizes, size, 3 * batch)
-  one_more(sizes, size, 4 * batch)
-}
-
-// A scale needs no record until its first batch ends.
-proof fn starts_late(sizes: [u32], level: Int) {
-  require 0 <= level <= 57, sizes.size > 0, 2 * (sizes.size - 1) < 1 << level
-  claim Scale {}.follows(sizes, 1 << level, began(sizes.size - 1, level))
-
-  prove began(sizes.size - 1, level) <= 0
 }
 
 // Each row that ends after `start` lies between `from` and the last free.
@@ -106,11 +76,7 @@ proof fn rows_since(sizes: [u32], start: Int, end: Int, length: Int, from: Int) 
   claim most_up_to(sizes, end, length)
     <= max(most_up_to(sizes, start, length), sizes.sum() - total_at(sizes, from))
 
-  if end > start and end > 0 {
-    rows_since(sizes, start, end - 1, length, from)
-    totals_rise(sizes, end, sizes.size)
-    totals_rise(sizes, from, end - length)
-  }
+  if end > start and end > 0 { rows_since(sizes, start, end - 1, length, from) }
 }
 
 proof fn peaks_are_bounds(scale: Scale, sizes: [u32], batch: Int, start: Int, total: u64) {
@@ -122,8 +88,6 @@ proof fn peaks_are_bounds(scale: Scale, sizes: [u32], batch: Int, start: Int, to
   rows_since(sizes, start, sizes.size, 3 * batch + 1, start - 3 * batch)
   totals_rise(sizes, sizes.size - 3 * batch, start - 2 * batch)
   totals_rise(sizes, sizes.size - 4 * batch, start - 3 * batch)
-  totals_rise(sizes, start - 2 * batch, sizes.size)
-  totals_rise(sizes, start - 3 * batch, sizes.size)
 }
 
 proof fn batch_ends(before: Scale, after: Scale, sizes: [u32], batch: Int, total: u64) {
@@ -133,25 +97,6 @@ proof fn batch_ends(before: Scale, after: Scale, sizes: [u32], batch: Int, total
   claim after.follows(sizes, batch, sizes.size)
 
   peaks_are_bounds(before, sizes, batch, sizes.size - batch, total)
-}
-
-// No row has more than `most_in_row`, even one that runs past the first or the last free.
-pub proof fn any_row(sizes: [u32], end: Int, length: Int) {
-  require length >= 0
-  claim 0 <= row_bytes(sizes, end, length) <= most_in_row(sizes, length)
-
-  totals_rise(sizes, end - length, end)
-  if end > sizes.size {
-    totals_rise(sizes, sizes.size - length, end - length)
-    prove row_bytes(sizes, end, length) <= row_bytes(sizes, sizes.size, length)
-  }
-}
-
-pub proof fn last_in_row(sizes: [u32], end: Int, length: Int) {
-  require 0 < end <= sizes.size
-  claim row_bytes(sizes, end, length) == row_bytes(sizes, end - 1, length - 1) + sizes[end - 1]
-
-  prove sizes[..end] == sizes[..end - 1] + [sizes[end - 1]]
 }
 
 proof fn row_with_most(sizes: [u32], end: Int, length: Int, limit: Int) {
@@ -166,8 +111,6 @@ proof fn rows_split(sizes: [u32], length: Int, first: Int, second: Int) {
 
   spec limit = most_in_row(sizes, first) + most_in_row(sizes, second)
   prove every at in 1..=sizes.size { row_bytes(sizes, at, length) <= limit } by {
-    any_row(sizes, at, first)
-    any_row(sizes, at - first, second)
     if length <= first + second { totals_rise(sizes, at - first - second, at - length) }
   }
 

@@ -10,8 +10,6 @@ pub proof fn learned_budget_is_enough(heap: MendHeap, runs: [Evidence], repeated
     every account in heap.budget.accounts { account.is_admitted and account.skipped == 0 }
   }
 
-  prove every profile in profiles_of([repeated]) { profiles_of(runs).has(profile) }
-
   if learn(runs) returns learned and heap.has_room_for(learned.table) {
     nothing_is_skipped(heap, learned.table, profiles_of(runs), repeated)
   }
@@ -60,7 +58,4 @@ proof fn nothing_is_skipped(heap: MendHeap, table: Table, profiles: [Profile], r
 proof fn same_padding(heap: MendHeap, table: Table, owner: u32, site: Site) {
   require heap.has_room_for(table) and heap.owners.get(site) == owner
   claim heap.treatments[owner].padding() == table.padding(site)
-
-  prove every entry, remedy in table.remedies() { heap.budget.accounts[entry].remedy == remedy }
-  prove every entry, remedy in table.remedies() { heap.entries.get(remedy.target()) == entry }
 }
