@@ -158,6 +158,8 @@ type Dose { entry: Size, amount: Amount }
 
 // The layout decides where blocks go and which patterns are used. Give each run a different one.
 pub fn MendHeap.new(layout: u64, capacity: Capacity = max_capacity) -> MendHeap {
+  claim result.is_undamaged() and result.budget.accounts.is_empty()
+
   MendHeap.with_remedies(layout, Table.empty(), 0, capacity)
 }
 
@@ -279,7 +281,7 @@ pub fn MendHeap.free(edit self, address: Int) fails NotABlock {
         and before.block(index) is some(block)
         and block.address == address
         and not block.is_held {
-      @is_freed(index, block, old @budget)
+      @is_freed(index, block, old @budget) and @inspector.has_logged_free(old @inspector, block)
     }
   }
 

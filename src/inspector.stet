@@ -38,6 +38,9 @@ pub type Inspector {
 }
   claim every tally in @tallies { tally.frees == tally.free_log.sizes.size % (1 << 32) }
 
+  // Damage that was logged is never forgotten.
+  claim every method { (old @log.found).is_prefix_of(@log.found) }
+
 // How a site has used the heap, as claims see it. `freed` has the size of each block that it freed.
 pub spec data History { site: Site, live: Int, most_live: Int, freed: List<u32> }
 
@@ -49,6 +52,15 @@ pub spec fn Inspector.history(self, owner: Int) -> History? {
     most_live: tally.profile.most_live,
     freed: tally.free_log.sizes,
   }
+}
+
+// Whether this block's size is all that has been added to its site's frees.
+pub spec fn Inspector.has_logged_free(self, before: Inspector, block: Block) -> Bool {
+  before.history(block.owner) is some(earlier)
+    and @history(block.owner) is some(now)
+    and now.freed.size == earlier.freed.size + 1
+    and earlier.freed.is_prefix_of(now.freed)
+    and now.freed[earlier.freed.size] == block.size
 }
 
 pub spec fn History.is_described_by(self, profile: Profile) -> Bool {
