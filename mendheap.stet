@@ -6,7 +6,7 @@ pub module
 import ./src/arena { Arena, Block, Slot, first_address, gap_size, is_distinct, max_capacity }
 import ./src/blame
 import ./src/budget { Account, Budget }
-import ./src/census { counts_nothing, one_block_changes, padding_at_most, total }
+import ./src/census { Measure, counts_nothing, one_block_changes, padding_at_most, total }
 import ./src/diagnosis { delay_takes, is_enough, is_priced }
 import ./src/evidence { Profile, profiles_of }
 import ./src/holding { Held, are_frees_after, clock_is_exact, costs_at_most, takes_no_less }
@@ -83,7 +83,7 @@ pub unique type MendHeap {
   owners: Map<Site, u32> = Map(),
   treatments: List<Treatment> = [],
 }
-  // Remedies never take more space than the budget, counting the blocks that are really there.
+  // What the budget has given out, and keeps within its limit, is what the real blocks are taking.
   claim total(@inspector.arena, :remedy_space) == @budget.taken
 
   // Each remedy is charged for exactly the blocks that have it.
@@ -95,21 +95,10 @@ pub unique type MendHeap {
 
   // A block has no remedy but what the table gives its own site.
   claim every index: u32 {
-    if @inspector.arena.block(index) is some(block) {
+    if @block(index) is some(block) {
       @treatments.get(block.owner) is some(treatment) and treatment.allows(block, @budget)
     }
   }
-
-  claim @treatments.size == @inspector.owner_count() and every owner, treatment in @treatments {
-    @inspector.history(owner) is some(history)
-      and @owners.get(history.site) is some(number)
-      and number == owner
-      and is_dose(treatment.pad, Target { site: history.site, kind: :pad }, @entries, @budget)
-      and is_dose(treatment.delay, Target { site: history.site, kind: :delay }, @entries, @budget)
-  }
-
-  claim every site, owner in @owners { @inspector.history(owner)?.site == site }
-  claim every target, entry in @entries { @budget.accounts.get(entry)?.remedy.target() == target }
 
   // An admitted remedy is only left out of a block if its space is less than this run would take.
   claim every owner, treatment in @treatments {
@@ -123,9 +112,34 @@ pub unique type MendHeap {
   claim every account in @budget.accounts {
     @owners.has(account.remedy.site) or account.skipped == 0
   }
+
+  // It keeps the layout, table and budget that it was given, and forgets no block that was skipped.
+  claim every method {
+    @budget.follows(old @budget) and @inspector.layout == old @inspector.layout
+  }
+
+  // The rest support those. First, the maps and the treatments agree with the sites and the table.
+  claim every site, owner in @owners { @inspector.history(owner)?.site == site }
+  claim every target, entry in @entries { @budget.accounts.get(entry)?.remedy.target() == target }
+  claim @treatments.size == @inspector.owner_count() and every owner, treatment in @treatments {
+    @inspector.history(owner) is some(history)
+      and @owners.get(history.site) is some(number)
+      and number == owner
+      and is_dose(treatment.pad, Target { site: history.site, kind: :pad }, @entries, @budget)
+      and is_dose(treatment.delay, Target { site: history.site, kind: :delay }, @entries, @budget)
+  }
+
+  // A site's count of its live blocks, which prices a pad, is right.
   claim every owner: u32 {
     if @inspector.history(owner) is some(history) {
       history.live == total(@inspector.arena, :live_count(owner))
+    }
+  }
+
+  // A site's queue has only its own held blocks, each once, and they're among its last frees.
+  claim every owner, treatment in @treatments {
+    is_distinct(treatment.held.items()) and every index in treatment.held {
+      @block(index) is some(block) and block.is_held and block.owner == owner
     }
   }
 
@@ -134,23 +148,13 @@ pub unique type MendHeap {
     @inspector.history(owner) is some(history) and treatment.holds_last(history, @budget, 0)
   }
 
-  // It keeps the layout, table and budget that it was given, and forgets no block that was skipped.
-  claim every method {
-    @budget.follows(old @budget) and @inspector.layout == old @inspector.layout
-  }
-
-  // A site's queue has only its own held blocks, each once.
-  claim every owner, treatment in @treatments {
-    is_distinct(treatment.held.items()) and every index in treatment.held {
-      @inspector.arena.block(index) is some(block) and block.is_held and block.owner == owner
-    }
-  }
-
 // The remedies that the table has for one site, and the slots that its delay holds, oldest first.
 type Treatment {
   pad: Dose?,
   delay: Dose?,
   held: Deque<u32> = Deque(),
+
+  // For proofs: which of the site's frees each of those was, and what it was charged.
   holding: ProofOnly<List<Held>> = proof_only([]),
 }
 
@@ -193,7 +197,7 @@ pub fn MendHeap.allocate(edit self, size: Size, site: Site) -> Int fails OutOfMe
   claim if succeeds {
     any index: u32 {
       before.block(index) is none
-        and @inspector.arena.block(index) is some(block)
+        and @block(index) is some(block)
         and block.address == result
         and @inspector.arena.holds_new(index, block.owner, size, block.padding)
         and @inspector.arena.keeps_others(before, index)
@@ -263,12 +267,12 @@ pub fn MendHeap.free(edit self, address: Int) fails NotABlock {
   // No other live block is touched, and a block keeps its bytes for as long as it's held.
   claim every index: u32 {
     if before.block(index) is some(block) and not block.is_held and block.address != address {
-      @inspector.arena.block(index) == block
+      @block(index) == block
     }
   }
 
   claim every index: u32 {
-    if @inspector.arena.block(index) is not none {
+    if @block(index) is not none {
       before.block(index) is not none and @inspector.arena.contents(index) == before.contents(index)
     }
   }
@@ -401,7 +405,27 @@ fn MendHeap.dose(self, site: Site, kind: Kind) -> Dose? {
 }
 
 fn MendHeap.free_live(edit self, index: u32) {
-  proved require @inspector.arena.block(index) is some(block) and not block.is_held
+  proved require @block(index) is some(block) and not block.is_held
+  claim (old self).block(index) is some(block)
+    and @is_freed(index, block, old @budget)
+    and @inspector.has_logged_free(old @inspector, block)
+
+  claim every other: u32 {
+    if @block(other) is not none {
+      (old self).block(other) is not none
+        and @inspector.arena.contents(other) == (old @inspector.arena).contents(other)
+    }
+  }
+
+  claim every other: u32 {
+    if other != index and (old self).block(other) is some(block) and @block(other) != block {
+      block.is_held
+        and block.owner == (old @inspector.arena.slots)[index].owner
+        and @treatments[block.owner].delay is some(delay)
+        and (old self).wait(block) + 1 >= delay.amount
+    }
+  }
+
   claim if (old self).is_undamaged() { @is_undamaged() }
 
   slot = @inspector.arena.slots[index]
@@ -422,8 +446,24 @@ fn MendHeap.free_live(edit self, index: u32) {
     @inspector.release(index)
   }
 
-  // Only this block has changed, and only its site's accounts.
   proof one_block_changes(before.inspector.arena, @inspector.arena, index)
+
+  // Only this site's accounts have changed, and by just this block.
+  prove every entry, account in before.budget.accounts {
+    spec now = @budget.accounts[entry]
+    if @owners.get(account.remedy.site) != slot.owner {
+      now == account
+    } else if account.remedy.kind is :pad {
+      pad?.entry == entry
+        and now.space == account.space - slot.padding
+        and now.skipped == account.skipped
+    } else {
+      delay?.entry == entry
+        and now.space == account.space + Measure.held_by(slot.owner).of(@block(index))
+    }
+  }
+
+  // So the other sites' claims still hold.
   prove every owner, treatment in before.treatments {
     owner == slot.owner
       or (identical(@treatments[owner], treatment)
@@ -432,8 +472,11 @@ fn MendHeap.free_live(edit self, index: u32) {
         and account_of(treatment.delay, @budget) == account_of(treatment.delay, before.budget))
   }
 
+  // The site's own claims hold again.
   prove @inspector.history(slot.owner) is some(history)
     and @treatments[slot.owner].holds_last(history, @budget, 0)
+    and @treatments[slot.owner].pads_in_full(history, @budget)
+    and @treatments[slot.owner].delays_in_full(history, @budget)
 }
 
 // Releases the blocks whose delay ends with their site's next free.
@@ -450,6 +493,7 @@ fn MendHeap.release_due(edit self, owner: u32, delay: Dose) {
     @release_oldest(owner, delay)
   }
 
+  // The oldest block that's left isn't due, so none of the later ones is.
   proof if @treatments[owner].held.first() is some(oldest) and delay.amount <= 1 << 32 {
     spec nth = @treatments[owner].holding[0].nth
     spec count = @inspector.history(owner)?.freed.size else 0

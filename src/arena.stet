@@ -40,6 +40,9 @@ pub data Slot {
   size: u32 = 0,
   serial: u32 = 0,
   is_padded: Bool = false,
+
+  // For proofs: how much padding. The heap gets that from its table, which keeps a slot to 32
+  // bytes.
   padding: ProofOnly<Size> = proof_only(0),
 
   // When a block here was last freed, by its site's count of frees.
@@ -127,6 +130,7 @@ pub type Arena {
     }
   }
 
+  // A region's slots are where `slot_at` expects them.
   claim every region in @region_of_page { region.is_in(@slots) }
 
 pub spec fn is_distinct(indexes: [u32]) -> Bool {
@@ -514,6 +518,7 @@ fn size_class(size: Int) -> (u8, Int) {
   (u8(4 * (shift - 4) + steps), steps << shift)
 }
 
+// The size of a class's slots. A moat's class is 0, and it may have any size.
 spec fn class_size(class: Int) -> Int {
   if class <= 8 { 16 * class } else { (5 + (class - 9) % 4) << (5 + (class - 9) / 4) }
 }

@@ -146,6 +146,7 @@ spec fn is_justified(remedy: Remedy, padding: Int, profile: Profile) -> Bool {
   }
 }
 
+// Whether a remedy's space is enough for each run that used its site, and is justified by one.
 pub spec fn is_priced(remedy: Remedy, padding: Int, profiles: [Profile]) -> Bool {
   opaque
 

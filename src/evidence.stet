@@ -104,6 +104,7 @@ pub type DamageLog {
     entry.is_direct == key.0 and entry.suspects.map(suspect => suspect.cause) == key.1
   }
 
+  // Merging loses no need, and no count.
   claim every each in @found {
     any _, entry in @entries { covers(entry, each) }
   }
@@ -164,7 +165,6 @@ fn Damage.merge(edit self, suspects: [Suspect]) {
 }
 
 pub fn DamageLog.damage(self) -> List<Damage> {
-  // Merging loses no need, and no count.
   claim every each in @found {
     any entry in result { covers(entry, each) }
   }

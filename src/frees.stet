@@ -119,6 +119,8 @@ pub fn FreeLog.add(edit self, size: u32) {
   // theirs: batches of 2 end at frees 1, 3, 5 and so on, and batches of 4 at 2, 6, 10.
   turn = @count.trailing_zeros() + 1
   if turn >= @scales.size { @scales.grow_to(turn + 1, Scale {}) }
+
+  // Each scale is still right, short of ending its batch. A new one has had nothing to record.
   spec grown = @scales
   prove every level, scale in grown {
     scale.follows(@sizes, 1 << level, began(@count - 1, level))

@@ -152,6 +152,7 @@ spec fn is_pick(frees: Frees, row: Int, bytes: Int) -> Bool {
     }
 }
 
+// The span that was picked covers the row, and can be cut in two parts that are no longer than it.
 proof fn within_twice(frees: Frees, sizes: [u32], length: Int, bytes: Int) {
   require length >= 0, frees.summarizes(sizes), is_pick(frees, min(length, frees.count), bytes)
   claim most_in_row(sizes, length) <= bytes <= 2 * most_in_row(sizes, length)

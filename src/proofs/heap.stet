@@ -29,6 +29,7 @@ spec fn space_of(kind: Kind, owner: u32?, arena: Arena) -> Int {
 
 spec fn MendHeap.block(self, index: Int) -> Block? { @inspector.arena.block(index) }
 
+// A new heap is undamaged, and each call that a correct program can make is claimed to keep it so.
 spec fn MendHeap.is_undamaged(self) -> Bool { @inspector.is_undamaged() }
 
 spec fn MendHeap.site_of(self, block: Block) -> Site? { @inspector.history(block.owner)?.site }
@@ -45,6 +46,7 @@ spec fn MendHeap.wait(self, block: Block) -> Int {
   (history.freed.size - block.freed_at).floor_mod(1 << 32)
 }
 
+// Whether a block that was live is now held, or else has gone, with any delay noted as left out.
 spec fn MendHeap.is_freed(self, index: Int, block: Block, before: Budget) -> Bool {
   if @block(index) is some(now) { return now.is_held }
   every entry, account in before.accounts {
