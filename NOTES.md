@@ -5,6 +5,7 @@
 - **What does the budget count?** Here it's the bytes that remedies add at any one time: the padding of live blocks, and each held block with its padding and its 16-byte gap. The heap also rounds sizes up and keeps half of its slots vacant, for remedies as for any other bytes, and the budget doesn't count that.
 - **When is a remedy "still being used"?** Here, when its bug struck a block that had it. A read leaves no damage, so a delay that only protects reads shows as applied but never struck. The report gives both counts.
 - **What would a delay have taken, if a second free hit a reused block?** The heap can't tell that free from the new block's own, so it prices the frees in the order that it saw them. With the delay they'd come in another order, which can take more space or less. Rule 9 excepts such a run, and rule 8 is read as being about the order that was seen.
+- **Should rule 9 except padding that no heap could hold?** A space stops at what a heap can hold. If a pad needs more, as 2.2 GB on each of two blocks does, then the sum of the spaces leaves it out of some blocks, and the report lists it. That breaks rule 9 as it's written. The only other way would be to fail those allocations, so the heap carries on.
 
 ## Rules that always hold
 1. No site is blamed on the word of one layout, however many runs had that layout.
@@ -32,6 +33,7 @@
 - Overruns and early frees are blamed separately, and each needs two layouts.
 - A delay is twice the longest wait that was seen, counted in frees from the same site. If that's too short, runs with it show so, and the next table's is longer.
 - `learn` knows only the runs that it's given. To keep a remedy whose bug is rare, keep the evidence for it.
+- A site counts its frees in 32 bits, so a delay of more than 2^32 frees never ends. Its blocks stay within the budget.
 
 ### The budget
 - A pad's `space` is what it would have taken in the busiest run, and README.md has the limits on a delay's. A learned table lists the cheapest first.

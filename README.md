@@ -68,16 +68,30 @@ Each site has its own half-vacant pools of slots, which the layout shuffles, so 
 In bench/, a free and an allocation of up to 128 bytes took about 0.3 µs with 1,000 live blocks, and 1.5 µs with a million. That's about five times and twice what glibc took on the same machine. The million blocks took about 0.5 GB.
 
 ## What's proved
+These hold for every program, table, budget and layout, for calls that return. `stet prove --list-claims` has the exact claims.
+
+**Blame**
 - A learned table has a remedy for a site exactly when damage from two different layouts was attributed to it, for the same kind of bug. Runs with two different layouts then did suspect that site.
-- A learned pad covers the longest overrun attributed to its site, and a delay covers the longest wait.
-- The space that's charged to remedies never exceeds the budget. A remedy is left out at the start only if it doesn't fit, and one that's admitted can always have the space that was set aside for it.
-- Each remedy that the budget turned away, at the start or for one block, is in the report's `left_out()`.
+- A learned pad covers the longest overrun attributed to its site, and a delay covers the longest wait. Merging a run's damage keeps each suspect's greatest need, and a finding has all of its suspect's need. (Past 1,000 sets of bystanders, direct damage keeps only its first suspect.) Measuring the damage and choosing among its suspects are only tested.
+- A program that writes only within its live blocks, and frees each one at most once, leaves no evidence.
+
+**Blocks**
+- A new block is all zeros. No two blocks, live or held, share a byte, and each has its padding and a 16-byte gap to itself.
+- Allocating, freeing, `evidence()` and `report()` change no byte of a block that's still live or held, and a free ends no other live block. A write changes just the bytes that it names.
+- A block has no remedy but those that the table gives its own site, and that the budget admitted.
+- A block from a padded site has the whole pad, and a freed block from a delayed site is held until its delay is over, or else that remedy is in the report's `left_out()`. So is each remedy that wasn't admitted.
+
+**The budget**
+- Each remedy is charged for exactly the blocks that have it. What the real blocks' remedies take never exceeds the budget, or the report's `peak_space`.
+- A remedy is left out at the start only if it doesn't fit, and one that's admitted can always have the space that was set aside for it.
+- A run's evidence has a true summary of each site's frees. A space that's learned from such evidence is enough for each of the runs, up to what a heap can hold. It's no more than a pad would have taken in one of them, or twice what a delay would have. The space from first-version evidence is within its two limits too.
+- With the sum of a learned table's spaces, nothing is left out of a run whose sites free the same sizes in the same order, and have the same most blocks at once, as in one that it was learned from. That leaves out a space that was cut to what a heap can hold, a delay of over 2^32 frees, and a site that frees over 2^48 blocks. That repeating the work repeats those frees is only tested.
 
 ## What's only tested
-- Finding and measuring damage, and attributing it to the right site. That depends on chance, and stray writes can mislead it.
-- That the heap applies remedies only to the table's sites, and asks the budget about every block that it pads or holds.
-- That blocks never overlap, that the heap never changes a live block, and that a correct program leaves no evidence. These are compared with a plain model.
-- The limits on a delay's space, and that the sum of the spaces is budget enough. These are compared with a plain model, on generated work.
-- The counts behind `in_use()`, and that tables and evidence read back the same.
+- Finding and measuring damage, and attributing it to the right site. That depends on chance, and stray writes can mislead it. Only the checks of one slot's pattern are proved, to miss no changed byte.
+- That good calls succeed: an allocation when there's room, a free of a live block, and a read or a write within the heap. The proofs say what a call does if it succeeds.
+- That `peak_space` is no more than the real peak, and the counts of blocks that got a remedy or went without. These are compared with a plain model, for generated tables, budgets and work at several sites. So are the learned spaces.
+- That a delay's space is within the second limit above when the evidence has a summary, and that the cheapest remedy comes first.
+- The counts behind `in_use()`, `load32` and `store32`, and that tables and evidence read back the same.
 
-The heap's own indexes and sums are checked as it runs.
+The heap's own indexes and sums are checked as it runs, and nothing proves that those checks never fail.
