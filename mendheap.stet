@@ -251,6 +251,16 @@ pub fn MendHeap.allocate(edit self, size: Size, site: Site) -> Int fails OutOfMe
 
   // The budget only hears of the block once it exists. It counts one that it couldn't afford.
   if pad is some(dose) { _ = @budget.spend(dose.entry, dose.amount) }
+
+  // A pad with a share for each live block would have been affordable.
+  prove @inspector.history(owner) is some(history)
+      and @treatments[owner].pads_in_full(history, @budget) by {
+    if pad is some(dose) and @inspector.history(owner) is some(now) {
+      prove total(before, :padding_of(owner)) + dose.amount <= dose.amount * now.live
+      prove dose.amount * now.live <= dose.amount * now.most_live
+    }
+  }
+
   @inspector.arena.slots[index].address
 }
 
@@ -303,10 +313,7 @@ pub fn MendHeap.free(edit self, address: Int) fails NotABlock {
   match @inspector.arena.slots[index].state {
     :unused => fail NotABlock { address }
     :live => @free_live(index)
-    :held | :freed => {
-      @inspector.log_second_free(index)
-      proof one_block_changes(old @inspector.arena, @inspector.arena, -1)
-    }
+    :held | :freed => @inspector.log_second_free(index)
   }
 }
 

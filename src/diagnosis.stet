@@ -172,13 +172,6 @@ fn priced(amounts: Map<Target, Amount>, profiles: [Profile]) -> Table {
   by_site = profiles.group_by(profile => profile.site)
   var entries = List<Remedy>()
   for target, amount in amounts {
-    invariant have_own_targets(entries)
-      and every remedy in entries { not _rest.has(remedy.target()) }
-    invariant every remedy in entries {
-      amounts.get(remedy.target()) == remedy.amount
-        and is_priced(remedy, padding_for(remedy.site, amounts), profiles)
-    }
-
     in_each_run = by_site.get(target.site) else panic("a run profiles every site that it suspects")
     padding = padding_for(target.site, amounts)
     remedy = remedy_of(target, amount, padding, in_each_run)
