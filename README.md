@@ -72,7 +72,7 @@ These hold for every program, table, budget and layout, for calls that return. `
 
 **Blame**
 - A learned table has a remedy for a site exactly when damage from two different layouts was attributed to it, for the same kind of bug. Runs with two different layouts then did suspect that site.
-- A learned pad covers the longest overrun attributed to its site, and a delay covers the longest wait. Merging a run's damage keeps each suspect's greatest need, and a finding has all of its suspect's need. (Past 1,000 sets of bystanders, direct damage keeps only its first suspect.) Measuring the damage and choosing among its suspects are only tested.
+- A learned pad covers the longest overrun attributed to its site, and a delay covers the longest wait. Merging a run's damage keeps each suspect's greatest need, and a finding has all of its suspect's need. Direct damage may lose its bystanders, but never its first suspect. Measuring the damage and choosing among its suspects are only tested.
 - A program that writes only within its live blocks, and frees each one at most once, leaves no evidence.
 
 **Blocks**
