@@ -72,3 +72,30 @@ test "a block that's refused takes none of the budget" {
   expect heap.allocate(1 << 56, 7) fails OutOfMemory { .. }
   expect heap.report().peak_space == 0
 }
+
+const long_name = "Maria Featherstonehaugh"
+
+test "looking at the heap leaves what a program wrote in its padding" (layout: u64) {
+  var heap = heap_with("site 0x7 pad 7 space 7", 7, layout)
+  chart = heap.allocate(16, 7)
+  heap.write(chart, long_name)
+  if each(true, false) { _ = heap.report() } else { _ = heap.evidence() }
+  expect heap.read(chart, long_name.size) == long_name.bytes
+}
+
+test "a delayed free leaves what a program wrote in its padding" (layout: u64) {
+  var heap = heap_with("site 0x7 pad 7 space 7\nsite 0x7 delay 1 space 39", 46, layout)
+  chart = heap.allocate(16, 7)
+  heap.write(chart, long_name)
+  heap.free(chart)
+  expect heap.read(chart, long_name.size) == long_name.bytes
+}
+
+test "a write to a held block's padding strikes both of its remedies" (layout: u64) {
+  var heap = heap_with("site 0x7 pad 7 space 7\nsite 0x7 delay 1 space 39", 46, layout)
+  chart = heap.allocate(16, 7)
+  if each(true, false) { heap.write(chart, long_name) }
+  heap.free(chart)
+  heap.store32(chart + 16, 1)
+  expect heap.report().in_use().size == 2
+}
