@@ -148,10 +148,11 @@ spec fn Region.is_in(self, slots: [Slot]) -> Bool {
 
 pub spec fn Arena.block(self, index: Int) -> Block? { (try @slots.get(index)).block() }
 
-// The bytes of a slot's block, if it has one.
+// The bytes of a slot's block, if it has one. They include its padding, where the program keeps
+// what it wrote past the end.
 pub spec fn Arena.contents(self, index: Int) -> [u8] {
   block = @block(index) else return []
-  @memory[block.address..block.address + block.size]
+  @memory[block.address..block.address + block.size + block.padding]
 }
 
 // An overrun that stays within a block's padding, or the gap after that, can't reach another block.
@@ -207,7 +208,7 @@ pub spec fn Arena.holds_new(self, index: Int, owner: Int, size: Int, padding: In
     and block.size == size
     and block.padding == padding
     and not block.is_held
-    and every byte in @contents(index) { byte == 0 }
+    and every byte in @contents(index)[..size] { byte == 0 }
 }
 
 // Whether a slot is ready for an owner's block, and nobody else can be given it.
