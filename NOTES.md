@@ -13,7 +13,7 @@
 3. A site that isn't blamed gets no remedy.
 4. Remedies never take more space than the budget.
 5. Every remedy that was left out, for the whole run or for one block, is listed.
-6. The heap never changes the bytes of a block that's in use, and never gives two blocks the same bytes.
+6. The heap never changes the bytes of a block that's in use, or of its padding, and never gives two blocks the same bytes.
 7. A program with no memory bugs leaves no evidence.
 8. A learned delay's space is at least what it would have taken, up to what a heap can hold. From evidence that has a summary of its frees, it's at most twice that.
 9. If the budget is the sum of a learned table's spaces, repeating the work of any run that it was learned from leaves nothing out, unless a second free in that run hit a reused block.
@@ -23,6 +23,7 @@
 - Only writes and second frees are noticed. Reads aren't, and nor is a write that lands wholly inside a live block.
 - A pattern never holds ASCII, 0 or 0xff. Any other byte can match it by chance, and make an overrun look a byte short.
 - An overrun that vanishes into another block counts as reaching that block's end, and overruns that touch count as one. So a first pad can be too large. Learning again from padded runs alone gives the exact length.
+- When the heap finds damage it writes the pattern back, so a program can lose what it wrote past a block that has no pad. A padded block keeps it, and writing the same part of its padding again isn't another strike.
 - A write that runs off the end of the heap extends it, up to its capacity. One that starts outside the heap faults.
 - If a freed block's slot has been reused, a second free frees the new block, which is from the same site.
 
@@ -42,5 +43,5 @@
 
 ### Memory
 - A freed slot is only reused by the same site and size class, and the heap never shrinks.
-- The `capacity` that a heap may be given limits its slots. Their bookkeeping is another 32 bytes each.
+- The `capacity` that a heap may be given limits its slots. Their bookkeeping is another 36 bytes each.
 - A site's summary of its frees grows by two numbers each time that their count doubles. The package's first version can't open evidence that has one.

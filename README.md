@@ -77,7 +77,7 @@ These hold for every program, table, budget and layout, for calls that return. `
 
 **Blocks**
 - A new block is all zeros. No two blocks, live or held, share a byte, and each has its padding and a 16-byte gap to itself.
-- Allocating, freeing, `evidence()` and `report()` change no byte of a block that's still live or held, and a free ends no other live block. A write changes just the bytes that it names.
+- Allocating, freeing, `evidence()` and `report()` change no byte of a block that's still live or held, or of its padding, and a free ends no other live block. A write changes just the bytes that it names.
 - A block has no remedy but those that the table gives its own site, and that the budget admitted.
 - A block from a padded site has the whole pad, and a freed block from a delayed site is held until its delay is over, or else that remedy is in the report's `left_out()`. So is each remedy that wasn't admitted.
 

@@ -41,8 +41,11 @@ pub data Slot {
   serial: u32 = 0,
   is_padded: Bool = false,
 
-  // For proofs: how much padding. The heap gets that from its table, which keeps a slot to 32
-  // bytes.
+  // How far a padded block is known to have been overrun, short of the slot's last gap. Those bytes
+  // are the program's now, so the pattern starts after them.
+  spill: u32 = 0,
+
+  // For proofs: how much padding. The heap gets that from its table, which keeps a slot small.
   padding: ProofOnly<Size> = proof_only(0),
 
   // When a block here was last freed, by its site's count of frees.
@@ -60,7 +63,7 @@ pub fn Slot.has_block(self) -> Bool { @state is :live | :held }
 
 // Where the pattern starts within the slot.
 fn Slot.pattern_offset(self) -> u32 {
-  if @has_block() { @size } else { 0 }
+  if @has_block() { @size + @spill } else { 0 }
 }
 
 // A block that's live or held, as claims see it.
@@ -106,6 +109,7 @@ pub type Arena {
   claim every slot in @slots {
     slot.address + slot.size + slot.padding + gap_size <= slot.end <= @memory.size
       and slot.end - slot.address >= class_size(slot.class)
+      and slot.address + slot.size + slot.spill + gap_size <= slot.end
       and slot.is_padded == (slot.padding > 0)
   }
 
@@ -183,7 +187,8 @@ pub spec fn Arena.is_clean(self) -> Bool {
 spec fn Slot.is_clean(self, bytes: [u8], pattern: Pattern, key: u64) -> Bool {
   pattern.fills(bytes, @pattern_offset())
     and (@state is not :held
-      or (@size <= bytes.size and @checksum == checksum_of(bytes[..@size], key)))
+      or (@pattern_offset() <= bytes.size
+        and @checksum == checksum_of(bytes[..@pattern_offset()], key)))
 }
 
 pub spec fn Arena.has_live_block_at(self, address: Int) -> Bool {
@@ -226,13 +231,13 @@ spec fn Arena.is_listed(self, index: u32) -> Bool {
   }
 }
 
-// Whether all that has changed is patterns and checksums.
+// Whether all that has changed is patterns, where they start, and checksums.
 pub spec fn Arena.is_repair_of(self, before: Arena) -> Bool {
   @keeps_all(before)
     and @pools == before.pools
     and @slots.size == before.slots.size
     and every index, slot in @slots {
-      identical(slot, Slot { ..before.slots[index], checksum: slot.checksum })
+      identical(slot, Slot { ..before.slots[index], spill: slot.spill, checksum: slot.checksum })
     }
 }
 
@@ -276,17 +281,27 @@ pub inline fn Arena.is_entered(self, index: u32) -> Bool {
 // Finds the part of a slot's pattern that has been overwritten.
 pub fn Arena.damage(self, index: u32) -> Span? {
   claim if @is_clean() { result is none }
+  claim if result is some(span) {
+    span.end <= @slots[index].end and @memory[span.end - 1] != @pattern(index).byte_at(span.end - 1)
+  }
 
   slot = @slots[index]
   changes = try @pattern(index).changes(@bytes(index), slot.pattern_offset())
   Span { start: u32(slot.address + changes.first), end: u32(slot.address + changes.last + 1) }
 }
 
-// Writes the pattern over all of a slot but the block that's in use there.
+// Makes a slot's pattern whole again. A padded block keeps what was written past its end, since
+// the program may read it back, and so its pattern gets shorter.
 pub fn Arena.repair(edit self, index: u32) {
   claim @is_repair_of(old self)
 
-  @pattern(index).fill(edit @bytes(index), @slots[index].pattern_offset())
+  slot = @slots[index]
+  if slot.has_block() and slot.is_padded {
+    @pattern(index).fill_all(edit @memory[slot.end - gap_size..slot.end])
+    if @damage(index) is some(kept) { @slots[index].spill = kept.end - slot.address - slot.size }
+  } else {
+    @pattern(index).fill(edit @bytes(index), slot.pattern_offset())
+  }
 }
 
 // Writes the pattern over all of a slot.
@@ -345,6 +360,7 @@ pub inline fn Arena.occupy(edit self, index: u32, size: Size, padding: Size, ser
   edit slot = @slots[index]
   slot.state = :live
   slot.size = u32(size)
+  slot.spill = 0
   slot.is_padded = padding > 0
   slot.padding = proof_only(padding)
   slot.serial = serial
@@ -376,9 +392,9 @@ pub fn Arena.update_checksum(edit self, index: u32) -> Bool {
   claim if (old self).is_clean() { @is_clean() }
   claim if (old self).is_clean() and @slots[index].state is :held { not result }
   claim @is_repair_of(old self)
-  claim @slots[index].checksum == checksum_of(@bytes(index)[..@slots[index].size], @key)
+  claim @slots[index].checksum == checksum_of(@bytes(index)[..@slots[index].pattern_offset()], @key)
 
-  checksum = checksum_of(@bytes(index)[..@slots[index].size], @key)
+  checksum = checksum_of(@bytes(index)[..@slots[index].pattern_offset()], @key)
   replace(edit @slots[index].checksum, checksum) != checksum
 }
 

@@ -281,6 +281,7 @@ fn Inspector.trace(edit self, origin: u32) {
   claim @has_only_looked(old self)
 
   var damage = @arena.damage(origin) else return
+  is_at_edge = damage.start == @arena.pattern_start(origin)
   var index = origin
   loop {
     runs_on = @arena.is_breached(index) and index < @arena.slots.size - 1
@@ -304,11 +305,12 @@ fn Inspector.trace(edit self, origin: u32) {
     if @arena.slots[victim].state is :held { _ = @arena.update_checksum(victim) }
   }
 
-  @accuse(origin, damage)
+  @accuse(origin, damage, is_at_edge)
 }
 
-// Logs the ways in which damage that starts in this slot could have come about.
-fn Inspector.accuse(edit self, origin: u32, damage: Span) {
+// Logs the ways in which damage that starts in this slot could have come about. It's at the edge if
+// it starts at the first byte that had the pattern.
+fn Inspector.accuse(edit self, origin: u32, damage: Span, is_at_edge: Bool) {
   claim @has_only_looked(old self)
 
   slot = @arena.slots[origin]
@@ -332,8 +334,8 @@ fn Inspector.accuse(edit self, origin: u32, damage: Span) {
     }
   }
 
-  // Damage that starts right at the end of a block is too telling to have come from afar.
-  if not (slot.has_block() and offset == slot.size) {
+  // Damage that starts right where a block or its spill ends is too telling to have come from afar.
+  if not (slot.has_block() and is_at_edge) {
     for index in reverse origin.saturating_sub(reach)..origin {
       if @arena.slots[index].state is not :unused { suspects.push(@overrun_by(index, damage)) }
     }

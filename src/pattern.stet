@@ -90,7 +90,11 @@ pub data Changes { first: Size, last: Size }
 pub fn Pattern.changes(self, slot: [u8], from: Size) -> Changes? {
   claim if slot.size % 16 == 0 { (result is none) == @fills(slot, from) }
 
-  // No byte outside them has changed.
+  // The last of them has changed, and no byte outside them has.
+  claim if result is some(found) {
+    found.last < slot.size and slot[found.last] != @byte_at(found.last)
+  }
+
   claim if result is some(found) {
     every at in from..slot.size { found.first <= at <= found.last or slot[at] == @byte_at(at) }
   }

@@ -99,3 +99,46 @@ test "a write to a held block's padding strikes both of its remedies" (layout: u
   heap.store32(chart + 16, 1)
   expect heap.report().in_use().size == 2
 }
+
+// Each overrun is longer or shorter than the last, and the heap may look at it before the next.
+test "a pad keeps every overrun, and measures the longest, whenever the heap looks" (
+  first: u64,
+  length: Length,
+  later: List<(Bool, Length)>,
+) {
+  runs = layouts_from(first, 2).map(layout => {
+    var heap = heap_with("site 0x7 pad 400 space 400", 400, layout)
+    chart = heap.allocate(16, 7)
+    var longest = 16 + length
+    heap.write(chart, "x".repeat(longest))
+    for (looks, next) in later {
+      if looks { expect heap.report().in_use().size == 1 }
+      expect heap.read(chart, longest) == "x".repeat(longest).bytes
+      heap.write(chart, "x".repeat(16 + next))
+      longest = max(longest, 16 + next)
+    }
+
+    heap.free(chart)
+    heap.evidence()
+  })
+
+  diagnosis = learn(runs)
+  need = max(length, later.map(step => step.1).max() else 0)
+  expect diagnosis.table.text() == "site 0x7 pad {need} space {need}\n"
+  expect diagnosis.unexplained == 0
+}
+
+test "a pad that's too short keeps what fits, and grows" (first: u64, length: Length) {
+  runs = layouts_from(first, 2).map(layout => {
+    var heap = heap_with("site 0x7 pad 7 space 7", 7, layout)
+    chart = heap.allocate(16, 7)
+    heap.write(chart, "x".repeat(23 + length))
+    expect heap.report().usages[0].strikes == 1
+    expect heap.read(chart, 23) == "x".repeat(23).bytes
+    heap.free(chart)
+    expect heap.report().usages[0].strikes == 1
+    heap.evidence()
+  })
+
+  expect learn(runs).table.remedies().map(remedy => remedy.amount) == [7 + length]
+}
