@@ -79,3 +79,20 @@ test "writes that land far away blame none of the sites that they hit" {
 
   expect diagnosis.table.remedies().is_empty() and diagnosis.unexplained > 0
 }
+
+test "an overrun that jumps its gap is found among thousands of blocks" {
+  first = u64(each(1, 11, 21))
+  is_freed = each(false, true)
+  runs = layouts_from(first, 2).map(layout => {
+    var heap = MendHeap(layout)
+    blocks = List.filled_by(5000, _ => heap.allocate(24, guilty_site))
+    for block in blocks { heap.store32(block + 24 + 60, 0) }
+    if is_freed {
+      for block in blocks { heap.free(block) }
+    }
+
+    heap.evidence()
+  })
+
+  expect learn(runs).table.text() == "site 0xbad pad 64 space {5000 * 64}\n"
+}
