@@ -1,3 +1,5 @@
+import random
+
 fn sample() -> Evidence {
   suspect = Suspect { cause: Cause { site: 7, sign: :overrun(0) }, need: 12, blocks: [3] }
   Evidence {
@@ -47,4 +49,31 @@ test "bytes that aren't evidence are refused, even with the right checksum" {
   var saved: List<u8> = copy "not evidence".bytes
   saved.put_le32(crc.crc32(0, saved))
   expect Evidence.from_bytes(saved) fails BadEvidence {}
+}
+
+type BlockCount = Int where 1 <= it <= 300
+
+fn blocks_kept(found: [u32]) -> List<u32> {
+  var log = DamageLog()
+  for block in found {
+    log.add(false, [
+      Suspect { cause: Cause { site: 7, sign: :overrun(60) }, need: 64, blocks: [block] },
+    ])
+  }
+
+  log.damage()[0].suspects[0].blocks.sorted()
+}
+
+// Layouts can only agree on a block if each of them kept it.
+test "the same blocks are kept, in whatever order and however often they're found" (
+  seed: u64,
+  count: BlockCount,
+) {
+  blocks = List.filled_by(count, block => u32(block))
+  var shuffled = blocks + blocks[..count / 2], rng = random.new(seed)
+  rng.shuffle(edit shuffled)
+
+  kept = blocks_kept(blocks)
+  expect kept.size == min(count, sampled_blocks) and kept.all(block => blocks.has(block))
+  expect blocks_kept(shuffled) == kept
 }
