@@ -29,7 +29,7 @@
 
 ### Blame
 - Layouts agree if damage starts at the same offset in a site's blocks or their gaps, even if the runs did different work.
-- An overrun that jumps its block's gap is traced back up to four slots, and only between runs that did the same work. Its site may get a needless delay too.
+- An overrun that jumps its block's gap is traced back up to four slots, and only between runs that did the same work. If it mostly lands inside live blocks, that takes a third layout. Its site may get a needless delay too.
 - Writes that land further away, or before a block, have no remedy of their own. They count as unexplained, and can occasionally get a bystander blamed. Where they outnumber a bug's damage, it takes three or more layouts that did the same work to blame that bug.
 - Overruns and early frees are blamed separately, and each needs two layouts.
 - A delay is twice the longest wait that was seen, counted in frees from the same site. If that's too short, runs with it show so, and the next table's is longer.

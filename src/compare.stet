@@ -8,7 +8,7 @@
 // - They have direct damage of the same sign, in any of the site's blocks.
 
 import ./blame { Target }
-import ./evidence { Cause, Damage, Evidence, Suspect }
+import ./evidence { Cause, Damage, Evidence, Suspect, sample_order }
 
 // Where to find one suspect of one piece of damage, in a list of runs.
 pub data Charge { run: Size, damage: Size, suspect: Size }
@@ -114,15 +114,25 @@ fn Inquiry.agrees_directly(self, charges: [Charge]) -> Bool {
 // recur by chance, so at least a quarter of the blocks have to.
 fn Inquiry.agrees_on_blocks(self, charges: [Charge]) -> Bool {
   var layouts_of_block = Map<u32, List<u64>>()
-  for charge in charges {
-    for block in charge.find_suspect(@runs).blocks {
-      layouts_of_block.get_or_insert(block, []).push_unique(@runs[charge.run].layout)
+  for in_one_run in charges.chunks_by(charge => charge.run) {
+    for block in @comparable_blocks(in_one_run) {
+      layouts_of_block.get_or_insert(block, []).push_unique(@runs[in_one_run[0].run].layout)
     }
   }
 
   needed = @layouts_needed(charges)
   recurring = layouts_of_block.count((_, layouts) => layouts.size >= needed)
   recurring > 0 and 4 * recurring >= layouts_of_block.size
+}
+
+// The blocks that one run's charges name, as far as all of their samples go. Beyond that, a block
+// was only kept if its bystanders were unusual, which they wouldn't be in another layout.
+fn Inquiry.comparable_blocks(self, charges: [Charge]) -> List<u32> {
+  limit = charges.map(charge => charge.find_suspect(@runs).sampled_up_to()).min()
+    else panic("a run has charges")
+  charges
+    .flat_map(charge => charge.find_suspect(@runs).blocks)
+    .filter(block => sample_order(block) <= limit)
 }
 
 // How many layouts have to agree. Every stray has bystanders, so two aren't enough for a cause that

@@ -22,7 +22,7 @@ pub type Sign =
 pub data Cause { site: Site, sign: Sign }
 
 // One way to explain some damage, and the amount of remedy that would then have prevented it.
-// `blocks` has the serial numbers, within their site, of the first few blocks under suspicion.
+// `blocks` has the serial numbers, within their site, of a sample of the blocks under suspicion.
 pub data Suspect { cause: Cause, need: Amount, blocks: List<u32> }
 
 // If damage is direct, it's in the very block of its first suspect, or in that block's gap. Any
@@ -83,7 +83,29 @@ fn Evidence.profiles_its_suspects(self) -> Bool {
 }
 
 // How many of a suspect's blocks are remembered, for comparing with other layouts.
-const sampled_blocks = 16
+const sampled_blocks = 64
+
+// A sample keeps the blocks that come first in this order. Each layout finds its damage in an order
+// of its own, so the first blocks that were found wouldn't be the same ones.
+//
+// It's a shuffle that favors earlier blocks, so a run that was cut short still shares some with a
+// longer one. It can't take only the earliest, since their neighbors are seldom vacant, and a
+// write that lands in a live block isn't seen.
+pub fn sample_order(block: u32) -> u64 { (u64(block) + 1) * u64((block +% 1) *% 0x9e37_79b1) }
+
+// The point in that order up to which the sample has all of the suspect's blocks.
+pub fn Suspect.sampled_up_to(self) -> u64 {
+  if @blocks.size < sampled_blocks { return u64.max_value() }
+  @blocks.map(block => sample_order(block)).max() else panic("a full sample has blocks")
+}
+
+// Adds a block to a sample that's in that order.
+fn add_to_sample(edit sample: List<u32>, block: u32) {
+  at = sample.partition_point(other => sample_order(other) < sample_order(block))
+  if at == sampled_blocks or sample.get(at) == block { return }
+  sample.truncate(sampled_blocks - 1)
+  sample.insert(at, block)
+}
 
 // How many different sets of bystanders are remembered for one direct cause. By then they have
 // shown what they can, and a site with blocks of many sizes would never run out of new ones.
@@ -160,7 +182,7 @@ fn Damage.merge(edit self, suspects: [Suspect]) {
   for at, suspect in suspects {
     edit merged = @suspects[at]
     merged.need = max(merged.need, suspect.need)
-    if merged.blocks.size < sampled_blocks { merged.blocks.extend(suspect.blocks) }
+    for block in suspect.blocks { add_to_sample(edit merged.blocks, block) }
   }
 }
 

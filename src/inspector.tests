@@ -98,7 +98,7 @@ test "a bug that keeps striking takes one entry" {
 
   [damage] = heap.evidence().damage else panic("there should be one entry")
   expect damage.times == 1000 and damage.suspects[0].need == 5
-  expect damage.suspects[0].blocks.size == 16
+  expect damage.suspects[0].blocks.size == 64
 }
 
 test "an overrun that stops a byte short of its slot's end isn't stretched" {

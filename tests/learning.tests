@@ -1,6 +1,7 @@
 // From a buggy program's runs to its table.
 
 import mendheap { Fault, Kind, MendHeap, Remedy, Site, Table, learn }
+import random
 import ./programs { Bug, Slip, gather, guilty_site, layouts_from, run_program }
 
 type Length = Int where 1 <= it <= 400
@@ -95,4 +96,23 @@ test "an overrun that jumps its gap is found among thousands of blocks" {
   })
 
   expect learn(runs).table.text() == "site 0xbad pad 64 space {5000 * 64}\n"
+}
+
+// Most of these land in a live block, so a run only sees some of them, beside all sorts of
+// bystanders.
+test "three layouts find an overrun that jumps into other blocks, in a heap of any size" {
+  (count, most_live) = each((300, 300), (10_000, 10_000), (10_000, 100))
+  runs = layouts_from(1, 3).map(layout => {
+    var heap = MendHeap(layout), rng = random.new(1), live = List<Int>()
+    for _ in 0..count {
+      block = heap.allocate(24, guilty_site)
+      heap.store32(block + 24 + 30, 0)
+      live.push(block)
+      if live.size > most_live { heap.free(live.swap_remove(rng.below(live.size))) }
+    }
+
+    heap.evidence()
+  })
+
+  expect learn(runs).table.remedies().map(each => (each.kind, each.amount)) == [(:pad, 34)]
 }
