@@ -116,3 +116,17 @@ test "three layouts find an overrun that jumps into other blocks, in a heap of a
 
   expect learn(runs).table.remedies().map(each => (each.kind, each.amount)) == [(:pad, 34)]
 }
+
+test "repeating the layouts that found a bug doesn't lose its remedy" {
+  runs = layouts_from(1, 3).map(layout => {
+    var heap = MendHeap(layout)
+    heap.write(heap.allocate(16, guilty_site), "x".repeat(20))
+
+    // Five other sites write before their blocks, which nothing explains.
+    for site in 1..=5 { heap.store32(heap.allocate(16, u64(site)) - 4, 0) }
+    heap.evidence()
+  })
+
+  expect learn(runs).table.text() == "site 0xbad pad 4 space 4\n"
+  expect learn(runs + runs + runs).table.text() == "site 0xbad pad 4 space 4\n"
+}
