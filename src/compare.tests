@@ -72,21 +72,38 @@ test "among many strays, it takes a third layout" {
 type Few = u32 where it < 2
 data Sighting { layout: Few, is_direct: Bool, suspects: List<(Few, Bool, Few)> }
 
-test "no damage is charged twice, and one layout alone is never believed" (found: List<Sighting>) {
-  runs = found.chunks(3).map(some_of => run(some_of[0].layout, some_of.map(each => Damage {
-    is_direct: each.is_direct,
-    suspects: each.suspects.map(
-      ((site, is_overrun, block)) => suspect(
-        site,
-        if is_overrun { :overrun(0) } else { :second_free },
-        block,
-      )
-    ),
-  })))
+fn Sighting.damage(self) -> Damage {
+  suspects = @suspects.map(((site, is_overrun, block)) => {
+    suspect(site, if is_overrun { :overrun(0) } else { :second_free }, block)
+  })
 
+  Damage { is_direct: @is_direct, suspects }
+}
+
+test "no damage is charged twice, and one layout alone is never believed" (found: List<Sighting>) {
+  runs = found.chunks(3).map(some_of => run(some_of[0].layout, some_of.map(each => each.damage())))
   charges = attribute(runs)
   expect Set.of(charges.map(charge => (charge.run, charge.damage))).size == charges.size
   for _, against in charges.group_by(charge => target_of(charge.find_suspect(runs).cause)) {
     expect Set.of(against.map(charge => runs[charge.run].layout)).size == 2
   }
+}
+
+type Several = Int where 2 <= it <= 6
+
+// Runs with one layout are one witness, however many of them there are.
+test "repeating all of the runs changes no verdict" (
+  found: List<List<Sighting>>,
+  stray_count: Several,
+  repeats: Several,
+) {
+  // Every layout has some strays, and one cause that they all agree on.
+  runs = List.filled_by(3, layout => {
+    noise = Damage { ..stray([]), times: stray_count }
+    agreed = direct([suspect(7, :overrun(0), 1)])
+    run(u64(layout), [noise, agreed] + (found.get(layout) else []).map(each => each.damage()))
+  })
+
+  repeated = List.filled(repeats, runs).flat_map(each => each)
+  expect attribute(repeated).filter(charge => charge.run < 3) == attribute(runs)
 }
