@@ -30,7 +30,8 @@
 ### Blame
 - Layouts agree if damage starts at the same offset in a site's blocks or their gaps, even if the runs did different work.
 - An overrun that jumps its block's gap is traced back up to four slots, and only between runs that did the same work. If it mostly lands inside live blocks, that takes a third layout. Its site may get a needless delay too.
-- Writes that land further away, or before a block, have no remedy of their own. They count as unexplained, and can occasionally get a bystander blamed. Where they outnumber a bug's damage, it takes three or more layouts that did the same work to blame that bug.
+- Writes that land further away, or before a block, have no remedy of their own. They count as unexplained, and can occasionally get a bystander blamed.
+- Where unexplained writes, in all of the runs together, are twice a bug's damage or more, it takes three layouts to blame that bug, or half of the layouts that have such writes if that's more. If they outnumber it within each run, those layouts have to have done the same work.
 - Overruns and early frees are blamed separately, and each needs two layouts.
 - A delay is twice the longest wait that was seen, counted in frees from the same site. If that's too short, runs with it show so, and the next table's is longer.
 - `learn` knows only the runs that it's given. To keep a remedy whose bug is rare, keep the evidence for it.

@@ -139,7 +139,13 @@ fn Inquiry.comparable_blocks(self, charges: [Charge]) -> List<u32> {
 // explains little beside the number of strays.
 fn Inquiry.layouts_needed(self, charges: [Charge]) -> Int {
   if 2 * @times(charges) > @strays.sum() { return 2 }
-  max(3, @strays.count(strays => strays > 0) / 2)
+
+  var with_strays = Set<u64>()
+  for run, strays in @strays {
+    if strays > 0 { with_strays.add(@runs[run].layout) }
+  }
+
+  max(3, with_strays.size / 2)
 }
 
 fn Inquiry.times(self, charges: [Charge]) -> Int {
