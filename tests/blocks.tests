@@ -107,3 +107,8 @@ test "a block that doesn't fit is refused, and the heap goes on" {
   expect heap.allocate(each(1 << 16, 1 << 32, 1 << 56), 1) fails OutOfMemory { .. }
   expect heap.allocate(40_000, 1) succeeds
 }
+
+test "freeing the greatest address is refused" {
+  var heap = MendHeap(1)
+  expect heap.free(Int.max_value()) fails NotABlock { .. }
+}
