@@ -320,6 +320,7 @@ pub fn MendHeap.free(edit self, address: Int) fails NotABlock {
 // Reads and writes aren't checked against any block, just as in the program that's being run.
 pub fn MendHeap.read(self, address: Int, size: Size) -> [u8] fails Fault {
   claim if succeeds { result == @inspector.arena.memory[address..address + size] }
+  claim never panics
 
   if not first_address <= address <= @inspector.arena.memory.size - size {
     fail Fault { address, size }

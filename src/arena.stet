@@ -144,7 +144,8 @@ pub spec fn is_distinct(indexes: [u32]) -> Bool {
 }
 
 spec fn Region.is_in(self, slots: [Slot]) -> Bool {
-  @first_slot + @slot_count <= slots.size
+  @slot_size > 0
+    and @first_slot + @slot_count <= slots.size
     and every index in @first_slot..@first_slot + @slot_count {
       slots[index].address == @address + (index - @first_slot) * @slot_size
     }
@@ -421,6 +422,9 @@ fn Arena.return_slot(edit self, index: u32) {
 // Finds the slot that starts at an address. A moat is never found.
 pub fn Arena.slot_at(self, address: Int) -> u32? {
   claim if result is some(index) { index < @slots.size and @slots[index].address == address }
+
+  // The address comes from a buggy program, and may be any number.
+  claim never panics
 
   if address < 0 { return none }
   @memory.prefetch(address - 8)
