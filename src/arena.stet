@@ -426,7 +426,7 @@ pub fn Arena.slot_at(self, address: Int) -> u32? {
   // The address comes from a buggy program, and may be any number.
   claim never panics
 
-  if address < 0 { return none }
+  if not 0 <= address < @memory.size { return none }
   @memory.prefetch(address - 8)
   @memory.prefetch(address + 56)
   region = try @region_of_page.get(address / page_size)
