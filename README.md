@@ -63,7 +63,7 @@ So a budget that's the sum of a table's spaces leaves nothing out when the work 
 demo/ is a week at a dental office, and `stet build demo/main.stet -o tmp/demo` builds it. NOTES.md has the finer rules, and what the heap can't see.
 
 ## How it works
-Each site has its own half-vacant pools of slots, which the layout shuffles, so a write through a stale address stays within the guilty site. Slots are checked whenever they change hands (src/inspector.stet). Damage is traced back to where it started, so the blocks that an overrun ran over aren't suspected. `learn` then picks, for each piece of damage, the suspect that recurs across layouts (src/compare.stet).
+Each site has its own half-vacant pools of slots, which the layout shuffles, so a write through a stale address stays within the guilty site. Slots are checked whenever they change hands (src/inspector.stet). A block's padding starts with the pattern too, and keeps whatever the program writes there. Damage is traced back to where it started, so the blocks that an overrun ran over aren't suspected. `learn` then picks, for each piece of damage, the suspect that recurs across layouts (src/compare.stet).
 
 In bench/, a free and an allocation of up to 128 bytes took about 0.3 µs with 1,000 live blocks, and 1.5 µs with a million. That's about five times and twice what glibc took on the same machine. The million blocks took about 0.5 GB.
 
@@ -94,4 +94,4 @@ These hold for every program, table, budget and layout, for calls that return. `
 - That a delay's space is within the second limit above when the evidence has a summary, and that the cheapest remedy comes first.
 - The counts behind `in_use()`, `load32` and `store32`, and that tables and evidence read back the same.
 
-The heap's own indexes and sums are checked as it runs, and nothing proves that those checks never fail.
+The heap's own indexes and sums are checked as it runs. That those checks never fail is only proved for a read, and for looking up the address that's freed.
