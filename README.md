@@ -58,7 +58,11 @@ A learned `space` is for the run in which the remedy would have taken most, with
 - Like a pad's, it's never more than a heap can hold, which is 4 GiB less a byte.
 - Evidence that this package's first version saved has no summary. It still opens, alone or beside new evidence, but can raise the space as far as the second limit.
 
-So a budget that's the sum of a table's spaces leaves nothing out when the work of one of those runs is repeated. The exception is a run in which a second free hit a reused block, since the heap then saw the frees in the wrong order.
+So a budget that's the sum of a table's spaces leaves nothing out when the work of one of those runs is repeated. One exception is a run in which a second free hit a reused block, since the heap then saw the frees in the wrong order. The other is a remedy that needs more than a heap can hold, which is left out and listed.
+
+**The heap can grow by many times the budget.** The budget counts the bytes that remedies add, and not their slots, which are rounded up, kept half vacant and never given back. A delay that stayed within 1 MB has made a heap 11 MB larger.
+
+**A `capacity` must leave room for the remedies,** if you give the heap one. A remedy doesn't give way when the heap is full, and the allocation fails with `OutOfMemory`.
 
 demo/ is a week at a dental office, and `stet build demo/main.stet -o tmp/demo` builds it. NOTES.md has the finer rules, and what the heap can't see.
 
