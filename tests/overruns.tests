@@ -24,6 +24,53 @@ fn fill_new(edit heap: MendHeap, count: Size, size: Size, length: Size) -> List<
   })
 }
 
+test "a record that has outgrown every one of its blocks gets just the pad that it needs" {
+  table = learned((edit heap) => { _ = fill_new(edit heap, 10_000, 16, 56) })
+  expect table.text() == "site 0x1 pad 40 space 400000\n"
+
+  var heap = MendHeap.with_remedies(3, table, 1_000_000)
+  _ = fill_new(edit heap, 10_000, 16, 56)
+  report = heap.report()
+  expect report.usages[0].applied == 10_000 and report.left_out().is_empty()
+}
+
+test "the pad is the same if the blocks are all allocated first" {
+  table = learned((edit heap) => {
+    blocks = List.filled_by(10_000, _ => heap.allocate(16, 1))
+    for block in blocks { fill(edit heap, block, 56) }
+  })
+
+  expect table.text() == "site 0x1 pad 40 space 400000\n"
+}
+
+test "words that are stored in a row count as one write" {
+  table = learned((edit heap) => {
+    for _ in 0..200 {
+      block = heap.allocate(16, 1)
+      for word in 0..14 { heap.store32(block + 4 * word, 0x7878_7878) }
+    }
+  })
+
+  expect table.text() == "site 0x1 pad 40 space 8000\n"
+}
+
+test "an overrun that stops inside another block, or at its start, isn't stretched" {
+  (size, length, text) =
+    each((100, 140, "site 0x1 pad 40 space 8000\n"), (8, 64, "site 0x1 pad 56 space 11200\n"))
+
+  expect learned((edit heap) => { _ = fill_new(edit heap, 200, size, length) }).text() == text
+}
+
+test "one long overrun among short ones is covered, and can be read back at once" {
+  table = learned((edit heap) => {
+    blocks = fill_new(edit heap, 200, 16, 56)
+    fill(edit heap, blocks[100], 2016)
+    expect heap.read(blocks[100], 2016) == "x".repeat(2016).bytes
+  })
+
+  expect table.text() == "site 0x1 pad 2000 space 400000\n"
+}
+
 test "an overrun that's written in pieces, with other writes between, is covered" {
   table = learned((edit heap) => {
     counter = heap.allocate(4, 2)
