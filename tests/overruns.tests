@@ -1,6 +1,8 @@
 // How long an overrun is taken to be, when it touches others or stops inside a block.
 
-import mendheap { Evidence, MendHeap, Table, learn }
+import mendheap { Evidence, MendHeap, Site, Table, learn }
+import random
+import ./programs { heap_with, layouts_from }
 
 fn fill(edit heap: MendHeap, address: Int, length: Size) { heap.write(address, "x".repeat(length)) }
 
@@ -69,6 +71,65 @@ test "one long overrun among short ones is covered, and can be read back at once
   })
 
   expect table.text() == "site 0x1 pad 2000 space 400000\n"
+}
+
+data Block { address: Int, size: Int, site: Site }
+
+// Allocates, frees and writes at random. Each write begins inside a live block, may come in pieces,
+// and can't be taken for more of an earlier one. Returns each site's longest overrun.
+fn overrun_at_random(edit heap: MendHeap, work: Int, most: Int) -> Map<Site, Int> {
+  var rng = random.new(work), live = List<Block>(), longest = Map<Site, Int>(), ends = Set<Int>()
+  for _ in 0..150 {
+    (size, site) = (1 + rng.below(48), u64(1 + rng.below(2)))
+    live.push(Block { address: heap.allocate(size, site), size, site })
+    block = live[rng.below(live.size)]
+    var at = block.address + rng.below(block.size)
+    if ends.has(at) or ends.has(at + 1) { continue }
+
+    end = at + 1 + rng.below(most)
+    while at < end {
+      piece = List.filled_by(1 + rng.below(end - at), _ => u8(rng.below(256)))
+      heap.write(at, piece)
+      at += piece.size
+      if rng.below(40) == 0 { _ = heap.report() }
+      other = rng.below(4 * live.size)
+      if other < live.size and live[other] != block { heap.free(live.swap_remove(other).address) }
+    }
+
+    ends.add(end)
+    length = end - block.address - block.size
+    if length > 0 {
+      longest[block.site] = max(length, longest.get(block.site) else 0)
+    }
+  }
+
+  longest
+}
+
+test "a site's pad is its longest overrun, whatever that touches and wherever it stops" (
+  first: u64,
+  work: u8,
+) {
+  (table, most) = each(
+    ("", 60),
+    ("", 900),
+    ("site 0x1 delay 3 space 0", 900),
+    ("site 0x1 pad 24 space 0\nsite 0x2 pad 200 space 0", 200),
+  )
+
+  var runs = List<Evidence>(), longest = Map<Site, Int>()
+  for layout in layouts_from(first, 2) {
+    var heap = heap_with(table, 2000, layout)
+    for site, length in overrun_at_random(edit heap, work, most) {
+      longest[site] = max(length, longest.get(site) else 0)
+    }
+
+    runs.push(heap.evidence())
+  }
+
+  diagnosis = learn(runs)
+  pads = diagnosis.table.remedies().filter(remedy => remedy.kind is :pad)
+  expect Map.of(pads, pad => (pad.site, Int(pad.amount))) == longest and diagnosis.unexplained == 0
 }
 
 test "an overrun that's written in pieces, with other writes between, is covered" {
