@@ -145,6 +145,77 @@ test "an overrun that's written in pieces, with other writes between, is covered
   expect table.remedies().map(remedy => remedy.site) == [1] and table.remedies()[0].amount >= 1984
 }
 
+type BlockSize = Int where 1 <= it <= 120
+type PieceSize = Int where 2 <= it <= 70
+
+test "text that's appended past its block is covered, wherever its pieces begin" (
+  size: BlockSize,
+  piece: PieceSize,
+  has_terminator: Bool,
+) {
+  step = piece - Int(has_terminator)
+  count = size / step + each(2, 3, 20)
+  table = learned((edit heap) => {
+    counter = heap.allocate(4, 2)
+    text = fill_new(edit heap, 60, size, size)[30]
+    for at in 0..count {
+      fill(edit heap, text + at * step, piece)
+      heap.store32(counter, u32(at))
+    }
+  })
+
+  [pad] = copy table.remedies() else panic("there should be one remedy")
+  expect pad.site == 1 and pad.amount >= (count - 1) * step + piece - size
+}
+
+// Two live blocks of 100 bytes from site 1, the second of which starts 28 bytes after the first
+// ends.
+fn neighbors(edit heap: MendHeap) -> (Int, Int) {
+  blocks = fill_new(edit heap, 30, 100, 100)
+  first =
+    blocks.first_where(block => blocks.has(block + 128)) else panic("some blocks are adjacent")
+  (first, first + 128)
+}
+
+test "an overrun that may have been carried on inside a block reaches that block's end" {
+  (length, resumes_at) = each((140, 140), (140, 139), (128, 128), (228, 227))
+  looks = each(false, true)
+  table = learned((edit heap) => {
+    (first, _) = neighbors(edit heap)
+    fill(edit heap, first, length)
+    _ = heap.allocate(4, 2)
+    if looks { _ = heap.report() }
+    fill(edit heap, first + resumes_at, 1)
+  })
+
+  expect table.text() == "site 0x1 pad 128 space {30 * 128}\n"
+}
+
+test "overruns that touch count as one if another kind of write has a part in their damage" {
+  (offset, is_first) = (each(104, 128 + 104), each(false, true))
+  table = learned((edit heap) => {
+    (first, second) = neighbors(edit heap)
+    if is_first { heap.store32(first + offset, 0) }
+    fill(edit heap, first, 140)
+    fill(edit heap, second, 110)
+    if not is_first { heap.store32(first + offset, 0) }
+  })
+
+  expect table.text() == "site 0x1 pad 138 space {30 * 138}\n"
+}
+
+test "a row of writes that goes on in a block after it's freed is an early free" {
+  length = each(8, 12)
+  table = learned((edit heap) => {
+    block = heap.allocate(16, 1)
+    fill(edit heap, block, 8)
+    heap.free(block)
+    fill(edit heap, block + 8, length)
+  })
+
+  expect table.remedies().map(remedy => remedy.kind) == [:delay]
+}
+
 // Runs of 10,000 blocks of 16 bytes, each filled with 56, from when overruns that touched counted
 // as one. They can't be made again.
 const touching_first: [u8] = embed "touching_evidence/layout_1.bin"
