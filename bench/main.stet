@@ -1,4 +1,4 @@
-// Times the heap on a few loads. Each step frees a random block and allocates another.
+// Times the heap on a few loads.
 
 import mendheap { Evidence, MendHeap, Table, learn }
 import random
@@ -10,6 +10,7 @@ const site_count = 64
 // `is_stale`.
 data Load { live_count: Int, overrun: Size = 0, is_stale: Bool = false }
 
+// Each step frees a random block and allocates another.
 fn churn(title: Str, take heap: MendHeap, load: Load) -> Evidence {
   var rng = random.new(1)
   var blocks = List.filled_by(load.live_count, at => heap.allocate(16, u64(at % site_count)))
@@ -31,7 +32,29 @@ fn churn(title: Str, take heap: MendHeap, load: Load) -> Evidence {
   heap.evidence()
 }
 
+// Each step stores words in a row, from the start of a random block of 100 bytes. The time includes
+// finding the damage.
+fn store(title: Str, live_count: Size, word_count: Size) {
+  var heap = MendHeap(1), rng = random.new(1)
+  blocks = List.filled_by(live_count, at => heap.allocate(100, u64(at % site_count)))
+
+  start = Clock.monotonic()
+  for _ in 0..step_count {
+    block = blocks[rng.below(live_count)]
+    for word in 0..word_count { heap.store32(block + 4 * word, 0) }
+  }
+
+  _ = heap.evidence()
+  nanoseconds = (Clock.monotonic() - start).float_seconds() * 1e9 / F64(step_count * word_count)
+  Console.print("{title.pad_end(28)}{nanoseconds.to_fixed(1)} ns a write")
+}
+
 fn main() {
+  store("a word, 1,000 blocks", 1000, word_count: 1)
+  store("a word, 1,000,000 blocks", 1_000_000, word_count: 1)
+  store("rows that fit", 1000, word_count: 25)
+  store("rows that overrun", 1000, word_count: 35)
+
   _ = churn("1,000 live blocks", MendHeap(1), Load { live_count: 1000 })
   _ = churn("1,000,000 live blocks", MendHeap(1), Load { live_count: 1_000_000 })
 
