@@ -61,6 +61,12 @@ pub data Span { start: u32, end: u32 }
 
 pub fn Slot.has_block(self) -> Bool { @state is :live | :held }
 
+pub fn Slot.block_end(self) -> u32 { @address + @size }
+
+pub fn Slot.has_live_byte(self, address: u32) -> Bool {
+  @state is :live and @address <= address < @block_end()
+}
+
 // Where the pattern starts within the slot.
 fn Slot.pattern_offset(self) -> u32 {
   if @has_block() { @size + @spill } else { 0 }
@@ -434,6 +440,16 @@ pub fn Arena.slot_at(self, address: Int) -> u32? {
   position = offset / region.slot_size
   if offset % region.slot_size != 0 or position >= region.slot_count { return none }
   region.first_slot + position
+}
+
+// Finds the slot or the moat that an address is in. Past the last one, it's the number of slots.
+pub fn Arena.slot_around(self, address: u32) -> u32 {
+  if @region_of_page.get(address / page_size) is some(region) and address >= region.address {
+    position = (address - region.address) / region.slot_size
+    if position < region.slot_count { return region.first_slot + position }
+  }
+
+  u32(@slots.partition_point(slot => slot.end <= address))
 }
 
 // Returns false if the bytes start outside the memory, or would take it past its capacity.

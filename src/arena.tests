@@ -46,10 +46,11 @@ test "slots tile the memory, and each is found by its address alone" (
     expect arena.is_intact(u32(index))
     expect arena.slot_at(slot.address) == if slot.class == 0 { none } else { some(u32(index)) }
     expect arena.slot_at(Int(slot.address) + 8) is none
+    expect arena.slot_around(slot.address) == index and arena.slot_around(slot.end - 1) == index
     end = slot.end
   }
 
-  expect end == arena.memory.size
+  expect end == arena.memory.size and arena.slot_around(u32(end)) == arena.slots.size
   expect arena.slot_at(end) is none and arena.slot_at(-16) is none
 }
 

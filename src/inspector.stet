@@ -1,12 +1,14 @@
 // Hands out and takes back the arena's slots, and checks their patterns as it does.
 //
 // Damage is traced from its first byte to its last, logged with its suspects, and then repaired, so
-// that it's only counted once. The blocks that an overrun merely ran over aren't suspected.
+// that it's only counted once. The blocks that an overrun merely ran over aren't suspected. If the
+// damage is wholly the work of overruns that the write log saw, each of those is logged instead.
 
 import ./arena { Arena, Block, Capacity, Span, gap_size }
 import ./blame { Kind }
 import ./evidence { Amount, Cause, DamageLog, Evidence, Profile, Sign, Site, Suspect }
 import ./frees { FreeLog }
+import ./writes { WriteLog }
 
 // How many slots back to look for a block whose overrun may have jumped its own gap.
 const reach = 4
@@ -32,6 +34,7 @@ pub type Inspector {
   pub readonly arena: Arena,
   pub readonly layout: u64,
   log: DamageLog = DamageLog(),
+  writes: WriteLog = WriteLog(),
 
   // Indexed by owner.
   tallies: List<Tally> = [],
@@ -96,7 +99,9 @@ pub spec fn Inspector.keeps_histories(self, before: Inspector, changed: Int) -> 
 }
 
 // Whether there's no damage, either logged or waiting to be found.
-pub spec fn Inspector.is_undamaged(self) -> Bool { @arena.is_clean() and @log.found.size == 0 }
+pub spec fn Inspector.is_undamaged(self) -> Bool {
+  @arena.is_clean() and @writes.is_quiet() and @log.found.size == 0
+}
 
 // Whether all that has happened is that damage was logged and repaired.
 pub spec fn Inspector.has_only_looked(self, before: Inspector) -> Bool {
@@ -139,6 +144,7 @@ pub fn Inspector.allocate(edit self, owner: u32, size: Size, padding: Size) -> u
   })
 
   index = try @arena.take_slot(owner, size + padding + gap_size)
+  @writes.end_row(@arena)
   @check(index)
 
   edit tally = @tallies[owner]
@@ -165,6 +171,7 @@ pub fn Inspector.retire(edit self, index: u32) {
     .map(block => Block { ..block, freed_at: @tallies[block.owner].frees })
 
   @check(index)
+  @writes.forget_stops(index)
 
   edit tally = @tallies[@arena.slots[index].owner]
   tally.live -= 1
@@ -200,7 +207,10 @@ pub fn Inspector.release(edit self, index: u32) {
 
 // Passes on the program's own write, which may land anywhere.
 pub fn Inspector.write(edit self, address: Int, bytes: [u8]) -> Bool {
-  @arena.write(address, bytes)
+  if not @arena.write(address, bytes) { return false }
+  written = Span { start: u32(address), end: u32(address + bytes.size) }
+  if not bytes.is_empty() { @writes.add(@arena, written, edit @log) }
+  true
 }
 
 // How many more blocks its site has freed since a block in this slot was last freed.
@@ -252,7 +262,9 @@ inline fn Inspector.check(edit self, index: u32) {
   claim if (old self).is_undamaged() { @is_undamaged() }
   claim @has_only_looked(old self)
 
-  if not @arena.is_intact(index) or @arena.is_entered(index) { @investigate(index) }
+  if not @arena.is_intact(index) or @arena.is_entered(index) or @writes.has_overrun(index) {
+    @investigate(index)
+  }
 }
 
 fn Inspector.investigate(edit self, index: u32) {
@@ -269,7 +281,8 @@ fn Inspector.check_held(edit self, index: u32) {
   claim if (old self).is_undamaged() { @is_undamaged() }
   claim @has_only_looked(old self)
 
-  if not @arena.update_checksum(index) { return }
+  was_overrun = @writes.take_overrun_held(index)
+  if not @arena.update_checksum(index) or was_overrun { return }
 
   @count_strike(index, :delay)
   @log.add(true, [@suspect(index, :held_write, @age(index) + 1)])
@@ -280,12 +293,19 @@ fn Inspector.trace(edit self, origin: u32) {
   claim if (old self).is_undamaged() { @is_undamaged() }
   claim @has_only_looked(old self)
 
-  var damage = @arena.damage(origin) else return
+  var damage = @arena.damage(origin) else {
+    // An overrun can happen to write what the pattern was.
+    if @writes.take_overrun(origin) is some(end) { @log_overrun(origin, end) }
+    return
+  }
+
   is_at_edge = damage.start == @arena.pattern_start(origin)
-  var index = origin
+  var index = origin, last_damaged = origin, is_in_doubt = false
   loop {
     runs_on = @arena.is_breached(index) and index < @arena.slots.size - 1
     @arena.repair(index)
+    last_damaged = index
+    if @writes.take_doubt(index) { is_in_doubt = true }
     if not runs_on { break }
 
     // A write that vanishes into a block is taken to reach that block's end, since too much
@@ -305,7 +325,26 @@ fn Inspector.trace(edit self, origin: u32) {
     if @arena.slots[victim].state is :held { _ = @arena.update_checksum(victim) }
   }
 
-  @accuse(origin, damage, is_at_edge)
+  // Damage that's in doubt counts as one write, which stands for the overruns that end within it.
+  if is_in_doubt { @accuse(origin, damage, is_at_edge) }
+  for culprit in origin..=last_damaged {
+    invariant @has_only_looked(old self)
+
+    end = @writes.take_overrun(culprit) else continue
+    if not is_in_doubt or end > damage.end { @log_overrun(culprit, end) }
+    if not is_in_doubt and @arena.slots[origin].has_block() {
+      @writes.keep_for_later(@arena, end, @overrun_by(origin, damage))
+    }
+  }
+}
+
+// Logs an overrun whose block and end are known, and so has no other suspect.
+fn Inspector.log_overrun(edit self, index: u32, end: u32) {
+  claim @has_only_looked(old self)
+
+  slot = @arena.slots[index]
+  if slot.is_padded { @count_strike(index, :pad) }
+  @log.add(true, [@overrun_by(index, Span { start: slot.block_end(), end })])
 }
 
 // Logs the ways in which damage that starts in this slot could have come about. It's at the edge if
@@ -349,7 +388,7 @@ fn Inspector.count_strike(edit self, index: u32, kind: Kind) {
 }
 
 fn Inspector.overrun_by(self, index: u32, damage: Span) -> Suspect {
-  block_end = @arena.slots[index].address + @arena.slots[index].size
+  block_end = @arena.slots[index].block_end()
   @suspect(index, :overrun(damage.start - block_end), damage.end - block_end)
 }
 

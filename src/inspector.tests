@@ -15,10 +15,12 @@ test "an overrun of a lone block is measured exactly" (
   size: BlockSize,
   length: Length,
   is_freed: Bool,
+  begins_inside: Bool,
 ) {
   var heap = MendHeap(layout)
   block = heap.allocate(size, 7)
-  heap.write(block, "x".repeat(size + length))
+  start = if begins_inside { 0 } else { size }
+  heap.write(block + start, "x".repeat(size + length - start))
   if is_freed { heap.free(block) }
 
   cause = Cause { site: 7, sign: :overrun(0) }
@@ -30,17 +32,19 @@ test "the blocks that an overrun ran over aren't accused, whichever is freed fir
   layout: u64,
   length: Length,
   culprit_goes_first: Bool,
+  begins_inside: Bool,
 ) {
   var heap = MendHeap(layout)
   culprit = heap.allocate(24, 7)
   others = List.filled_by(40, n => heap.allocate(24, 7 + u64(n % 2)))
-  heap.write(culprit, List.filled(24 + length, u8(0)))
+  start = if begins_inside { 0 } else { 24 }
+  heap.write(culprit + start, List.filled(24 + length - start, u8(0)))
   if culprit_goes_first { heap.free(culprit) }
   for other in others { heap.free(other) }
 
   [suspect] = accused(edit heap) else panic("there should be one suspect")
   expect suspect.cause == Cause { site: 7, sign: :overrun(0) } and suspect.blocks == [0]
-  expect length <= suspect.need <= length + 25
+  expect length <= suspect.need <= if begins_inside { length } else { length + 25 }
   expect heap.evidence().damage_count() == 1
 }
 
@@ -57,6 +61,14 @@ test "a gap that's copied from another block is noticed" (layout: u64) {
   (from, to) = (heap.allocate(16, 7), heap.allocate(16, 7))
   heap.write(to, copy heap.read(from, 24))
   expect heap.evidence().damage_count() == 1
+}
+
+test "an overrun that writes what the pattern was is noticed" (layout: u64, is_freed: Bool) {
+  var heap = MendHeap(layout)
+  block = heap.allocate(16, 7)
+  heap.write(block, copy heap.read(block, 24))
+  if is_freed { heap.free(block) }
+  expect accused(edit heap).map(suspect => suspect.need) == [8]
 }
 
 test "a write to a freed block is noticed" (layout: u64) {
@@ -103,6 +115,7 @@ test "a bug that keeps striking takes one entry" {
 
 test "an overrun that stops a byte short of its slot's end isn't stretched" {
   var heap = MendHeap(0)
-  heap.write(heap.allocate(121, 7), "x".repeat(159))
+  start = each(0, 121)
+  heap.write(heap.allocate(121, 7) + start, "x".repeat(159 - start))
   expect accused(edit heap).map(suspect => suspect.need) == [38]
 }

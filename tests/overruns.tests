@@ -63,6 +63,18 @@ test "an overrun that stops inside another block, or at its start, isn't stretch
   expect learned((edit heap) => { _ = fill_new(edit heap, 200, size, length) }).text() == text
 }
 
+test "an overrun isn't carried on in a block that takes the place of the one where it stopped" {
+  table = learned((edit heap) => {
+    var blocks = fill_new(edit heap, 200, 8, 64)
+    for edit block in blocks {
+      heap.free(block)
+      block = fill_new(edit heap, 1, 8, 64)[0]
+    }
+  })
+
+  expect table.text() == "site 0x1 pad 56 space 11200\n"
+}
+
 test "one long overrun among short ones is covered, and can be read back at once" {
   table = learned((edit heap) => {
     blocks = fill_new(edit heap, 200, 16, 56)
@@ -202,6 +214,19 @@ test "overruns that touch count as one if another kind of write has a part in th
   })
 
   expect table.text() == "site 0x1 pad 138 space {30 * 138}\n"
+}
+
+test "a row of writes that goes on into a held block isn't that block's early free" {
+  var heap = heap_with("site 0x1 delay 3 space 116", 116)
+  (first, second) = neighbors(edit heap)
+  heap.free(second)
+  fill(edit heap, first, 132)
+  _ = heap.report()
+  fill(edit heap, first + 132, 8)
+  expect heap.report().in_use().is_empty()
+
+  heap.store32(second + 50, 0)
+  expect heap.report().in_use().size == 1
 }
 
 test "a row of writes that goes on in a block after it's freed is an early free" {

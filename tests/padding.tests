@@ -21,7 +21,8 @@ test "a learned pad makes an overrun harmless, within its expected space" (
 }
 
 test "padded runs measure an overrun exactly, so learning from them tightens the pad" {
-  bugs = [Bug { slip: :overrun(0, 40), every_nth: 1 }]
+  // These begin past their blocks, so those that touch count as one.
+  bugs = [Bug { slip: :overrun(1, 39), every_nth: 1 }]
   table = learn(gather([1, 2], 1, bugs)).table
   expect table.remedies()[0].amount > 40
 

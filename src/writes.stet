@@ -1,0 +1,176 @@
+// Follows the program's writes, since damage alone can't tell one long overrun from several that
+// touch.
+//
+// A row of writes counts as one write. If it begins inside a live block and runs past its end, it's
+// an overrun of that block, and its length is known. Damage is in doubt if any other write had a
+// part in it, or one that may have been carrying an overrun on.
+
+import ./arena { Arena, Span }
+import ./evidence { DamageLog, Suspect }
+
+// Writes that each began where the one before ended, with nothing allocated in between.
+type Row {
+  kind: RowKind = :ended,
+  end: u32 = 0,
+
+  // Whether it began where an overrun had stopped.
+  may_carry_on: Bool = false,
+}
+
+// The number is the slot of the block in which the row began.
+type RowKind = inside(u32) | overrun(u32) | stray | ended
+
+// The addresses in a block at which overruns stopped. One whose damage has been measured has the
+// suspect that would have been logged had that damage been in doubt, since a write may yet carry it
+// on.
+type Stops = Map<u32, Suspect?>
+
+pub type WriteLog {
+  row: Row = Row {},
+
+  // The same as a stop's suspect, for a row that hasn't stopped yet.
+  row_if_carried_on: Suspect? = none,
+
+  // The rest are by slot. This is where its longest overrun ends, until that has been logged.
+  overrun_ends: Map<u32, u32> = Map(),
+  in_doubt: Set<u32> = Set(),
+  stops: Map<u32, Stops> = Map(),
+
+  // Held blocks that an overrun went on into after it was repaired, so that no damage leads there.
+  overrun_held: Set<u32> = Set(),
+}
+
+pub fn WriteLog.new() -> WriteLog { WriteLog {} }
+
+// Whether there's no overrun to log, or to carry on.
+pub spec fn WriteLog.is_quiet(self) -> Bool {
+  @overrun_ends.size == 0 and @stops.size == 0 and @row.kind is not :overrun(_)
+}
+
+// Notes a write that has just been made. If it may be carrying on an overrun that has already been
+// measured, that one is logged again, as damage that's in doubt.
+pub inline fn WriteLog.add(edit self, arena: Arena, written: Span, edit log: DamageLog) {
+  require written.start < written.end
+  claim (old log.found).is_prefix_of(log.found)
+  claim if (old self).is_quiet()
+      and arena.is_in_live_block(written.start, written.end - written.start) {
+    @is_quiet() and log.found == old log.found
+  }
+
+  if @row.kind is :ended or @row.end != written.start { @begin_row(arena, written.start, edit log) }
+  @row.end = written.end
+
+  if @row.kind is :inside(index) {
+    // The block may have been freed since the row began.
+    slot = arena.slots[index]
+    if not (slot.has_live_byte(written.start) or written.start == slot.block_end()) {
+      @row.kind = :stray
+    } else if written.end > slot.block_end() {
+      @row.kind = :overrun(index)
+    }
+  }
+
+  if @row.kind is :overrun(index) { @extend_overrun(arena, index, written) }
+  if @row.kind is :stray or @row.may_carry_on { @doubt(arena, written) }
+}
+
+fn WriteLog.extend_overrun(edit self, arena: Arena, index: u32, written: Span) {
+  @row_if_carried_on = none
+
+  // Writing the same part of a block's padding again isn't a new overrun.
+  if written.end > arena.pattern_start(index) {
+    edit end = @overrun_ends.get_or_insert(index, 0)
+    end = max(end, written.end)
+  }
+
+  reached = arena.slot_around(written.start)
+  if reached != index and arena.slots[reached].state is :held and not arena.is_entered(reached) {
+    @overrun_held.add(reached)
+  }
+}
+
+fn WriteLog.begin_row(edit self, arena: Arena, address: u32, edit log: DamageLog) {
+  @end_row(arena)
+  index = arena.slot_around(address)
+  is_inside = arena.slots[index].has_live_byte(address)
+  @row.kind = if is_inside { :inside(index) } else { :stray }
+  @row.may_carry_on = is_inside and not @stops.is_empty() and @carry_on(index, address, edit log)
+}
+
+// Returns whether an overrun stopped at this address in a block, or just after it, as appended text
+// begins on its terminator. If that overrun has been measured, it's logged again.
+fn WriteLog.carry_on(edit self, index: u32, address: u32, edit log: DamageLog) -> Bool {
+  edit stops = @stops.get(index) else return false
+  for end in [address, address + 1] {
+    if edit stops.get(end) is some(kept) and kept.take() is some(suspect) {
+      log.add(true, [suspect])
+    }
+  }
+
+  stops.has(address) or stops.has(address + 1)
+}
+
+// This has to come before a block is allocated, since an overrun isn't carried on in a later block.
+pub inline fn WriteLog.end_row(edit self, arena: Arena) {
+  claim if (old self).is_quiet() { @is_quiet() }
+
+  if @row.kind is :overrun(_) { @add_stop(arena, @row.end) }
+  @row.kind = :ended
+}
+
+fn WriteLog.add_stop(edit self, arena: Arena, end: u32) {
+  if_carried_on = @row_if_carried_on.take()
+  index = arena.slot_around(end)
+  slot = arena.slots.get(index) else return
+  if slot.has_live_byte(end) or slot.has_live_byte(end - 1) {
+    @stops.get_or_insert(index, Map())[end] = if_carried_on
+  }
+}
+
+// Puts in doubt the damage that a write did, and any that runs into the block where it began.
+fn WriteLog.doubt(edit self, arena: Arena, written: Span) {
+  var index = arena.slot_around(written.start)
+  if written.start < arena.pattern_start(index) and arena.is_entered(index) {
+    @in_doubt.add(index - 1)
+  }
+
+  while arena.slots.get(index) is some(slot) and slot.address < written.end {
+    if arena.pattern_start(index) < written.end { @in_doubt.add(index) }
+    index += 1
+  }
+}
+
+pub inline fn WriteLog.has_overrun(self, index: u32) -> Bool {
+  not @overrun_ends.is_empty() and @overrun_ends.has(index)
+}
+
+// Returns where the longest overrun from a slot ends, for logging.
+pub fn WriteLog.take_overrun(edit self, index: u32) -> u32? {
+  claim if (old self).is_quiet() { @is_quiet() and result is none }
+
+  @overrun_ends.swap_remove(index)
+}
+
+// Returns whether the damage in a slot that's being repaired was in doubt.
+pub fn WriteLog.take_doubt(edit self, index: u32) -> Bool { @in_doubt.swap_remove(index) }
+
+// Returns whether a change to a held block was an overrun's work, though no damage leads there.
+pub fn WriteLog.take_overrun_held(edit self, index: u32) -> Bool {
+  not @overrun_held.is_empty() and @overrun_held.swap_remove(index)
+}
+
+// Keeps a suspect to log if the overrun that ends here turns out to be carried on.
+pub fn WriteLog.keep_for_later(edit self, arena: Arena, end: u32, suspect: Suspect) {
+  if @row.kind is :overrun(_) and @row.end == end {
+    @row_if_carried_on = suspect
+  } else if edit @stops.get(arena.slot_around(end)) is some(stops) and stops.has(end) {
+    stops[end] = suspect
+  }
+}
+
+// Forgets the overruns that stopped in a block that's being freed.
+pub inline fn WriteLog.forget_stops(edit self, index: u32) {
+  claim if (old self).is_quiet() { @is_quiet() }
+
+  if not @stops.is_empty() { @stops.swap_remove(index) }
+}
