@@ -52,6 +52,13 @@ pub fn diagnose(runs: [Evidence]) -> Diagnosis {
     }
   }
 
+  // It's no larger than one of them needs.
+  claim every remedy in result.table.remedies() {
+    any finding in result.findings {
+      finding.target == remedy.target() and finding.need == remedy.amount
+    }
+  }
+
   // Each charge that stands is a finding, with its suspect's whole need.
   claim result.findings.size == attribute(runs).size
   claim every at, charge in attribute(runs) { is_finding_of(result.findings[at], charge, runs) }
