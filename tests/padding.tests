@@ -1,6 +1,6 @@
 // Later runs, with padding.
 
-import mendheap { MendHeap, OutOfMemory, learn }
+import mendheap { MendHeap, OutOfMemory, Table, learn }
 import ./programs { Bug, gather, guilty_site, heap_with, layouts_from, run_program }
 
 type Length = Int where 1 <= it <= 400
@@ -72,6 +72,21 @@ test "a block that's refused takes none of the budget" {
   var heap = heap_with("site 0x7 pad 100 space 100", 100)
   expect heap.allocate(1 << 56, 7) fails OutOfMemory { .. }
   expect heap.report().peak_space == 0
+}
+
+test "a pad doesn't give way when the heap is at its capacity" {
+  var heap = MendHeap.with_remedies(1, Table.parse("site 0x7 pad 9000 space 9000"), 9000, 8192)
+  expect heap.allocate(16, 7) fails OutOfMemory { .. }
+  expect heap.allocate(16, 8) succeeds
+  expect heap.report().left_out().is_empty()
+}
+
+test "padding starts as the pattern, so an overrun of zeros strikes it" (layout: u64) {
+  var heap = heap_with("site 0x7 pad 8 space 8", 8, layout)
+  block = heap.allocate(16, 7)
+  expect not heap.read(block + 16, 8).has(0)
+  heap.store32(block + 16, 0)
+  expect heap.report().in_use().size == 1
 }
 
 const long_name = "Maria Featherstonehaugh"
