@@ -1,11 +1,12 @@
 # Notes
 
 ## Open questions
-- **May a first pad be too large to use?** Overruns that touch look like one long overrun, and a pad covers the longest. When 10,000 live blocks were each overrun by 40 bytes, the pad was 3,256 bytes and its space 33 MB, where 0.4 MB would do. Learning again only tightens it if the budget can pad nearly every block, so otherwise it has to be edited by hand. The other way is to end an overrun at the next live block, which can make the first pad too short.
+- **What if an overrun is carried on after the heap has measured it?** Here its stretch is then logged again with the generous measure, so the pad doesn't depend on when the heap looked. That counts as one more piece of damage, but not as a strike. The other way is to keep the exact length, which can be too short for appended text.
+- **What if a block is freed in the middle of a row of writes?** Here the row goes on, and is that block's overrun. But if it writes inside the block after the free, it's an early free and is measured from its damage. The other way would pad the site and never delay it.
 
 ## Rules that always hold
 1. No site is blamed on the word of one layout, however many runs had that layout.
-2. A site's padding covers the longest overrun that was attributed to it.
+2. A site's padding covers the longest overrun that was attributed to it. Overruns that are measured by their writes, as README.md's rule says, never make it longer than the longest of them.
 3. A site that isn't blamed gets no remedy.
 4. Remedies never take more space than the budget.
 5. Every remedy that was left out, for the whole run or for one block, is listed.
@@ -18,10 +19,12 @@
 ### Noticing damage
 - Only writes and second frees are noticed. Reads aren't, and nor is a write that lands wholly inside a live block.
 - Padding starts as the pattern, so that an overrun of zeros still shows. A program that reads past its block before writing there gets the pattern.
-- A pattern never holds ASCII, 0 or 0xff. Any other byte can match it by chance, and make an overrun look a byte short.
-- An overrun that vanishes into another block counts as reaching that block's end, and overruns that touch count as one. So a first pad can be too large. Learning again from padded runs alone gives the exact length.
+- A pattern never holds ASCII, 0 or 0xff. Any other byte can match it by chance, and make an overrun that's measured from its damage look a byte short.
+- A free, `evidence()` or `report()` doesn't end a row of writes. Nor does an empty write, or a call that fails.
+- A write that begins in a block's padding or in a held block doesn't begin inside a live block, and no write begins inside an empty one.
+- Overruns that are measured by their writes count once for each block, in `damage_count()` and as strikes, even if they touch.
 - When the heap finds damage it writes the pattern back, so a program can lose what it wrote past a block that has no pad. A padded block keeps it, and writing the same part of its padding again isn't another strike.
-- An overrun that's written a little at a time, while its site allocates and frees, can be measured short. Learning again from runs with the pad lengthens it.
+- An overrun that's written a little at a time, and not in a row, can be measured short if its site allocates or frees meanwhile. Learning again from runs with the pad lengthens it.
 - A write that runs off the end of the heap extends it, up to its capacity. One that starts outside the heap faults.
 - If a freed block's slot has been reused, a second free frees the new block, which is from the same site.
 
@@ -46,5 +49,5 @@
 - Addresses and sites are numbers. Addresses fit in 32 bits, so a heap is under 4 GiB.
 - A remedy doesn't give way when the heap is at its `capacity`. The allocation fails with `OutOfMemory`, and nothing is listed as left out.
 - A freed slot is only reused by the same site and size class, and the heap never shrinks.
-- The `capacity` that a heap may be given limits its slots. Their bookkeeping is another 36 bytes each.
+- The `capacity` that a heap may be given limits its slots. Their bookkeeping is another 36 bytes each. An overrun takes about 35 more until it's found, and about 100 more if it stopped inside a live block, until that block is freed.
 - A site's summary of its frees grows by two numbers each time that their count doubles. The package's first version can't open evidence that has one.

@@ -66,17 +66,29 @@ So a budget that's the sum of a table's spaces leaves nothing out when the work 
 
 demo/ is a week at a dental office, and `stet build demo/main.stet -o tmp/demo` builds it. NOTES.md has the finer rules, and what the heap can't see.
 
+## How long an overrun is
+- Writes in a row count as one write, if each begins where the one before ended and nothing is allocated in between.
+- A write that begins inside a live block and runs past its end is an overrun of that block. Its length is from the block's end to the write's end, even if it touches other overruns or stops inside another block.
+
+Two kinds of damage are measured from the damage alone, since too much padding is safer than too little:
+- A stretch of damage that isn't wholly the work of such writes, as when a field past a block's end is stored by itself.
+- A stretch in which a write began just where an earlier overrun had stopped, or on its last byte, inside a block that was already live then. It may be carrying that overrun on, as when text is appended.
+
+In those, overruns that touch count as one, and one that vanishes into a block counts as reaching that block's end. So their first pad can be far too large. Learning again from padded runs alone gives the exact length, if the budget can pad nearly every block. Otherwise, edit the table.
+
 ## How it works
-Each site has its own half-vacant pools of slots, which the layout shuffles, so a write through a stale address stays within the guilty site. Slots are checked whenever they change hands (src/inspector.stet). A block's padding starts with the pattern too, and keeps whatever the program writes there. Damage is traced back to where it started, so the blocks that an overrun ran over aren't suspected. `learn` then picks, for each piece of damage, the suspect that recurs across layouts (src/compare.stet).
+Each site has its own half-vacant pools of slots, which the layout shuffles, so a write through a stale address stays within the guilty site. Slots are checked whenever they change hands (src/inspector.stet). A block's padding starts with the pattern too, and keeps whatever the program writes there. Damage is traced back to where it started, so the blocks that an overrun ran over aren't suspected. The heap also follows each write, to tell apart overruns that touch (src/writes.stet). `learn` then picks, for each piece of damage, the suspect that recurs across layouts (src/compare.stet).
 
 In bench/, a free and an allocation of up to 128 bytes took about 0.3 µs with 1,000 live blocks, and 1.5 µs with a million. That's about five times and twice what glibc took on the same machine. The million blocks took about 0.5 GB.
+
+Following writes makes each about 4 ns slower, or 6 ns in an overrun. A word stored in a random one of 1,000 blocks takes 9 ns and not 5, and words in a row take 4.5 ns each and not 0.3. Among a million blocks, where the block's bookkeeping isn't in the cache, a random word takes 160 ns and not 40. With two million blocks all overrun, noting and logging each overrun added 0.4 to 0.9 µs.
 
 ## What's proved
 These hold for every program, table, budget and layout, for calls that return. `stet prove --list-claims` has the exact claims.
 
 **Blame**
 - A learned table has a remedy for a site exactly when damage from two different layouts was attributed to it, for the same kind of bug. Runs with two different layouts then did suspect that site.
-- A learned pad covers the longest overrun attributed to its site, and a delay covers the longest wait. Merging a run's damage keeps each suspect's greatest need, and a finding has all of its suspect's need. Direct damage may lose its bystanders, but never its first suspect. Measuring the damage and choosing among its suspects are only tested.
+- A learned pad covers the longest overrun attributed to its site, and a delay covers the longest wait. Neither is larger than one of its findings needs. Merging a run's damage keeps each suspect's greatest need, and a finding has all of its suspect's need. Direct damage may lose its bystanders, but never its first suspect. Measuring the damage and choosing among its suspects are only tested.
 - A program that writes only within its live blocks, and frees each one at most once, leaves no evidence.
 
 **Blocks**
@@ -92,7 +104,7 @@ These hold for every program, table, budget and layout, for calls that return. `
 - With the sum of a learned table's spaces, nothing is left out of a run whose sites free the same sizes in the same order, and have the same most blocks at once, as in one that it was learned from. That leaves out a space that was cut to what a heap can hold, a delay of over 2^32 frees, and a site that frees over 2^48 blocks. That repeating the work repeats those frees is only tested.
 
 ## What's only tested
-- Finding and measuring damage, and attributing it to the right site. That depends on chance, and stray writes can mislead it. Only the checks of one slot's pattern are proved, to miss no changed byte.
+- Finding and measuring damage, and attributing it to the right site. That includes the rule for an overrun's length: in generated programs, each pad has to equal its site's longest overrun, and to cover appended text. The rest depends on chance, and stray writes can mislead it. Only the checks of one slot's pattern are proved, to miss no changed byte.
 - That good calls succeed: an allocation when there's room, a free of a live block, and a read or a write within the heap. The proofs say what a call does if it succeeds.
 - That `peak_space` is no more than the real peak, and the counts of blocks that got a remedy or went without. These are compared with a plain model, for generated tables, budgets and work at several sites. So are the learned spaces.
 - That a delay's space is within the second limit above when the evidence has a summary, and that the cheapest remedy comes first.
