@@ -104,7 +104,7 @@ These hold for every program, table, budget and layout, for calls that return. `
 - With the sum of a learned table's spaces, nothing is left out of a run whose sites free the same sizes in the same order, and have the same most blocks at once, as in one that it was learned from. That leaves out a space that was cut to what a heap can hold, a delay of over 2^32 frees, and a site that frees over 2^48 blocks. That repeating the work repeats those frees is only tested.
 
 ## What's only tested
-- Finding and measuring damage, and attributing it to the right site. That includes the rule for an overrun's length: in generated programs, each pad has to equal its site's longest overrun, and to cover appended text. The rest depends on chance, and stray writes can mislead it. Only the checks of one slot's pattern are proved, to miss no changed byte.
+- Finding and measuring damage, and attributing it to the right site. In generated programs, a pad has to equal the longest overrun where the rule measures them all, and has to cover text that's appended. Other damage depends on chance, and stray writes can mislead its blame. Only the checks of one slot's pattern are proved, to miss no changed byte.
 - That good calls succeed: an allocation when there's room, a free of a live block, and a read or a write within the heap. The proofs say what a call does if it succeeds.
 - That `peak_space` is no more than the real peak, and the counts of blocks that got a remedy or went without. These are compared with a plain model, for generated tables, budgets and work at several sites. So are the learned spaces.
 - That a delay's space is within the second limit above when the evidence has a summary, and that the cheapest remedy comes first.
