@@ -229,6 +229,14 @@ test "a row of writes that goes on into a held block isn't that block's early fr
   expect heap.report().in_use().size == 1
 }
 
+test "an overrun that enters a held block without a mark isn't that block's early free" {
+  var heap = heap_with("site 0x1 delay 3 space 116", 116)
+  (first, second) = neighbors(edit heap)
+  heap.free(second)
+  heap.write(first, concat(["x".repeat(126), heap.read(second - 2, 2), "yyyy"]))
+  expect heap.report().in_use().is_empty()
+}
+
 test "a row of writes that goes on in a block after it's freed is an early free" {
   length = each(8, 12)
   table = learned((edit heap) => {
