@@ -36,7 +36,8 @@ pub type WriteLog {
   in_doubt: Set<u32> = Set(),
   stops: Map<u32, Stops> = Map(),
 
-  // Held blocks that an overrun went on into after it was repaired, so that no damage leads there.
+  // Held blocks that an overrun reached with no damage leading there, since that had been repaired
+  // or happened to match the pattern.
   overrun_held: Set<u32> = Set(),
 }
 
@@ -83,9 +84,10 @@ fn WriteLog.extend_overrun(edit self, arena: Arena, index: u32, written: Span) {
     end = max(end, written.end)
   }
 
-  reached = arena.slot_around(written.start)
-  if reached != index and arena.slots[reached].state is :held and not arena.is_entered(reached) {
-    @overrun_held.add(reached)
+  var victim = max(arena.slot_around(written.start), index + 1)
+  while arena.slots.get(victim) is some(slot) and slot.address < written.end {
+    if slot.state is :held and not arena.is_entered(victim) { @overrun_held.add(victim) }
+    victim += 1
   }
 }
 
