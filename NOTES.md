@@ -1,12 +1,13 @@
 # Notes
 
 ## Open questions
-- **What if an overrun is carried on after the heap has measured it?** Here its stretch is then logged again with the generous measure, so the pad doesn't depend on when the heap looked. That counts as one more piece of damage, but not as a strike. The other way is to keep the exact length, which can be too short for appended text.
-- **What if a block is freed in the middle of a row of writes?** Here the row goes on, and is that block's overrun. But if it writes inside the block after the free, it's an early free and is measured from its damage. The other way would pad the site and never delay it.
+- **Is it a search if a row reads wider fields inside the block, and only single bytes past its end?** Here it is, as when a record's id is loaded just before its name is searched. The other way would pad that site as far as the zero that turned up.
+- **Is a read that begins in a held block's padding an early free?** Here it's only learned from as an overrun, since it doesn't begin in the block. It strikes the delay too, which kept the padding for it. So runs that have both remedies, taken alone, give just the pad.
+- **How do layouts agree on bad reads that start at very many offsets?** To stay small, a run keeps the first 64 offsets for each site and kind of bug, and counts all the rest as one more. So two runs that each have more than 64 agree, even if they share none. The other way would miss a large table that's freed and then read at random.
 
 ## Rules that always hold
 1. No site is blamed on the word of one layout, however many runs had that layout.
-2. A site's padding covers the longest overrun that was attributed to it. Overruns that are measured by their writes, as README.md's rule says, never make it longer than the longest of them.
+2. A site's padding covers the longest overrun that was attributed to it. Overruns that are measured by their writes or reads, as README.md's rules say, never make it longer than the longest of them.
 3. A site that isn't blamed gets no remedy.
 4. Remedies never take more space than the budget.
 5. Every remedy that was left out, for the whole run or for one block, is listed.
@@ -14,13 +15,18 @@
 7. A program with no memory bugs leaves no evidence.
 8. A learned delay's space is at least what it would have taken, up to what a heap can hold. From evidence that has a summary of its frees, it's at most twice that. A second free of a reused block is priced in the order that the heap saw, since it looks like the new block's own.
 9. If the budget is the sum of a learned table's spaces, repeating the work of any run that it was learned from leaves nothing out, unless a second free in that run hit a reused block. It also excepts a remedy that needs more than a heap can hold, which is left out and listed.
+10. A read of a held block, or of padding, gets what the program last wrote there, or zeros if it wrote nothing.
+11. A remedy that served one of its site's reads is reported as still in use.
+12. Reads never remove or shorten a remedy that would be learned without them.
 
 ## Other rules
 ### Noticing damage
-- Only writes and second frees are noticed. Reads aren't, and nor is a write that lands wholly inside a live block.
-- Padding starts as the pattern, so that an overrun of zeros still shows. A program that reads past its block before writing there gets the pattern.
+- Writes, reads and second frees are noticed, but not a write or a read that's wholly inside a live block.
+- Padding starts as zeros. A write there strikes whatever it writes, even zeros, and in a held block it strikes the delay too.
 - A pattern never holds ASCII, 0 or 0xff. Any other byte can match it by chance, and make an overrun that's measured from its damage look a byte short.
 - A free, `evidence()` or `report()` doesn't end a row of writes. Nor does an empty write, or a call that fails.
+- If a block is freed in the middle of a row of writes, the row goes on, and is that block's overrun. But if it writes inside the block after the free, it's an early free and is measured from its damage.
+- If an overrun is carried on after the heap has measured it, its stretch is logged again with the generous measure, so the pad doesn't depend on when the heap looked. That counts as one more piece of damage, but not as a strike.
 - A write that begins in a block's padding or in a held block doesn't begin inside a live block, and no write begins inside an empty one.
 - Overruns that are measured by their writes count once for each block, in `damage_count()` and as strikes, even if they touch.
 - When the heap finds damage it writes the pattern back, so a program can lose what it wrote past a block that has no pad. A padded block keeps it, and writing the same part of its padding again isn't another strike.
@@ -28,12 +34,20 @@
 - A write that runs off the end of the heap extends it, up to its capacity. One that starts outside the heap faults.
 - If a freed block's slot has been reused, a second free frees the new block, which is from the same site.
 
+### Noticing reads
+- `evidence()` and `report()` don't end a row of reads, and include it as far as it has gone. Nor does a call that fails end one, or a free of address 0. A second free does.
+- A read that begins outside the heap only counts if it carries a row on. One that ends past the capacity is ignored, and the row before it still counts.
+- A read that begins in a held block and runs past its end is both an early free and an overrun, and counts twice.
+- A block's gap is the 16 bytes after its padding. A read that begins in the rest of its slot is stray, and so is one that begins past the end of a freed block that isn't held.
+- `damage_count()` leaves out bad reads, which `bad_read_count()` has. `unexplained` counts both.
+- With ample padding, a search would get what the program had written past that block's end, even if the heap has since repaired it, and zeros elsewhere. A row of writes is that block's if it begins in the block's slot, or where the last such row stopped, or on its last byte.
+
 ### Blame
 - Layouts agree if damage starts at the same offset in a site's blocks or their gaps, even if the runs did different work.
 - An overrun that jumps its block's gap is traced back up to four slots, and only between runs that did the same work. If it mostly lands inside live blocks, that takes a third layout. Its site may get a needless delay too.
 - Writes that land further away, or before a block, have no remedy of their own. They mostly count as unexplained. If there are many, their own site often gets a remedy that doesn't help, and occasionally another site does.
 - Stray writes may hold up a remedy until more layouts agree, even one that two clean runs agreed on. Where unexplained writes, in all of the runs together, are twice a bug's damage or more, it takes three layouts to blame that bug, or half of the layouts that have such writes if that's more. If they outnumber it within each run, those layouts have to have done the same work.
-- Overruns and early frees are blamed separately, and each needs two layouts.
+- Overruns and early frees are blamed separately, and each needs two layouts. So are reads and writes: stray reads only hold up what reads would earn, and stray writes what writes would.
 - A delay is twice the longest wait that was seen, counted in frees from the same site. If that's too short, runs with it show so, and the next table's is longer.
 - `learn` knows only the runs that it's given. To keep a remedy whose bug is rare, keep the evidence for it, and check the new table if the other runs have unexplained writes.
 - A site counts its frees in 32 bits, so a delay of more than 2^32 frees never ends. Its blocks stay within the budget.
@@ -43,7 +57,7 @@
 - A pad's `space` is what it would have taken in the busiest run, and README.md has the limits on a delay's. A learned table lists the cheapest first.
 - A remedy is admitted if its `space` fits in what earlier lines left. It can then also borrow what wasn't set aside for any remedy.
 - A block that can't be afforded goes unpadded, or is freed at once, and its remedy is listed as left out.
-- A remedy is "still in use" if its bug struck a block that had it. A read leaves no damage, so a delay that only protects reads shows as applied but never struck.
+- A remedy is "still in use" if its bug struck a block that had it.
 
 ### Memory
 - Addresses and sites are numbers. Addresses fit in 32 bits, so a heap is under 4 GiB.
