@@ -42,6 +42,7 @@ site 0x4a10 pad 7 space 7: still in use, struck 1 time in 1 block
 | `MendHeap.with_remedies(layout, table, budget)` | Makes one that applies a table. It gathers evidence too. |
 | `allocate(size, site)`, `free(address)` | Work as `calloc` and `free` do. A second free is noted, and doesn't fail. |
 | `read`, `write`, `load32`, `store32` | Reach the memory. They fail with `Fault` outside the heap. |
+| `peek(address, size)` | For a debugger. It gives what `read` would, but leaves no evidence or strike, and doesn't end a row. |
 | `evidence()` | Returns the damage found so far. Call it even if the program crashed. Keep it with `to_bytes()` and `Evidence.from_bytes`. |
 | `learn(runs)` | Returns the `table`, the `findings` behind it, and a count of damage that's still `unexplained`. |
 | `table.text()`, `Table.parse(text)` | Write and read the table, which you may edit. |

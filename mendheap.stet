@@ -322,6 +322,14 @@ pub fn MendHeap.read(self, address: Int, size: Size) -> [u8] fails Fault {
   claim if succeeds { result == @inspector.arena.memory[address..address + size] }
   claim never panics
 
+  @peek(address, size)
+}
+
+// For a debugger. It gives what a read would, but the heap doesn't notice it.
+pub fn MendHeap.peek(self, address: Int, size: Size) -> [u8] fails Fault {
+  claim if succeeds { result == @inspector.arena.memory[address..address + size] }
+  claim never panics
+
   if not first_address <= address <= @inspector.arena.memory.size - size {
     fail Fault { address, size }
   }

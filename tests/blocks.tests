@@ -91,6 +91,7 @@ test "an address outside the heap faults" {
   _ = heap.allocate(40, 1)
   address = each(0, 8, -4, 1 << 20, Int.max_value(), Int.min_value())
   expect heap.load32(address) fails Fault { .. }
+  expect heap.peek(address, 4) fails Fault { .. }
   expect heap.store32(address, 1) fails Fault { .. }
 }
 

@@ -10,11 +10,11 @@ test "a block is kept as it was for just as many frees as its delay says" (layou
   heap.free(block)
   for _ in 0..20 { heap.free(heap.allocate(5, 8)) }
   for _ in 0..3 {
-    expect heap.read(block, 5) == "molar".bytes
+    expect heap.peek(block, 5) == "molar".bytes
     heap.free(heap.allocate(5, 7))
   }
 
-  expect heap.read(block, 5) != "molar".bytes
+  expect heap.peek(block, 5) != "molar".bytes
   expect heap.report().peak_space == 3 * (5 + 16) and heap.report().in_use().is_empty()
 }
 

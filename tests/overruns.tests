@@ -233,7 +233,7 @@ test "an overrun that enters a held block without a mark isn't that block's earl
   var heap = heap_with("site 0x1 delay 3 space 116", 116)
   (first, second) = neighbors(edit heap)
   heap.free(second)
-  heap.write(first, concat(["x".repeat(126), heap.read(second - 2, 2), "yyyy"]))
+  heap.write(first, concat(["x".repeat(126), heap.peek(second - 2, 2), "yyyy"]))
   expect heap.report().in_use().is_empty()
 }
 

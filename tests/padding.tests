@@ -84,7 +84,7 @@ test "a pad doesn't give way when the heap is at its capacity" {
 test "padding starts as the pattern, so an overrun of zeros strikes it" (layout: u64) {
   var heap = heap_with("site 0x7 pad 8 space 8", 8, layout)
   block = heap.allocate(16, 7)
-  expect not heap.read(block + 16, 8).has(0)
+  expect not heap.peek(block + 16, 8).has(0)
   heap.store32(block + 16, 0)
   expect heap.report().in_use().size == 1
 }
@@ -150,7 +150,7 @@ test "a pad that's too short keeps what fits, and grows" (first: u64, length: Le
     chart = heap.allocate(16, 7)
     heap.write(chart, "x".repeat(23 + length))
     expect heap.report().usages[0].strikes == 1
-    expect heap.read(chart, 23) == "x".repeat(23).bytes
+    expect heap.peek(chart, 23) == "x".repeat(23).bytes
     heap.free(chart)
     expect heap.report().usages[0].strikes == 1
     heap.evidence()
