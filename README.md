@@ -78,7 +78,7 @@ Two kinds of damage are measured from the damage alone, since too much padding i
 In those, overruns that touch count as one, and one that vanishes into a block counts as reaching that block's end. So their first pad can be far too large. Learning again from padded runs alone gives the exact length, if the budget can pad nearly every block. Otherwise, edit the table.
 
 ## How it works
-Each site has its own half-vacant pools of slots, which the layout shuffles, so a write through a stale address stays within the guilty site. Slots are checked whenever they change hands (src/inspector.stet). A block's padding starts with the pattern too, and keeps whatever the program writes there. Damage is traced back to where it started, so the blocks that an overrun ran over aren't suspected. The heap also follows each write, to tell apart overruns that touch (src/writes.stet). `learn` then picks, for each piece of damage, the suspect that recurs across layouts (src/compare.stet).
+Each site has its own half-vacant pools of slots, which the layout shuffles, so a write through a stale address stays within the guilty site. Slots are checked whenever they change hands (src/inspector.stet). A block's padding starts as zeros and keeps whatever the program writes there, so writes to it are noted as they're made. Damage is traced back to where it started, so the blocks that an overrun ran over aren't suspected. The heap also follows each write, to tell apart overruns that touch (src/writes.stet). `learn` then picks, for each piece of damage, the suspect that recurs across layouts (src/compare.stet).
 
 In bench/, a free and an allocation of up to 128 bytes took about 0.3 µs with 1,000 live blocks, and 1.5 µs with a million. That's about five times and twice what glibc took on the same machine. The million blocks took about 0.5 GB.
 

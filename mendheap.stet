@@ -187,7 +187,8 @@ pub fn MendHeap.with_remedies(
   MendHeap { inspector, budget: Budget(budget, table.remedies()), entries }
 }
 
-// Returns the address of a new block of zeros. It's a multiple of 16, and fits in 32 bits.
+// Returns the address of a new block of zeros, whose padding is zeros too. It's a multiple of 16,
+// and fits in 32 bits.
 pub fn MendHeap.allocate(edit self, size: Size, site: Site) -> Int fails OutOfMemory {
   spec before = old @inspector.arena
 
@@ -452,9 +453,9 @@ fn MendHeap.free_live(edit self, index: u32) {
   spec holding = @holding_with(slot)
   proof is_affordable(self, slot)
 
-  if slot.is_padded and pad is some(dose) { @budget.refund(dose.entry, dose.amount) }
+  if slot.is_padded() and pad is some(dose) { @budget.refund(dose.entry, dose.amount) }
   @inspector.retire(index)
-  if delay is some(dose) and @budget.spend(dose.entry, held_space(slot, pad)) {
+  if delay is some(dose) and @budget.spend(dose.entry, held_space(slot)) {
     @inspector.hold(index)
     @treatments[slot.owner].held.push_back(index)
     @treatments[slot.owner].holding = proof_only(holding)
@@ -528,13 +529,10 @@ fn MendHeap.release_oldest(edit self, owner: u32, delay: Dose) {
 
   index = @treatments[owner].held.pop_front() else panic("the site has a held block")
   @treatments[owner].holding = proof_only(@treatments[owner].holding[1..])
-  @budget.refund(delay.entry, held_space(@inspector.arena.slots[index], @treatments[owner].pad))
+  @budget.refund(delay.entry, held_space(@inspector.arena.slots[index]))
   @inspector.release(index)
   proof one_block_changes(old @inspector.arena, @inspector.arena, index)
 }
 
 // What it costs to hold a block. That includes its gap, so that even an empty block counts.
-fn held_space(slot: Slot, pad: Dose?) -> Size {
-  padding = if slot.is_padded and pad is some(dose) { dose.amount } else { 0 }
-  padding + slot.size + gap_size
-}
+fn held_space(slot: Slot) -> Size { Int(slot.size) + slot.padding + gap_size }

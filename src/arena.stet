@@ -36,17 +36,20 @@ pub data Slot {
   class: u8 = 0,
   state: State = :unused,
 
-  // The size of the block that's here, or that was here last, and its number within its site.
+  // The size of the block that's here, or that was here last, its padding, and its number within
+  // its site.
   size: u32 = 0,
+  padding: u32 = 0,
   serial: u32 = 0,
-  is_padded: Bool = false,
 
   // How far a padded block is known to have been overrun, short of the slot's last gap. Those bytes
-  // are the program's now, so the pattern starts after them.
+  // are the program's now, so writing them again isn't damage.
   spill: u32 = 0,
 
-  // For proofs: how much padding. The heap gets that from its table, which keeps a slot small.
-  padding: ProofOnly<Size> = proof_only(0),
+  // Padding has no pattern in it, so writes to it are noted as they're made. These are the offsets
+  // from the block's end that have been written past the spill, and the end is 0 if there are none.
+  new_spill_start: u32 = 0,
+  new_spill_end: u32 = 0,
 
   // When a block here was last freed, by its site's count of frees.
   was_freed: Bool = false,
@@ -54,6 +57,9 @@ pub data Slot {
 
   // A held block has no pattern in it, so this is what shows a write.
   checksum: u32 = 0,
+
+  // Whether a held block's padding has been written since the checksum, which would miss zeros.
+  is_padding_rewritten: Bool = false,
 }
 
 // The addresses from start up to, but not including, end.
@@ -63,13 +69,15 @@ pub fn Slot.has_block(self) -> Bool { @state is :live | :held }
 
 pub fn Slot.block_end(self) -> u32 { @address + @size }
 
+pub fn Slot.is_padded(self) -> Bool { @padding > 0 }
+
 pub fn Slot.has_live_byte(self, address: u32) -> Bool {
   @state is :live and @address <= address < @block_end()
 }
 
 // Where the pattern starts within the slot.
 fn Slot.pattern_offset(self) -> u32 {
-  if @has_block() { @size + @spill } else { 0 }
+  if @has_block() { @size + max(@padding, @spill) } else { 0 }
 }
 
 // A block that's live or held, as claims see it.
@@ -116,7 +124,7 @@ pub type Arena {
     slot.address + slot.size + slot.padding + gap_size <= slot.end <= @memory.size
       and slot.end - slot.address >= class_size(slot.class)
       and slot.address + slot.size + slot.spill + gap_size <= slot.end
-      and slot.is_padded == (slot.padding > 0)
+      and slot.new_spill_end <= slot.padding
   }
 
   claim @slots.size <= 1 << 32
@@ -184,7 +192,8 @@ pub spec fn Arena.keeps_others(self, before: Arena, changed: Int) -> Bool {
   }
 }
 
-// Whether every pattern is whole, and every held block is as it was left.
+// Whether every pattern is whole, no padding is newly written, and every held block is as it was
+// left.
 pub spec fn Arena.is_clean(self) -> Bool {
   every index, slot in @slots {
     slot.is_clean(@memory[slot.address..slot.end], @pattern(u32(index)), @key)
@@ -193,6 +202,8 @@ pub spec fn Arena.is_clean(self) -> Bool {
 
 spec fn Slot.is_clean(self, bytes: [u8], pattern: Pattern, key: u64) -> Bool {
   pattern.fills(bytes, @pattern_offset())
+    and @new_spill_end == 0
+    and not @is_padding_rewritten
     and (@state is not :held
       or (@pattern_offset() <= bytes.size
         and @checksum == checksum_of(bytes[..@pattern_offset()], key)))
@@ -213,14 +224,14 @@ pub spec fn Arena.is_in_live_block(self, address: Int, size: Int) -> Bool {
   }
 }
 
-// Whether a slot has a live block of zeros, as it was asked for.
+// Whether a slot has a live block of zeros, with padding of zeros, as it was asked for.
 pub spec fn Arena.holds_new(self, index: Int, owner: Int, size: Int, padding: Int) -> Bool {
   @block(index) is some(block)
     and block.owner == owner
     and block.size == size
     and block.padding == padding
     and not block.is_held
-    and every byte in @contents(index)[..size] { byte == 0 }
+    and every byte in @contents(index) { byte == 0 }
 }
 
 // Whether a slot is ready for an owner's block, and nobody else can be given it.
@@ -238,13 +249,20 @@ spec fn Arena.is_listed(self, index: u32) -> Bool {
   }
 }
 
-// Whether all that has changed is patterns, where they start, and checksums.
+// Whether all that has changed is patterns, and what the slots know of the writes to them.
 pub spec fn Arena.is_repair_of(self, before: Arena) -> Bool {
   @keeps_all(before)
     and @pools == before.pools
     and @slots.size == before.slots.size
     and every index, slot in @slots {
-      identical(slot, Slot { ..before.slots[index], spill: slot.spill, checksum: slot.checksum })
+      identical(slot, Slot {
+        ..before.slots[index],
+        spill: slot.spill,
+        new_spill_start: slot.new_spill_start,
+        new_spill_end: slot.new_spill_end,
+        checksum: slot.checksum,
+        is_padding_rewritten: slot.is_padding_rewritten,
+      })
     }
 }
 
@@ -263,14 +281,17 @@ fn Arena.pattern(self, index: u32) -> Pattern { Pattern(@key, index) }
 
 fn Arena.bytes(self, index: u32) -> edit [u8] { @memory[@slots[index].address..@slots[index].end] }
 
-pub fn Arena.pattern_start(self, index: u32) -> u32 {
-  @slots[index].address + @slots[index].pattern_offset()
+// The address from which a write to a slot is damage. That's past any block and its spill.
+pub fn Arena.watched_from(self, index: u32) -> u32 {
+  slot = @slots[index]
+  if slot.has_block() { slot.block_end() + slot.spill } else { slot.address }
 }
 
 pub inline fn Arena.is_intact(self, index: u32) -> Bool {
   claim if @is_clean() { result }
 
-  @pattern(index).is_intact(@bytes(index), @slots[index].pattern_offset())
+  @slots[index].new_spill_end == 0
+    and @pattern(index).is_intact(@bytes(index), @slots[index].pattern_offset())
 }
 
 // Whether damage reaches the end of a slot, and so may go on into the next.
@@ -285,8 +306,20 @@ pub inline fn Arena.is_entered(self, index: u32) -> Bool {
   index > 0 and @pattern(index - 1).is_breached(@memory, @slots[index].address)
 }
 
-// Finds the part of a slot's pattern that has been overwritten.
+// Finds the part of a slot's padding and pattern that has been overwritten.
 pub fn Arena.damage(self, index: u32) -> Span? {
+  claim if @is_clean() { result is none }
+
+  slot = @slots[index]
+  in_pattern = @pattern_damage(index)
+  if slot.new_spill_end == 0 { return in_pattern }
+  Span {
+    start: slot.block_end() + slot.new_spill_start,
+    end: in_pattern?.end else (slot.block_end() + slot.new_spill_end),
+  }
+}
+
+fn Arena.pattern_damage(self, index: u32) -> Span? {
   claim if @is_clean() { result is none }
   claim if result is some(span) {
     span.end <= @slots[index].end and @memory[span.end - 1] != @pattern(index).byte_at(span.end - 1)
@@ -303,9 +336,10 @@ pub fn Arena.repair(edit self, index: u32) {
   claim @is_repair_of(old self)
 
   slot = @slots[index]
-  if slot.has_block() and slot.is_padded {
+  if slot.has_block() and slot.is_padded() {
     @pattern(index).fill_all(edit @memory[slot.end - gap_size..slot.end])
     if @damage(index) is some(kept) { @slots[index].spill = kept.end - slot.address - slot.size }
+    @slots[index].new_spill_end = 0
   } else {
     @pattern(index).fill(edit @bytes(index), slot.pattern_offset())
   }
@@ -354,7 +388,7 @@ pub fn Arena.take_slot(edit self, owner: u32, size: Int) -> u32? {
   vacant.pop()
 }
 
-// Puts a block of zeros in a slot that `take_slot` returned.
+// Puts a block of zeros, and its padding of zeros, in a slot that `take_slot` returned.
 pub inline fn Arena.occupy(edit self, index: u32, size: Size, padding: Size, serial: u32) {
   proved require index < @slots.size
     and @is_taken(index, @slots[index].owner, size + padding + gap_size)
@@ -362,14 +396,14 @@ pub inline fn Arena.occupy(edit self, index: u32, size: Size, padding: Size, ser
     and @holds_new(index, (old @slots)[index].owner, size, padding)
   claim if (old self).is_clean() { @is_clean() }
 
-  @bytes(index)[..size].fill(0)
+  @bytes(index)[..size + padding].fill(0)
 
   edit slot = @slots[index]
   slot.state = :live
   slot.size = u32(size)
   slot.spill = 0
-  slot.is_padded = padding > 0
-  slot.padding = proof_only(padding)
+  slot.new_spill_end = 0
+  slot.padding = u32(padding)
   slot.serial = serial
 }
 
@@ -402,7 +436,8 @@ pub fn Arena.update_checksum(edit self, index: u32) -> Bool {
   claim @slots[index].checksum == checksum_of(@bytes(index)[..@slots[index].pattern_offset()], @key)
 
   checksum = checksum_of(@bytes(index)[..@slots[index].pattern_offset()], @key)
-  replace(edit @slots[index].checksum, checksum) != checksum
+  was_rewritten = replace(edit @slots[index].is_padding_rewritten, false)
+  replace(edit @slots[index].checksum, checksum) != checksum or was_rewritten
 }
 
 // Fills a block's slot with the pattern, and lets it be reused.
@@ -470,6 +505,34 @@ pub fn Arena.write(edit self, address: Int, bytes: [u8]) -> Bool {
 
   @memory[address..address + bytes.size].copy_from(bytes)
   true
+}
+
+// Notes any padding that the program has just written over.
+pub fn Arena.note_padding_writes(edit self, written: Span) {
+  claim @is_repair_of(old self) and @memory == old @memory
+  claim if (old self).is_clean()
+      and (old self).is_in_live_block(written.start, written.end - written.start) {
+    @is_clean()
+  }
+
+  var index = @slot_around(written.start)
+  while index < @slots.size and @slots[index].address < written.end {
+    @slots[index].note_padding_write(written)
+    index += 1
+  }
+}
+
+fn Slot.note_padding_write(edit self, written: Span) {
+  if not @has_block() { return }
+  start = max(Int(written.start) - @block_end(), 0)
+  end = min(Int(written.end) - @block_end(), @padding)
+  if start >= end { return }
+
+  if @state is :held { @is_padding_rewritten = true }
+  if end <= @spill { return }
+  new_start = u32(max(start, @spill))
+  if @new_spill_end == 0 or new_start < @new_spill_start { @new_spill_start = new_start }
+  @new_spill_end = max(@new_spill_end, u32(end))
 }
 
 // Makes sure that memory reaches to `end`, by adding a moat if it doesn't. Returns false if that

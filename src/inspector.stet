@@ -124,8 +124,8 @@ pub fn Inspector.strikes(self, owner: u32, kind: Kind) -> Size {
   @tallies[owner].strikes[Int(kind)]
 }
 
-// Returns the slot of a new block of zeros, or none if there's no room. Its padding holds the
-// pattern, as part of a longer gap, so an overrun that the padding absorbs is still seen.
+// Returns the slot of a new block of zeros, or none if there's no room. Its padding is zeros too,
+// so that it ends a string that has no terminator.
 pub fn Inspector.allocate(edit self, owner: u32, size: Size, padding: Size) -> u32? {
   claim if (old self).is_undamaged() { @is_undamaged() }
   claim if result is some(index) {
@@ -208,8 +208,11 @@ pub fn Inspector.release(edit self, index: u32) {
 // Passes on the program's own write, which may land anywhere.
 pub fn Inspector.write(edit self, address: Int, bytes: [u8]) -> Bool {
   if not @arena.write(address, bytes) { return false }
+  if bytes.is_empty() { return true }
+
   written = Span { start: u32(address), end: u32(address + bytes.size) }
-  if not bytes.is_empty() { @writes.add(@arena, written, edit @log) }
+  @writes.add(@arena, written, edit @log)
+  if not @writes.is_inside_block() { @arena.note_padding_writes(written) }
   true
 }
 
@@ -299,7 +302,7 @@ fn Inspector.trace(edit self, origin: u32) {
     return
   }
 
-  is_at_edge = damage.start == @arena.pattern_start(origin)
+  is_at_edge = damage.start == @arena.watched_from(origin)
   var index = origin, last_damaged = origin, is_in_doubt = false
   loop {
     runs_on = @arena.is_breached(index) and index < @arena.slots.size - 1
@@ -311,7 +314,7 @@ fn Inspector.trace(edit self, origin: u32) {
     // A write that vanishes into a block is taken to reach that block's end, since too much
     // padding is safer than too little.
     index += 1
-    resumes_at = @arena.pattern_start(index)
+    resumes_at = @arena.watched_from(index)
     if @arena.slots[index].has_block() { damage.end = resumes_at }
     more = @arena.damage(index) else break
     if more.start > resumes_at + 1 { break }
@@ -343,12 +346,12 @@ fn Inspector.log_overrun(edit self, index: u32, end: u32) {
   claim @has_only_looked(old self)
 
   slot = @arena.slots[index]
-  if slot.is_padded { @count_strike(index, :pad) }
+  if slot.is_padded() { @count_strike(index, :pad) }
   @log.add(true, [@overrun_by(index, Span { start: slot.block_end(), end })])
 }
 
 // Logs the ways in which damage that starts in this slot could have come about. It's at the edge if
-// it starts at the first byte that had the pattern.
+// it starts at the first byte that was being watched.
 fn Inspector.accuse(edit self, origin: u32, damage: Span, is_at_edge: Bool) {
   claim @has_only_looked(old self)
 
@@ -361,7 +364,7 @@ fn Inspector.accuse(edit self, origin: u32, damage: Span, is_at_edge: Bool) {
     :freed => suspects.push(@suspect(origin, stale_write, @delay_needed(origin)))
     :live | :held => {
       suspects.push(@overrun_by(origin, damage))
-      if slot.is_padded { @count_strike(origin, :pad) }
+      if slot.is_padded() { @count_strike(origin, :pad) }
 
       // What's now a gap may have been part of an earlier, larger block.
       if slot.was_freed and offset < @tallies[slot.owner].profile.largest {

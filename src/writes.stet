@@ -75,11 +75,14 @@ pub inline fn WriteLog.add(edit self, arena: Arena, written: Span, edit log: Dam
   if @row.kind is :stray or @row.may_carry_on { @doubt(arena, written) }
 }
 
+// Whether the last write was wholly inside a live block.
+pub fn WriteLog.is_inside_block(self) -> Bool { @row.kind is :inside(_) }
+
 fn WriteLog.extend_overrun(edit self, arena: Arena, index: u32, written: Span) {
   @row_if_carried_on = none
 
   // Writing the same part of a block's padding again isn't a new overrun.
-  if written.end > arena.pattern_start(index) {
+  if written.end > arena.watched_from(index) {
     edit end = @overrun_ends.get_or_insert(index, 0)
     end = max(end, written.end)
   }
@@ -132,12 +135,12 @@ fn WriteLog.add_stop(edit self, arena: Arena, end: u32) {
 // Puts in doubt the damage that a write did, and any that runs into the block where it began.
 fn WriteLog.doubt(edit self, arena: Arena, written: Span) {
   var index = arena.slot_around(written.start)
-  if written.start < arena.pattern_start(index) and arena.is_entered(index) {
+  if written.start < arena.watched_from(index) and arena.is_entered(index) {
     @in_doubt.add(index - 1)
   }
 
   while arena.slots.get(index) is some(slot) and slot.address < written.end {
-    if arena.pattern_start(index) < written.end { @in_doubt.add(index) }
+    if arena.watched_from(index) < written.end { @in_doubt.add(index) }
     index += 1
   }
 }

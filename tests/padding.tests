@@ -81,12 +81,43 @@ test "a pad doesn't give way when the heap is at its capacity" {
   expect heap.report().left_out().is_empty()
 }
 
-test "padding starts as the pattern, so an overrun of zeros strikes it" (layout: u64) {
-  var heap = heap_with("site 0x7 pad 8 space 8", 8, layout)
-  block = heap.allocate(16, 7)
-  expect not heap.peek(block + 16, 8).has(0)
+test "padding starts as zeros, but is struck by a write of zeros, and keeps any byte" (
+  layout: u64,
+) {
+  var heap = heap_with("site 0x1 pad 8 space 8", 1_000_000, layout)
+  block = heap.allocate(16, 1)
+  expect heap.peek(block, 24) == List.filled(24, u8(0))
+  expect heap.report().text().ends_with(": never struck in 1 block")
+
   heap.store32(block + 16, 0)
-  expect heap.report().in_use().size == 1
+  expect heap.report().text().ends_with(": still in use, struck 1 time in 1 block")
+
+  for value in 0..256 {
+    heap.write(block + 17, [u8(value)])
+    expect heap.read(block + 16, 8) == [0, u8(value), 0, 0, 0, 0, 0, 0]
+  }
+}
+
+test "padding starts as zeros in a slot that's reused, and the gap after it is the pattern" (
+  layout: u64,
+) {
+  var heap = heap_with("site 0x7 pad 7 space 7", 7, layout)
+  for _ in 0..100 {
+    block = heap.allocate(16, 7)
+    expect heap.peek(block + 16, 7) == List.filled(7, u8(0))
+      and not heap.peek(block + 23, 16).has(0)
+    heap.write(block, "x".repeat(23))
+    heap.free(block)
+  }
+}
+
+test "zeros that are written to a held block's padding strike its delay" (layout: u64) {
+  var heap = heap_with("site 0x7 pad 8 space 8\nsite 0x7 delay 1 space 40", 48, layout)
+  block = heap.allocate(16, 7)
+  if each(true, false) { heap.store32(block + 20, 1) }
+  heap.free(block)
+  heap.store32(block + 16, 0)
+  expect heap.report().usages.map(usage => usage.strikes) == [1, 1]
 }
 
 const long_name = "Maria Featherstonehaugh"
