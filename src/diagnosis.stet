@@ -3,7 +3,7 @@
 import ./arena { gap_size, max_capacity }
 import ./blame { Finding, Kind, Target, blame }
 import ./compare { Charge, attribute, target_of }
-import ./evidence { Amount, Evidence, Profile, Site, profiles_of }
+import ./evidence { Amount, Damage, Evidence, Profile, Site, profiles_of }
 import ./frees { Frees, at_most_all_largest, most_in_row }
 import ./remedies { Remedy, Table, have_own_targets }
 
@@ -11,10 +11,11 @@ pub data Diagnosis {
   // The cheapest remedies come first, so that a short budget mends as many bugs as it can.
   table: Table,
 
-  // The damage that was attributed to a site.
+  // The damage that was attributed to a site, and then the bad reads that were.
   findings: List<Finding>,
 
-  // How many times damage was found that no two layouts agree on. More runs may explain it.
+  // How many times damage or a bad read was found that no two layouts agree on. More runs may
+  // explain it.
   unexplained: Int,
 }
 
@@ -59,20 +60,44 @@ pub fn diagnose(runs: [Evidence]) -> Diagnosis {
     }
   }
 
-  // Each charge that stands is a finding, with its suspect's whole need.
-  claim result.findings.size == attribute(runs).size
-  claim every at, charge in attribute(runs) { is_finding_of(result.findings[at], charge, runs) }
+  // Writes and reads each give their own findings, whatever the other did.
+  claim result.findings
+    == compare(runs.map(run => run.writes_alone())).findings
+      + compare(runs.map(run => run.reads_alone())).findings
 
   // Its space is enough for every run, and isn't more than twice enough for one of them.
   claim every remedy in result.table.remedies() {
     is_priced(remedy, result.table.padding(remedy.site), profiles_of(runs))
   }
 
+  writes = compare(runs.map(run => run.writes_alone()))
+  reads = compare(runs.map(run => run.reads_alone()))
+  findings = writes.findings + reads.findings
+  profiles = runs.flat_map(run => run.profiles)
+  Diagnosis {
+    table: priced(blame(findings), profiles),
+    findings,
+    unexplained: writes.unexplained + reads.unexplained,
+  }
+}
+
+data Comparison { findings: List<Finding>, unexplained: Int }
+
+fn compare(runs: [Evidence]) -> Comparison {
+  // Each charge that stands is a finding, with its suspect's whole need.
+  claim result.findings.size == attribute(runs).size
+  claim every at, charge in attribute(runs) { is_finding_of(result.findings[at], charge, runs) }
+  claim every finding in result.findings {
+    any run in runs {
+      run.layout == finding.layout and names(run.damage, finding.target)
+    }
+  }
+
   var findings = List<Finding>(), unexplained = runs.sum(run => run.damage_count())
   for charge in attribute(runs) {
     invariant every finding in findings {
       any run in runs {
-        run.layout == finding.layout and suspects(run, finding.target)
+        run.layout == finding.layout and names(run.damage, finding.target)
       }
     }
 
@@ -87,8 +112,7 @@ pub fn diagnose(runs: [Evidence]) -> Diagnosis {
     unexplained -= run.damage[charge.damage].times
   }
 
-  profiles = runs.flat_map(run => run.profiles)
-  Diagnosis { table: priced(blame(findings), profiles), findings, unexplained }
+  Comparison { findings, unexplained }
 }
 
 spec fn is_finding_of(finding: Finding, charge: Charge, runs: [Evidence]) -> Bool {
@@ -101,9 +125,13 @@ spec fn is_finding_of(finding: Finding, charge: Charge, runs: [Evidence]) -> Boo
     and finding.need == suspect.need
 }
 
-// Whether the run found any damage that this site could have done by this kind of bug.
+// Whether the run found any damage or bad read that this site could have made by this kind of bug.
 spec fn suspects(run: Evidence, target: Target) -> Bool {
-  any damage in run.damage {
+  names(run.damage, target) or names(run.reads, target)
+}
+
+spec fn names(found: [Damage], target: Target) -> Bool {
+  any damage in found {
     any suspect in damage.suspects {
       suspect.cause.site == target.site
         and (suspect.cause.sign is :overrun(_)) == (target.kind is :pad)

@@ -1,6 +1,7 @@
 // A learned table's spaces, beside what its remedies really take.
 
 import mendheap { MendHeap }
+import ./evidence { Cause, Suspect }
 
 type Count = Int where 1 <= it <= 100
 type BlockSize = Int where 0 <= it <= 3000
@@ -189,4 +190,43 @@ test "a delay's space is no more than a heap can hold" {
   frees = each<Frees?>(none, Frees { count: 1 << 56, largest: most, scales: [] })
   profile = Profile { site, block_count: 1 << 56, largest: most, frees }
   expect space(:delay, each(2, 1 << 33), each(0, 1 << 33), [profile]) == 0xffff_ffff
+}
+
+fn overrun(need: Amount) -> Damage {
+  suspect = Suspect { cause: Cause { site, sign: :overrun(0) }, need, blocks: [0] }
+  Damage { is_direct: true, suspects: [suspect] }
+}
+
+fn run_of(layout: u64, take damage: List<Damage>, take reads: List<Damage>) -> Evidence {
+  Evidence { layout, damage, reads, profiles: [Profile { site, block_count: 1, most_live: 1 }] }
+}
+
+test "a read in one layout and a write in another don't agree" {
+  diagnosis = diagnose([run_of(1, [overrun(4)], []), run_of(2, [], [overrun(4)])])
+  expect diagnosis.table.remedies().is_empty() and diagnosis.unexplained == 2
+}
+
+test "one layout's reads don't lengthen a pad that writes earned" {
+  diagnosis = diagnose([run_of(1, [overrun(4)], []), run_of(2, [overrun(4)], [overrun(9)])])
+  expect diagnosis.table.text() == "site 0x1 pad 4 space 4\n" and diagnosis.unexplained == 1
+}
+
+test "one pad covers both reads and writes" {
+  (written, was_read) = each((4, 9), (9, 4))
+  runs = [u64(1), 2].map(layout => run_of(layout, [overrun(written)], [overrun(was_read)]))
+  expect diagnose(runs).table.text() == "site 0x1 pad 9 space 9\n"
+}
+
+test "strays only hold up a remedy of their own kind" {
+  strays = Damage { is_direct: false, suspects: [], times: 100 }
+  layouts = [u64(1), 2]
+  expect diagnose(layouts.map(layout => run_of(layout, [overrun(4)], [strays]))).table
+      .remedies().size
+    == 1
+  expect diagnose(layouts.map(layout => run_of(layout, [strays], [overrun(4)]))).table
+      .remedies().size
+    == 1
+  expect diagnose(layouts.map(layout => run_of(layout, [], [strays, overrun(4)]))).table
+    .remedies()
+    .is_empty()
 }

@@ -1,4 +1,4 @@
-// What one run learned: the damage that it found, and who could have done it.
+// What one run learned: the damage and the bad reads that it found, and who could have done them.
 
 import bytes { Bytes }
 import crc
@@ -11,13 +11,15 @@ pub type Amount = Int where 1 <= it <= 1 << 33
 
 // What a suspect would have had to do.
 pub type Sign =
-  // It wrote past its block, starting this many bytes after the end.
+  // It wrote or read past its block, starting this many bytes after the end.
   | overrun(u32)
   // It wrote to its block after freeing it, starting at this offset.
   | stale_write(u32)
   // It wrote somewhere in its block while a delay was keeping it.
   | held_write
   | second_free
+  // It read its block after freeing it, starting at this offset.
+  | stale_read(u32)
 
 pub data Cause { site: Site, sign: Sign }
 
@@ -44,12 +46,27 @@ pub type Evidence {
   internal layout: u64,
   internal damage: List<Damage>,
   internal profiles: List<Profile>,
+
+  // Bad reads are described as damage is. A stray one has no suspect, and any other has one.
+  internal reads: List<Damage> = [],
 }
 
 pub spec fn profiles_of(runs: [Evidence]) -> [Profile] { runs.flat_map(run => run.profiles) }
 
 // How many times the run found damage.
 pub fn Evidence.damage_count(self) -> Int { @damage.sum(damage => Int(damage.times)) }
+
+// How many bad reads the run made. Reads in a row count as one.
+pub fn Evidence.bad_read_count(self) -> Int { @reads.sum(damage => Int(damage.times)) }
+
+// Writes and reads are compared apart, each as if it were all of the run's damage.
+internal fn Evidence.writes_alone(self) -> Evidence {
+  Evidence { layout: @layout, damage: @damage, profiles: [], reads: [] }
+}
+
+internal fn Evidence.reads_alone(self) -> Evidence {
+  Evidence { layout: @layout, damage: @reads, profiles: [], reads: [] }
+}
 
 Evidence is Bytes { is_saved = true }
 
@@ -79,7 +96,7 @@ pub fn Evidence.from_bytes(saved: [u8]) -> Evidence fails BadEvidence {
 // A site's remedy can't be priced without its profile.
 fn Evidence.profiles_its_suspects(self) -> Bool {
   sites = Set.of(@profiles.map(profile => profile.site))
-  @damage.all(damage => damage.suspects.all(suspect => sites.has(suspect.cause.site)))
+  (@damage + @reads).all(damage => damage.suspects.all(suspect => sites.has(suspect.cause.site)))
 }
 
 // How many of a suspect's blocks are remembered, for comparing with other layouts.

@@ -9,10 +9,12 @@ fn sample() -> Evidence {
   }
 }
 
-test "evidence reads back the same" (layout: u64, damage: List<Damage>) {
-  profiles =
-    damage.flat_map(each => each.suspects.map(suspect => Profile { site: suspect.cause.site }))
-  evidence = Evidence { layout, damage, profiles }
+test "evidence reads back the same" (layout: u64, damage: List<Damage>, reads: List<Damage>) {
+  profiles = (damage + reads).flat_map(each => each.suspects.map(suspect => Profile {
+    site: suspect.cause.site,
+  }))
+
+  evidence = Evidence { layout, damage, profiles, reads }
   expect Evidence.from_bytes(evidence.to_bytes()) == evidence
 }
 
@@ -29,6 +31,9 @@ test "evidence that's cut short or has a changed byte is refused" {
 
 test "evidence against a site that it doesn't profile is refused" {
   expect Evidence.from_bytes(Evidence { ..sample(), profiles: [] }.to_bytes()) fails BadEvidence {}
+  expect Evidence.from_bytes(
+    Evidence { ..sample().reads_alone(), reads: sample().damage }.to_bytes()
+  ) fails BadEvidence {}
 }
 
 test "a bug with ever-changing bystanders stops taking new entries, but is still measured" {
