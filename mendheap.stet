@@ -20,7 +20,7 @@ part src/proofs/heap, src/proofs/learning
 // address.
 pub type Site = evidence.Site
 
-// The damage that one run found, and who could have done it.
+// The damage and the bad reads that one run found, and who could have done them.
 pub type Evidence = evidence.Evidence
 pub type BadEvidence = evidence.BadEvidence
 
@@ -311,18 +311,19 @@ pub fn MendHeap.free(edit self, address: Int) fails NotABlock {
 
   if address == 0 { return }
   index = @inspector.arena.slot_at(address) else fail NotABlock { address }
-  match @inspector.arena.slots[index].state {
-    :unused => fail NotABlock { address }
-    :live => @free_live(index)
-    :held | :freed => @inspector.log_second_free(index)
-  }
+  state = @inspector.arena.slots[index].state
+  if state is :unused { fail NotABlock { address } }
+  @inspector.end_read_row()
+  if state is :live { @free_live(index) } else { @inspector.log_second_free(index) }
 }
 
-// Reads and writes aren't checked against any block, just as in the program that's being run.
-pub fn MendHeap.read(self, address: Int, size: Size) -> [u8] fails Fault {
+// Reads and writes aren't checked against any block, just as in the program that's being run. A
+// read that runs off the end of the heap faults, but is still noted, so that its length can be
+// measured.
+pub fn MendHeap.read(edit self, address: Int, size: Size) -> List<u8> fails Fault {
   claim if succeeds { result == @inspector.arena.memory[address..address + size] }
-  claim never panics
 
+  @inspector.note_read(address, size)
   @peek(address, size)
 }
 
@@ -363,13 +364,17 @@ pub fn MendHeap.write(edit self, address: Int, bytes: [u8]) fails Fault {
 }
 
 // Reads a little-endian word, at any alignment.
-pub fn MendHeap.load32(self, address: Int) -> u32 fails Fault { @read(address, 4).load_le32(0) }
+pub fn MendHeap.load32(edit self, address: Int) -> u32 fails Fault {
+  @inspector.note_read(address, 4)
+  @peek(address, 4).load_le32(0)
+}
 
 pub fn MendHeap.store32(edit self, address: Int, word: u32) fails Fault {
   @write(address, word.le_bytes())
 }
 
-// Checks the whole heap, and returns all the damage that has been found so far. The run can go on.
+// Checks the whole heap, and returns all the damage and bad reads that have been found so far. The
+// run can go on.
 pub fn MendHeap.evidence(edit self) -> Evidence {
   claim @inspector.arena.keeps_all(old @inspector.arena)
   claim @inspector.is_covered_by(result) and @inspector.is_described_by(result)

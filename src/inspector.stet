@@ -3,11 +3,13 @@
 // Damage is traced from its first byte to its last, logged with its suspects, and then repaired, so
 // that it's only counted once. The blocks that an overrun merely ran over aren't suspected. If the
 // damage is wholly the work of overruns that the write log saw, each of those is logged instead.
+// Bad reads do no damage, and are logged apart as each row of them ends.
 
-import ./arena { Arena, Block, Capacity, Span, gap_size }
+import ./arena { Arena, Block, Capacity, Span, first_address, gap_size }
 import ./blame { Kind }
 import ./evidence { Amount, Cause, DamageLog, Evidence, Profile, Sign, Site, Suspect }
 import ./frees { FreeLog }
+import ./reads { ReadLog, ReadRow }
 import ./writes { WriteLog }
 
 // How many slots back to look for a block whose overrun may have jumped its own gap.
@@ -35,6 +37,8 @@ pub type Inspector {
   pub readonly layout: u64,
   log: DamageLog = DamageLog(),
   writes: WriteLog = WriteLog(),
+  read_row: ReadRow = ReadRow.ended(),
+  read_log: ReadLog = ReadLog(),
 
   // Indexed by owner.
   tallies: List<Tally> = [],
@@ -145,6 +149,7 @@ pub fn Inspector.allocate(edit self, owner: u32, size: Size, padding: Size) -> u
 
   index = try @arena.take_slot(owner, size + padding + gap_size)
   @writes.end_row(@arena)
+  @end_read_row()
   @check(index)
 
   edit tally = @tallies[owner]
@@ -216,6 +221,39 @@ pub fn Inspector.write(edit self, address: Int, bytes: [u8]) -> Bool {
   true
 }
 
+// Notes the program's own read, which may run off the end of the heap.
+pub inline fn Inspector.note_read(edit self, address: Int, size: Size) {
+  if size == 0 or not first_address <= address <= @arena.capacity - size { return }
+  if address != @read_row.end {
+    if address >= @arena.memory.size { return }
+    @end_read_row()
+    @read_row = ReadRow(@arena, u32(address))
+  }
+
+  @read_row.extend(u32(address + size))
+}
+
+// This has to come before a block is allocated or freed, since the row is judged by its slot.
+pub inline fn Inspector.end_read_row(edit self) {
+  if @read_row.is_bad() { @log_read_row() }
+  @read_row = ReadRow.ended()
+}
+
+fn Inspector.log_read_row(edit self) { @read_log.add(@read_row_bugs()) }
+
+// A row that begins in a held block and runs past its end has both kinds of bug.
+fn Inspector.read_row_bugs(self) -> List<Suspect> {
+  index = @read_row.index
+  slot = @arena.slots[index]
+  var bugs = List<Suspect>()
+  if @read_row.is_early_free(slot) {
+    bugs.push(@suspect(index, :stale_read(@read_row.start - slot.address), @delay_needed(index)))
+  }
+
+  if @read_row.overrun(slot) is some(past_end) { bugs.push(@overrun_by(index, past_end)) }
+  bugs
+}
+
 // How many more blocks its site has freed since a block in this slot was last freed.
 pub fn Inspector.age(self, index: u32) -> Int {
   claim if @arena.block(index) is some(block) {
@@ -252,9 +290,14 @@ pub fn Inspector.evidence(self) -> Evidence {
   claim result.profiles.size == @owner_count()
   claim if @is_undamaged() { result.damage_count() == 0 }
 
+  // The last row of reads may yet go on, so it's only added to a copy.
+  var read_log = copy @read_log
+  if @read_row.is_bad() { read_log.add(@read_row_bugs()) }
+
   Evidence {
     layout: @layout,
     damage: @log.damage(),
+    reads: read_log.reads(),
     profiles: @tallies.map(tally => Profile { ..tally.profile, frees: tally.free_log.frees() }),
   }
 }

@@ -40,6 +40,7 @@ test "a correct program's blocks behave like separate lists, and leave no eviden
   }
 
   expect heap.evidence().damage_count() == 0 and heap.report().in_use().is_empty()
+  expect heap.evidence().bad_read_count() == 0
 }
 
 // Generated runs are too short to use a slot again, for a block of another size.
@@ -56,6 +57,7 @@ test "a long correct run leaves no evidence, though its slots are reused" (layou
   }
 
   expect heap.evidence().damage_count() == 0 and heap.report().in_use().is_empty()
+  expect heap.evidence().bad_read_count() == 0
 }
 
 test "a steady turnover of blocks needs no more memory" {

@@ -40,7 +40,9 @@ pub fn run_program(edit heap: MendHeap, work: Int, bugs: [Bug]) -> Int {
 
     if live.size < 40 { continue }
     block = live.swap_remove(rng.below(live.size))
-    if heap.read(block.address, block.size) != "o".repeat(block.size).bytes { corrupted += 1 }
+
+    // This is the test's own look. A second free may have given the slot to a smaller block.
+    if heap.peek(block.address, block.size) != "o".repeat(block.size).bytes { corrupted += 1 }
     heap.free(block.address)
     if block.site == guilty_site {
       freed.push(block)

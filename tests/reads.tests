@@ -1,0 +1,190 @@
+// What bad reads earn.
+
+import mendheap { Evidence, Fault, MendHeap, learn }
+import ./programs { heap_with }
+
+fn watch<E>(layouts: [u64], table: Str, work: fn(edit MendHeap) fails E) -> List<Evidence> {
+  layouts.map(layout => {
+    var heap = heap_with(table, 1_000_000, layout)
+    work(edit heap)
+    Evidence.from_bytes(heap.evidence().to_bytes())
+  })
+}
+
+// The table from layouts 1 and 2, which do the same work.
+fn learned<E>(work: fn(edit MendHeap) fails E) -> Text {
+  learn(watch([1, 2], "", work)).table.text()
+}
+
+fn mended(table: Str) -> MendHeap { heap_with(table, 1_000_000, layout: 3) }
+
+fn filled(edit heap: MendHeap, size: Size, letters: Size) -> Int {
+  block = heap.allocate(size, 1)
+  heap.write(block, "x".repeat(letters))
+  block
+}
+
+// Returns how many fees were right.
+fn bill(edit heap: MendHeap) -> Int {
+  var right = 0
+  for fee in u32(80)..110 {
+    appointment = heap.allocate(12, 1)
+    heap.store32(appointment + 4, fee)
+    _ = heap.load32(appointment)
+    heap.free(appointment)
+    right += Int(heap.load32(appointment + 4) == fee)
+  }
+
+  right
+}
+
+test "a fee that's read after its block is freed earns a delay" {
+  table = learned((edit heap) => { expect bill(edit heap) == 0 })
+  expect table == "site 0x1 delay 2 space 56\n"
+
+  var heap = mended(table)
+  expect bill(edit heap) == 30
+}
+
+test "runs with the delay learn it again, alone or beside a run without it" {
+  table = "site 0x1 delay 2 space 56\n"
+  runs = watch([3], table, (edit heap) => { _ = bill(edit heap) })
+    + watch([4], each(table, ""), (edit heap) => { _ = bill(edit heap) })
+
+  expect learn(runs).table.text() == table
+}
+
+test "reads in one layout blame nobody" {
+  diagnosis = learn(watch([1, 1], "", (edit heap) => { _ = bill(edit heap) }))
+  expect diagnosis.table.remedies().is_empty() and diagnosis.unexplained == 60
+}
+
+fn read_five_frees_late(edit heap: MendHeap) {
+  blocks = List.filled_by(100, _ => heap.allocate(32, 1))
+  for at, block in blocks {
+    heap.free(block)
+    if at >= 5 { _ = heap.load32(blocks[at - 5]) }
+  }
+}
+
+test "a read's delay is for the frees since its block's" {
+  table = learned(read_five_frees_late)
+  expect table == "site 0x1 delay 12 space 576\n"
+}
+
+// Returns the copies.
+fn copy_too_much(edit heap: MendHeap) -> List<Int> {
+  List.filled_by(200, _ => filled(edit heap, 16, 16)).map(from => {
+    to = heap.allocate(56, 2)
+    for at in 0..56 by 4 { heap.store32(to + at, heap.load32(from + at)) }
+    to
+  })
+}
+
+test "words that are read in a row earn a pad, though each is stored before the next" {
+  table = learned((edit heap) => { _ = copy_too_much(edit heap) })
+  expect table == "site 0x1 pad 40 space 8000\n"
+
+  var heap = mended(table)
+  for to in copy_too_much(edit heap) {
+    expect heap.peek(to, 56) == concat(["x".repeat(16), List.filled(40, u8(0))])
+  }
+}
+
+test "a read that runs off the end of the heap faults, and earns a pad" {
+  table = learned((edit heap) => {
+    expect heap.read(heap.allocate(16, 1), 100_000) fails Fault { .. }
+  })
+
+  expect table == "site 0x1 pad 99984 space 99984\n"
+
+  var heap = mended(table)
+  expect heap.read(heap.allocate(16, 1), 100_000) == List.filled(100_000, u8(0))
+}
+
+test "a read only counts if it begins in the heap and ends within the capacity" {
+  var heap = MendHeap(1, capacity: 1 << 16)
+  block = heap.allocate(16, 1)
+  for (address, size) in [
+    (block, (1 << 16) - block + 1),
+    (block, 1 << 56),
+    (0, 4),
+    (-8, 4000),
+    (1 << 15, 4),
+    (Int.max_value(), 4),
+    (Int.min_value(), 4),
+  ] {
+    expect heap.read(address, size) fails Fault { .. }
+  }
+
+  expect heap.evidence().bad_read_count() == 0
+  expect heap.read(block, (1 << 16) - block) fails Fault { .. }
+  expect heap.evidence().bad_read_count() == 1 and heap.evidence().damage_count() == 0
+}
+
+test "stray reads are unexplained, and don't hold up what a write earns" {
+  diagnosis = learn(watch([1, 2], "", (edit heap) => {
+    block = filled(edit heap, 16, 23)
+    for _ in 0..100 { _ = heap.read(block + 40, 1) }
+  }))
+
+  expect diagnosis.table.text() == "site 0x1 pad 7 space 7\n" and diagnosis.unexplained == 200
+}
+
+test "a block's gap is the 16 bytes after its padding" {
+  (table, gap_end) = each(("", 17 + 16), ("site 0x1 pad 5 space 5", 17 + 5 + 16))
+  for offset in [gap_end - 1, gap_end] {
+    runs = watch([1, 2], table, (edit heap) => { _ = heap.load32(heap.allocate(17, 1) + offset) })
+    pad = learn(runs).table.remedies().first()?.amount else 0
+    expect pad == if offset < gap_end { offset + 4 - 17 } else { 0 }
+  }
+}
+
+type Between =
+  | write
+  | empty_read
+  | peek
+  | fault
+  | look
+  | allocation
+  | free
+  | second_free
+  | other_read
+
+test "only an allocation, a free or another read ends a row of reads" {
+  between = each(Between.all)
+  var heap = MendHeap(1)
+  (block, other, freed) = (heap.allocate(16, 1), heap.allocate(16, 2), heap.allocate(16, 2))
+  heap.free(freed)
+  _ = heap.read(block, 20)
+  match between {
+    :write => heap.store32(other, 1)
+    :empty_read => _ = heap.read(freed, 0)
+    :peek => _ = heap.peek(freed, 4)
+    :fault => expect heap.load32(0) fails Fault { .. }
+    :look => expect heap.report().in_use().is_empty() and heap.evidence().bad_read_count() == 1
+    :allocation => _ = heap.allocate(16, 2)
+    :free => heap.free(other)
+    :second_free => heap.free(freed)
+    :other_read => _ = heap.load32(other)
+  }
+
+  _ = heap.load32(block + 20)
+  is_ended = between is :allocation | :free | :second_free | :other_read
+  expect heap.evidence().bad_read_count() == 1 + Int(is_ended)
+}
+
+test "a read of a freed block whose slot has been reused is judged by the new block" {
+  (size, table) = each((32, ""), (24, "site 0x1 pad 8 space 8\n"))
+  expect table == learned((edit heap) => {
+    stale = heap.allocate(32, 1)
+    heap.free(stale)
+    loop {
+      block = heap.allocate(size, 1)
+      if block == stale { break }
+      heap.free(block)
+    }
+
+    _ = heap.read(stale, 32)
+  })
+}
