@@ -40,6 +40,9 @@ pub type Inspector {
   read_row: ReadRow = ReadRow.ended(),
   read_log: ReadLog = ReadLog(),
 
+  // The slots whose blocks have had a remedy struck by a read, by the remedy's kind.
+  struck_by_reads: [Set<u32>; 2] = [Set(), Set()],
+
   // Indexed by owner.
   tallies: List<Tally> = [],
 }
@@ -207,6 +210,10 @@ pub fn Inspector.release(edit self, index: u32) {
   slot = @arena.slots[index]
   earlier = replace(edit @tallies[slot.owner].recently_freed[slot.freed_at % second_look], index)
   @arena.vacate(index)
+  for edit struck in @struck_by_reads {
+    if not struck.is_empty() { struck.swap_remove(index) }
+  }
+
   if @arena.slots[earlier].state is :freed { @check(earlier) }
 }
 
@@ -239,7 +246,20 @@ pub inline fn Inspector.end_read_row(edit self) {
   @read_row = ReadRow.ended()
 }
 
-fn Inspector.log_read_row(edit self) { @read_log.add(@read_row_bugs()) }
+fn Inspector.log_read_row(edit self) {
+  @read_log.add(@read_row_bugs())
+  @count_read_strikes()
+}
+
+// Reads strike once for each block and remedy, so a row can be counted before it has ended.
+fn Inspector.count_read_strikes(edit self) {
+  index = @read_row.index
+  for kind in Kind.all {
+    if @read_row.strikes(@arena.slots[index], kind) and @struck_by_reads[Int(kind)].add(index) {
+      @count_strike(index, kind)
+    }
+  }
+}
 
 // A row that begins in a held block and runs past its end has both kinds of bug.
 fn Inspector.read_row_bugs(self) -> List<Suspect> {
@@ -276,6 +296,7 @@ pub fn Inspector.check_all(edit self) {
   claim if (old self).is_undamaged() { @is_undamaged() }
   claim @has_only_looked(old self)
 
+  if @read_row.is_bad() { @count_read_strikes() }
   for index in 0..u32(@arena.slots.size) {
     invariant @has_only_looked(old self)
 

@@ -4,6 +4,7 @@
 // a free ends the row, so its slot has the same block, or none, from its first read to its last.
 
 import ./arena { Arena, Slot, Span, gap_size }
+import ./blame { Kind }
 import ./evidence { Damage, DamageLog, Suspect }
 
 // Reads that each began where the one before ended. The default is no row at all.
@@ -40,6 +41,15 @@ pub fn ReadRow.overrun(self, slot: Slot) -> Span? {
   is_near = slot.has_block() and @start < slot.block_end() + slot.padding + gap_size
   if not is_near or @end <= slot.block_end() { return none }
   Span { start: max(@start, slot.block_end()), end: @end }
+}
+
+// Whether its block has a remedy of this kind, and the row needed it. A delay keeps a block's
+// padding too, so it serves a row that begins there.
+pub fn ReadRow.strikes(self, slot: Slot, kind: Kind) -> Bool {
+  match kind {
+    :pad => slot.is_padded() and @overrun(slot) is not none
+    :delay => slot.state is :held and @start < slot.block_end() + slot.padding
+  }
 }
 
 // The bad rows that have ended.

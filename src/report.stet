@@ -13,7 +13,7 @@ pub data Usage {
   applied: Size,
   skipped: Size,
 
-  // How many times the bug struck a block that had the remedy.
+  // How many times the bug struck a block that had the remedy. Reads strike once for each block.
   strikes: Size,
 }
 

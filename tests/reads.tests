@@ -18,6 +18,11 @@ fn learned<E>(work: fn(edit MendHeap) fails E) -> Text {
 
 fn mended(table: Str) -> MendHeap { heap_with(table, 1_000_000, layout: 3) }
 
+// What the report says of each remedy.
+fn outcomes(edit heap: MendHeap) -> List<Text> {
+  heap.report().text().lines()[1..].map(line => line.cut_text(": ").1 else "")
+}
+
 fn filled(edit heap: MendHeap, size: Size, letters: Size) -> Int {
   block = heap.allocate(size, 1)
   heap.write(block, "x".repeat(letters))
@@ -44,6 +49,7 @@ test "a fee that's read after its block is freed earns a delay" {
 
   var heap = mended(table)
   expect bill(edit heap) == 30
+  expect outcomes(edit heap) == ["still in use, struck 30 times in 30 blocks"]
 }
 
 test "runs with the delay learn it again, alone or beside a run without it" {
@@ -70,6 +76,10 @@ fn read_five_frees_late(edit heap: MendHeap) {
 test "a read's delay is for the frees since its block's" {
   table = learned(read_five_frees_late)
   expect table == "site 0x1 delay 12 space 576\n"
+
+  var heap = mended(table)
+  read_five_frees_late(edit heap)
+  expect outcomes(edit heap) == ["still in use, struck 95 times in 100 blocks"]
 }
 
 // Returns the copies.
@@ -89,6 +99,8 @@ test "words that are read in a row earn a pad, though each is stored before the 
   for to in copy_too_much(edit heap) {
     expect heap.peek(to, 56) == concat(["x".repeat(16), List.filled(40, u8(0))])
   }
+
+  expect outcomes(edit heap) == ["still in use, struck 200 times in 200 blocks"]
 }
 
 test "a read that runs off the end of the heap faults, and earns a pad" {
@@ -187,4 +199,58 @@ test "a read of a freed block whose slot has been reused is judged by the new bl
 
     _ = heap.read(stale, 32)
   })
+}
+
+const both_remedies = "site 0x1 pad 8 space 8\nsite 0x1 delay 2 space 80\n"
+
+test "a read strikes each remedy that it needed, once for its block" {
+  (is_freed, offset, size, strikes) = each(
+    (false, 0, 16, [0, 0]),
+    (false, 15, 2, [1, 0]),
+    (false, 39, 1, [1, 0]),
+    (false, 40, 1, [0, 0]),
+    (true, 15, 1, [0, 1]),
+    (true, 15, 2, [1, 1]),
+    (true, 23, 1, [1, 1]),
+    (true, 24, 1, [1, 0]),
+  )
+
+  var heap = mended(both_remedies)
+  block = heap.allocate(16, 1)
+  if is_freed { heap.free(block) }
+  for _ in 0..3 {
+    _ = heap.read(block + offset, size)
+    expect heap.report().usages.map(usage => Int(usage.strikes)) == strikes
+  }
+}
+
+test "each block is struck once by reads, on top of its writes, though slots are reused" {
+  var heap = mended(both_remedies)
+  for _ in 0..100 {
+    block = filled(edit heap, 16, 20)
+    _ = heap.read(block, 20)
+    heap.free(block)
+    _ = heap.read(block, 20)
+  }
+
+  expect heap.report().usages.map(usage => usage.strikes) == [200, 100]
+}
+
+test "a block that went without a remedy isn't struck" {
+  var heap = heap_with("site 0x1 pad 8 space 0\nsite 0x1 delay 2 space 0", budget: 0)
+  block = heap.allocate(16, 1)
+  _ = heap.read(block, 20)
+  heap.free(block)
+  _ = heap.read(block, 20)
+  expect heap.report().in_use().is_empty() and heap.evidence().bad_read_count() == 2
+}
+
+test "a peek leaves no evidence or strike" {
+  var heap = mended(both_remedies)
+  block = heap.allocate(16, 1)
+  heap.free(block)
+  before = heap.evidence().to_bytes()
+  expect heap.peek(block, 24) == List.filled(24, u8(0))
+  expect heap.peek(block, 100_000) fails Fault { .. }
+  expect heap.report().in_use().is_empty() and heap.evidence().to_bytes() == before
 }
