@@ -210,6 +210,7 @@ pub fn Inspector.release(edit self, index: u32) {
   slot = @arena.slots[index]
   earlier = replace(edit @tallies[slot.owner].recently_freed[slot.freed_at % second_look], index)
   @arena.vacate(index)
+  @writes.forget_tail(index)
   for edit struck in @struck_by_reads {
     if not struck.is_empty() { struck.swap_remove(index) }
   }
@@ -237,7 +238,7 @@ pub inline fn Inspector.note_read(edit self, address: Int, size: Size) {
     @read_row = ReadRow(@arena, u32(address))
   }
 
-  @read_row.extend(u32(address + size))
+  @read_row.extend(@arena, @writes.tails, u32(address + size))
 }
 
 // This has to come before a block is allocated or freed, since the row is judged by its slot.

@@ -6,6 +6,10 @@
 import ./arena { Arena, Slot, Span, gap_size }
 import ./blame { Kind }
 import ./evidence { Damage, DamageLog, Suspect }
+import ./tails { Tails }
+
+// A search reads past its block a byte at a time, and stops at the first zero there or faults.
+type Search = going | stopped | faulted | ruled_out
 
 // Reads that each began where the one before ended. The default is no row at all.
 pub type ReadRow {
@@ -16,6 +20,10 @@ pub type ReadRow {
 
   // How far it can go without being a bad read.
   limit: u32 = 0,
+  search: Search = :going,
+
+  // How far past its block's end the search would have found a zero, with ample padding.
+  ample_zero: u32? = none,
 }
 
 pub fn ReadRow.ended() -> ReadRow { ReadRow {} }
@@ -28,7 +36,32 @@ pub inline fn ReadRow.new(arena: Arena, address: u32) -> ReadRow {
   ReadRow { index, start: address, end: address, limit }
 }
 
-pub inline fn ReadRow.extend(edit self, end: u32) { @end = end }
+// Adds a read from where the row had got to.
+pub inline fn ReadRow.extend(edit self, arena: Arena, tails: Tails, end: u32) {
+  if end > @limit and @search is not :ruled_out { @follow_search(arena, tails, end) }
+  @end = end
+}
+
+// This is done as each byte is read, since the program may write over them before the row ends.
+fn ReadRow.follow_search(edit self, arena: Arena, tails: Tails, end: u32) {
+  block_end = arena.slots[@index].block_end()
+  if end <= block_end { return }
+  if end - @end > 1 or @search is :stopped { @search = :ruled_out }
+  if @search is not :going { return }
+
+  var offset = @end - block_end
+  if @end >= arena.memory.size {
+    @search = :faulted
+  } else if arena.memory[@end] == 0 {
+    @search = :stopped
+  }
+
+  if @ample_zero is not none { return }
+
+  // A new block's zeros can stop it short of what the program wrote.
+  while @search is not :going and not tails.has_zero(@index, offset) { offset += 1 }
+  if tails.has_zero(@index, offset) { @ample_zero = offset }
+}
 
 pub fn ReadRow.is_bad(self) -> Bool { @end > @limit }
 
@@ -36,11 +69,18 @@ pub fn ReadRow.is_early_free(self, slot: Slot) -> Bool {
   slot.state is :held | :freed and @start < slot.block_end()
 }
 
-// The part of the row that's past its block's end, if it's an overrun.
+// The part of the row that's past its block's end, if it's an overrun. A search only goes as
+// far as it would have with ample padding.
 pub fn ReadRow.overrun(self, slot: Slot) -> Span? {
   is_near = slot.has_block() and @start < slot.block_end() + slot.padding + gap_size
   if not is_near or @end <= slot.block_end() { return none }
-  Span { start: max(@start, slot.block_end()), end: @end }
+  end = if @search is :stopped | :faulted and @ample_zero is some(offset) {
+    slot.block_end() + offset + 1
+  } else {
+    @end
+  }
+
+  Span { start: max(@start, slot.block_end()), end }
 }
 
 // Whether its block has a remedy of this kind, and the row needed it. A delay keeps a block's

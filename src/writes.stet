@@ -7,11 +7,15 @@
 
 import ./arena { Arena, Span }
 import ./evidence { DamageLog, Suspect }
+import ./tails { Tails }
 
 // Writes that each began where the one before ended, with nothing allocated in between.
 type Row {
   kind: RowKind = :ended,
   end: u32 = 0,
+
+  // The slot in which it began.
+  origin: u32 = 0,
 
   // Whether it began where an overrun had stopped.
   may_carry_on: Bool = false,
@@ -30,6 +34,7 @@ pub type WriteLog {
 
   // The same as a stop's suspect, for a row that hasn't stopped yet.
   row_if_carried_on: Suspect? = none,
+  pub readonly tails: Tails = Tails(),
 
   // The rest are by slot. This is where its longest overrun ends, until that has been logged.
   overrun_ends: Map<u32, u32> = Map(),
@@ -73,6 +78,7 @@ pub inline fn WriteLog.add(edit self, arena: Arena, written: Span, edit log: Dam
 
   if @row.kind is :overrun(index) { @extend_overrun(arena, index, written) }
   if @row.kind is :stray or @row.may_carry_on { @doubt(arena, written) }
+  if @row.kind is not :inside(_) { @tails.add(arena, @row.origin, written) }
 }
 
 // Whether the last write was wholly inside a live block.
@@ -98,6 +104,7 @@ fn WriteLog.begin_row(edit self, arena: Arena, address: u32, edit log: DamageLog
   @end_row(arena)
   index = arena.slot_around(address)
   is_inside = arena.slots[index].has_live_byte(address)
+  @row.origin = index
   @row.kind = if is_inside { :inside(index) } else { :stray }
   @row.may_carry_on = is_inside and not @stops.is_empty() and @carry_on(index, address, edit log)
 }
@@ -179,3 +186,5 @@ pub inline fn WriteLog.forget_stops(edit self, index: u32) {
 
   if not @stops.is_empty() { @stops.swap_remove(index) }
 }
+
+pub inline fn WriteLog.forget_tail(edit self, index: u32) { @tails.forget(index) }

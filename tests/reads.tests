@@ -3,7 +3,7 @@
 import mendheap { Evidence, Fault, MendHeap, learn }
 import ./programs { heap_with }
 
-fn watch<E>(layouts: [u64], table: Str, work: fn(edit MendHeap) fails E) -> List<Evidence> {
+pub fn watch<E>(layouts: [u64], table: Str, work: fn(edit MendHeap) fails E) -> List<Evidence> {
   layouts.map(layout => {
     var heap = heap_with(table, 1_000_000, layout)
     work(edit heap)
@@ -12,18 +12,18 @@ fn watch<E>(layouts: [u64], table: Str, work: fn(edit MendHeap) fails E) -> List
 }
 
 // The table from layouts 1 and 2, which do the same work.
-fn learned<E>(work: fn(edit MendHeap) fails E) -> Text {
+pub fn learned<E>(work: fn(edit MendHeap) fails E) -> Text {
   learn(watch([1, 2], "", work)).table.text()
 }
 
-fn mended(table: Str) -> MendHeap { heap_with(table, 1_000_000, layout: 3) }
+pub fn mended(table: Str) -> MendHeap { heap_with(table, 1_000_000, layout: 3) }
 
 // What the report says of each remedy.
-fn outcomes(edit heap: MendHeap) -> List<Text> {
+pub fn outcomes(edit heap: MendHeap) -> List<Text> {
   heap.report().text().lines()[1..].map(line => line.cut_text(": ").1 else "")
 }
 
-fn filled(edit heap: MendHeap, size: Size, letters: Size) -> Int {
+pub fn filled(edit heap: MendHeap, size: Size, letters: Size) -> Int {
   block = heap.allocate(size, 1)
   heap.write(block, "x".repeat(letters))
   block
