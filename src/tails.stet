@@ -4,11 +4,26 @@
 // it, or be another block's overrun.
 
 import bitset { BitSet }
-import ./arena { Arena, Span }
+import ./arena { Arena, Slot, Span }
 
-// By slot, the offsets from its block's end at which the program last wrote something other than
-// zero.
-pub type Tails { nonzero: Map<u32, BitSet> = Map() }
+type Tail {
+  // The offsets from the block's end at which the program last wrote something other than zero.
+  nonzero: BitSet = BitSet(),
+
+  // The address at which its last row of writes stopped.
+  stop: u32 = 0,
+}
+
+// Where a block's tail stopped, outside its own slot. `landed_in` is the serial number of the live
+// block that was there.
+type Stop { index: u32, landed_in: u32? }
+
+pub type Tails {
+  by_slot: Map<u32, Tail> = Map(),
+
+  // By address. Text that's appended out there doesn't otherwise show whose it is.
+  stops: Map<u32, Stop> = Map(),
+}
 
 pub fn Tails.new() -> Tails { Tails {} }
 
@@ -19,7 +34,7 @@ pub fn Tails.add(edit self, arena: Arena, index: u32, written: Span) {
 
   start = max(written.start, slot.block_end())
   offset = Int(start - slot.block_end())
-  edit nonzero = @nonzero.get_or_insert(index, BitSet())
+  edit nonzero = @by_slot.get_or_insert(index, Tail {}).nonzero
   _ = nonzero.add_range(offset, written.end - slot.block_end())
   for at, byte in arena.memory[start..written.end] {
     if byte == 0 { nonzero.remove(offset + at) }
@@ -28,10 +43,38 @@ pub fn Tails.add(edit self, arena: Arena, index: u32, written: Span) {
 
 // Whether ample padding would have a zero this far past the end of a slot's block.
 pub fn Tails.has_zero(self, index: u32, offset: u32) -> Bool {
-  not (@nonzero.get(index) is some(nonzero) and nonzero.has(offset))
+  not (@by_slot.get(index) is some(tail) and tail.nonzero.has(offset))
+}
+
+// Notes where a row of writes stopped, if it belongs to a block that has a tail.
+pub fn Tails.stop_at(edit self, arena: Arena, index: u32, end: u32) {
+  edit tail = @by_slot.get(index) else return
+  earlier = replace(edit tail.stop, end)
+  @forget_stop(index, earlier)
+  if end < arena.slots[index].end { return }
+
+  there = arena.slots.get(arena.slot_around(end))
+  landed_in = if there is some(slot) and slot.state is :live { some(slot.serial) } else { none }
+  @stops[end] = Stop { index, landed_in }
+}
+
+// The slot of the block whose tail stopped at this address in a slot, or just after it, as appended
+// text begins on its terminator. A tail isn't carried on inside a later block.
+pub inline fn Tails.carried_on_at(self, slot: Slot, address: u32) -> u32? {
+  if @stops.is_empty() { return none }
+  stop = try (@stops.get(address) else @stops.get(address + 1))
+  if slot.has_live_byte(address) and stop.landed_in != slot.serial { return none }
+  stop.index
 }
 
 // Forgets a block that's being released.
 pub inline fn Tails.forget(edit self, index: u32) {
-  if not @nonzero.is_empty() { @nonzero.swap_remove(index) }
+  if not @by_slot.is_empty() and @by_slot.swap_remove(index) is some(tail) {
+    @forget_stop(index, tail.stop)
+  }
+}
+
+// Another block's tail may have stopped at the same address since.
+fn Tails.forget_stop(edit self, index: u32, end: u32) {
+  if @stops.get(end)?.index == index { @stops.swap_remove(end) }
 }

@@ -14,8 +14,9 @@ type Row {
   kind: RowKind = :ended,
   end: u32 = 0,
 
-  // The slot in which it began.
+  // The slot in which it began, and that of any other block whose tail it may be adding to.
   origin: u32 = 0,
+  appends_to: u32? = none,
 
   // Whether it began where an overrun had stopped.
   may_carry_on: Bool = false,
@@ -79,6 +80,7 @@ pub inline fn WriteLog.add(edit self, arena: Arena, written: Span, edit log: Dam
   if @row.kind is :overrun(index) { @extend_overrun(arena, index, written) }
   if @row.kind is :stray or @row.may_carry_on { @doubt(arena, written) }
   if @row.kind is not :inside(_) { @tails.add(arena, @row.origin, written) }
+  if @row.appends_to is some(index) { @tails.add(arena, index, written) }
 }
 
 // Whether the last write was wholly inside a live block.
@@ -105,6 +107,7 @@ fn WriteLog.begin_row(edit self, arena: Arena, address: u32, edit log: DamageLog
   index = arena.slot_around(address)
   is_inside = arena.slots[index].has_live_byte(address)
   @row.origin = index
+  @row.appends_to = @tails.carried_on_at(arena.slots[index], address)
   @row.kind = if is_inside { :inside(index) } else { :stray }
   @row.may_carry_on = is_inside and not @stops.is_empty() and @carry_on(index, address, edit log)
 }
@@ -127,6 +130,8 @@ pub inline fn WriteLog.end_row(edit self, arena: Arena) {
   claim if (old self).is_quiet() { @is_quiet() }
 
   if @row.kind is :overrun(_) { @add_stop(arena, @row.end) }
+  if @row.kind is :overrun(_) | :stray { @tails.stop_at(arena, @row.origin, @row.end) }
+  if @row.appends_to.take() is some(index) { @tails.stop_at(arena, index, @row.end) }
   @row.kind = :ended
 }
 

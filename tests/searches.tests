@@ -145,3 +145,32 @@ test "a block isn't taken to have the text of one that had its slot" {
 
   expect learn(runs).table.text() == "site 0x1 pad 7 space 7\n"
 }
+
+type PieceSize = Int where 1 <= it <= 70
+
+test "text that's appended past its block earns room for a terminator, wherever its pieces begin" (
+  size: BlockSize,
+  piece: PieceSize,
+  has_terminators: Bool,
+) {
+  count = size / piece + each(1, 2, 20)
+  runs = watch([1, 2], "", (edit heap) => {
+    counter = heap.allocate(4, 2)
+    text = List.filled_by(60, _ => filled(edit heap, size, size))[30]
+    for at in 0..count {
+      terminator = List.filled(Int(has_terminators and at < count - 1), u8(0))
+      heap.write(text + at * piece, concat(["x".repeat(piece), terminator]))
+      heap.store32(counter, u32(at))
+    }
+
+    _ = search(edit heap, text)
+  })
+
+  // The reads' findings come last.
+  expect learn(runs).findings.last_items(2).all(finding => finding.need == count * piece - size + 1)
+}
+
+test "text isn't carried on by a later block that starts where it stopped" {
+  table = learned((edit heap) => { _ = fill_and_search(edit heap, 200, 16, 32) })
+  expect table == "site 0x1 pad 17 space 3400\n"
+}
