@@ -4,8 +4,9 @@
 // a free ends the row, so its slot has the same block, or none, from its first read to its last.
 
 import ./arena { Arena, Slot, Span, gap_size }
-import ./blame { Kind }
-import ./evidence { Damage, DamageLog, Suspect }
+import ./blame { Kind, Target }
+import ./compare { target_of }
+import ./evidence { Cause, Damage, DamageLog, Suspect }
 import ./tails { Tails }
 
 // A search reads past its block a byte at a time, and stops at the first zero there or faults.
@@ -92,15 +93,36 @@ pub fn ReadRow.strikes(self, slot: Slot, kind: Kind) -> Bool {
   }
 }
 
+// How many different offsets are kept for one site and kind of bug. A large block that's read at
+// random would otherwise take an entry for each of its bytes.
+const sampled_offsets = 64
+
+// Stands for all the rest. No block or overrun is this long.
+const other_offset = u32.max_value()
+
 // The bad rows that have ended.
-pub type ReadLog { log: DamageLog = DamageLog() }
+pub type ReadLog { log: DamageLog = DamageLog(), kept: Map<Target, Set<Cause>> = Map() }
 
 pub fn ReadLog.new() -> ReadLog { ReadLog {} }
 
 // Logs each of a bad row's bugs. One that has none is stray.
 pub fn ReadLog.add(edit self, bugs: [Suspect]) {
   if bugs.is_empty() { @log.add(false, []) }
-  for bug in bugs { @log.add(true, [bug]) }
+  for bug in bugs {
+    @log.add(true, [Suspect { ..bug, cause: @sample(bug.cause) }])
+  }
+}
+
+// Returns the cause as it's to be logged, with its own offset if there's room for that.
+fn ReadLog.sample(edit self, cause: Cause) -> Cause {
+  target = target_of(cause)
+  edit kept = @kept.get_or_insert(target, Set())
+  if kept.size < sampled_offsets { kept.add(cause) }
+  if kept.has(cause) { return cause }
+  Cause {
+    ..cause,
+    sign: if target.kind is :pad { :overrun(other_offset) } else { :stale_read(other_offset) },
+  }
 }
 
 pub fn ReadLog.reads(self) -> List<Damage> { @log.damage() }

@@ -1,6 +1,7 @@
 // What bad reads earn.
 
 import mendheap { Evidence, Fault, MendHeap, learn }
+import random
 import ./programs { heap_with }
 
 pub fn watch<E>(layouts: [u64], table: Str, work: fn(edit MendHeap) fails E) -> List<Evidence> {
@@ -253,4 +254,38 @@ test "a peek leaves no evidence or strike" {
   expect heap.peek(block, 24) == List.filled(24, u8(0))
   expect heap.peek(block, 100_000) fails Fault { .. }
   expect heap.report().in_use().is_empty() and heap.evidence().to_bytes() == before
+}
+
+test "layouts have to agree on where their reads start" {
+  runs = [0, 4].flat_map(offset => watch([u64(offset)], "", (edit heap) => {
+    block = heap.allocate(16, 1)
+    heap.free(block)
+    _ = heap.load32(block + offset)
+  }))
+
+  expect learn(runs).table.remedies().is_empty() and learn(runs).unexplained == 2
+}
+
+test "reads at any number of offsets leave little evidence, and the greatest need still counts" {
+  runs = [u64(1), 2].map(layout => {
+    var heap = heap_with("site 0x2 pad 100000 space 100000", 100_000, layout)
+    var rng = random.new(layout)
+    (freed, padded) = (heap.allocate(100_000, 1), heap.allocate(16, 2))
+    heap.free(freed)
+    for _ in 0..5000 {
+      _ = heap.read(freed + rng.below(100_000), 1)
+      _ = heap.read(padded + 16 + rng.below(90_000), 1)
+    }
+
+    heap.free(heap.allocate(16, 1))
+    _ = heap.load32(freed + 99_996)
+    _ = heap.load32(padded + 100_012)
+    heap.evidence()
+  })
+
+  expect runs.all(run => run.bad_read_count() == 10_002 and run.to_bytes().size < 4000)
+  diagnosis = learn(runs)
+  expect diagnosis.table.remedies().map(remedy => (remedy.site, remedy.amount))
+    == [(2, 100_000), (1, 4)]
+  expect diagnosis.unexplained == 0
 }
