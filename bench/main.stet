@@ -49,7 +49,31 @@ fn store(title: Str, live_count: Size, word_count: Size) {
   Console.print("{title.pad_end(28)}{nanoseconds.to_fixed(1)} ns a write")
 }
 
+// Each step loads words in a row, from the start of a random block of 100 bytes.
+fn load(title: Str, live_count: Size, word_count: Size, is_freed: Bool = false) {
+  var heap = MendHeap(1), rng = random.new(1), sum = u32(0)
+  blocks = List.filled_by(live_count, at => heap.allocate(100, u64(at % site_count)))
+  if is_freed {
+    for block in blocks { heap.free(block) }
+  }
+
+  start = Clock.monotonic()
+  for _ in 0..step_count {
+    block = blocks[rng.below(live_count)]
+    for word in 0..word_count { sum +%= heap.load32(block + 4 * word) }
+  }
+
+  nanoseconds = (Clock.monotonic() - start).float_seconds() * 1e9 / F64(step_count * word_count)
+  Console.print("{title.pad_end(28)}{nanoseconds.to_fixed(1)} ns a read, with a sum of {sum}")
+}
+
 fn main() {
+  load("a word, 1,000 blocks", 1000, word_count: 1)
+  load("a word, 1,000,000 blocks", 1_000_000, word_count: 1)
+  load("rows that fit", 1000, word_count: 25)
+  load("rows that overrun", 1000, word_count: 35)
+  load("a word of a freed block", 1000, word_count: 1, is_freed: true)
+
   store("a word, 1,000 blocks", 1000, word_count: 1)
   store("a word, 1,000,000 blocks", 1_000_000, word_count: 1)
   store("rows that fit", 1000, word_count: 25)
