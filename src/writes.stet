@@ -77,6 +77,13 @@ pub inline fn WriteLog.add(edit self, arena: Arena, written: Span, edit log: Dam
     }
   }
 
+  if @row.kind is not :inside(_) or @row.may_carry_on or @row.appends_to is not none {
+    @follow(arena, written)
+  }
+}
+
+// This is kept apart from `add`, so that a correct write stays quick.
+fn WriteLog.follow(edit self, arena: Arena, written: Span) {
   if @row.kind is :overrun(index) { @extend_overrun(arena, index, written) }
   if @row.kind is :stray or @row.may_carry_on { @doubt(arena, written) }
   if @row.kind is not :inside(_) { @tails.add(arena, @row.origin, written) }
@@ -129,10 +136,14 @@ fn WriteLog.carry_on(edit self, index: u32, address: u32, edit log: DamageLog) -
 pub inline fn WriteLog.end_row(edit self, arena: Arena) {
   claim if (old self).is_quiet() { @is_quiet() }
 
-  if @row.kind is :overrun(_) { @add_stop(arena, @row.end) }
-  if @row.kind is :overrun(_) | :stray { @tails.stop_at(arena, @row.origin, @row.end) }
-  if @row.appends_to.take() is some(index) { @tails.stop_at(arena, index, @row.end) }
+  if @row.kind is :overrun(_) | :stray or @row.appends_to is not none { @note_stop(arena) }
   @row.kind = :ended
+}
+
+fn WriteLog.note_stop(edit self, arena: Arena) {
+  if @row.kind is :overrun(_) { @add_stop(arena, @row.end) }
+  if @row.kind is not :inside(_) { @tails.stop_at(arena, @row.origin, @row.end) }
+  if @row.appends_to.take() is some(index) { @tails.stop_at(arena, index, @row.end) }
 }
 
 fn WriteLog.add_stop(edit self, arena: Arena, end: u32) {
