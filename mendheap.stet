@@ -322,14 +322,24 @@ pub fn MendHeap.free(edit self, address: Int) fails NotABlock {
 // measured.
 pub fn MendHeap.read(edit self, address: Int, size: Size) -> List<u8> fails Fault {
   claim if succeeds { result == @inspector.arena.memory[address..address + size] }
+  claim fails == not @is_in_heap(address, size)
 
-  @inspector.note_read(address, size)
+  // It changes no memory and no layout, and nothing that's known of the writes.
+  claim @inspector.has_only_read(old @inspector)
+
+  // A read that stays within a live block isn't a bad one.
+  claim if (old self).is_undamaged() and (old @inspector.arena).is_in_live_block(address, size) {
+    @is_undamaged()
+  }
+
+  @note_read(address, size)
   @peek(address, size)
 }
 
 // For a debugger. It gives what a read would, but the heap doesn't notice it.
 pub fn MendHeap.peek(self, address: Int, size: Size) -> [u8] fails Fault {
   claim if succeeds { result == @inspector.arena.memory[address..address + size] }
+  claim fails == not @is_in_heap(address, size)
   claim never panics
 
   if not first_address <= address <= @inspector.arena.memory.size - size {
@@ -365,7 +375,12 @@ pub fn MendHeap.write(edit self, address: Int, bytes: [u8]) fails Fault {
 
 // Reads a little-endian word, at any alignment.
 pub fn MendHeap.load32(edit self, address: Int) -> u32 fails Fault {
-  @inspector.note_read(address, 4)
+  claim @inspector.has_only_read(old @inspector)
+  claim if (old self).is_undamaged() and (old @inspector.arena).is_in_live_block(address, 4) {
+    @is_undamaged()
+  }
+
+  @note_read(address, 4)
   @peek(address, 4).load_le32(0)
 }
 
@@ -378,7 +393,9 @@ pub fn MendHeap.store32(edit self, address: Int, word: u32) fails Fault {
 pub fn MendHeap.evidence(edit self) -> Evidence {
   claim @inspector.arena.keeps_all(old @inspector.arena)
   claim @inspector.is_covered_by(result) and @inspector.is_described_by(result)
-  claim if (old self).is_undamaged() { @is_undamaged() and result.damage_count() == 0 }
+  claim if (old self).is_undamaged() {
+    @is_undamaged() and result.damage_count() == 0 and result.bad_read_count() == 0
+  }
 
   @inspector.check_all()
   proof one_block_changes(old @inspector.arena, @inspector.arena, -1)
@@ -407,6 +424,11 @@ pub fn MendHeap.report(edit self) -> Report {
   })
 
   report.summarize(@budget, strikes)
+}
+
+inline fn MendHeap.note_read(edit self, address: Int, size: Size) {
+  @inspector.note_read(address, size)
+  proof one_block_changes(old @inspector.arena, @inspector.arena, -1)
 }
 
 fn MendHeap.owner_of(edit self, site: Site) -> u32 {

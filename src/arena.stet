@@ -134,7 +134,7 @@ pub type Arena {
   }
 
   claim every index in 1..@slots.size { @slots[index - 1].end == @slots[index].address }
-  claim (@slots.last()?.end else 0) == @memory.size
+  claim (@slots.first()?.address else 0) == 0 and (@slots.last()?.end else 0) == @memory.size
 
   // A pool lists only its own slots, each once, and none that has a block.
   claim every owner, by_class in @pools {
@@ -162,6 +162,7 @@ spec fn Region.is_in(self, slots: [Slot]) -> Bool {
     and @first_slot + @slot_count <= slots.size
     and every index in @first_slot..@first_slot + @slot_count {
       slots[index].address == @address + (index - @first_slot) * @slot_size
+        and slots[index].end == slots[index].address + @slot_size
     }
 }
 
@@ -479,6 +480,10 @@ pub fn Arena.slot_at(self, address: Int) -> u32? {
 
 // Finds the slot or the moat that an address is in. Past the last one, it's the number of slots.
 pub fn Arena.slot_around(self, address: u32) -> u32 {
+  claim if address < @memory.size {
+    @slots.get(result) is some(slot) and slot.address <= address < slot.end
+  }
+
   if @region_of_page.get(address / page_size) is some(region) and address >= region.address {
     position = (address - region.address) / region.slot_size
     if position < region.slot_count { return region.first_slot + position }
@@ -579,6 +584,7 @@ fn Arena.grow_pool(edit self, owner: u32, class: u8, slot_size: Int) {
     invariant @memory.size == region.address + added * slot_size
     invariant every index in region.first_slot..@slots.size {
       @slots[index].address == region.address + (index - region.first_slot) * slot_size
+        and @slots[index].end == @slots[index].address + slot_size
     }
 
     invariant @keeps_all(old self)

@@ -81,6 +81,23 @@ pub fn diagnose(runs: [Evidence]) -> Diagnosis {
   }
 }
 
+// `unread` is the same runs, with the same damage but no bad reads.
+pub proof fn reads_take_nothing_away(runs: [Evidence], unread: [Evidence]) {
+  require unread.size == runs.size and every at, run in unread {
+    run.layout == runs[at].layout and run.damage == runs[at].damage and run.reads.is_empty()
+  }
+
+  claim if diagnose(runs) returns learned and diagnose(unread) returns without {
+    every remedy in without.table.remedies() {
+      any kept in learned.table.remedies() {
+        kept.target() == remedy.target() and kept.amount >= remedy.amount
+      }
+    }
+  }
+
+  prove unread.map(run => run.writes_alone()) == runs.map(run => run.writes_alone())
+}
+
 data Comparison { findings: List<Finding>, unexplained: Int }
 
 fn compare(runs: [Evidence]) -> Comparison {

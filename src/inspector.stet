@@ -105,9 +105,21 @@ pub spec fn Inspector.keeps_histories(self, before: Inspector, changed: Int) -> 
   }
 }
 
-// Whether there's no damage, either logged or waiting to be found.
+// Whether there's no damage and no bad read, either logged or waiting to be found.
 pub spec fn Inspector.is_undamaged(self) -> Bool {
-  @arena.is_clean() and @writes.is_quiet() and @log.found.size == 0
+  @arena.is_clean()
+    and @writes.is_quiet()
+    and @log.found.size == 0
+    and @read_row.is_good(@arena)
+    and @read_log.is_empty()
+}
+
+// Whether all that has happened is that reads were noted.
+pub spec fn Inspector.has_only_read(self, before: Inspector) -> Bool {
+  identical(@arena, before.arena)
+    and identical(@writes, before.writes)
+    and identical(@log, before.log)
+    and @keeps_histories(before, -1)
 }
 
 // Whether all that has happened is that damage was logged and repaired.
@@ -231,6 +243,9 @@ pub fn Inspector.write(edit self, address: Int, bytes: [u8]) -> Bool {
 
 // Notes the program's own read, which may run off the end of the heap.
 pub inline fn Inspector.note_read(edit self, address: Int, size: Size) {
+  claim @has_only_read(old self)
+  claim if (old self).is_undamaged() and @arena.is_in_live_block(address, size) { @is_undamaged() }
+
   if size == 0 or not first_address <= address <= @arena.capacity - size { return }
   if address != @read_row.end {
     if address >= @arena.memory.size { return }
@@ -243,6 +258,9 @@ pub inline fn Inspector.note_read(edit self, address: Int, size: Size) {
 
 // This has to come before a block is allocated or freed, since the row is judged by its slot.
 pub inline fn Inspector.end_read_row(edit self) {
+  claim @has_only_read(old self)
+  claim if (old self).is_undamaged() { @is_undamaged() }
+
   if @read_row.is_bad() { @log_read_row() }
   @read_row = ReadRow.ended()
 }
@@ -254,6 +272,8 @@ fn Inspector.log_read_row(edit self) {
 
 // Reads strike once for each block and remedy, so a row can be counted before it has ended.
 fn Inspector.count_read_strikes(edit self) {
+  claim @has_only_read(old self)
+
   index = @read_row.index
   for kind in Kind.all {
     if @read_row.strikes(@arena.slots[index], kind) and @struck_by_reads[Int(kind)].add(index) {
@@ -310,7 +330,7 @@ pub fn Inspector.check_all(edit self) {
 pub fn Inspector.evidence(self) -> Evidence {
   claim @is_covered_by(result) and @is_described_by(result)
   claim result.profiles.size == @owner_count()
-  claim if @is_undamaged() { result.damage_count() == 0 }
+  claim if @is_undamaged() { result.damage_count() == 0 and result.bad_read_count() == 0 }
 
   // The last row of reads may yet go on, so it's only added to a copy.
   var read_log = copy @read_log

@@ -66,6 +66,14 @@ fn ReadRow.follow_search(edit self, arena: Arena, tails: Tails, end: u32) {
 
 pub fn ReadRow.is_bad(self) -> Bool { @end > @limit }
 
+// Whether there's no row, or it's within the block that's in its slot or was there last.
+pub spec fn ReadRow.is_good(self, arena: Arena) -> Bool {
+  @end == 0
+    or (arena.slots.get(@index) is some(slot)
+      and slot.address <= @end <= @limit
+      and @limit == slot.address + slot.size)
+}
+
 pub fn ReadRow.is_early_free(self, slot: Slot) -> Bool {
   slot.state is :held | :freed and @start < slot.block_end()
 }
@@ -104,6 +112,8 @@ const other_offset = u32.max_value()
 pub type ReadLog { log: DamageLog = DamageLog(), kept: Map<Target, Set<Cause>> = Map() }
 
 pub fn ReadLog.new() -> ReadLog { ReadLog {} }
+
+pub spec fn ReadLog.is_empty(self) -> Bool { @log.found.size == 0 }
 
 // Logs each of a bad row's bugs. One that has none is stray.
 pub fn ReadLog.add(edit self, bugs: [Suspect]) {

@@ -29,6 +29,10 @@ spec fn space_of(kind: Kind, owner: u32?, arena: Arena) -> Int {
 
 spec fn MendHeap.block(self, index: Int) -> Block? { @inspector.arena.block(index) }
 
+spec fn MendHeap.is_in_heap(self, address: Int, size: Int) -> Bool {
+  address >= first_address and address + size <= @inspector.arena.memory.size
+}
+
 // A new heap is undamaged, and each call that a correct program can make is claimed to keep it so.
 spec fn MendHeap.is_undamaged(self) -> Bool { @inspector.is_undamaged() }
 
