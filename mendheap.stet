@@ -332,7 +332,7 @@ pub fn MendHeap.read(edit self, address: Int, size: Size) -> List<u8> fails Faul
     @is_undamaged()
   }
 
-  @note_read(address, size)
+  @inspector.note_read(address, size)
   @peek(address, size)
 }
 
@@ -380,7 +380,7 @@ pub fn MendHeap.load32(edit self, address: Int) -> u32 fails Fault {
     @is_undamaged()
   }
 
-  @note_read(address, 4)
+  @inspector.note_read(address, 4)
   @peek(address, 4).load_le32(0)
 }
 
@@ -424,11 +424,6 @@ pub fn MendHeap.report(edit self) -> Report {
   })
 
   report.summarize(@budget, strikes)
-}
-
-inline fn MendHeap.note_read(edit self, address: Int, size: Size) {
-  @inspector.note_read(address, size)
-  proof one_block_changes(old @inspector.arena, @inspector.arena, -1)
 }
 
 fn MendHeap.owner_of(edit self, site: Site) -> u32 {

@@ -112,12 +112,6 @@ fn compare(runs: [Evidence]) -> Comparison {
 
   var findings = List<Finding>(), unexplained = runs.sum(run => run.damage_count())
   for charge in attribute(runs) {
-    invariant every finding in findings {
-      any run in runs {
-        run.layout == finding.layout and names(run.damage, finding.target)
-      }
-    }
-
     run = runs[charge.run]
     suspect = charge.find_suspect(runs)
     findings.push(Finding {

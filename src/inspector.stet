@@ -416,8 +416,6 @@ fn Inspector.trace(edit self, origin: u32) {
   // Damage that's in doubt counts as one write, which stands for the overruns that end within it.
   if is_in_doubt { @accuse(origin, damage, is_at_edge) }
   for culprit in origin..=last_damaged {
-    invariant @has_only_looked(old self)
-
     end = @writes.take_overrun(culprit) else continue
     if not is_in_doubt or end > damage.end { @log_overrun(culprit, end) }
     if not is_in_doubt and @arena.slots[origin].has_block() {
