@@ -40,11 +40,11 @@
 - A read that begins in a held block and runs past its end is both an early free and an overrun, and counts twice.
 - A block's gap is the 16 bytes after its padding. A read that begins in the rest of its slot is stray, and so is one that begins past the end of a freed block that isn't held.
 - `damage_count()` leaves out bad reads, which `bad_read_count()` has. `unexplained` counts both.
-- With ample padding, a search would get what the program had written past that block's end, even if the heap has since repaired it, and zeros elsewhere. A row of writes is that block's if it begins in the block's slot, or where the last such row stopped, or on its last byte.
+- With ample padding, a search would get what the program had written past that block's end, even if the heap has since repaired it, and zeros elsewhere. A row of writes is that block's if it begins in the block's slot, or where the last such row stopped or on its last byte, unless that's inside a block that was allocated since.
 
 ### Blame
-- Layouts agree if damage starts at the same offset in a site's blocks or their gaps, even if the runs did different work.
-- An overrun that jumps its block's gap is traced back up to four slots, and only between runs that did the same work. If it mostly lands inside live blocks, that takes a third layout. Its site may get a needless delay too.
+- Layouts agree if damage, or a bad read, starts at the same offset in a site's blocks or their gaps, even if the runs did different work.
+- A write that jumps its block's gap is traced back up to four slots, and only between runs that did the same work. If it mostly lands inside live blocks, that takes a third layout. Its site may get a needless delay too.
 - Writes that land further away, or before a block, have no remedy of their own. They mostly count as unexplained. If there are many, their own site often gets a remedy that doesn't help, and occasionally another site does.
 - Stray writes may hold up a remedy until more layouts agree, even one that two clean runs agreed on. Where unexplained writes, in all of the runs together, are twice a bug's damage or more, it takes three layouts to blame that bug, or half of the layouts that have such writes if that's more. If they outnumber it within each run, those layouts have to have done the same work.
 - Overruns and early frees are blamed separately, and each needs two layouts. So are reads and writes: stray reads only hold up what reads would earn, and stray writes what writes would.
@@ -63,5 +63,5 @@
 - Addresses and sites are numbers. Addresses fit in 32 bits, so a heap is under 4 GiB.
 - A remedy doesn't give way when the heap is at its `capacity`. The allocation fails with `OutOfMemory`, and nothing is listed as left out.
 - A freed slot is only reused by the same site and size class, and the heap never shrinks.
-- The `capacity` that a heap may be given limits its slots. Their bookkeeping is another 36 bytes each. An overrun takes about 35 more until it's found, and about 100 more if it stopped inside a live block, until that block is freed.
-- A site's summary of its frees grows by two numbers each time that their count doubles. The package's first version can't open evidence that has one.
+- The `capacity` that a heap may be given limits its slots. Their bookkeeping is another 48 bytes each. A write's overrun takes about 35 more until it's found, and about 100 more if it stopped inside a live block, until that block is freed. It also takes about 90, and a bit for each of its bytes, until its own block is released.
+- A site's summary of its frees grows by two numbers each time that their count doubles. Earlier versions of the package can't open the evidence that this one saves.

@@ -1,5 +1,5 @@
 # mendheap
-A heap for running an old program whose memory bugs nobody can fix. It fills gaps and freed blocks with known patterns, notices when they're damaged, and compares runs with different layouts to find the call site that's responsible. From that it makes a small table of remedies: **pad** a site's blocks, or **delay** their frees. Later runs apply the table within a space budget, and report which remedies are still in use.
+A heap for running an old program whose memory bugs nobody can fix. It fills gaps and freed blocks with known patterns, notices when they're damaged or read, and compares runs with different layouts to find the call site that's responsible. From that it makes a small table of remedies: **pad** a site's blocks, or **delay** their frees. Later runs apply the table within a space budget, and report which remedies are still in use.
 
 The heap owns its memory. The program reaches it by numeric addresses, which aren't checked against any block, as an emulator or an interpreter would.
 
@@ -41,10 +41,10 @@ site 0x4a10 pad 7 space 7: still in use, struck 1 time in 1 block
 | `MendHeap(layout)` | Makes a heap with no remedies. Give each run a different `layout`, such as a random number. |
 | `MendHeap.with_remedies(layout, table, budget)` | Makes one that applies a table. It gathers evidence too. |
 | `allocate(size, site)`, `free(address)` | Work as `calloc` and `free` do. A second free is noted, and doesn't fail. |
-| `read`, `write`, `load32`, `store32` | Reach the memory. They fail with `Fault` outside the heap. |
+| `read`, `write`, `load32`, `store32` | Reach the memory. They fail with `Fault` outside the heap. Each needs `edit` access to the heap, and `read` returns a copy. |
 | `peek(address, size)` | For a debugger. It gives what `read` would, but leaves no evidence or strike, and doesn't end a row. |
-| `evidence()` | Returns the damage found so far. Call it even if the program crashed. Keep it with `to_bytes()` and `Evidence.from_bytes`. |
-| `learn(runs)` | Returns the `table`, the `findings` behind it, and a count of damage that's still `unexplained`. |
+| `evidence()` | Returns the damage and the bad reads found so far, which its `damage_count()` and `bad_read_count()` count. Call it even if the program crashed. Keep it with `to_bytes()` and `Evidence.from_bytes`. |
+| `learn(runs)` | Returns the `table`, the `findings` behind it, and a count of the damage and bad reads that are still `unexplained`. |
 | `table.text()`, `Table.parse(text)` | Write and read the table, which you may edit. |
 | `report()` | Says what became of each remedy. `in_use()` and `left_out()` list them. |
 
@@ -67,7 +67,7 @@ So a budget that's the sum of a table's spaces leaves nothing out when the work 
 
 demo/ is a week at a dental office, and `stet build demo/main.stet -o tmp/demo` builds it. NOTES.md has the finer rules, and what the heap can't see.
 
-## How long an overrun is
+## How long a write's overrun is
 - Writes in a row count as one write, if each begins where the one before ended and nothing is allocated in between.
 - A write that begins inside a live block and runs past its end is an overrun of that block. Its length is from the block's end to the write's end, even if it touches other overruns or stops inside another block.
 
@@ -77,24 +77,50 @@ Two kinds of damage are measured from the damage alone, since too much padding i
 
 In those, overruns that touch count as one, and one that vanishes into a block counts as reaching that block's end. So their first pad can be far too large. Learning again from padded runs alone gives the exact length, if the budget can pad nearly every block. Otherwise, edit the table.
 
+## Bad reads
+Reads in a row count as one, if each begins where the one before ended and nothing is allocated or freed in between. A write doesn't end a row of reads, nor a read a row of writes. Empty reads are ignored. Where a read begins decides whose bug it is, whatever it then runs over:
+- One that begins in a freed block, held or not, is an early free. If the site has freed N more blocks since, it needs a delay of 2N + 2.
+- One that begins in a live or held block, its padding or its 16-byte gap, and ends past the block's end, is an overrun. Its length is from the block's end to the read's end.
+- Any other read that begins in the heap, outside a live block, is stray and counts as unexplained.
+
+A read that runs off the end of the heap faults, but it counts if it ends within the capacity.
+
+**Searches.** A string that lacks its terminator is read until some zero turns up. So if an overrun of one-byte reads stops at its first zero past the block, or faults before finding one, it's measured only to where it would have stopped with ample padding.
+
+**What a read gets.** A held block, or padding, has what the program last wrote there, or zeros if it wrote nothing. So a pad ends such a string. Gaps and other freed blocks have the pattern.
+
+**Learning.** Reads are compared between layouts by the same rules as writes, but apart from them, so two layouts have to agree on the reads. A site's one pad and one delay each cover both. Runs that have a remedy gather this evidence too.
+
+**Strikes.** A bad read strikes the remedy that its block has for that bug. Reads strike once for each block and remedy, on top of any strikes by writes.
+
+These still go unseen, or are misjudged:
+- A read of a freed block whose slot has been reused. It looks like a read of the new block, and is an overrun if it runs past that one's end.
+- A read that jumps its block's gap, or begins before its block. It's judged by where it lands, so it's unseen inside a live block, and is never traced back.
+- A read that begins outside the heap, or ends past the capacity.
+- A search by words, or a copy of all that a search found, is measured in full. Its first pad can be far too large, even for the budget, and it's the same pad that covers the site's writes. Learn again from padded runs alone, or edit the table.
+- Text that's written beyond its block's slot, and not from where the last piece stopped, isn't known to be that block's. A search of it can be measured short, until it's learned again from runs with the pad.
+
 ## How it works
-Each site has its own half-vacant pools of slots, which the layout shuffles, so a write through a stale address stays within the guilty site. Slots are checked whenever they change hands (src/inspector.stet). A block's padding starts as zeros and keeps whatever the program writes there, so writes to it are noted as they're made. Damage is traced back to where it started, so the blocks that an overrun ran over aren't suspected. The heap also follows each write, to tell apart overruns that touch (src/writes.stet). `learn` then picks, for each piece of damage, the suspect that recurs across layouts (src/compare.stet).
+Each site has its own half-vacant pools of slots, which the layout shuffles, so a write through a stale address stays within the guilty site. Slots are checked whenever they change hands (src/inspector.stet). A block's padding starts as zeros and keeps whatever the program writes there, so writes to it are noted as they're made. Damage is traced back to where it started, so the blocks that an overrun ran over aren't suspected. The heap also follows each write, to tell apart overruns that touch (src/writes.stet), and each read (src/reads.stet). For searches, it remembers which bytes past each block's end were written as nonzero (src/tails.stet). `learn` then picks, for each piece of damage, the suspect that recurs across layouts (src/compare.stet).
 
 In bench/, a free and an allocation of up to 128 bytes took about 0.3 µs with 1,000 live blocks, and 1.5 µs with a million. That's about five times and twice what glibc took on the same machine. The million blocks took about 0.5 GB.
 
-Following writes makes each about 4 ns slower, or 6 ns in an overrun. A word stored in a random one of 1,000 blocks takes 9 ns and not 5, and words in a row take 4.5 ns each and not 0.3. Among a million blocks, where the block's bookkeeping isn't in the cache, a random word takes 160 ns and not 40. With two million blocks all overrun, noting and logging each overrun added 0.4 to 0.9 µs.
+Following writes makes each about 4 ns slower, or 12 ns in an overrun. A word stored in a random one of 1,000 blocks takes 9 ns and not 5, and words in a row take 4.5 ns each and not 0.3. Among a million blocks, where the block's bookkeeping isn't in the cache, a random word takes 160 ns and not 40. With two million blocks all overrun, noting and logging each overrun added 0.4 to 0.9 µs, and remembering its bytes for searches about 0.7 µs and 90 bytes more.
+
+Following reads makes a word from a random one of 1,000 blocks take 9 ns and not 2, or 100 ns and not 35 among a million. Words in a row take 2 ns each and not 0.2, or 4 ns in an overrun, and a bad row takes about 80 ns more to log. `read` also allocates its copy, which `load32` and `peek` don't. A free and an allocation take up to 10 ns more for it. Twenty million reads of a freed block, at random offsets, left under 2 KB of evidence.
 
 ## What's proved
 These hold for every program, table, budget and layout, for calls that return. `stet prove --list-claims` has the exact claims.
 
 **Blame**
-- A learned table has a remedy for a site exactly when damage from two different layouts was attributed to it, for the same kind of bug. Runs with two different layouts then did suspect that site.
+- A learned table has a remedy for a site exactly when damage or bad reads from two different layouts were attributed to it, for the same kind of bug. Runs with two different layouts then did suspect that site.
 - A learned pad covers the longest overrun attributed to its site, and a delay covers the longest wait. Neither is larger than one of its findings needs. Merging a run's damage keeps each suspect's greatest need, and a finding has all of its suspect's need. Direct damage may lose its bystanders, but never its first suspect. Measuring the damage and choosing among its suspects are only tested.
-- A program that writes only within its live blocks, and frees each one at most once, leaves no evidence.
+- A program that reads and writes only within its live blocks, and frees each one at most once, leaves no evidence.
+- A read changes no memory, no layout and nothing that's known of the writes. A table that's learned with bad reads has every remedy that the same damage would earn without them, and none is shorter.
 
 **Blocks**
-- A new block is all zeros. No two blocks, live or held, share a byte, and each has its padding and a 16-byte gap to itself.
-- Allocating, freeing, `evidence()` and `report()` change no byte of a block that's still live or held, or of its padding, and a free ends no other live block. A write changes just the bytes that it names.
+- A new block is all zeros, and so is its padding. No two blocks, live or held, share a byte, and each has its padding and a 16-byte gap to itself.
+- Allocating, freeing, `evidence()` and `report()` change no byte of a block that's still live or held, or of its padding, and a free ends no other live block. A write changes just the bytes that it names. A `read` or a `peek` gets the bytes that are there, and faults just when they aren't all in the heap.
 - A block has no remedy but those that the table gives its own site, and that the budget admitted.
 - A block from a padded site has the whole pad, and a freed block from a delayed site is held until its delay is over, or else that remedy is in the report's `left_out()`. So is each remedy that wasn't admitted.
 
@@ -106,9 +132,10 @@ These hold for every program, table, budget and layout, for calls that return. `
 
 ## What's only tested
 - Finding and measuring damage, and attributing it to the right site. In generated programs, a pad has to equal the longest overrun where the rule measures them all, and has to cover text that's appended. Other damage depends on chance, and stray writes can mislead its blame. Only the checks of one slot's pattern are proved, to miss no changed byte.
-- That good calls succeed: an allocation when there's room, a free of a live block, and a read or a write within the heap. The proofs say what a call does if it succeeds.
+- Which reads are bad, what they need and what they strike, and so that a remedy which served a read is in use. These are compared with a plain model, for generated programs. That two layouts have to agree on the reads themselves, and that evidence stays small, have tests of their own.
+- That good calls succeed: an allocation when there's room, a free of a live block, and a write within the heap. The proofs say what a call does if it succeeds.
 - That `peak_space` is no more than the real peak, and the counts of blocks that got a remedy or went without. These are compared with a plain model, for generated tables, budgets and work at several sites. So are the learned spaces.
 - That a delay's space is within the second limit above when the evidence has a summary, and that the cheapest remedy comes first.
 - The counts behind `in_use()`, `load32` and `store32`, and that tables and evidence read back the same.
 
-The heap's own indexes and sums are checked as it runs. That those checks never fail is only proved for a read, and for looking up the address that's freed.
+The heap's own indexes and sums are checked as it runs. That those checks never fail is only proved for a `peek`, and for looking up the address that's freed.
