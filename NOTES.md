@@ -1,9 +1,7 @@
 # Notes
 
 ## Open questions
-- **Is it a search if a row reads wider fields inside the block, and only single bytes past its end?** Here it is, as when a record's id is loaded just before its name is searched. The other way would pad that site as far as the zero that turned up.
-- **Is a read that begins in a held block's padding an early free?** Here it's only learned from as an overrun, since it doesn't begin in the block. It strikes the delay too, which kept the padding for it. So runs that have both remedies, taken alone, give just the pad.
-- **How do layouts agree on bad reads that start at very many offsets?** To stay small, a run keeps the first 64 offsets for each site and kind of bug, and counts all the rest as one more. So two runs that each have more than 64 agree, even if they share none. The other way would miss a large table that's freed and then read at random.
+- **Does a last word strike its block's pad?** It's no overrun, but a pad that ends an unterminated string serves that read, and rule 11 says to report it. So here a last word strikes the pad just if none of its bytes inside the block is zero. The other ways would call a pad unused while it's ending a string, or keep the pads of terminated strings in use for ever.
 
 ## Rules that always hold
 1. No site is blamed on the word of one layout, however many runs had that layout.
@@ -12,12 +10,13 @@
 4. Remedies never take more space than the budget.
 5. Every remedy that was left out, for the whole run or for one block, is listed.
 6. The heap never changes the bytes of a block that's in use, or of its padding, and never gives two blocks the same bytes.
-7. A program with no memory bugs leaves no evidence.
+7. A program with no memory bugs leaves no evidence, even if its rows of reads end with their live blocks' last words.
 8. A learned delay's space is at least what it would have taken, up to what a heap can hold. From evidence that has a summary of its frees, it's at most twice that. A second free of a reused block is priced in the order that the heap saw, since it looks like the new block's own.
 9. If the budget is the sum of a learned table's spaces, repeating the work of any run that it was learned from leaves nothing out, unless a second free in that run hit a reused block. It also excepts a remedy that needs more than a heap can hold, which is left out and listed.
 10. A read of a held block, or of padding, gets what the program last wrote there, or zeros if it wrote nothing.
 11. A remedy that served one of its site's reads is reported as still in use.
 12. Reads never remove or shorten a remedy that would be learned without them.
+13. A read never panics, whatever its address and size.
 
 ## Other rules
 ### Noticing damage
@@ -37,13 +36,17 @@
 ### Noticing reads
 - `evidence()` and `report()` don't end a row of reads, and include it as far as it has gone. Nor does a call that fails end one, or a free of address 0. A second free does.
 - A read that begins outside the heap only counts if it carries a row on. One that ends past the capacity is ignored, and the row before it still counts.
-- A read that begins in a held block and runs past its end is both an early free and an overrun, and counts twice.
+- A read that begins in a held block and overruns it is an early free too, and counts twice.
+- A last word is one read of exactly 4 bytes, at a multiple of 4, that begins inside a live or held block and ends past its end. A row that begins in that block and ends with it isn't an overrun, though in a held block it's still an early free.
+- A read that begins in a held block's padding is only learned from as an overrun. It strikes the delay too, which kept the padding for it. So runs that have both remedies, taken alone, give just the pad.
+- A row can be a search if just its reads past the block are single bytes, as when a record's id is loaded before its name is searched.
 - A block's gap is the 16 bytes after its padding. A read that begins in the rest of its slot is stray, and so is one that begins past the end of a freed block that isn't held.
 - `damage_count()` leaves out bad reads, which `bad_read_count()` has. `unexplained` counts both.
 - With ample padding, a search would get what the program had written past that block's end, even if the heap has since repaired it, and zeros elsewhere. A row of writes is that block's if it begins in the block's slot, or where the last such row stopped or on its last byte, unless that's inside a block that was allocated since.
 
 ### Blame
 - Layouts agree if damage, or a bad read, starts at the same offset in a site's blocks or their gaps, even if the runs did different work.
+- A run keeps the first 64 offsets at which bad reads start, for each site and kind of bug, and counts all the rest as one more. So two runs that each have more than 64 agree, even if they share none.
 - A write that jumps its block's gap is traced back up to four slots, and only between runs that did the same work. If it mostly lands inside live blocks, that takes a third layout. Its site may get a needless delay too.
 - Writes that land further away, or before a block, have no remedy of their own. They mostly count as unexplained. If there are many, their own site often gets a remedy that doesn't help, and occasionally another site does.
 - Stray writes may hold up a remedy until more layouts agree, even one that two clean runs agreed on. Where unexplained writes, in all of the runs together, are twice a bug's damage or more, it takes three layouts to blame that bug, or half of the layouts that have such writes if that's more. If they outnumber it within each run, those layouts have to have done the same work.
