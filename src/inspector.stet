@@ -261,12 +261,12 @@ pub inline fn Inspector.end_read_row(edit self) {
   claim @has_only_read(old self)
   claim if (old self).is_undamaged() { @is_undamaged() }
 
-  if @read_row.is_bad() { @log_read_row() }
+  if @read_row.may_strike() { @log_read_row() }
   @read_row = ReadRow.ended()
 }
 
 fn Inspector.log_read_row(edit self) {
-  @read_log.add(@read_row_bugs())
+  if @read_row.is_bad() { @read_log.add(@read_row_bugs()) }
   @count_read_strikes()
 }
 
@@ -282,7 +282,7 @@ fn Inspector.count_read_strikes(edit self) {
   }
 }
 
-// A row that begins in a held block and runs past its end has both kinds of bug.
+// A row that begins in a held block and overruns it has both kinds of bug.
 fn Inspector.read_row_bugs(self) -> List<Suspect> {
   index = @read_row.index
   slot = @arena.slots[index]
@@ -317,7 +317,7 @@ pub fn Inspector.check_all(edit self) {
   claim if (old self).is_undamaged() { @is_undamaged() }
   claim @has_only_looked(old self)
 
-  if @read_row.is_bad() { @count_read_strikes() }
+  if @read_row.may_strike() { @count_read_strikes() }
   for index in 0..u32(@arena.slots.size) {
     invariant @has_only_looked(old self)
 

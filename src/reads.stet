@@ -9,6 +9,10 @@ import ./compare { target_of }
 import ./evidence { Cause, Damage, DamageLog, Suspect }
 import ./tails { Tails }
 
+// String routines read this many bytes at a time, from addresses that are multiples of it. So a
+// block's last word may reach past its end, which is no bug.
+const word_size = 4
+
 // A search reads past its block a byte at a time, and stops at the first zero there or faults.
 type Search = going | stopped | faulted | ruled_out
 
@@ -25,6 +29,12 @@ pub type ReadRow {
 
   // How far past its block's end the search would have found a zero, with ample padding.
   ample_zero: u32? = none,
+
+  // Where its block's last word ended, if it read that.
+  last_word_end: u32? = none,
+
+  // Whether that word found no terminator in a padded block, so that the pad may have ended it.
+  is_served_by_pad: Bool = false,
 }
 
 pub fn ReadRow.ended() -> ReadRow { ReadRow {} }
@@ -39,14 +49,18 @@ pub inline fn ReadRow.new(arena: Arena, address: u32) -> ReadRow {
 
 // Adds a read from where the row had got to.
 pub inline fn ReadRow.extend(edit self, arena: Arena, tails: Tails, end: u32) {
-  if end > @limit and @search is not :ruled_out { @follow_search(arena, tails, end) }
+  if end > @limit and @search is not :ruled_out { @follow_past_end(arena, tails, end) }
   @end = end
 }
 
 // This is done as each byte is read, since the program may write over them before the row ends.
-fn ReadRow.follow_search(edit self, arena: Arena, tails: Tails, end: u32) {
+fn ReadRow.follow_past_end(edit self, arena: Arena, tails: Tails, end: u32) {
   block_end = arena.slots[@index].block_end()
   if end <= block_end { return }
+  if end - @end == word_size and @end % word_size == 0 and @end < block_end {
+    @note_last_word(arena, end)
+  }
+
   if end - @end > 1 or @search is :stopped { @search = :ruled_out }
   if @search is not :going { return }
 
@@ -64,7 +78,18 @@ fn ReadRow.follow_search(edit self, arena: Arena, tails: Tails, end: u32) {
   if tails.has_zero(@index, offset) { @ample_zero = offset }
 }
 
+fn ReadRow.note_last_word(edit self, arena: Arena, end: u32) {
+  slot = arena.slots[@index]
+  if not slot.has_block() { return }
+
+  @last_word_end = end
+  if slot.state is :live { @limit = end }
+  @is_served_by_pad = slot.is_padded() and not arena.memory[@end..slot.block_end()].has(0)
+}
+
 pub fn ReadRow.is_bad(self) -> Bool { @end > @limit }
+
+pub fn ReadRow.may_strike(self) -> Bool { @is_bad() or @is_served_by_pad }
 
 // Whether there's no row, or it's within the block that's in its slot or was there last.
 pub spec fn ReadRow.is_good(self, arena: Arena) -> Bool {
@@ -82,7 +107,7 @@ pub fn ReadRow.is_early_free(self, slot: Slot) -> Bool {
 // far as it would have with ample padding.
 pub fn ReadRow.overrun(self, slot: Slot) -> Span? {
   is_near = slot.has_block() and @start < slot.block_end() + slot.padding + gap_size
-  if not is_near or @end <= slot.block_end() { return none }
+  if not is_near or @end <= slot.block_end() or @last_word_end == @end { return none }
   end = if @search is :stopped | :faulted and @ample_zero is some(offset) {
     slot.block_end() + offset + 1
   } else {
@@ -96,7 +121,7 @@ pub fn ReadRow.overrun(self, slot: Slot) -> Span? {
 // padding too, so it serves a row that begins there.
 pub fn ReadRow.strikes(self, slot: Slot, kind: Kind) -> Bool {
   match kind {
-    :pad => slot.is_padded() and @overrun(slot) is not none
+    :pad => slot.is_padded() and (@overrun(slot) is not none or @is_served_by_pad)
     :delay => slot.state is :held and @start < slot.block_end() + slot.padding
   }
 }

@@ -24,8 +24,8 @@ type Block {
   struck: Set<Kind> = Set(),
 }
 
-// `byte` is the first that it got, or none if it faulted, and `ample` is what its row's block had.
-type Read { start: Int, end: Int, byte: u8?, ample: Map<Int, u8> }
+// It got no `bytes` if it faulted, and `ample` is what its row's block had.
+type Read { start: Int, end: Int, bytes: List<u8>, ample: Map<Int, u8> }
 
 type Model {
   // By address, the last block that was there.
@@ -57,16 +57,17 @@ fn Model.owner(self, start: Int) -> Int? {
   none
 }
 
-fn Model.read(edit self, start: Int, size: Int, byte: u8?) {
+fn Model.read(edit self, start: Int, size: Int, bytes: [u8]) {
   if @row.last()?.end != start { @end_row() }
   var ample = Map<Int, u8>()
   if @owner(@row.first()?.start else start) is some(address) { ample = @blocks[address].written }
-  @row.push(Read { start, end: start + size, byte, ample })
+  @row.push(Read { start, end: start + size, bytes, ample })
 }
 
 fn Model.end_row(edit self) {
   row = replace(edit @row, [])
   first = row.first() else return
+  last = row[row.size - 1]
   address = @owner(first.start) else {
     @strays += 1
     return
@@ -82,11 +83,18 @@ fn Model.end_row(edit self) {
   past = row.filter(each => each.end > address + block.size)
   if past.is_empty() or not @is_kept(block) { return }
 
-  var end = past[past.size - 1].end - address
-  stop = past.find_where(each => each.byte is none or each.byte == 0)
+  // A last word is no overrun, but a pad serves one that finds no terminator in the block.
+  inside = address + block.size - last.start
+  if last.end - last.start == 4 and last.start % 4 == 0 and inside > 0 {
+    if block.padding > 0 and not last.bytes[..inside].has(0) { @strike(address, :pad) }
+    return
+  }
+
+  var end = last.end - address
+  stop = past.find_where(each => each.bytes.is_empty() or each.bytes[0] == 0)
   if past.all(each => each.end == each.start + 1)
       and stop is some(at)
-      and (at == past.size - 1 or past[at].byte is none) {
+      and (at == past.size - 1 or past[at].bytes.is_empty()) {
     // Each byte is as it was when it was read, or else when the search stopped.
     var length = 0
     from = max(offset, block.size)
@@ -155,9 +163,8 @@ fn Trial.write(edit self, address: Int, offset: Int, bytes: [u8]) {
 // Returns the first byte, or none if the read faults.
 fn Trial.read(edit self, start: Int, size: Size) -> u8? {
   bytes: List<u8> = @heap.read(start, size) catch Fault(_) { [] }
-  byte: u8? = bytes.first()
   is_in_heap = (@heap.peek(start, 1).size == 1) catch Fault(_) { false }
-  if is_in_heap or @model.row.last()?.end == start { @model.read(start, size, byte) }
+  if is_in_heap or @model.row.last()?.end == start { @model.read(start, size, bytes) }
 
   if @model.owner(start) is some(address) and @model.is_kept(@model.blocks[address]) {
     kept_end = address + @model.blocks[address].size + @model.blocks[address].padding
@@ -166,7 +173,7 @@ fn Trial.read(edit self, start: Int, size: Size) -> u8? {
     }
   }
 
-  byte
+  bytes.first()
 }
 
 fn Trial.check(edit self) {
@@ -206,7 +213,7 @@ fn run_trial(layout: u64, work: Int) -> Trial {
 
     block = blocks[max(blocks.size - 1 - rng.below(12), 0)]
     if rng.below(3) > 0 { next = block + rng.below(80) - 2 }
-    match rng.below(12) {
+    match rng.below(14) {
       0 | 1 => trial.free(block)
       2 | 3 | 4 => {
         bytes = List.filled_by(1 + rng.below(70), _ => if rng.below(30) == 0 {
@@ -222,6 +229,15 @@ fn run_trial(layout: u64, work: Int) -> Trial {
         if (trial.read(next - 1, 1) else 0) == 0 { break }
       }
       7 => if rng.below(5) == 0 { trial.check() }
+      8 | 9 => {
+        // Words that stop at the block's last one, or just before or after it.
+        last = trial.model.blocks[block].size / 4
+        next = block + 4 * rng.below(last + 1)
+        for _ in (next - block) / 4..last + rng.below(3) {
+          _ = trial.read(next, 4)
+          next += 4
+        }
+      }
       else => {
         size = 1 + rng.below(12)
         _ = trial.read(next, size)
