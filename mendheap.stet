@@ -327,8 +327,8 @@ pub fn MendHeap.read(edit self, address: Int, size: Size) -> List<u8> fails Faul
   // It changes no memory and no layout, and nothing that's known of the writes.
   claim @inspector.has_only_read(old @inspector)
 
-  // A read that stays within a live block isn't a bad one.
-  claim if (old self).is_undamaged() and (old @inspector.arena).is_in_live_block(address, size) {
+  // A read that stays within a live block, or is its last word, isn't a bad one.
+  claim if (old self).is_undamaged() and (old @inspector.arena).is_correct_read(address, size) {
     @is_undamaged()
   }
 
@@ -376,7 +376,7 @@ pub fn MendHeap.write(edit self, address: Int, bytes: [u8]) fails Fault {
 // Reads a little-endian word, at any alignment.
 pub fn MendHeap.load32(edit self, address: Int) -> u32 fails Fault {
   claim @inspector.has_only_read(old @inspector)
-  claim if (old self).is_undamaged() and (old @inspector.arena).is_in_live_block(address, 4) {
+  claim if (old self).is_undamaged() and (old @inspector.arena).is_correct_read(address, 4) {
     @is_undamaged()
   }
 
@@ -503,13 +503,12 @@ fn MendHeap.free_live(edit self, index: u32) {
   }
 
   // So the other sites' claims still hold.
+  prove @inspector.keeps_histories(before.inspector, slot.owner)
   prove every owner, treatment in before.treatments {
-    owner == slot.owner
-      or (identical(@treatments[owner], treatment)
-        and @inspector.history(owner) == before.inspector.history(owner)
-        and account_of(treatment.pad, @budget) == account_of(treatment.pad, before.budget)
-        and account_of(treatment.delay, @budget) == account_of(treatment.delay, before.budget))
+    owner == slot.owner or identical(@treatments[owner], treatment)
   }
+
+  proof keeps_other_accounts(before, @budget, slot.owner)
 
   // The site's own claims hold again.
   prove @inspector.history(slot.owner) is some(history)

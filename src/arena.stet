@@ -225,6 +225,15 @@ pub spec fn Arena.is_in_live_block(self, address: Int, size: Int) -> Bool {
   }
 }
 
+// Whether a read is one aligned word that begins inside a live block, though it may end past it.
+pub spec fn Arena.is_word_of_live_block(self, address: Int, size: Int) -> Bool {
+  size == 4 and address % 4 == 0 and @is_in_live_block(address, 1)
+}
+
+pub spec fn Arena.is_correct_read(self, address: Int, size: Int) -> Bool {
+  @is_in_live_block(address, size) or @is_word_of_live_block(address, size)
+}
+
 // Whether a slot has a live block of zeros, with padding of zeros, as it was asked for.
 pub spec fn Arena.holds_new(self, index: Int, owner: Int, size: Int, padding: Int) -> Bool {
   @block(index) is some(block)

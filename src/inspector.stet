@@ -244,7 +244,7 @@ pub fn Inspector.write(edit self, address: Int, bytes: [u8]) -> Bool {
 // Notes the program's own read, which may run off the end of the heap.
 pub inline fn Inspector.note_read(edit self, address: Int, size: Size) {
   claim @has_only_read(old self)
-  claim if (old self).is_undamaged() and @arena.is_in_live_block(address, size) { @is_undamaged() }
+  claim if (old self).is_undamaged() and @arena.is_correct_read(address, size) { @is_undamaged() }
 
   if size == 0 or not first_address <= address <= @arena.capacity - size { return }
   if address != @read_row.end {

@@ -91,12 +91,17 @@ pub fn ReadRow.is_bad(self) -> Bool { @end > @limit }
 
 pub fn ReadRow.may_strike(self) -> Bool { @is_bad() or @is_served_by_pad }
 
-// Whether there's no row, or it's within the block that's in its slot or was there last.
+// Whether there's no row, or it's within the block that's in its slot or was there last, or has
+// just read that block's last word.
 pub spec fn ReadRow.is_good(self, arena: Arena) -> Bool {
   @end == 0
     or (arena.slots.get(@index) is some(slot)
       and slot.address <= @end <= @limit
-      and @limit == slot.address + slot.size)
+      and if @limit == slot.address + slot.size {
+        @search is :going
+      } else {
+        slot.address + slot.size < @end < slot.address + slot.size + word_size
+      })
 }
 
 pub fn ReadRow.is_early_free(self, slot: Slot) -> Bool {

@@ -60,6 +60,19 @@ test "a long correct run leaves no evidence, though its slots are reused" (layou
   expect heap.evidence().bad_read_count() == 0
 }
 
+test "a correct run leaves no evidence, though it reads any bytes by words" (layout: u64) {
+  var heap = heap_with(each("", table), 500, layout), rng = random.new(layout)
+  for _ in 0..300 {
+    size = rng.below(50)
+    block = heap.allocate(size, u64(rng.below(3)))
+    heap.write(block, List.filled_by(size, _ => u8(rng.below(256))))
+    for at in block..block + size by 4 { expect heap.read(at, 4) == heap.peek(at, 4) }
+    if rng.below(4) > 0 { heap.free(block) }
+  }
+
+  expect heap.evidence().damage_count() == 0 and heap.evidence().bad_read_count() == 0
+}
+
 test "a steady turnover of blocks needs no more memory" {
   var heap = MendHeap(1, capacity: 8192)
   for _ in 0..5000 { expect heap.free(heap.allocate(100, 1)) succeeds }

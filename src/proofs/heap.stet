@@ -170,3 +170,16 @@ proof fn is_affordable(heap: MendHeap, slot: Slot) {
     costs_at_most(heap.holding_with(slot), delay.amount, freed + [slot.size], treatment.padding())
   }
 }
+
+// If only one site's accounts have changed, the other sites' doses have the accounts that they had.
+proof fn keeps_other_accounts(heap: MendHeap, budget: Budget, changed: u32) {
+  require every entry, account in heap.budget.accounts {
+    heap.owners.get(account.remedy.site) == changed or budget.accounts.get(entry) == account
+  }
+
+  claim every owner, treatment in heap.treatments {
+    owner == changed
+      or (account_of(treatment.pad, budget) == account_of(treatment.pad, heap.budget)
+        and account_of(treatment.delay, budget) == account_of(treatment.delay, heap.budget))
+  }
+}
