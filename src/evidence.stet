@@ -143,12 +143,17 @@ pub type DamageLog {
     entry.is_direct == key.0 and entry.suspects.map(suspect => suspect.cause) == key.1
   }
 
-  // Merging loses no need, and no count.
+  // Merging loses no need, and no count short of the most that one can hold.
   claim every each in @found {
     any _, entry in @entries { covers(entry, each) }
   }
 
-  claim @entries.values().sum(entry => entry.times) == @found.size
+  claim is_count_of(@entries.values().sum(entry => entry.times), @found.size)
+
+// A count stops at the largest Size, since a read may add to it and mustn't panic.
+spec fn is_count_of(count: Int, actual: Int) -> Bool {
+  min(actual, Size.largest()) <= count <= actual
+}
 
 // Whether an entry has the suspects of some damage, each with at least the need that it had there.
 // Direct damage may have lost its bystanders, but never its first suspect.
@@ -189,13 +194,13 @@ pub fn DamageLog.add(edit self, is_direct: Bool, take suspects: List<Suspect>) {
 // Counts the same damage once more. Each suspect keeps the greater of its two needs.
 fn Damage.merge(edit self, suspects: [Suspect]) {
   proved require suspects.size == @suspects.size
-  claim @is_direct == old @is_direct and @times == old @times + 1
+  claim @is_direct == old @is_direct and @times == min(old @times + 1, Size.largest())
   claim @suspects.size == suspects.size and every at, before in old @suspects {
     @suspects[at].cause == before.cause
       and @suspects[at].need == max(before.need, suspects[at].need)
   }
 
-  @times += 1
+  @times.increment_capped()
   for at, suspect in suspects {
     edit merged = @suspects[at]
     merged.need = max(merged.need, suspect.need)
@@ -208,7 +213,7 @@ pub fn DamageLog.damage(self) -> List<Damage> {
     any entry in result { covers(entry, each) }
   }
 
-  claim result.sum(entry => entry.times) == @found.size
+  claim is_count_of(result.sum(entry => entry.times), @found.size)
 
   @entries.values()
 }

@@ -82,3 +82,9 @@ test "the same blocks are kept, in whatever order and however often they're foun
   expect kept.size == min(count, sampled_blocks) and kept.all(block => blocks.has(block))
   expect blocks_kept(shuffled) == kept
 }
+
+test "a count that's full stays full, and the damage is still measured" {
+  var damage = Damage { ..sample().damage[0], times: Size.largest() }
+  damage.merge([Suspect { ..damage.suspects[0], need: 13 }])
+  expect damage.times == Size.largest() and damage.suspects[0].need == 13
+}

@@ -470,7 +470,7 @@ fn Inspector.accuse(edit self, origin: u32, damage: Span, is_at_edge: Bool) {
 }
 
 fn Inspector.count_strike(edit self, index: u32, kind: Kind) {
-  @tallies[@arena.slots[index].owner].strikes[Int(kind)] += 1
+  @tallies[@arena.slots[index].owner].strikes[Int(kind)].increment_capped()
 }
 
 fn Inspector.overrun_by(self, index: u32, damage: Span) -> Suspect {
