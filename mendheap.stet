@@ -324,6 +324,9 @@ pub fn MendHeap.read(edit self, address: Int, size: Size) -> List<u8> fails Faul
   claim if succeeds { result == @inspector.arena.memory[address..address + size] }
   claim fails == not @is_in_heap(address, size)
 
+  // The address and the size come from a buggy program, and may be any numbers.
+  claim never panics
+
   // It changes no memory and no layout, and nothing that's known of the writes.
   claim @inspector.has_only_read(old @inspector)
 
@@ -375,6 +378,7 @@ pub fn MendHeap.write(edit self, address: Int, bytes: [u8]) fails Fault {
 
 // Reads a little-endian word, at any alignment.
 pub fn MendHeap.load32(edit self, address: Int) -> u32 fails Fault {
+  claim never panics
   claim @inspector.has_only_read(old @inspector)
   claim if (old self).is_undamaged() and (old @inspector.arena).is_correct_read(address, 4) {
     @is_undamaged()

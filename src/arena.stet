@@ -193,6 +193,17 @@ pub spec fn Arena.keeps_others(self, before: Arena, changed: Int) -> Bool {
   }
 }
 
+// Whether the slots are as they were, but for unused ones after them.
+pub spec fn Arena.has_only_grown(self, before: Arena) -> Bool {
+  before.slots.size <= @slots.size and every index, slot in @slots {
+    if index < before.slots.size {
+      identical(slot, before.slots[index])
+    } else {
+      slot.state is :unused
+    }
+  }
+}
+
 // Whether every pattern is whole, no padding is newly written, and every held block is as it was
 // left.
 pub spec fn Arena.is_clean(self) -> Bool {
@@ -373,6 +384,7 @@ fn checksum_of(block: [u8], key: u64) -> u32 {
 pub fn Arena.take_slot(edit self, owner: u32, size: Int) -> u32? {
   require size > 0
   claim @keeps_all(old self)
+  claim @has_only_grown(old self)
   claim if result is some(index) { @is_taken(index, owner, size) }
   claim if (old self).is_clean() { @is_clean() }
 
@@ -563,7 +575,7 @@ fn Arena.grow_pool(edit self, owner: u32, class: u8, slot_size: Int) {
   require slot_size > 0
   proved require slot_size >= gap_size and slot_size % 16 == 0 and slot_size == class_size(class)
   claim if (old self).is_clean() { @is_clean() }
-  claim @keeps_all(old self)
+  claim @keeps_all(old self) and @has_only_grown(old self)
 
   least = max(@pools[owner][class].slot_count / 4, (4096 / slot_size).clamp(2, 16))
   wanted = least + @rng.below(least / 2)
@@ -596,7 +608,7 @@ fn Arena.grow_pool(edit self, owner: u32, class: u8, slot_size: Int) {
         and @slots[index].end == @slots[index].address + slot_size
     }
 
-    invariant @keeps_all(old self)
+    invariant @keeps_all(old self) and @has_only_grown(old self)
     invariant if (old self).is_clean() { @is_clean() }
 
     index = u32(@slots.size)

@@ -119,7 +119,7 @@ pub fn Suspect.sampled_up_to(self) -> u64 {
 // Adds a block to a sample that's in that order.
 fn add_to_sample(edit sample: List<u32>, block: u32) {
   at = sample.partition_point(other => sample_order(other) < sample_order(block))
-  if at == sampled_blocks or sample.get(at) == block { return }
+  if at >= sampled_blocks or sample.get(at) == block { return }
   sample.truncate(sampled_blocks - 1)
   sample.insert(at, block)
 }

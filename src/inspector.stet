@@ -48,6 +48,10 @@ pub type Inspector {
 }
   claim every tally in @tallies { tally.frees == tally.free_log.sizes.size % (1 << 32) }
 
+  // A read can always look up its row's slot, and the site that has had a block there.
+  claim @read_row.is_in(@arena)
+  claim every slot in @arena.slots { slot.state is :unused or slot.owner < @tallies.size }
+
   // Damage that was logged is never forgotten.
   claim every method { (old @log.found).is_prefix_of(@log.found) }
 
@@ -291,7 +295,10 @@ fn Inspector.read_row_bugs(self) -> List<Suspect> {
     bugs.push(@suspect(index, :stale_read(@read_row.start - slot.address), @delay_needed(index)))
   }
 
-  if @read_row.overrun(slot) is some(past_end) { bugs.push(@overrun_by(index, past_end)) }
+  if @read_row.overrun(slot) is some(overrun) {
+    bugs.push(@suspect(index, :overrun(overrun.offset), overrun.length))
+  }
+
   bugs
 }
 

@@ -3,10 +3,10 @@
 // A row of reads counts as one read, and where it begins decides whose bug it is. An allocation or
 // a free ends the row, so its slot has the same block, or none, from its first read to its last.
 
-import ./arena { Arena, Slot, Span, gap_size }
+import ./arena { Arena, Slot, gap_size }
 import ./blame { Kind, Target }
 import ./compare { target_of }
-import ./evidence { Cause, Damage, DamageLog, Suspect }
+import ./evidence { Amount, Cause, Damage, DamageLog, Suspect }
 import ./tails { Tails }
 
 // String routines read this many bytes at a time, from addresses that are multiples of it. So a
@@ -80,8 +80,6 @@ fn ReadRow.follow_past_end(edit self, arena: Arena, tails: Tails, end: u32) {
 
 fn ReadRow.note_last_word(edit self, arena: Arena, end: u32) {
   slot = arena.slots[@index]
-  if not slot.has_block() { return }
-
   @last_word_end = end
   if slot.state is :live { @limit = end }
   @is_served_by_pad = slot.is_padded() and not arena.memory[@end..slot.block_end()].has(0)
@@ -90,6 +88,12 @@ fn ReadRow.note_last_word(edit self, arena: Arena, end: u32) {
 pub fn ReadRow.is_bad(self) -> Bool { @end > @limit }
 
 pub fn ReadRow.may_strike(self) -> Bool { @is_bad() or @is_served_by_pad }
+
+// Whether there's no row, or its slot exists and starts no later than it does.
+pub spec fn ReadRow.is_in(self, arena: Arena) -> Bool {
+  (@end == 0 and not @is_served_by_pad)
+    or (arena.slots.get(@index) is some(slot) and slot.address <= @start)
+}
 
 // Whether there's no row, or it's within the block that's in its slot or was there last, or has
 // just read that block's last word.
@@ -108,23 +112,26 @@ pub fn ReadRow.is_early_free(self, slot: Slot) -> Bool {
   slot.state is :held | :freed and @start < slot.block_end()
 }
 
-// The part of the row that's past its block's end, if it's an overrun. A search only goes as
-// far as it would have with ample padding.
-pub fn ReadRow.overrun(self, slot: Slot) -> Span? {
+// How far past its block's end a row starts, and ends.
+pub data Overrun { offset: u32, length: Amount }
+
+// A search only goes as far as it would have with ample padding.
+pub fn ReadRow.overrun(self, slot: Slot) -> Overrun? {
   is_near = slot.has_block() and @start < slot.block_end() + slot.padding + gap_size
   if not is_near or @end <= slot.block_end() or @last_word_end == @end { return none }
-  end = if @search is :stopped | :faulted and @ample_zero is some(offset) {
-    slot.block_end() + offset + 1
+  length = if @search is :stopped | :faulted and @ample_zero is some(offset) {
+    Int(offset) + 1
   } else {
-    @end
+    Int(@end) - slot.block_end()
   }
 
-  Span { start: max(@start, slot.block_end()), end }
+  Overrun { offset: max(@start, slot.block_end()) - slot.block_end(), length }
 }
 
 // Whether its block has a remedy of this kind, and the row needed it. A delay keeps a block's
 // padding too, so it serves a row that begins there.
 pub fn ReadRow.strikes(self, slot: Slot, kind: Kind) -> Bool {
+  if not slot.has_block() { return false }
   match kind {
     :pad => slot.is_padded() and (@overrun(slot) is not none or @is_served_by_pad)
     :delay => slot.state is :held and @start < slot.block_end() + slot.padding

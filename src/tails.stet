@@ -13,6 +13,8 @@ type Tail {
   // The address at which its last row of writes stopped.
   stop: u32 = 0,
 }
+  // No tail is this long, so a search for a zero finds one at an offset that fits.
+  claim not @nonzero.has(u32.max_value())
 
 // Where a block's tail stopped, outside its own slot. `landed_in` is the serial number of the live
 // block that was there.
@@ -37,6 +39,8 @@ pub fn Tails.add(edit self, arena: Arena, index: u32, written: Span) {
   edit nonzero = @by_slot.get_or_insert(index, Tail {}).nonzero
   _ = nonzero.add_range(offset, written.end - slot.block_end())
   for at, byte in arena.memory[start..written.end] {
+    invariant not nonzero.has(u32.max_value())
+
     if byte == 0 { nonzero.remove(offset + at) }
   }
 }

@@ -135,6 +135,32 @@ test "a read only counts if it begins in the heap and ends within the capacity" 
   expect heap.evidence().bad_read_count() == 1 and heap.evidence().damage_count() == 0
 }
 
+test "reads of any address and size, up to the largest heap's end, get bytes or fault" {
+  last = 0xffff_ffff
+  var heap = mended(each("", both_remedies))
+  block = filled(edit heap, 14, 20)
+  if each(false, true) { heap.free(block) }
+  for address in [
+    Int.min_value(),
+    -4,
+    0,
+    256,
+    block,
+    block + 12,
+    block + 16,
+    last,
+    Int.max_value(),
+  ] {
+    for size in [0, 1, 4, last - block - 16, last - block - 12, last - block, last, 1 << 56] {
+      got: List<u8>? = heap.read(address, size) catch Fault(_) { none }
+      seen: List<u8>? = (copy heap.peek(address, size)) catch Fault(_) { none }
+      expect got == seen
+    }
+  }
+
+  expect heap.evidence().bad_read_count() > 0
+}
+
 test "stray reads are unexplained, and don't hold up what a write earns" {
   diagnosis = learn(watch([1, 2], "", (edit heap) => {
     block = filled(edit heap, 16, 23)
