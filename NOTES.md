@@ -41,6 +41,7 @@
 - A read that begins in a held block's padding is only learned from as an overrun. It strikes the delay too, which kept the padding for it. So runs that have both remedies, taken alone, give just the pad.
 - A row can be a search if just its reads past the block are single bytes, as when a record's id is loaded before its name is searched.
 - A block's gap is the 16 bytes after its padding. A read that begins in the rest of its slot is stray, and so is one that begins past the end of a freed block that isn't held.
+- A count of damage, bad reads or strikes stops at 2^56, so that a read can't overflow it.
 - `damage_count()` leaves out bad reads, which `bad_read_count()` has. `unexplained` counts both.
 - With ample padding, a search would get what the program had written past that block's end, even if the heap has since repaired it, and zeros elsewhere. A row of writes is that block's if it begins in the block's slot, or where the last such row stopped or on its last byte, unless that's inside a block that was allocated since.
 

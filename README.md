@@ -80,10 +80,16 @@ In those, overruns that touch count as one, and one that vanishes into a block c
 ## Bad reads
 Reads in a row count as one, if each begins where the one before ended and nothing is allocated or freed in between. A write doesn't end a row of reads, nor a read a row of writes. Empty reads are ignored. Where a read begins decides whose bug it is, whatever it then runs over:
 - One that begins in a freed block, held or not, is an early free. If the site has freed N more blocks since, it needs a delay of 2N + 2.
-- One that begins in a live or held block, its padding or its 16-byte gap, and ends past the block's end, is an overrun. Its length is from the block's end to the read's end.
+- One that begins in a live or held block, its padding or its 16-byte gap, and ends past the block's end, is an overrun, unless it ends with that block's last word. Its length is from the block's end to the read's end.
 - Any other read that begins in the heap, outside a live block, is stray and counts as unexplained.
 
 A read that runs off the end of the heap faults, but it counts if it ends within the capacity.
+
+**Last words.** String routines read four bytes at a time, so they reach up to three bytes past a block whose size isn't a multiple of 4. A last word is one read of exactly 4 bytes, at an address that's a multiple of 4, which begins inside a live or held block and ends past that block's end.
+- A row that begins in a block and ends with that block's last word isn't an overrun, whatever the bytes are. It earns no pad, and doesn't count as unexplained.
+- If the block is held, the row is still an early free.
+- If the row goes on after the last word, it's an overrun, measured from the block's end.
+- Reads of any other size or alignment have no such allowance, and nor do writes.
 
 **Searches.** A string that lacks its terminator is read until some zero turns up. So if an overrun of one-byte reads stops at its first zero past the block, or faults before finding one, it's measured only to where it would have stopped with ample padding.
 
@@ -91,13 +97,14 @@ A read that runs off the end of the heap faults, but it counts if it ends within
 
 **Learning.** Reads are compared between layouts by the same rules as writes, but apart from them, so two layouts have to agree on the reads. A site's one pad and one delay each cover both. Runs that have a remedy gather this evidence too.
 
-**Strikes.** A bad read strikes the remedy that its block has for that bug. Reads strike once for each block and remedy, on top of any strikes by writes.
+**Strikes.** A bad read strikes the remedy that its block has for that bug. Reads strike once for each block and remedy, on top of any strikes by writes. A last word strikes its block's pad only if none of its bytes inside the block is zero, since the pad may then be what ends the string.
 
 These still go unseen, or are misjudged:
 - A read of a freed block whose slot has been reused. It looks like a read of the new block, and is an overrun if it runs past that one's end.
+- A real bug that reads no further than a last word earns no pad. That includes an unterminated string, once a pad ends it within its last word. The report has that pad as in use, but padded runs alone don't learn it again, so keep the earlier evidence or the table's line.
 - A read that jumps its block's gap, or begins before its block. It's judged by where it lands, so it's unseen inside a live block, and is never traced back.
 - A read that begins outside the heap, or ends past the capacity.
-- A search by words, or a copy of all that a search found, is measured in full. Its first pad can be far too large, even for the budget, and it's the same pad that covers the site's writes. Learn again from padded runs alone, or edit the table.
+- A search by words, or a copy of all that a search found, is measured in full. Its first pad can be far too large, even for the budget, and it's the same pad that covers the site's writes. Edit the table, or learn again from padded runs alone if the search then goes past the last word.
 - Text that's written beyond its block's slot, and not from where the last piece stopped, isn't known to be that block's. A search of it can be measured short, until it's learned again from runs with the pad.
 
 ## How it works
@@ -115,12 +122,13 @@ These hold for every program, table, budget and layout, for calls that return. `
 **Blame**
 - A learned table has a remedy for a site exactly when damage or bad reads from two different layouts were attributed to it, for the same kind of bug. Runs with two different layouts then did suspect that site.
 - A learned pad covers the longest overrun attributed to its site, and a delay covers the longest wait. Neither is larger than one of its findings needs. Merging a run's damage keeps each suspect's greatest need, and a finding has all of its suspect's need. Direct damage may lose its bystanders, but never its first suspect. Measuring the damage and choosing among its suspects are only tested.
-- A program that reads and writes only within its live blocks, and frees each one at most once, leaves no evidence.
+- A program that reads and writes only within its live blocks, and frees each one at most once, leaves no evidence. It may also read its live blocks' last words.
 - A read changes no memory, no layout and nothing that's known of the writes. A table that's learned with bad reads has every remedy that the same damage would earn without them, and none is shorter.
 
 **Blocks**
 - A new block is all zeros, and so is its padding. No two blocks, live or held, share a byte, and each has its padding and a 16-byte gap to itself.
 - Allocating, freeing, `evidence()` and `report()` change no byte of a block that's still live or held, or of its padding, and a free ends no other live block. A write changes just the bytes that it names. A `read` or a `peek` gets the bytes that are there, and faults just when they aren't all in the heap.
+- A `read`, a `load32` or a `peek` never panics, whatever its address and size, and whatever the program did before. That doesn't cover the host running out of memory.
 - A block has no remedy but those that the table gives its own site, and that the budget admitted.
 - A block from a padded site has the whole pad, and a freed block from a delayed site is held until its delay is over, or else that remedy is in the report's `left_out()`. So is each remedy that wasn't admitted.
 
@@ -132,10 +140,10 @@ These hold for every program, table, budget and layout, for calls that return. `
 
 ## What's only tested
 - Finding and measuring damage, and attributing it to the right site. In generated programs, a pad has to equal the longest overrun where the rule measures them all, and has to cover text that's appended. Other damage depends on chance, and stray writes can mislead its blame. Only the checks of one slot's pattern are proved, to miss no changed byte.
-- Which reads are bad, what they need and what they strike, and so that a remedy which served a read is in use. These are compared with a plain model, for generated programs. That two layouts have to agree on the reads themselves, and that evidence stays small, have tests of their own.
+- Which other reads are bad, such as a held block's last word or a row that goes on after one, what they need and what they strike, and so that a remedy which served a read is in use. These are compared with a plain model, for generated programs. That two layouts have to agree on the reads themselves, and that evidence stays small, have tests of their own.
 - That good calls succeed: an allocation when there's room, a free of a live block, and a write within the heap. The proofs say what a call does if it succeeds.
 - That `peak_space` is no more than the real peak, and the counts of blocks that got a remedy or went without. These are compared with a plain model, for generated tables, budgets and work at several sites. So are the learned spaces.
 - That a delay's space is within the second limit above when the evidence has a summary, and that the cheapest remedy comes first.
 - The counts behind `in_use()`, `load32` and `store32`, and that tables and evidence read back the same.
 
-The heap's own indexes and sums are checked as it runs. That those checks never fail is only proved for a `peek`, and for looking up the address that's freed.
+The heap's own indexes and sums are checked as it runs. That those checks never fail is only proved for reads and `peek`, and for looking up the address that's freed.
