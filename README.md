@@ -120,30 +120,36 @@ Following reads makes a word from a random one of 1,000 blocks take 9 ns and not
 These hold for every program, table, budget and layout, for calls that return. `stet prove --list-claims` has the exact claims.
 
 **Blame**
-- A learned table has a remedy for a site exactly when damage or bad reads from two different layouts were attributed to it, for the same kind of bug. Runs with two different layouts then did suspect that site.
-- A learned pad covers the longest overrun attributed to its site, and a delay covers the longest wait. Neither is larger than one of its findings needs. Merging a run's damage keeps each suspect's greatest need, and a finding has all of its suspect's need. Direct damage may lose its bystanders, but never its first suspect. Measuring the damage and choosing among its suspects are only tested.
+
+`learn` charges damage and bad reads to sites. Each charge is one of its `findings`, and names a site, a kind of bug, and the pad or delay that it was measured to need. The proofs start from those findings. They don't say that a bug is found, that it's charged to the guilty site, or that it's measured well.
+- A site gets a pad exactly when findings from two different layouts charge it with an overrun, and a delay exactly when they charge it with an early free. The evidence of two layouts then does name that site for that kind of bug.
+- A learned pad or delay is exactly the greatest need among its findings. A finding has the whole need that's in its run's evidence.
+- When a run merges like damage to keep its evidence small, each suspected site keeps its greatest need. A suspect is only dropped if the damage is in a block or its gap, and that block's own site stays.
 - A program that reads and writes only within its live blocks, and frees each one at most once, leaves no evidence. It may also read its live blocks' last words.
 - A read changes no memory, no layout and nothing that's known of the writes. A table that's learned with bad reads has every remedy that the same damage would earn without them, and none is shorter.
 
 **Blocks**
 - A new block is all zeros, and so is its padding. No two blocks, live or held, share a byte, and each has its padding and a 16-byte gap to itself.
-- Allocating, freeing, `evidence()` and `report()` change no byte of a block that's still live or held, or of its padding, and a free ends no other live block. A write changes just the bytes that it names. A `read` or a `peek` gets the bytes that are there, and faults just when they aren't all in the heap.
-- A `read`, a `load32` or a `peek` never panics, whatever its address and size, and whatever the program did before. That doesn't cover the host running out of memory.
+- Allocating, freeing, `evidence()` and `report()` change no byte of a block that's still live or held, or of its padding, and a free ends no other live block. A `write` changes just the bytes that it names. A `read` or a `peek` gets the bytes that are there, and faults just when they aren't all in the heap.
+- A `read`, a `load32` or a `peek` never panics, at any address, with any size from 0 to 2^56, and whatever the program did before. Test any other size yourself, since passing a negative one panics in the caller. The host running out of memory isn't covered.
 - A block has no remedy but those that the table gives its own site, and that the budget admitted.
 - A block from a padded site has the whole pad, and a freed block from a delayed site is held until its delay is over, or else that remedy is in the report's `left_out()`. So is each remedy that wasn't admitted.
 
 **The budget**
-- Each remedy is charged for exactly the blocks that have it. What the real blocks' remedies take never exceeds the budget, or the report's `peak_space`.
-- A remedy is left out at the start only if it doesn't fit, and one that's admitted can always have the space that was set aside for it.
-- A run's evidence has a true summary of each site's frees. A space that's learned from such evidence is enough for each of the runs, up to what a heap can hold. It's no more than a pad would have taken in one of them, or twice what a delay would have. The space from first-version evidence is within its two limits too.
-- With the sum of a learned table's spaces, nothing is left out of a run whose sites free the same sizes in the same order, and have the same most blocks at once, as in one that it was learned from. That leaves out a space that was cut to what a heap can hold, a delay of over 2^32 frees, and a site that frees over 2^48 blocks. That repeating the work repeats those frees is only tested.
+- Each remedy is charged for exactly the blocks that have it. The bytes that remedies add never exceed the budget, or the report's `peak_space`.
+- A remedy is left out at the start only if it doesn't fit beside those that were admitted. One that's admitted can always have the space that was set aside for it.
+- A learned space is enough for its remedy in each of the runs that it was learned from, up to what a heap can hold. A pad's is no more than it would have taken in one of them, and a delay's no more than twice that. With first-version evidence, a delay's may go as far as if every block had been freed, and been its site's largest.
+- If the budget is the sum of a learned table's spaces, nothing is left out of a run that repeats one that it was learned from. Repeating means that each site frees the same sizes in the same order, and has as many blocks at its busiest. The exceptions are a space that was cut to what a heap can hold, a delay of over 2^32 frees, and a site that frees over 2^48 blocks.
 
 ## What's only tested
-- Finding and measuring damage, and attributing it to the right site. In generated programs, a pad has to equal the longest overrun where the rule measures them all, and has to cover text that's appended. Other damage depends on chance, and stray writes can mislead its blame. Only the checks of one slot's pattern are proved, to miss no changed byte.
-- Which other reads are bad, such as a held block's last word or a row that goes on after one, what they need and what they strike, and so that a remedy which served a read is in use. These are compared with a plain model, for generated programs. That two layouts have to agree on the reads themselves, and that evidence stays small, have tests of their own.
+REVIEWS.md has cases in which blame, a delay's length and `in_use()` are wrong.
+- Finding and measuring damage, and charging it to the right site. In generated programs, a pad has to equal the longest overrun where the rule measures them all, and has to cover text that's appended. Other damage depends on chance, and stray writes can mislead its blame. Only the checks of one slot's pattern are proved, to miss no changed byte.
+- Which reads are bad, what they need, and that they reach the run's evidence. That includes a held block's last word, and a row that goes on after a last word. These are compared with a plain model, for generated programs. That two layouts have to agree on the reads themselves, and that evidence stays small, have tests of their own.
+- Strikes, and so `in_use()`, and that a remedy which served a read is in it. Nothing proves that a remedy which "never struck" is safe to drop.
 - That good calls succeed: an allocation when there's room, a free of a live block, and a write within the heap. The proofs say what a call does if it succeeds.
 - That `peak_space` is no more than the real peak, and the counts of blocks that got a remedy or went without. These are compared with a plain model, for generated tables, budgets and work at several sites. So are the learned spaces.
-- That a delay's space is within the second limit above when the evidence has a summary, and that the cheapest remedy comes first.
-- The counts behind `in_use()`, `load32` and `store32`, and that tables and evidence read back the same.
+- That a short budget prefers a table's earlier lines, and that a learned table has the cheapest first.
+- That doing the same work repeats a run's frees, and that a delay's space from new evidence is no more than if every block had been freed and been the largest.
+- The word that `load32` returns, all of `store32`, and that tables and evidence read back the same.
 
 The heap's own indexes and sums are checked as it runs. That those checks never fail is only proved for reads and `peek`, and for looking up the address that's freed.
