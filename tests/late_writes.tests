@@ -1,6 +1,8 @@
 // What a write inside a freed block earns, and what it strikes.
 
 import mendheap { MendHeap, learn }
+import random
+import ./programs { heap_with }
 import ./reads { outcomes, watch }
 
 const delay_of_34 = "site 0x1 delay 34 space 1088\n"
@@ -29,4 +31,91 @@ test "a delay is in use, and is learned again, though its held blocks end up as 
   })
 
   expect learn(runs).table.text() == delay_of_34
+}
+
+// `freed_at` is how many blocks had been freed once this one was.
+data Block { address: Int, size: Int, freed_at: Int? = none }
+
+// Zeros, the bytes that are there already, or any others.
+fn any_bytes(heap: MendHeap, edit rng: random.Rng, address: Int, size: Size) -> List<u8> {
+  match rng.below(3) {
+    0 => List.filled(size, 0)
+    1 => copy heap.peek(address, size)
+    else => List.filled_by(size, _ => u8(rng.below(256)))
+  }
+}
+
+test "a held block is struck just if a write began in it, whatever else ran over it" (
+  layout: u64,
+  work: u16,
+) {
+  var heap = heap_with("site 0x1 delay 6 space 0", 1 << 20, layout), rng = random.new(work)
+  var blocks = List<Block>(), frees = 0, struck = Set<Int>(), strikes = 0, stops = Set<Int>()
+  for _ in 0..300 {
+    if blocks.size < 12 {
+      size = 1 + rng.below(16)
+      blocks.push(Block { address: heap.allocate(size, 1), size })
+    }
+
+    at = rng.below(blocks.size)
+    block = blocks[at]
+    start = block.address + rng.below(block.size)
+    match rng.below(8) {
+      0 | 1 => if block.freed_at is none {
+        heap.free(block.address)
+        frees += 1
+        blocks[at].freed_at = frees
+        blocks.retain(each => frees - (each.freed_at else frees) < 6)
+        struck.retain(address => blocks.any(each => each.address == address))
+      }
+      2 => {
+        // Each block is struck once until the heap has looked.
+        expect heap.report().usages[0].strikes == strikes
+        struck.clear()
+      }
+
+      // This leaves out a write that could be taken for more of an overrun.
+      else => if not stops.has(start) and not stops.has(start + 1) {
+        size = 1 + rng.below(if rng.below(3) == 0 { 100 } else { 8 })
+        heap.write(start, any_bytes(heap, edit rng, start, size))
+        if start + size > block.address + block.size { stops.add(start + size) }
+        if block.freed_at is not none and struck.add(block.address) { strikes += 1 }
+      }
+    }
+  }
+
+  expect heap.report().usages[0].strikes == strikes
+}
+
+const long_delay = "site 0x1 delay 99 space 0"
+
+test "text that's appended through held blocks doesn't strike them" (layout: u64) {
+  (step, looks) = (each(11, 12), each(false, true))
+  var heap = heap_with(long_delay, 1 << 20, layout)
+  counter = heap.allocate(4, 2)
+  blocks = List.filled_by(20, _ => heap.allocate(16, 1)).sorted()
+  for block in blocks[1..] { heap.free(block) }
+  for at in blocks[0]..blocks[10] by step {
+    heap.write(at, "x".repeat(12))
+    heap.store32(counter, 1)
+    if looks { _ = heap.report() }
+  }
+
+  expect heap.report().in_use().is_empty()
+}
+
+test "an overrun isn't carried on in a block that's freed after it stopped there" (layout: u64) {
+  // The twin shows where the blocks will be.
+  var twin = MendHeap(layout), heap = heap_with(long_delay, 1 << 20, layout)
+  blocks = List.filled_by(8, _ => twin.allocate(16, 1))
+  (culprit, victim) = (blocks[..7].min() else panic("there are blocks"), blocks[7])
+  if victim < culprit { return }
+
+  is_allocated_first = each(false, true)
+  for _ in 0..7 + Int(is_allocated_first) { _ = heap.allocate(16, 1) }
+  heap.write(culprit, "x".repeat(victim + 8 - culprit))
+  if is_allocated_first { heap.store32(culprit, 0) } else { expect heap.allocate(16, 1) == victim }
+  heap.free(victim)
+  heap.store32(victim + 8, 0)
+  expect heap.report().usages[0].strikes == 1
 }
