@@ -17,6 +17,7 @@
 11. A remedy that served one of its site's reads is reported as still in use.
 12. Reads never remove or shorten a remedy that would be learned without them.
 13. A read never panics, whatever its address and size.
+14. A delay is reported as still in use if a write began in a block that it was holding, unless that write was carrying an overrun on.
 
 ## Other rules
 ### Noticing damage

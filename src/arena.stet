@@ -54,12 +54,6 @@ pub data Slot {
   // When a block here was last freed, by its site's count of frees.
   was_freed: Bool = false,
   freed_at: u32 = 0,
-
-  // A held block has no pattern in it, so this is what shows a write.
-  checksum: u32 = 0,
-
-  // Whether a held block's padding has been written since the checksum, which would miss zeros.
-  is_padding_rewritten: Bool = false,
 }
 
 // The addresses from start up to, but not including, end.
@@ -73,6 +67,11 @@ pub fn Slot.is_padded(self) -> Bool { @padding > 0 }
 
 pub fn Slot.has_live_byte(self, address: u32) -> Bool {
   @state is :live and @address <= address < @block_end()
+}
+
+// Whether a write that begins here is late. A delay keeps a block's padding and its spill too.
+pub fn Slot.has_freed_byte(self, address: u32) -> Bool {
+  @state is :held and @address <= address < @address + @pattern_offset()
 }
 
 // Where the pattern starts within the slot.
@@ -204,21 +203,15 @@ pub spec fn Arena.has_only_grown(self, before: Arena) -> Bool {
   }
 }
 
-// Whether every pattern is whole, no padding is newly written, and every held block is as it was
-// left.
+// Whether every pattern is whole, and no padding is newly written.
 pub spec fn Arena.is_clean(self) -> Bool {
   every index, slot in @slots {
-    slot.is_clean(@memory[slot.address..slot.end], @pattern(u32(index)), @key)
+    slot.is_clean(@memory[slot.address..slot.end], @pattern(u32(index)))
   }
 }
 
-spec fn Slot.is_clean(self, bytes: [u8], pattern: Pattern, key: u64) -> Bool {
-  pattern.fills(bytes, @pattern_offset())
-    and @new_spill_end == 0
-    and not @is_padding_rewritten
-    and (@state is not :held
-      or (@pattern_offset() <= bytes.size
-        and @checksum == checksum_of(bytes[..@pattern_offset()], key)))
+spec fn Slot.is_clean(self, bytes: [u8], pattern: Pattern) -> Bool {
+  pattern.fills(bytes, @pattern_offset()) and @new_spill_end == 0
 }
 
 pub spec fn Arena.has_live_block_at(self, address: Int) -> Bool {
@@ -281,8 +274,6 @@ pub spec fn Arena.is_repair_of(self, before: Arena) -> Bool {
         spill: slot.spill,
         new_spill_start: slot.new_spill_start,
         new_spill_end: slot.new_spill_end,
-        checksum: slot.checksum,
-        is_padding_rewritten: slot.is_padding_rewritten,
       })
     }
 }
@@ -369,16 +360,6 @@ pub fn Arena.repair(edit self, index: u32) {
 // Writes the pattern over all of a slot.
 inline fn Arena.wipe(edit self, index: u32) { @pattern(index).fill_all(edit @bytes(index)) }
 
-// Sums a block, in a way that differs by layout.
-fn checksum_of(block: [u8], key: u64) -> u32 {
-  var sum = key
-  for word in block.chunks(8) {
-    sum = ((sum ^ word.load_le64_padded()) *% 0x9e37_79b9_7f4a_7c15).rotate_left(32)
-  }
-
-  u32.wrap(sum)
-}
-
 // Takes a vacant slot of at least `size` bytes from one of the owner's pools. Returns none if there
 // is no room for one. Owners are numbered from 0.
 pub fn Arena.take_slot(edit self, owner: u32, size: Int) -> u32? {
@@ -446,20 +427,7 @@ pub fn Arena.hold(edit self, index: u32) {
   claim @block(index) == (old self).block(index).map(block => Block { ..block, is_held: true })
   claim if (old self).is_clean() { @is_clean() }
 
-  _ = @update_checksum(index)
   @slots[index].state = :held
-}
-
-// Returns whether the slot's block has changed since its checksum was last updated.
-pub fn Arena.update_checksum(edit self, index: u32) -> Bool {
-  claim if (old self).is_clean() { @is_clean() }
-  claim if (old self).is_clean() and @slots[index].state is :held { not result }
-  claim @is_repair_of(old self)
-  claim @slots[index].checksum == checksum_of(@bytes(index)[..@slots[index].pattern_offset()], @key)
-
-  checksum = checksum_of(@bytes(index)[..@slots[index].pattern_offset()], @key)
-  was_rewritten = replace(edit @slots[index].is_padding_rewritten, false)
-  replace(edit @slots[index].checksum, checksum) != checksum or was_rewritten
 }
 
 // Fills a block's slot with the pattern, and lets it be reused.
@@ -552,10 +520,8 @@ fn Slot.note_padding_write(edit self, written: Span) {
   if not @has_block() { return }
   start = max(Int(written.start) - @block_end(), 0)
   end = min(Int(written.end) - @block_end(), @padding)
-  if start >= end { return }
+  if start >= end or end <= @spill { return }
 
-  if @state is :held { @is_padding_rewritten = true }
-  if end <= @spill { return }
   new_start = u32(max(start, @spill))
   if @new_spill_end == 0 or new_start < @new_spill_start { @new_spill_start = new_start }
   @new_spill_end = max(@new_spill_end, u32(end))

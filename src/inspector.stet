@@ -376,8 +376,7 @@ fn Inspector.check_held(edit self, index: u32) {
   claim if (old self).is_undamaged() { @is_undamaged() }
   claim @has_only_looked(old self)
 
-  was_overrun = @writes.take_overrun_held(index)
-  if not @arena.update_checksum(index) or was_overrun { return }
+  if not @writes.take_late(index) { return }
 
   @count_strike(index, :delay)
   @log.add(true, [@suspect(index, :held_write, @age(index) + 1)])
@@ -411,13 +410,6 @@ fn Inspector.trace(edit self, origin: u32) {
     more = @arena.damage(index) else break
     if more.start > resumes_at + 1 { break }
     damage.end = more.end
-  }
-
-  // What the overrun wrote in a held block says nothing about that block's site.
-  for victim in origin + 1..=index {
-    invariant @has_only_looked(old self)
-
-    if @arena.slots[victim].state is :held { _ = @arena.update_checksum(victim) }
   }
 
   // Damage that's in doubt counts as one write, which stands for the overruns that end within it.

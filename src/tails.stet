@@ -17,8 +17,8 @@ type Tail {
   claim not @nonzero.has(u32.max_value())
 
 // Where a block's tail stopped, outside its own slot. `landed_in` is the serial number of the live
-// block that was there.
-type Stop { index: u32, landed_in: u32? }
+// block that was there, and `landed_in_freed` is that of a freed one.
+type Stop { index: u32, landed_in: u32?, landed_in_freed: u32? }
 
 pub type Tails {
   by_slot: Map<u32, Tail> = Map(),
@@ -57,19 +57,30 @@ pub fn Tails.stop_at(edit self, arena: Arena, index: u32, end: u32) {
   @forget_stop(index, earlier)
   if end < arena.slots[index].end { return }
 
-  there = arena.slots.get(arena.slot_around(end))
-  landed_in = if there is some(slot) and slot.state is :live { some(slot.serial) } else { none }
-  @stops[end] = Stop { index, landed_in }
+  var stop = Stop { index, landed_in: none, landed_in_freed: none }
+  if arena.slots.get(arena.slot_around(end)) is some(slot) {
+    if slot.state is :live { stop.landed_in = slot.serial }
+    if slot.state is :held | :freed { stop.landed_in_freed = slot.serial }
+  }
+
+  @stops[end] = stop
 }
 
 // The slot of the block whose tail stopped at this address in a slot, or just after it, as appended
 // text begins on its terminator. A tail isn't carried on inside a later block.
 pub inline fn Tails.carried_on_at(self, slot: Slot, address: u32) -> u32? {
   if @stops.is_empty() { return none }
-  stop = try (@stops.get(address) else @stops.get(address + 1))
+  stop = try @stop_near(address)
   if slot.has_live_byte(address) and stop.landed_in != slot.serial { return none }
   stop.index
 }
+
+// Whether a tail stopped there once this slot's block had been freed.
+pub fn Tails.is_carried_on_in_freed(self, slot: Slot, address: u32) -> Bool {
+  @stop_near(address)?.landed_in_freed == slot.serial
+}
+
+fn Tails.stop_near(self, address: u32) -> Stop? { @stops.get(address) else @stops.get(address + 1) }
 
 // Forgets a block that's being released.
 pub inline fn Tails.forget(edit self, index: u32) {

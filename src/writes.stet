@@ -4,6 +4,8 @@
 // A row of writes counts as one write. If it begins inside a live block and runs past its end, it's
 // an overrun of that block, and its length is known. Damage is in doubt if any other write had a
 // part in it, or one that may have been carrying an overrun on.
+//
+// A write is late if it begins in a freed block, and isn't carrying another block's overrun on.
 
 import ./arena { Arena, Span }
 import ./evidence { DamageLog, Suspect }
@@ -20,6 +22,9 @@ type Row {
 
   // Whether it began where an overrun had stopped.
   may_carry_on: Bool = false,
+
+  // Whether it began where another block's tail had stopped in a freed block.
+  is_appended: Bool = false,
 }
 
 // The number is the slot of the block in which the row began.
@@ -41,17 +46,14 @@ pub type WriteLog {
   overrun_ends: Map<u32, u32> = Map(),
   in_doubt: Set<u32> = Set(),
   stops: Map<u32, Stops> = Map(),
-
-  // Held blocks that an overrun reached with no damage leading there, since that had been repaired
-  // or happened to match the pattern.
-  overrun_held: Set<u32> = Set(),
+  late: Set<u32> = Set(),
 }
 
 pub fn WriteLog.new() -> WriteLog { WriteLog {} }
 
-// Whether there's no overrun to log, or to carry on.
+// Whether there's no overrun or late write to log, and no overrun to carry on.
 pub spec fn WriteLog.is_quiet(self) -> Bool {
-  @overrun_ends.size == 0 and @stops.size == 0 and @row.kind is not :overrun(_)
+  @overrun_ends.size == 0 and @stops.size == 0 and @late.size == 0 and @row.kind is not :overrun(_)
 }
 
 // Notes a write that has just been made. If it may be carrying on an overrun that has already been
@@ -85,6 +87,10 @@ pub inline fn WriteLog.add(edit self, arena: Arena, written: Span, edit log: Dam
 // This is kept apart from `add`, so that a correct write stays quick.
 fn WriteLog.follow(edit self, arena: Arena, written: Span) {
   if @row.kind is :overrun(index) { @extend_overrun(arena, index, written) }
+  if not @row.is_appended and arena.slots[@row.origin].has_freed_byte(written.start) {
+    @late.add(@row.origin)
+  }
+
   if @row.kind is :stray or @row.may_carry_on { @doubt(arena, written) }
   if @row.kind is not :inside(_) { @tails.add(arena, @row.origin, written) }
   if @row.appends_to is some(index) { @tails.add(arena, index, written) }
@@ -101,12 +107,6 @@ fn WriteLog.extend_overrun(edit self, arena: Arena, index: u32, written: Span) {
     edit end = @overrun_ends.get_or_insert(index, 0)
     end = max(end, written.end)
   }
-
-  var victim = max(arena.slot_around(written.start), index + 1)
-  while arena.slots.get(victim) is some(slot) and slot.address < written.end {
-    if slot.state is :held and not arena.is_entered(victim) { @overrun_held.add(victim) }
-    victim += 1
-  }
 }
 
 fn WriteLog.begin_row(edit self, arena: Arena, address: u32, edit log: DamageLog) {
@@ -115,6 +115,8 @@ fn WriteLog.begin_row(edit self, arena: Arena, address: u32, edit log: DamageLog
   is_inside = arena.slots[index].has_live_byte(address)
   @row.origin = index
   @row.appends_to = @tails.carried_on_at(arena.slots[index], address)
+  @row.is_appended =
+    @row.appends_to is not none and @tails.is_carried_on_in_freed(arena.slots[index], address)
   @row.kind = if is_inside { :inside(index) } else { :stray }
   @row.may_carry_on = is_inside and not @stops.is_empty() and @carry_on(index, address, edit log)
 }
@@ -182,9 +184,11 @@ pub fn WriteLog.take_overrun(edit self, index: u32) -> u32? {
 // Returns whether the damage in a slot that's being repaired was in doubt.
 pub fn WriteLog.take_doubt(edit self, index: u32) -> Bool { @in_doubt.swap_remove(index) }
 
-// Returns whether a change to a held block was an overrun's work, though no damage leads there.
-pub fn WriteLog.take_overrun_held(edit self, index: u32) -> Bool {
-  not @overrun_held.is_empty() and @overrun_held.swap_remove(index)
+// Returns whether a slot's block has had a late write, for logging.
+pub fn WriteLog.take_late(edit self, index: u32) -> Bool {
+  claim if (old self).is_quiet() { @is_quiet() and not result }
+
+  not @late.is_empty() and @late.swap_remove(index)
 }
 
 // Keeps a suspect to log if the overrun that ends here turns out to be carried on.
