@@ -1,6 +1,6 @@
 // What a write inside a freed block earns, and what it strikes.
 
-import mendheap { Kind, MendHeap, Site, Table, learn }
+import mendheap { Evidence, Kind, MendHeap, Site, Table, learn }
 import random
 import ./programs { heap_with, layouts_from }
 import ./reads { outcomes, watch }
@@ -140,4 +140,40 @@ test "an overrun isn't carried on in a block that's freed after it stopped there
   heap.free(victim)
   heap.store32(victim + 8, 0)
   expect heap.report().usages[0].strikes == 1
+}
+
+type Offset = Int where 0 <= it < 12
+
+// Writes a byte at each offset of a freed block, with another write after each so that they aren't
+// a row. If `is_same`, the bytes are the ones that were there.
+fn write_late(layout: u64, is_held: Bool, offsets: [Offset], is_same: Bool) -> Evidence {
+  var heap = heap_with(if is_held { long_delay } else { "" }, 1 << 20, layout)
+  (block, counter) = (heap.allocate(12, 1), heap.allocate(4, 2))
+  heap.free(block)
+  for offset in offsets {
+    heap.write(block + offset, [if is_same { heap.peek(block + offset, 1)[0] } else { 7 }])
+    heap.store32(counter, 1)
+  }
+
+  Evidence.from_bytes(heap.evidence().to_bytes())
+}
+
+test "layouts agree if they saw late writes at the same offset, whether or not they held the block" (
+  layout: u64,
+  first: List<Offset>,
+  second: List<Offset>,
+  is_same: Bool,
+) {
+  (holds_first, holds_second) = (each(false, true), each(false, true))
+  runs = [
+    write_late(layout, holds_first, first, is_same),
+    write_late(layout +% 1, holds_second, second, is_same),
+  ]
+
+  // Two runs that both held the block agree at any offsets.
+  agree = first.any(offset => second.has(offset))
+    or (holds_first and holds_second and not first.is_empty() and not second.is_empty())
+
+  expect targets(learn(runs).table).has((1, :delay)) == agree
+  expect runs[0].damage_count() == Int(not first.is_empty())
 }
