@@ -71,7 +71,13 @@ pub fn Slot.has_live_byte(self, address: u32) -> Bool {
 
 // Whether a write that begins here is late. A delay keeps a block's padding and its spill too.
 pub fn Slot.has_freed_byte(self, address: u32) -> Bool {
-  @state is :held and @address <= address < @address + @pattern_offset()
+  end = match @state {
+    :unused | :live => return false
+    :held => @address + @pattern_offset()
+    :freed => @block_end()
+  }
+
+  @address <= address < end
 }
 
 // Where the pattern starts within the slot.

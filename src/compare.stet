@@ -89,7 +89,13 @@ fn Inquiry.damage(self, charge: Charge) -> read Damage { @runs[charge.run].damag
 fn Inquiry.is_open(self, charge: Charge) -> Bool { not @is_explained[charge.run][charge.damage] }
 
 fn Inquiry.is_direct(self, charge: Charge) -> Bool {
-  charge.suspect == 0 and @damage(charge).is_direct
+  damage = @damage(charge)
+  if charge.suspect == 0 { return damage.is_direct }
+  damage.is_in_freed_block() and not @is_overrun(charge)
+}
+
+fn Inquiry.is_overrun(self, charge: Charge) -> Bool {
+  charge.find_suspect(@runs).cause.sign is :overrun(_)
 }
 
 // A cause with a greater rank is tried sooner.

@@ -15,7 +15,8 @@ pub type Sign =
   | overrun(u32)
   // It wrote to its block after freeing it, starting at this offset.
   | stale_write(u32)
-  // It wrote somewhere in its block while a delay was keeping it.
+  // It wrote somewhere in its block while a delay was keeping it. Runs that held their blocks agree
+  // on this at any offsets.
   | held_write
   | second_free
   // It read its block after freeing it, starting at this offset.
@@ -27,9 +28,14 @@ pub data Cause { site: Site, sign: Sign }
 // `blocks` has the serial numbers, within their site, of a sample of the blocks under suspicion.
 pub data Suspect { cause: Cause, need: Amount, blocks: List<u32> }
 
-// If damage is direct, it's in the very block of its first suspect, or in that block's gap. Any
-// other suspect was only nearby.
+// If damage is direct, it's in the very block of its first suspect, or in that block's gap. Late
+// writes may name that block again, by other signs. Any other suspect was only nearby.
 pub data Damage { is_direct: Bool, suspects: List<Suspect>, times: Size = 1 }
+
+// Whether it's direct, and starts inside a freed block.
+pub fn Damage.is_in_freed_block(self) -> Bool {
+  @is_direct and @suspects.first()?.cause.sign is some(:stale_write(_))
+}
 
 // How a site used the heap, which says what a remedy for it would cost.
 pub data Profile {

@@ -3,6 +3,7 @@
 // Damage is traced from its first byte to its last, logged with its suspects, and then repaired, so
 // that it's only counted once. The blocks that an overrun merely ran over aren't suspected. If the
 // damage is wholly the work of overruns that the write log saw, each of those is logged instead.
+// A block's late writes are logged from what the write log saw too, since they may change no byte.
 // Bad reads do no damage, and are logged apart as each row of them ends.
 
 import ./arena { Arena, Block, Capacity, Span, first_address, gap_size }
@@ -10,7 +11,7 @@ import ./blame { Kind }
 import ./evidence { Amount, Cause, DamageLog, Evidence, Profile, Sign, Site, Suspect }
 import ./frees { FreeLog }
 import ./reads { ReadLog, ReadRow }
-import ./writes { WriteLog }
+import ./writes { LateWrites, WriteLog }
 
 // How many slots back to look for a block whose overrun may have jumped its own gap.
 const reach = 4
@@ -30,6 +31,9 @@ type Tally {
   // This is the site's clock. It wraps around, and only differences are used.
   frees: u32 = 0,
   recently_freed: [u32; second_look] = [0; second_look],
+
+  // The offsets in its blocks at which late writes have been logged.
+  late_offsets: Set<u32> = Set(),
 }
 
 pub type Inspector {
@@ -357,7 +361,10 @@ inline fn Inspector.check(edit self, index: u32) {
   claim if (old self).is_undamaged() { @is_undamaged() }
   claim @has_only_looked(old self)
 
-  if not @arena.is_intact(index) or @arena.is_entered(index) or @writes.has_overrun(index) {
+  if not @arena.is_intact(index)
+      or @arena.is_entered(index)
+      or @writes.has_overrun(index)
+      or @writes.has_late(index) {
     @investigate(index)
   }
 }
@@ -376,10 +383,47 @@ fn Inspector.check_held(edit self, index: u32) {
   claim if (old self).is_undamaged() { @is_undamaged() }
   claim @has_only_looked(old self)
 
-  if not @writes.take_late(index) { return }
-
+  late = @writes.take_late(index) else return
+  need = @age(index) + 1
   @count_strike(index, :delay)
-  @log.add(true, [@suspect(index, :held_write, @age(index) + 1)])
+  @log_late(index, late, need, [@suspect(index, :held_write, need)])
+}
+
+// Logs any late writes to a block that isn't held. `end` is where their damage ends, if they did
+// any.
+fn Inspector.check_freed(edit self, index: u32, end: u32?) {
+  claim if (old self).is_undamaged() { @is_undamaged() }
+  claim @has_only_looked(old self)
+
+  late = @take_late_if_freed(index) else return
+  start = @arena.slots[index].address + late.first_offset()
+  jumps: List<Suspect> = if end is some(last) and last > start {
+    @jumps_to(index, Span { start, end: last })
+  } else {
+    []
+  }
+
+  @log_late(index, late, @delay_needed(index), jumps)
+}
+
+// A held block's late writes wait for `check_held`.
+fn Inspector.take_late_if_freed(edit self, index: u32) -> LateWrites? {
+  if @arena.slots[index].state is :freed { @writes.take_late(index) } else { none }
+}
+
+// Logs a block's late writes as one piece of damage, at their first offset. It only names another
+// offset if that's new to the site, or there would be an entry for each mix of them.
+fn Inspector.log_late(edit self, index: u32, late: LateWrites, need: Amount, others: [Suspect]) {
+  claim @has_only_looked(old self)
+
+  edit logged = @tallies[@arena.slots[index].owner].late_offsets
+  var offsets: List<u32> = [late.first_offset()]
+  logged.add(offsets[0])
+  for offset in late.offsets {
+    if logged.add(offset) { offsets.push(offset) }
+  }
+
+  @log.add(true, offsets.map(offset => @suspect(index, :stale_write(offset), need)) + others)
 }
 
 // Logs and repairs any damage that starts in this slot, following it into the slots after it.
@@ -388,8 +432,9 @@ fn Inspector.trace(edit self, origin: u32) {
   claim @has_only_looked(old self)
 
   var damage = @arena.damage(origin) else {
-    // An overrun can happen to write what the pattern was.
+    // A write can happen to leave the pattern as it was.
     if @writes.take_overrun(origin) is some(end) { @log_overrun(origin, end) }
+    @check_freed(origin, none)
     return
   }
 
@@ -412,9 +457,17 @@ fn Inspector.trace(edit self, origin: u32) {
     damage.end = more.end
   }
 
-  // Damage that's in doubt counts as one write, which stands for the overruns that end within it.
-  if is_in_doubt { @accuse(origin, damage, is_at_edge) }
+  // Damage that's in doubt counts as one write, which stands for the overruns that end within it,
+  // and for what was written in the freed blocks that it ran over.
+  is_late = @arena.slots[origin].state is :freed and @writes.has_late(origin)
+  if is_in_doubt and not is_late { @accuse(origin, damage, is_at_edge) }
   for culprit in origin..=last_damaged {
+    if is_in_doubt and culprit > origin {
+      _ = @take_late_if_freed(culprit)
+    } else {
+      @check_freed(culprit, damage.end)
+    }
+
     end = @writes.take_overrun(culprit) else continue
     if not is_in_doubt or end > damage.end { @log_overrun(culprit, end) }
     if not is_in_doubt and @arena.slots[origin].has_block() {
@@ -459,13 +512,19 @@ fn Inspector.accuse(edit self, origin: u32, damage: Span, is_at_edge: Bool) {
   }
 
   // Damage that starts right where a block or its spill ends is too telling to have come from afar.
-  if not (slot.has_block() and is_at_edge) {
-    for index in reverse origin.saturating_sub(reach)..origin {
-      if @arena.slots[index].state is not :unused { suspects.push(@overrun_by(index, damage)) }
-    }
-  }
+  if not (slot.has_block() and is_at_edge) { suspects.append(@jumps_to(origin, damage)) }
 
   @log.add(slot.has_block() or offset < slot.size, suspects)
+}
+
+// The blocks before a slot whose overrun may have jumped to this damage in it.
+fn Inspector.jumps_to(self, origin: u32, damage: Span) -> List<Suspect> {
+  var suspects = List<Suspect>()
+  for index in reverse origin.saturating_sub(reach)..origin {
+    if @arena.slots[index].state is not :unused { suspects.push(@overrun_by(index, damage)) }
+  }
+
+  suspects
 }
 
 fn Inspector.count_strike(edit self, index: u32, kind: Kind) {

@@ -5,7 +5,8 @@
 // an overrun of that block, and its length is known. Damage is in doubt if any other write had a
 // part in it, or one that may have been carrying an overrun on.
 //
-// A write is late if it begins in a freed block, and isn't carrying another block's overrun on.
+// A write is late if it begins in a freed block, and isn't carrying another block's overrun on. If
+// it stays in that block it's known as well as an overrun is, and puts no damage in doubt.
 
 import ./arena { Arena, Span }
 import ./evidence { DamageLog, Suspect }
@@ -25,6 +26,9 @@ type Row {
 
   // Whether it began where another block's tail had stopped in a freed block.
   is_appended: Bool = false,
+
+  // The offset in its block at which its first late write began.
+  late_offset: u32? = none,
 }
 
 // The number is the slot of the block in which the row began.
@@ -34,6 +38,13 @@ type RowKind = inside(u32) | overrun(u32) | stray | ended
 // suspect that would have been logged had that damage been in doubt, since a write may yet carry it
 // on.
 type Stops = Map<u32, Suspect?>
+
+// The late writes to one block since the heap last looked at it.
+pub data LateWrites { offsets: Set<u32> = Set() }
+
+pub fn LateWrites.first_offset(self) -> u32 {
+  @offsets.keys().min() else panic("a late write has an offset")
+}
 
 pub type WriteLog {
   row: Row = Row {},
@@ -46,7 +57,7 @@ pub type WriteLog {
   overrun_ends: Map<u32, u32> = Map(),
   in_doubt: Set<u32> = Set(),
   stops: Map<u32, Stops> = Map(),
-  late: Set<u32> = Set(),
+  late: Map<u32, LateWrites> = Map(),
 }
 
 pub fn WriteLog.new() -> WriteLog { WriteLog {} }
@@ -87,13 +98,21 @@ pub inline fn WriteLog.add(edit self, arena: Arena, written: Span, edit log: Dam
 // This is kept apart from `add`, so that a correct write stays quick.
 fn WriteLog.follow(edit self, arena: Arena, written: Span) {
   if @row.kind is :overrun(index) { @extend_overrun(arena, index, written) }
-  if not @row.is_appended and arena.slots[@row.origin].has_freed_byte(written.start) {
-    @late.add(@row.origin)
-  }
 
-  if @row.kind is :stray or @row.may_carry_on { @doubt(arena, written) }
+  slot = arena.slots[@row.origin]
+  is_late = not @row.is_appended and slot.has_freed_byte(written.start)
+  if is_late { @note_late(written.start - slot.address) }
+
+  is_known = is_late and written.end <= slot.block_end()
+  if (@row.kind is :stray and not is_known) or @row.may_carry_on { @doubt(arena, written) }
   if @row.kind is not :inside(_) { @tails.add(arena, @row.origin, written) }
   if @row.appends_to is some(index) { @tails.add(arena, index, written) }
+}
+
+fn WriteLog.note_late(edit self, offset: u32) {
+  first = @row.late_offset else offset
+  @row.late_offset = first
+  @late.get_or_insert(@row.origin, LateWrites {}).offsets.add(first)
 }
 
 // Whether the last write was wholly inside a live block.
@@ -114,6 +133,7 @@ fn WriteLog.begin_row(edit self, arena: Arena, address: u32, edit log: DamageLog
   index = arena.slot_around(address)
   is_inside = arena.slots[index].has_live_byte(address)
   @row.origin = index
+  @row.late_offset = none
   @row.appends_to = @tails.carried_on_at(arena.slots[index], address)
   @row.is_appended =
     @row.appends_to is not none and @tails.is_carried_on_in_freed(arena.slots[index], address)
@@ -184,11 +204,15 @@ pub fn WriteLog.take_overrun(edit self, index: u32) -> u32? {
 // Returns whether the damage in a slot that's being repaired was in doubt.
 pub fn WriteLog.take_doubt(edit self, index: u32) -> Bool { @in_doubt.swap_remove(index) }
 
-// Returns whether a slot's block has had a late write, for logging.
-pub fn WriteLog.take_late(edit self, index: u32) -> Bool {
-  claim if (old self).is_quiet() { @is_quiet() and not result }
+pub inline fn WriteLog.has_late(self, index: u32) -> Bool {
+  not @late.is_empty() and @late.has(index)
+}
 
-  not @late.is_empty() and @late.swap_remove(index)
+// Returns the late writes to a slot's block, for logging.
+pub fn WriteLog.take_late(edit self, index: u32) -> LateWrites? {
+  claim if (old self).is_quiet() { @is_quiet() and result is none }
+
+  @late.swap_remove(index)
 }
 
 // Keeps a suspect to log if the overrun that ends here turns out to be carried on.
