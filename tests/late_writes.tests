@@ -55,6 +55,25 @@ test "a run with a delay agrees with a run without it, if their layouts differ" 
   expect learned_with_and_without_delay(3, 3).remedies().is_empty()
 }
 
+pub fn turn_over(edit heap: MendHeap, count: Size, size: Size = 16) {
+  for _ in 0..count { heap.free(heap.allocate(size, 1)) }
+}
+
+test "a million frees after a late write don't lengthen its delay" {
+  set_time_limit(120s)
+  wait = each(0, 16, 100)
+  table = learn(watch([1, 2], "", (edit heap) => {
+    block = heap.allocate(200, 1)
+    heap.free(block)
+    turn_over(edit heap, wait)
+    heap.store32(block + 8, 7)
+    turn_over(edit heap, 1_000_000)
+  })).table
+
+  expect targets(table) == [(1, :delay)]
+  expect 2 * wait + 2 <= table.remedies()[0].amount <= 2 * wait + 34
+}
+
 // `freed_at` is how many blocks had been freed once this one was.
 data Block { address: Int, size: Int, freed_at: Int? = none }
 
