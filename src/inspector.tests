@@ -119,3 +119,43 @@ test "an overrun that stops a byte short of its slot's end isn't stretched" {
   heap.write(heap.allocate(121, 7) + start, "x".repeat(159 - start))
   expect accused(edit heap).map(suspect => suspect.need) == [38]
 }
+
+type Frees = Int where 0 <= it <= 150
+
+// What has become of a freed block by the time that it's written.
+type Fate = left_alone | overrun | reused_by_smaller | reused_and_freed
+
+test "a late write needs a delay for the frees before it, whatever becomes of its slot" (
+  layout: u64,
+  before: Frees,
+  after: Frees,
+) {
+  fate = each(Fate.all)
+  var heap = MendHeap(layout), wait: Int = before
+  blocks = List.filled_by(6, _ => heap.allocate(32, 7)).sorted()
+  block = blocks[1]
+  heap.free(block)
+  while fate is :reused_by_smaller | :reused_and_freed {
+    smaller = heap.allocate(17, 7)
+    if smaller == block { break }
+    heap.free(smaller)
+    wait += 1
+  }
+
+  if fate is :reused_and_freed {
+    heap.free(block)
+    wait = before
+  }
+
+  for _ in 0..before { heap.free(heap.allocate(200, 7)) }
+  heap.store32(block + 24, 0)
+  if fate is :overrun { heap.write(blocks[0], "x".repeat(block + 40 - blocks[0])) }
+  for _ in 0..after { heap.free(heap.allocate(200, 7)) }
+
+  [late] = heap.evidence().damage
+      .flat_map(damage => damage.suspects)
+      .filter(suspect => suspect.cause.sign == :stale_write(24))
+    else panic("there should be one late write")
+
+  expect 2 * wait + 2 <= late.need <= 2 * wait + 34
+}
