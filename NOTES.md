@@ -18,6 +18,7 @@
 12. Reads never remove or shorten a remedy that would be learned without them.
 13. A read never panics, whatever its address and size.
 14. A delay is reported as still in use if a write began in a block that it was holding, unless that write was carrying an overrun on.
+15. However many frees follow a late write to a block that isn't held, it needs a delay of at most 2N + 34, where N is how many blocks its site had freed since the last free at that address.
 
 ## Other rules
 ### Noticing damage

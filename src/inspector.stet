@@ -16,8 +16,8 @@ import ./writes { LateWrites, WriteLog }
 // How many slots back to look for a block whose overrun may have jumped its own gap.
 const reach = 4
 
-// A freed block is checked again after this many more frees from its site. Otherwise a prompt
-// write to it wouldn't be seen until the slot was reused, and would seem to need a long delay.
+// A freed block is checked again after this many more frees from its site. So that a late write's
+// delay hardly depends on when it's found, no more frees than this count after it.
 const second_look = 16
 
 type Tally {
@@ -43,6 +43,9 @@ pub type Inspector {
   writes: WriteLog = WriteLog(),
   read_row: ReadRow = ReadRow.ended(),
   read_log: ReadLog = ReadLog(),
+
+  // By slot, its age when a write that may have been late last began in it.
+  waits: Map<u32, u32> = Map(),
 
   // The slots whose blocks have had a remedy struck by a read, by the remedy's kind.
   struck_by_reads: [Set<u32>; 2] = [Set(), Set()],
@@ -246,6 +249,10 @@ pub fn Inspector.write(edit self, address: Int, bytes: [u8]) -> Bool {
   written = Span { start: u32(address), end: u32(address + bytes.size) }
   @writes.add(@arena, written, edit @log)
   if not @writes.is_inside_block() { @arena.note_padding_writes(written) }
+  if @writes.stray_origin() is some(index) and @arena.slots[index].was_freed {
+    @waits[index] = u32(@age(index))
+  }
+
   true
 }
 
@@ -403,7 +410,7 @@ fn Inspector.check_freed(edit self, index: u32, end: u32?) {
     []
   }
 
-  @log_late(index, late, @delay_needed(index), jumps)
+  @log_late(index, late, @delay_for_write(index), jumps)
 }
 
 // A held block's late writes wait for `check_held`.
@@ -496,7 +503,7 @@ fn Inspector.accuse(edit self, origin: u32, damage: Span, is_at_edge: Bool) {
   var suspects = List<Suspect>()
   match slot.state {
     :unused => {}
-    :freed => suspects.push(@suspect(origin, stale_write, @delay_needed(origin)))
+    :freed => suspects.push(@suspect(origin, stale_write, @delay_for_write(origin)))
     :live | :held => {
       suspects.push(@overrun_by(origin, damage))
       if slot.is_padded() { @count_strike(origin, :pad) }
@@ -504,7 +511,7 @@ fn Inspector.accuse(edit self, origin: u32, damage: Span, is_at_edge: Bool) {
       // What's now a gap may have been part of an earlier, larger block.
       if slot.was_freed and offset < @tallies[slot.owner].profile.largest {
         suspects.push(Suspect {
-          ..@suspect(origin, stale_write, @delay_needed(origin)),
+          ..@suspect(origin, stale_write, @delay_for_write(origin)),
           blocks: [],
         })
       }
@@ -545,3 +552,9 @@ fn Inspector.suspect(self, index: u32, sign: Sign, need: Amount) -> Suspect {
 // Twice the delay that would have kept the slot's last freed block until now. The margin is for
 // an address that's from an earlier block in the slot, or that the program will use again.
 fn Inspector.delay_needed(self, index: u32) -> Amount { 2 * (@age(index) + 1) }
+
+// The same for a write, which may have been made long before it's found.
+fn Inspector.delay_for_write(self, index: u32) -> Amount {
+  wait = @waits.get(index) else return @delay_needed(index)
+  min(@delay_needed(index), 2 * (Int(wait) + second_look + 1))
+}

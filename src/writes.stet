@@ -118,6 +118,12 @@ fn WriteLog.note_late(edit self, offset: u32) {
 // Whether the last write was wholly inside a live block.
 pub fn WriteLog.is_inside_block(self) -> Bool { @row.kind is :inside(_) }
 
+// The slot in which the last row began, unless it began in a live block that's still live, or is
+// that block's overrun.
+pub fn WriteLog.stray_origin(self) -> u32? {
+  if @row.kind is :stray { some(@row.origin) } else { none }
+}
+
 fn WriteLog.extend_overrun(edit self, arena: Arena, index: u32, written: Span) {
   @row_if_carried_on = none
 
