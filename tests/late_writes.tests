@@ -74,6 +74,38 @@ test "a million frees after a late write don't lengthen its delay" {
   expect 2 * wait + 2 <= table.remedies()[0].amount <= 2 * wait + 34
 }
 
+// Writes a random word of each of 100 freed blocks, beside a block that's never used.
+fn write_random_words(layout: u64) -> Evidence {
+  var heap = MendHeap(layout), rng = random.new(1000 + layout)
+  _ = heap.allocate(4096, 2)
+  for _ in 0..100 {
+    block = heap.allocate(4096, 1)
+    heap.free(block)
+    heap.store32(block + 4 * rng.below(1024), 1)
+  }
+
+  heap.evidence()
+}
+
+test "late writes at random offsets don't get a block that's never used padded" {
+  for layouts in every_pair() + [layouts_from(1, 10)] {
+    expect targets(learn(layouts.map(write_random_words)).table) == [(1, :delay)]
+  }
+}
+
+test "a write that's a thousand frees late earns a delay, and no pad" {
+  for pair in every_pair() {
+    runs = watch(pair, "", (edit heap) => {
+      block = heap.allocate(16, 1)
+      heap.free(block)
+      turn_over(edit heap, 1000)
+      heap.store32(block + 8, 1)
+    })
+
+    expect targets(learn(runs).table) == [(1, :delay)]
+  }
+}
+
 // `freed_at` is how many blocks had been freed once this one was.
 data Block { address: Int, size: Int, freed_at: Int? = none }
 
