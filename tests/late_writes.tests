@@ -228,3 +228,46 @@ test "layouts agree if they saw late writes at the same offset, whether or not t
   expect targets(learn(runs).table).has((1, :delay)) == agree
   expect runs[0].damage_count() == Int(not first.is_empty())
 }
+
+type Words = Int where 1 <= it <= 600
+type Frees = Int where 0 <= it <= 40
+
+// Frees blocks of up to `words` words, and writes a random word of each `wait` frees later. A few
+// blocks from two sites are live throughout. Each layout does its own work.
+fn write_anywhere_late(layout: u64, words: Words, wait: Frees) -> Evidence {
+  var heap = MendHeap(layout), rng = random.new(layout), freed = List<Block>()
+  for site in [u64(2), 2, 1] { _ = heap.allocate(4 * words, site) }
+  for _ in 0..60 + wait {
+    size = 4 * (words - rng.below(min(words, 4)))
+    freed.push(Block { address: heap.allocate(size, 1), size })
+    heap.free(freed[freed.size - 1].address)
+    block = freed.get(freed.size - 1 - wait) else continue
+    heap.store32(block.address + 4 * rng.below(block.size / 4), 1)
+  }
+
+  heap.evidence()
+}
+
+test "a program whose only bug is late writes gets no pad, from any number of layouts" (
+  first: u64,
+  words: Words,
+  wait: Frees,
+) {
+  runs = layouts_from(first, each(2, 3, 10)).map(layout => write_anywhere_late(layout, words, wait))
+  expect targets(learn(runs).table).all(target => target == (1, :delay))
+}
+
+test "jumps that land in freed blocks are still traced back" {
+  for pair in every_pair() {
+    runs = watch(pair, "", (edit heap) => {
+      turn_over(edit heap, 300)
+      for _ in 0..5 {
+        block = heap.allocate(16, 1)
+        heap.store32(block + 40, 1)
+        heap.free(block)
+      }
+    })
+
+    expect learn(runs).table.text() == "site 0x1 pad 28 space 28\n"
+  }
+}
