@@ -54,6 +54,9 @@ pub data Slot {
   // When a block here was last freed, by its site's count of frees.
   was_freed: Bool = false,
   freed_at: u32 = 0,
+
+  // The size of the largest block that has been freed here.
+  largest_freed: u32 = 0,
 }
 
 // The addresses from start up to, but not including, end.
@@ -69,15 +72,21 @@ pub fn Slot.has_live_byte(self, address: u32) -> Bool {
   @state is :live and @address <= address < @block_end()
 }
 
-// Whether a write that begins here is late. A delay keeps a block's padding and its spill too.
+// Whether this is in a block that's been freed. In a vacant slot, that may be an earlier and larger
+// block than the last.
 pub fn Slot.has_freed_byte(self, address: u32) -> Bool {
-  end = match @state {
-    :unused | :live => return false
-    :held => @address + @pattern_offset()
-    :freed => @block_end()
+  size = match @state {
+    :unused | :live => 0
+    :held => @size
+    :freed => @largest_freed
   }
 
-  @address <= address < end
+  @address <= address < min(Int(@address) + size, @end)
+}
+
+// Whether a delay is keeping this byte, as it does a block's padding and its spill too.
+pub fn Slot.has_held_byte(self, address: u32) -> Bool {
+  @state is :held and @address <= address < @address + @pattern_offset()
 }
 
 // Where the pattern starts within the slot.
@@ -424,6 +433,7 @@ pub inline fn Arena.note_free(edit self, index: u32, freed_at: u32) {
   edit slot = @slots[index]
   slot.was_freed = true
   slot.freed_at = freed_at
+  slot.largest_freed = max(slot.largest_freed, slot.size)
 }
 
 // Keeps a block as it is, for the program to go on using.

@@ -6,9 +6,11 @@
 // - They name the same block. That's enough for any suspect, but it needs runs that did the same
 //   work in the same order.
 // - They have direct damage of the same sign, in any of the site's blocks.
+//
+// Damage in a freed block is only put down to a jump if there's more to go on than that.
 
 import ./blame { Target }
-import ./evidence { Cause, Damage, Evidence, Suspect, sample_order }
+import ./evidence { Cause, Damage, Evidence, Site, Suspect, sample_order }
 
 // Where to find one suspect of one piece of damage, in a list of runs.
 pub data Charge { run: Size, damage: Size, suspect: Size }
@@ -31,6 +33,9 @@ type Inquiry {
   // How often each run found damage that's neither direct nor explained. Stray writes also hit
   // blocks, so this is about how much direct damage the run could have by chance.
   strays: List<Int>,
+
+  // How often damage was found in each site's freed blocks, in all of the runs.
+  in_freed_blocks: Map<Site, Int>,
 }
 
 // Returns the charges that stand, at most one for each piece of damage.
@@ -43,6 +48,7 @@ pub fn attribute(runs: [Evidence]) -> List<Charge> {
     } else {
       Int(each.times)
     })),
+    in_freed_blocks: count_in_freed_blocks(runs),
   }
 
   // Explaining some strays can let a cause through that was tried before them.
@@ -51,6 +57,7 @@ pub fn attribute(runs: [Evidence]) -> List<Charge> {
     before = inquiry.upheld.size
     for charges in reverse candidates {
       open = charges.filter(charge => inquiry.is_open(charge))
+      if inquiry.are_late_writes(open) { continue }
       if inquiry.agrees_directly(open) or inquiry.agrees_on_blocks(open) {
         for charge in open { inquiry.uphold(charge) }
       }
@@ -84,6 +91,17 @@ fn charges_by_cause(runs: [Evidence]) -> List<List<Charge>> {
   by_cause.values()
 }
 
+fn count_in_freed_blocks(runs: [Evidence]) -> Map<Site, Int> {
+  var counts = Map<Site, Int>()
+  for run in runs {
+    for found in run.damage {
+      if found.freed_block_site() is some(site) { counts.get_or_insert(site, 0) += found.times }
+    }
+  }
+
+  counts
+}
+
 fn Inquiry.damage(self, charge: Charge) -> read Damage { @runs[charge.run].damage[charge.damage] }
 
 fn Inquiry.is_open(self, charge: Charge) -> Bool { not @is_explained[charge.run][charge.damage] }
@@ -91,7 +109,7 @@ fn Inquiry.is_open(self, charge: Charge) -> Bool { not @is_explained[charge.run]
 fn Inquiry.is_direct(self, charge: Charge) -> Bool {
   damage = @damage(charge)
   if charge.suspect == 0 { return damage.is_direct }
-  damage.is_in_freed_block() and not @is_overrun(charge)
+  damage.freed_block_site() is not none and not @is_overrun(charge)
 }
 
 fn Inquiry.is_overrun(self, charge: Charge) -> Bool {
@@ -101,6 +119,20 @@ fn Inquiry.is_overrun(self, charge: Charge) -> Bool {
 // A cause with a greater rank is tried sooner.
 fn Inquiry.rank(self, charges: [Charge]) -> (Int, Bool, Int) {
   (@times(charges), @agrees_on_blocks(charges), charges.count(charge => @is_direct(charge)))
+}
+
+// Whether these would make a jump that was only ever seen in freed blocks, and that explains no
+// more than half of the damage in their sites' freed blocks. Among many late writes, a few will be
+// the same distance from some live block by chance.
+fn Inquiry.are_late_writes(self, charges: [Charge]) -> Bool {
+  var sites = Set<Site>()
+  for charge in charges {
+    site = @damage(charge).freed_block_site() else return false
+    if not @is_overrun(charge) { return false }
+    sites.add(site)
+  }
+
+  2 * @times(charges) <= sites.keys().sum(site => @in_freed_blocks[site])
 }
 
 // Whether enough layouts each have more of this direct damage than chance would give them.

@@ -107,3 +107,15 @@ test "repeating all of the runs changes no verdict" (
   repeated = List.filled(repeats, runs).flat_map(each => each)
   expect attribute(repeated).filter(charge => charge.run < 3) == attribute(runs)
 }
+
+test "a jump that's only seen in freed blocks has to explain most of their site's damage" {
+  (late_count, is_seen_outside, is_blamed) =
+    each((1, false, true), (2, false, false), (9, false, false), (9, true, true))
+
+  jump = suspect(7, :overrun(40), 1)
+  var first = [direct([suspect(8, :stale_write(0), 3), jump])] + List<Damage>()
+  first.push(Damage { ..direct([suspect(8, :stale_write(4), 5)]), times: late_count })
+  if is_seen_outside { first.push(stray([jump])) }
+  second = run(2, [direct([suspect(8, :stale_write(8), 4), jump])])
+  expect culprits([run(1, first), second]).has(7) == is_blamed
+}

@@ -32,9 +32,10 @@ pub data Suspect { cause: Cause, need: Amount, blocks: List<u32> }
 // writes may name that block again, by other signs. Any other suspect was only nearby.
 pub data Damage { is_direct: Bool, suspects: List<Suspect>, times: Size = 1 }
 
-// Whether it's direct, and starts inside a freed block.
-pub fn Damage.is_in_freed_block(self) -> Bool {
-  @is_direct and @suspects.first()?.cause.sign is some(:stale_write(_))
+// The site of the freed block in which it starts, if there's one.
+pub fn Damage.freed_block_site(self) -> Site? {
+  cause = (try @suspects.first()).cause
+  if @is_direct and cause.sign is :stale_write(_) { some(cause.site) } else { none }
 }
 
 // How a site used the heap, which says what a remedy for it would cost.

@@ -6,15 +6,12 @@
 // A block's late writes are logged from what the write log saw too, since they may change no byte.
 // Bad reads do no damage, and are logged apart as each row of them ends.
 
-import ./arena { Arena, Block, Capacity, Span, first_address, gap_size }
+import ./arena { Arena, Block, Capacity, Slot, Span, first_address, gap_size }
 import ./blame { Kind }
 import ./evidence { Amount, Cause, DamageLog, Evidence, Profile, Sign, Site, Suspect }
 import ./frees { FreeLog }
 import ./reads { ReadLog, ReadRow }
-import ./writes { LateWrites, WriteLog }
-
-// How many slots back to look for a block whose overrun may have jumped its own gap.
-const reach = 4
+import ./writes { LateWrites, WriteLog, reach }
 
 // A freed block is checked again after this many more frees from its site. So that a late write's
 // delay hardly depends on when it's found, no more frees than this count after it.
@@ -405,7 +402,7 @@ fn Inspector.check_freed(edit self, index: u32, end: u32?) {
   late = @take_late_if_freed(index) else return
   start = @arena.slots[index].address + late.first_offset()
   jumps: List<Suspect> = if end is some(last) and last > start {
-    @jumps_to(index, Span { start, end: last })
+    late.live_nearby.values().map(near => @overrun_from(near, Span { start, end: last }))
   } else {
     []
   }
@@ -519,19 +516,13 @@ fn Inspector.accuse(edit self, origin: u32, damage: Span, is_at_edge: Bool) {
   }
 
   // Damage that starts right where a block or its spill ends is too telling to have come from afar.
-  if not (slot.has_block() and is_at_edge) { suspects.append(@jumps_to(origin, damage)) }
-
-  @log.add(slot.has_block() or offset < slot.size, suspects)
-}
-
-// The blocks before a slot whose overrun may have jumped to this damage in it.
-fn Inspector.jumps_to(self, origin: u32, damage: Span) -> List<Suspect> {
-  var suspects = List<Suspect>()
-  for index in reverse origin.saturating_sub(reach)..origin {
-    if @arena.slots[index].state is not :unused { suspects.push(@overrun_by(index, damage)) }
+  if not (slot.has_block() and is_at_edge) {
+    for index in reverse origin.saturating_sub(reach)..origin {
+      if @arena.slots[index].state is not :unused { suspects.push(@overrun_by(index, damage)) }
+    }
   }
 
-  suspects
+  @log.add(slot.has_block() or offset < slot.size, suspects)
 }
 
 fn Inspector.count_strike(edit self, index: u32, kind: Kind) {
@@ -539,12 +530,18 @@ fn Inspector.count_strike(edit self, index: u32, kind: Kind) {
 }
 
 fn Inspector.overrun_by(self, index: u32, damage: Span) -> Suspect {
-  block_end = @arena.slots[index].block_end()
-  @suspect(index, :overrun(damage.start - block_end), damage.end - block_end)
+  @overrun_from(@arena.slots[index], damage)
+}
+
+fn Inspector.overrun_from(self, slot: Slot, damage: Span) -> Suspect {
+  @suspect_in(slot, :overrun(damage.start - slot.block_end()), damage.end - slot.block_end())
 }
 
 fn Inspector.suspect(self, index: u32, sign: Sign, need: Amount) -> Suspect {
-  slot = @arena.slots[index]
+  @suspect_in(@arena.slots[index], sign, need)
+}
+
+fn Inspector.suspect_in(self, slot: Slot, sign: Sign, need: Amount) -> Suspect {
   cause = Cause { site: @tallies[slot.owner].profile.site, sign }
   Suspect { cause, need, blocks: [slot.serial] }
 }

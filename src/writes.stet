@@ -8,7 +8,7 @@
 // A write is late if it begins in a freed block, and isn't carrying another block's overrun on. If
 // it stays in that block it's known as well as an overrun is, and puts no damage in doubt.
 
-import ./arena { Arena, Span }
+import ./arena { Arena, Slot, Span }
 import ./evidence { DamageLog, Suspect }
 import ./tails { Tails }
 
@@ -39,8 +39,16 @@ type RowKind = inside(u32) | overrun(u32) | stray | ended
 // on.
 type Stops = Map<u32, Suspect?>
 
+// How many slots back to look for a block whose overrun may have jumped its own gap.
+pub const reach = 4
+
 // The late writes to one block since the heap last looked at it.
-pub data LateWrites { offsets: Set<u32> = Set() }
+pub data LateWrites {
+  offsets: Set<u32> = Set(),
+
+  // The slots within reach whose blocks were live, and so may have jumped to it, as they were then.
+  live_nearby: Map<u32, Slot> = Map(),
+}
 
 pub fn LateWrites.first_offset(self) -> u32 {
   @offsets.keys().min() else panic("a late write has an offset")
@@ -100,19 +108,26 @@ fn WriteLog.follow(edit self, arena: Arena, written: Span) {
   if @row.kind is :overrun(index) { @extend_overrun(arena, index, written) }
 
   slot = arena.slots[@row.origin]
-  is_late = not @row.is_appended and slot.has_freed_byte(written.start)
-  if is_late { @note_late(written.start - slot.address) }
+  is_late = not @row.is_appended
+    and (slot.has_held_byte(written.start)
+      or (@row.kind is :stray and slot.has_freed_byte(written.start)))
+  if is_late { @note_late(arena, written.start - slot.address) }
 
-  is_known = is_late and written.end <= slot.block_end()
+  is_known = is_late and slot.has_freed_byte(written.end - 1)
   if (@row.kind is :stray and not is_known) or @row.may_carry_on { @doubt(arena, written) }
   if @row.kind is not :inside(_) { @tails.add(arena, @row.origin, written) }
   if @row.appends_to is some(index) { @tails.add(arena, index, written) }
 }
 
-fn WriteLog.note_late(edit self, offset: u32) {
+fn WriteLog.note_late(edit self, arena: Arena, offset: u32) {
   first = @row.late_offset else offset
   @row.late_offset = first
-  @late.get_or_insert(@row.origin, LateWrites {}).offsets.add(first)
+
+  edit late = @late.get_or_insert(@row.origin, LateWrites {})
+  late.offsets.add(first)
+  for index in reverse @row.origin.saturating_sub(reach)..@row.origin {
+    if arena.slots[index].state is :live { late.live_nearby[index] = arena.slots[index] }
+  }
 }
 
 // Whether the last write was wholly inside a live block.

@@ -261,7 +261,7 @@ test "jumps that land in freed blocks are still traced back" {
   for pair in every_pair() {
     runs = watch(pair, "", (edit heap) => {
       turn_over(edit heap, 300)
-      for _ in 0..5 {
+      for _ in 0..100 {
         block = heap.allocate(16, 1)
         heap.store32(block + 40, 1)
         heap.free(block)
