@@ -240,10 +240,17 @@ pub fn Inspector.release(edit self, index: u32) {
 
 // Passes on the program's own write, which may land anywhere.
 pub fn Inspector.write(edit self, address: Int, bytes: [u8]) -> Bool {
-  if not @arena.write(address, bytes) { return false }
-  if bytes.is_empty() { return true }
+  is_in_heap = @arena.write(address, bytes)
+  if bytes.is_empty() or not first_address <= address <= @arena.capacity - bytes.size {
+    return is_in_heap
+  }
 
   written = Span { start: u32(address), end: u32(address + bytes.size) }
+  if not is_in_heap {
+    @writes.add_fault(@arena, written)
+    return false
+  }
+
   @writes.add(@arena, written, edit @log)
   if not @writes.is_inside_block() { @arena.note_padding_writes(written) }
   if @writes.stray_origin() is some(index) and @arena.slots[index].was_freed {

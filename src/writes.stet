@@ -5,6 +5,9 @@
 // an overrun of that block, and its length is known. Damage is in doubt if any other write had a
 // part in it, or one that may have been carrying an overrun on.
 //
+// Rows that are evenly spaced make a loop. Once a loop writes outside the live blocks, the rest of
+// it is one row, and an overrun of the block in which it began.
+//
 // A write is late if it begins in a freed block, and isn't carrying another block's overrun on. If
 // it stays in that block it's known as well as an overrun is, and puts no damage in doubt.
 
@@ -16,6 +19,10 @@ import ./tails { Tails }
 type Row {
   kind: RowKind = :ended,
   end: u32 = 0,
+
+  // Where it began, or where its loop's last step did.
+  start: u32 = 0,
+  stride: Stride? = none,
 
   // The slot in which it began, and that of any other block whose tail it may be adding to.
   origin: u32 = 0,
@@ -33,6 +40,32 @@ type Row {
 
 // The number is the slot of the block in which the row began.
 type RowKind = inside(u32) | overrun(u32) | stray | ended
+
+// Each of a loop's rows begins `step` bytes after the one before, and the first was in slot
+// `array`.
+type Stride { array: u32, step: u32 }
+
+// The loop that a write at this address would be the next step of. It takes two rows in one live
+// block to begin one, and a step that's short enough to keep a third in that block's slot.
+fn Row.stride_to(self, arena: Arena, address: u32) -> Stride? {
+  if @kind is :stray | :ended or address <= @end { return none }
+  step = address - @start
+  if @stride is some(stride) and stride.step == step {
+    array = arena.slots[stride.array]
+    return if array.state is :live or address >= array.block_end() { some(stride) } else { none }
+  }
+
+  :inside(index) = @kind else return none
+  slot = arena.slots[index]
+  if not slot.has_live_byte(address) or step >= slot.end - address { return none }
+  Stride { array: index, step }
+}
+
+// Makes it an overrun of the block in this slot, or of its loop's array if it has one.
+fn Row.overrun(edit self, index: u32) {
+  @origin = @stride?.array else index
+  @kind = :overrun(@origin)
+}
 
 // The addresses in a block at which overruns stopped. One whose damage has been measured has the
 // suspect that would have been logged had that damage been in doubt, since a write may yet carry it
@@ -94,13 +127,28 @@ pub inline fn WriteLog.add(edit self, arena: Arena, written: Span, edit log: Dam
     if not (slot.has_live_byte(written.start) or written.start == slot.block_end()) {
       @row.kind = :stray
     } else if written.end > slot.block_end() {
-      @row.kind = :overrun(index)
+      @row.overrun(index)
     }
   }
 
   if @row.kind is not :inside(_) or @row.may_carry_on or @row.appends_to is not none {
     @follow(arena, written)
   }
+}
+
+// Notes a write that has faulted, if it was part of a loop. Loops can step off the end of the heap,
+// where a row would have extended it.
+pub fn WriteLog.add_fault(edit self, arena: Arena, attempted: Span) {
+  stride = @row.stride else return
+  if @row.stride_to(arena, attempted.start) == stride {
+    @row.start = attempted.start
+  } else if @row.kind is not :overrun(_) or @row.end != attempted.start {
+    return
+  }
+
+  @row.end = attempted.end
+  @row.overrun(stride.array)
+  @extend_overrun(arena, stride.array, attempted)
 }
 
 // This is kept apart from `add`, so that a correct write stays quick.
@@ -150,6 +198,10 @@ fn WriteLog.extend_overrun(edit self, arena: Arena, index: u32, written: Span) {
 }
 
 fn WriteLog.begin_row(edit self, arena: Arena, address: u32, edit log: DamageLog) {
+  @row.stride = @row.stride_to(arena, address)
+  @row.start = address
+  if @row.stride is not none and @row.kind is :overrun(_) { return }
+
   @end_row(arena)
   index = arena.slot_around(address)
   is_inside = arena.slots[index].has_live_byte(address)
@@ -160,6 +212,7 @@ fn WriteLog.begin_row(edit self, arena: Arena, address: u32, edit log: DamageLog
     @row.appends_to is not none and @tails.is_carried_on_in_freed(arena.slots[index], address)
   @row.kind = if is_inside { :inside(index) } else { :stray }
   @row.may_carry_on = is_inside and not @stops.is_empty() and @carry_on(index, address, edit log)
+  if @row.stride is not none and not is_inside { @row.overrun(index) }
 }
 
 // Returns whether an overrun stopped at this address in a block, or just after it, as appended text
