@@ -1,6 +1,6 @@
 // The heap as an ordinary allocator.
 
-import mendheap { Fault, MendHeap, NotABlock, OutOfMemory }
+import mendheap { Capacity, Fault, MendHeap, NotABlock, OutOfMemory }
 import random
 import ./programs { heap_with }
 
@@ -127,4 +127,14 @@ test "a block that doesn't fit is refused, and the heap goes on" {
 test "freeing the greatest address is refused" {
   var heap = MendHeap(1)
   expect heap.free(Int.max_value()) fails NotABlock { .. }
+}
+
+test "the least capacity has room for a byte" {
+  least = List.filled_by(2049, size => size).filter_map(size => Capacity.of(size)).first()
+    else panic("2,048 is allowed")
+
+  for layout in u64(1)..=100 {
+    var heap = MendHeap(layout, least)
+    expect heap.allocate(1, 1) succeeds
+  }
 }
