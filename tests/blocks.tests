@@ -138,3 +138,10 @@ test "the least capacity has room for a byte" {
     expect heap.allocate(1, 1) succeeds
   }
 }
+
+test "any capacity has room for a byte, in any layout" (layout: u64, capacity: Capacity) {
+  var heap = MendHeap(layout, capacity)
+  block = heap.allocate(1, 1)
+  heap.write(block, "x")
+  expect heap.read(block, 1) == "x".bytes
+}
