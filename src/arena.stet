@@ -23,7 +23,13 @@ pub const first_address = 256
 // No two regions touch the same page, so an address's page says which region it's in.
 const page_size = 256
 
-pub type Capacity = Int where 1024 <= it <= max_capacity
+// The most that a region's moat, and rounding the region up to a page, can take.
+const moat_room = 3 * page_size
+
+// Room for the first moat, which is up to a page, and then a region with one slot for a byte.
+const min_capacity = first_address + page_size + 2 * gap_size + moat_room
+
+pub type Capacity = Int where min_capacity <= it <= max_capacity
 
 // A held block has been freed by the program, but is being kept as it was.
 pub type State = unused | live | held | freed
@@ -561,7 +567,7 @@ fn Arena.grow_pool(edit self, owner: u32, class: u8, slot_size: Int) {
 
   least = max(@pools[owner][class].slot_count / 4, (4096 / slot_size).clamp(2, 16))
   wanted = least + @rng.below(least / 2)
-  room = (@capacity - @memory.size - 3 * page_size) / slot_size
+  room = (@capacity - @memory.size - moat_room) / slot_size
 
   // What's left of the capacity is kept for blocks that need it, and not spent on vacancies.
   slot_count = if wanted <= room / 2 {
