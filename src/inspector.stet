@@ -400,21 +400,15 @@ fn Inspector.check_held(edit self, index: u32) {
   @log_late(index, late, need, [@suspect(index, :held_write, need)])
 }
 
-// Logs any late writes to a block that isn't held. `end` is where their damage ends, if they did
-// any.
-fn Inspector.check_freed(edit self, index: u32, end: u32?) {
+// Logs any late writes to a block that isn't held. If they were a jump, it went at least to `end`.
+fn Inspector.check_freed(edit self, index: u32, end: u32 = 0) {
   claim if (old self).is_undamaged() { @is_undamaged() }
   claim @has_only_looked(old self)
 
   late = @take_late_if_freed(index) else return
-  start = @arena.slots[index].address + late.first_offset()
-  jumps: List<Suspect> = if end is some(last) and last > start {
-    late.live_nearby.values().map(near => @overrun_from(near, Span { start, end: last }))
-  } else {
-    []
-  }
-
-  @log_late(index, late, @delay_for_write(index), jumps)
+  jump = Span { start: @arena.slots[index].address + late.first_offset(), end: max(late.end, end) }
+  jumpers = late.live_nearby.values().map(slot => @overrun_from(slot, jump))
+  @log_late(index, late, @delay_for_write(index), jumpers)
 }
 
 // A held block's late writes wait for `check_held`.
@@ -445,7 +439,7 @@ fn Inspector.trace(edit self, origin: u32) {
   var damage = @arena.damage(origin) else {
     // A write can happen to leave the pattern as it was.
     if @writes.take_overrun(origin) is some(end) { @log_overrun(origin, end) }
-    @check_freed(origin, none)
+    @check_freed(origin)
     return
   }
 
@@ -470,15 +464,11 @@ fn Inspector.trace(edit self, origin: u32) {
 
   // Damage that's in doubt counts as one write, which stands for the overruns that end within it,
   // and for what was written in the freed blocks that it ran over.
-  is_late = @arena.slots[origin].state is :freed and @writes.has_late(origin)
-  if is_in_doubt and not is_late { @accuse(origin, damage, is_at_edge) }
+  if is_in_doubt { @accuse(origin, damage, is_at_edge) }
   for culprit in origin..=last_damaged {
-    if is_in_doubt and culprit > origin {
-      _ = @take_late_if_freed(culprit)
-    } else {
-      @check_freed(culprit, damage.end)
-    }
+    invariant @has_only_looked(old self)
 
+    if is_in_doubt { _ = @take_late_if_freed(culprit) } else { @check_freed(culprit) }
     end = @writes.take_overrun(culprit) else continue
     if not is_in_doubt or end > damage.end { @log_overrun(culprit, end) }
     if not is_in_doubt and @arena.slots[origin].has_block() {
@@ -502,6 +492,11 @@ fn Inspector.accuse(edit self, origin: u32, damage: Span, is_at_edge: Bool) {
   claim @has_only_looked(old self)
 
   slot = @arena.slots[origin]
+  if slot.state is :freed and @writes.has_late(origin) {
+    @check_freed(origin, damage.end)
+    return
+  }
+
   offset = damage.start - slot.address
   stale_write: Sign = :stale_write(offset)
   var suspects = List<Suspect>()

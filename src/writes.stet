@@ -45,17 +45,19 @@ type RowKind = inside(u32) | overrun(u32) | stray | ended
 // `array`.
 type Stride { array: u32, step: u32 }
 
-// The loop that a write at this address would be the next step of. It takes two rows in one live
-// block to begin one, and a step that's short enough to keep a third in that block's slot.
-fn Row.stride_to(self, arena: Arena, address: u32) -> Stride? {
+// The loop that a write at this address, in slot `index`, would be the next step of. It takes two
+// rows in one live block to begin one, and a step that would keep a third in that block's slot.
+inline fn Row.stride_to(self, arena: Arena, index: u32, address: u32) -> Stride? {
+  if @stride is none and index != @origin { return none }
   if @kind is :stray | :ended or address <= @end { return none }
+
   step = address - @start
   if @stride is some(stride) and stride.step == step {
     array = arena.slots[stride.array]
     return if array.state is :live or address >= array.block_end() { some(stride) } else { none }
   }
 
-  :inside(index) = @kind else return none
+  if @kind != :inside(index) { return none }
   slot = arena.slots[index]
   if not slot.has_live_byte(address) or step >= slot.end - address { return none }
   Stride { array: index, step }
@@ -77,7 +79,9 @@ pub const reach = 4
 
 // The late writes to one block since the heap last looked at it.
 pub data LateWrites {
+  // Where each row of them began in the block, and the address at which the furthest one ended.
   offsets: Set<u32> = Set(),
+  end: u32 = 0,
 
   // The slots within reach whose blocks were live, and so may have jumped to it, as they were then.
   live_nearby: Map<u32, Slot> = Map(),
@@ -140,7 +144,7 @@ pub inline fn WriteLog.add(edit self, arena: Arena, written: Span, edit log: Dam
 // where a row would have extended it.
 pub fn WriteLog.add_fault(edit self, arena: Arena, attempted: Span) {
   stride = @row.stride else return
-  if @row.stride_to(arena, attempted.start) == stride {
+  if @row.stride_to(arena, arena.slot_around(attempted.start), attempted.start) == stride {
     @row.start = attempted.start
   } else if @row.kind is not :overrun(_) or @row.end != attempted.start {
     return
@@ -159,7 +163,7 @@ fn WriteLog.follow(edit self, arena: Arena, written: Span) {
   is_late = not @row.is_appended
     and (slot.has_held_byte(written.start)
       or (@row.kind is :stray and slot.has_freed_byte(written.start)))
-  if is_late { @note_late(arena, written.start - slot.address) }
+  if is_late { @note_late(arena, written) }
 
   is_known = is_late and slot.has_freed_byte(written.end - 1)
   if (@row.kind is :stray and not is_known) or @row.may_carry_on { @doubt(arena, written) }
@@ -167,12 +171,13 @@ fn WriteLog.follow(edit self, arena: Arena, written: Span) {
   if @row.appends_to is some(index) { @tails.add(arena, index, written) }
 }
 
-fn WriteLog.note_late(edit self, arena: Arena, offset: u32) {
-  first = @row.late_offset else offset
-  @row.late_offset = first
+fn WriteLog.note_late(edit self, arena: Arena, written: Span) {
+  offset = @row.late_offset else (written.start - arena.slots[@row.origin].address)
+  @row.late_offset = offset
 
   edit late = @late.get_or_insert(@row.origin, LateWrites {})
-  late.offsets.add(first)
+  late.offsets.add(offset)
+  late.end = max(late.end, written.end)
   for index in reverse @row.origin.saturating_sub(reach)..@row.origin {
     if arena.slots[index].state is :live { late.live_nearby[index] = arena.slots[index] }
   }
@@ -181,8 +186,7 @@ fn WriteLog.note_late(edit self, arena: Arena, offset: u32) {
 // Whether the last write was wholly inside a live block.
 pub fn WriteLog.is_inside_block(self) -> Bool { @row.kind is :inside(_) }
 
-// The slot in which the last row began, unless it began in a live block that's still live, or is
-// that block's overrun.
+// The slot in which the last row began, if it's neither inside a live block nor one's overrun.
 pub fn WriteLog.stray_origin(self) -> u32? {
   if @row.kind is :stray { some(@row.origin) } else { none }
 }
@@ -198,12 +202,12 @@ fn WriteLog.extend_overrun(edit self, arena: Arena, index: u32, written: Span) {
 }
 
 fn WriteLog.begin_row(edit self, arena: Arena, address: u32, edit log: DamageLog) {
-  @row.stride = @row.stride_to(arena, address)
+  index = arena.slot_around(address)
+  @row.stride = @row.stride_to(arena, index, address)
   @row.start = address
   if @row.stride is not none and @row.kind is :overrun(_) { return }
 
   @end_row(arena)
-  index = arena.slot_around(address)
   is_inside = arena.slots[index].has_live_byte(address)
   @row.origin = index
   @row.late_offset = none
