@@ -119,3 +119,10 @@ test "a jump that's only seen in freed blocks has to explain most of their site'
   second = run(2, [direct([suspect(8, :stale_write(8), 4), jump])])
   expect culprits([run(1, first), second]).has(7) == is_blamed
 }
+
+// Earlier versions saved a held block's late writes with no offset.
+test "a held block's late write agrees with one in saved evidence" {
+  saved = run(1, [direct([suspect(7, :held_write, 1)])])
+  now = run(2, [direct([suspect(7, :stale_write(8), 2), suspect(7, :held_write, 2)])])
+  expect culprits([saved, now]) == [7, 7]
+}

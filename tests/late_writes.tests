@@ -271,3 +271,19 @@ test "jumps that land in freed blocks are still traced back" {
     expect learn(runs).table.text() == "site 0x1 pad 28 space 28\n"
   }
 }
+
+test "late writes at ever-changing mixes of offsets don't keep adding to the evidence" {
+  sizes = [500, 5000].map(count => {
+    var heap = MendHeap(1), rng = random.new(1)
+    for _ in 0..count {
+      block = heap.allocate(400, 1)
+      heap.free(block)
+      heap.store32(block, 1)
+      for _ in 0..5 { heap.store32(block + 8 + 4 * rng.below(98), 1) }
+    }
+
+    heap.evidence().to_bytes().size
+  })
+
+  expect sizes[1] < sizes[0] + 500
+}
