@@ -63,19 +63,43 @@ So a budget that's the sum of a table's spaces leaves nothing out when the work 
 
 **The heap can grow by many times the budget.** The budget counts the bytes that remedies add, and not their slots, which are rounded up, kept half vacant and never given back. A delay that stayed within 1 MB has made a heap 11 MB larger.
 
-**A `capacity` must leave room for the remedies,** if you give the heap one. A remedy doesn't give way when the heap is full, and the allocation fails with `OutOfMemory`.
+**A `capacity` must leave room for the remedies,** if you give the heap one. The least is 1,312, which fits one block of one byte. A remedy doesn't give way when the heap is full, and the allocation fails with `OutOfMemory`.
 
 demo/ is a week at a dental office, and `stet build demo/main.stet -o tmp/demo` builds it. NOTES.md has the finer rules, and what the heap can't see.
 
 ## How long a write's overrun is
 - Writes in a row count as one write, if each begins where the one before ended and nothing is allocated in between.
 - A write that begins inside a live block and runs past its end is an overrun of that block. Its length is from the block's end to the write's end, even if it touches other overruns or stops inside another block.
+- So is a loop, as the next section says.
 
 Two kinds of damage are measured from the damage alone, since too much padding is safer than too little:
-- A stretch of damage that isn't wholly the work of such writes, as when a field past a block's end is stored by itself.
+- A stretch of damage that isn't wholly the work of such writes and of late ones, as when a field past a block's end is stored by itself.
 - A stretch in which a write began just where an earlier overrun had stopped, or on its last byte, inside a block that was already live then. It may be carrying that overrun on, as when text is appended.
 
 In those, overruns that touch count as one, and one that vanishes into a block counts as reaching that block's end. So their first pad can be far too large. Learning again from padded runs alone gives the exact length, if the budget can pad nearly every block. Otherwise, edit the table.
+
+## Loops
+A loop that sets one field of each record leaves holes, so its writes aren't in a row. Writes make a loop if each begins the same distance after the one before, with nothing else written or allocated in between. The first two have to be inside one live block, which is the loop's array, and the third in that block's slot, as it always is if the array has three records.
+
+Once a loop writes outside the live blocks, it's an overrun of its array. Its length is from the array's end to the end of its last write, even one that faults, and the blocks that it ran over aren't suspected or struck. The rule has these limits:
+- It leaves out a loop that goes backward, sets fields at uneven distances, or writes or allocates anything else as it goes.
+- A loop that only ever lands inside live blocks is unseen, since a correct program could do that.
+- A write that happens to come next, and to be just where the loop's next would be, is taken for part of it. That can make a pad too long, or hide a late write.
+
+**Other writes and reads far past a block can get a correct site blamed every time, and not just occasionally.** That goes for the loops that this rule leaves out, and for reads that aren't in a row, including a loop's. They look like bugs of the blocks that they land in or beside, and more layouts make that likelier. So check a table against the program if `unexplained` is large, though it can be 0 even then.
+
+## Late writes
+A late write begins inside a block that has been freed, whether or not a delay is holding it. It's evidence whatever it writes, and in a held block it strikes the delay.
+- A write isn't late if it's carrying an overrun on. That's one in the overrun's row or loop, or one that begins where the overrun stopped or on its last byte, if the block had been freed by then.
+- Two layouts agree if they saw late writes at the same offset, whether or not the block was held. Two that both held it agree at any offsets.
+- If the block wasn't held, and its site had freed N more blocks when the write was made, it needs a delay from 2N + 2 to 2N + 34. N counts from the last free at that address, so a slot that has been reused can make a first delay too short.
+- If it was held, it needs the delay that held it, or less if the run was looked at before the delay was over.
+
+**Late write or jump?** A write in a freed block could also be an overrun that jumped its gap. It's taken for a late write, unless layouts agree on a jump from a block that was live at the time. That jump also has to have been seen outside freed blocks, or else to explain more than half of the writes in that site's freed blocks. So these are misjudged:
+- A lone late write can earn a pad, if two layouts happen to have the same live block at the same distance before it.
+- A jump that only lands in freed blocks earns a delay and no pad, if their site has as many late writes, or if the layouts happen to have the same freed blocks there.
+- A late write to a slot that has been reused is unseen inside the new block, and may be taken for that block's overrun past its end.
+- A late write to a block that isn't held counts as part of an overrun that ran into that block, if the overrun is measured from its damage.
 
 ## Bad reads
 Reads in a row count as one, if each begins where the one before ended and nothing is allocated or freed in between. A write doesn't end a row of reads, nor a read a row of writes. Empty reads are ignored. Where a read begins decides whose bug it is, whatever it then runs over:
@@ -108,7 +132,7 @@ These still go unseen, or are misjudged:
 - Text that's written beyond its block's slot, and not from where the last piece stopped, isn't known to be that block's. A search of it can be measured short, until it's learned again from runs with the pad.
 
 ## How it works
-Each site has its own half-vacant pools of slots, which the layout shuffles, so a write through a stale address stays within the guilty site. Slots are checked whenever they change hands (src/inspector.stet). A block's padding starts as zeros and keeps whatever the program writes there, so writes to it are noted as they're made. Damage is traced back to where it started, so the blocks that an overrun ran over aren't suspected. The heap also follows each write, to tell apart overruns that touch (src/writes.stet), and each read (src/reads.stet). For searches, it remembers which bytes past each block's end were written as nonzero (src/tails.stet). `learn` then picks, for each piece of damage, the suspect that recurs across layouts (src/compare.stet).
+Each site has its own half-vacant pools of slots, which the layout shuffles, so a write through a stale address stays within the guilty site. Slots are checked whenever they change hands (src/inspector.stet). A block's padding starts as zeros and keeps whatever the program writes there, so writes to it are noted as they're made. Damage is traced back to where it started, so the blocks that an overrun ran over aren't suspected. The heap also follows each write, to tell apart overruns that touch and to see loops and late writes (src/writes.stet), and each read (src/reads.stet). For searches, it remembers which bytes past each block's end were written as nonzero (src/tails.stet). `learn` then picks, for each piece of damage, the suspect that recurs across layouts (src/compare.stet).
 
 In bench/, a free and an allocation of up to 128 bytes took about 0.3 µs with 1,000 live blocks, and 1.5 µs with a million. That's about five times and twice what glibc took on the same machine. The million blocks took about 0.5 GB.
 
@@ -142,11 +166,12 @@ These hold for every program, table, budget and layout, for calls that return. `
 - If the budget is the sum of a learned table's spaces, nothing is left out of a run that repeats one that it was learned from. Repeating means that each site frees the same sizes in the same order, and has as many blocks at its busiest. The exceptions are a space that was cut to what a heap can hold, a delay of over 2^32 frees, and a site that frees over 2^48 blocks.
 
 ## What's only tested
-REVIEWS.md has cases in which blame, a delay's length and `in_use()` are wrong.
+REVIEWS.md has cases in which blame and `in_use()` are still wrong.
 - Finding and measuring damage, and charging it to the right site. In generated programs, a pad has to equal the longest overrun where the rule measures them all, and has to cover text that's appended. Other damage depends on chance, and stray writes can mislead its blame. Only the checks of one slot's pattern are proved, to miss no changed byte.
+- Loops and late writes. In generated programs, a loop's pad has to reach just to its last write, a late write has to need from 2N + 2 to 2N + 34 and earn no pad, and layouts have to agree on any offset that they share.
 - Which reads are bad, what they need, and that they reach the run's evidence. That includes a held block's last word, and a row that goes on after a last word. These are compared with a plain model, for generated programs. That two layouts have to agree on the reads themselves, and that evidence stays small, have tests of their own.
-- Strikes, and so `in_use()`, and that a remedy which served a read is in it. Nothing proves that a remedy which "never struck" is safe to drop.
-- That good calls succeed: an allocation when there's room, a free of a live block, and a write within the heap. The proofs say what a call does if it succeeds.
+- Strikes, and so `in_use()`, and that a remedy which served a read is in it. A delay's strikes by writes are compared with a plain model. Nothing proves that a remedy which "never struck" is safe to drop.
+- That good calls succeed: an allocation when there's room, or of one byte at any capacity, a free of a live block, and a write within the heap. The proofs say what a call does if it succeeds.
 - That `peak_space` is no more than the real peak, and the counts of blocks that got a remedy or went without. These are compared with a plain model, for generated tables, budgets and work at several sites. So are the learned spaces.
 - That a short budget prefers a table's earlier lines, and that a learned table has the cheapest first.
 - That doing the same work repeats a run's frees, and that a delay's space from new evidence is no more than if every block had been freed and been the largest.

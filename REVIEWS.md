@@ -1,4 +1,5 @@
 # Reviews
+Bugs 1 to 5 have since been fixed, and gap 8 is now an exception to rule 11. Bug 6 and the other gaps are open.
 
 ## 2027-01-09, at 600e507
 I read all of the code, and called it from built programs that aren't committed.

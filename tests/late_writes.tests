@@ -33,7 +33,7 @@ test "a delay is in use, and is learned again, though its held blocks end up as 
   expect learn(runs).table.text() == delay_of_34
 }
 
-pub fn targets(table: Table) -> List<(Site, Kind)> {
+fn targets(table: Table) -> List<(Site, Kind)> {
   table.remedies().map(remedy => (remedy.site, remedy.kind))
 }
 
@@ -55,7 +55,7 @@ test "a run with a delay agrees with a run without it, if their layouts differ" 
   expect learned_with_and_without_delay(3, 3).remedies().is_empty()
 }
 
-pub fn turn_over(edit heap: MendHeap, count: Size, size: Size = 16) {
+fn turn_over(edit heap: MendHeap, count: Size, size: Size = 16) {
   for _ in 0..count { heap.free(heap.allocate(size, 1)) }
 }
 
