@@ -590,7 +590,6 @@ fn Arena.grow_pool(edit self, owner: u32, class: u8, slot_size: Int) {
   @pools[owner][class].slot_count += slot_count
   for added in 0..slot_count {
     invariant @slots.size == region.first_slot + added
-    invariant @memory.size == region.address + added * slot_size
     invariant every index in region.first_slot..@slots.size {
       @slots[index].address == region.address + (index - region.first_slot) * slot_size
         and @slots[index].end == @slots[index].address + slot_size

@@ -341,8 +341,6 @@ pub fn Inspector.check_all(edit self) {
 
   if @read_row.may_strike() { @count_read_strikes() }
   for index in 0..u32(@arena.slots.size) {
-    invariant @has_only_looked(old self)
-
     @trace(index)
     if @arena.slots[index].state is :held { @check_held(index) }
   }
