@@ -33,7 +33,7 @@ None.
 - A block's late writes count once, in `damage_count()` and as a strike, each time that the heap looks at it. It looks in `evidence()` and `report()`, when a held block is released, and when a freed one's slot is reused or 16 more frees have been made.
 - A late write that runs past a held block's end is an overrun too. Past a block that isn't held, it's only a late write.
 - When the heap finds damage it writes the pattern back, so a program can lose what it wrote past a block that has no pad. A padded block keeps it, and writing the same part of its padding again isn't another strike.
-- An overrun that's written a little at a time, and not in a row, can be measured short if its site allocates or frees meanwhile. Learning again from runs with the pad lengthens it.
+- An overrun that's written a little at a time, and not in a row, can be measured short if its site frees or any site allocates meanwhile. Learning again from runs with the pad lengthens it.
 - A write that runs off the end of the heap extends it, up to its capacity. One that starts outside the heap faults. A write that faults only counts if it's part of a loop, and ends within the capacity.
 - If a freed block's slot has been reused, a second free frees the new block, which is from the same site.
 
@@ -58,7 +58,7 @@ None.
 - Writes that land further away, or before a block, have no remedy of their own unless they're part of a row or a loop. They mostly count as unexplained. If there are many, their own site often gets a remedy that doesn't help, and a correct site can get one every time.
 - Stray writes may hold up a remedy until more layouts agree, even one that two clean runs agreed on. Where unexplained writes, in all of the runs together, are twice a bug's damage or more, it takes three layouts to blame that bug, or half of the layouts that have such writes if that's more. If they outnumber it within each run, those layouts have to have done the same work.
 - Overruns and early frees are blamed separately, and each needs two layouts. So are reads and writes: stray reads only hold up what reads would earn, and stray writes what writes would.
-- A delay is about twice the longest wait that was seen, counted in frees from the same site, and README.md has the exact rules. If that's too short, runs with it show so, and the next table's is longer.
+- A delay is about twice the longest wait that was seen, counted in frees from the same site, and README.md has the exact rules. If that's too short, a run with it may see a longer wait, and the next table's is then longer. But the slot may have been reused by then, and the run shows nothing.
 - `learn` knows only the runs that it's given. To keep a remedy whose bug is rare, keep the evidence for it, and check the new table if the other runs have unexplained writes.
 - A site counts its frees in 32 bits, so a delay of more than 2^32 frees never ends. Its blocks stay within the budget.
 
