@@ -1,7 +1,7 @@
 // Programs that do anything at all, on a heap with remedies and a short budget.
 
 import mendheap { Fault, MendHeap, learn }
-import ./programs { heap_with }
+import ./helpers { heap_with }
 
 type BlockSize = Int where 0 <= it <= 60
 type Offset = Int where -100 <= it <= 200

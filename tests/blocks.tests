@@ -2,7 +2,7 @@
 
 import mendheap { Capacity, Fault, MendHeap, NotABlock, OutOfMemory }
 import random
-import ./programs { heap_with }
+import ./helpers { heap_with }
 
 type BlockSize = Int where 0 <= it <= 300
 type SiteNumber = u64 where it < 3

@@ -1,7 +1,8 @@
 // Later runs, with delayed frees.
 
 import mendheap { MendHeap, learn }
-import ./programs { Bug, Slip, gather, heap_with, layouts_from, run_program }
+import ./helpers { heap_with, layouts_from }
+import ./programs { Bug, Slip, gather, run_program }
 
 test "a block is kept as it was for just as many frees as its delay says" (layout: u64) {
   var heap = heap_with("site 0x7 delay 3 space 999", 999, layout)

@@ -1,8 +1,7 @@
 // Strings that are read four bytes at a time.
 
 import mendheap { Evidence, MendHeap, learn }
-import ./programs { heap_with }
-import ./reads { filled, learned, mended, outcomes, watch }
+import ./helpers { filled, heap_with, learned, mended, outcomes, watch }
 
 // Reads by words, until one has a zero.
 fn scan(edit heap: MendHeap, start: Int) {

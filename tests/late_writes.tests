@@ -1,9 +1,8 @@
 // What a write inside a freed block earns, and what it strikes.
 
-import mendheap { Evidence, Kind, MendHeap, Site, Table, learn }
+import mendheap { Evidence, MendHeap, Table, learn }
 import random
-import ./programs { heap_with, layouts_from }
-import ./reads { outcomes, watch }
+import ./helpers { every_pair, heap_with, layouts_from, outcomes, targets, turn_over, watch }
 
 const delay_of_34 = "site 0x1 delay 34 space 1088\n"
 
@@ -33,13 +32,6 @@ test "a delay is in use, and is learned again, though its held blocks end up as 
   expect learn(runs).table.text() == delay_of_34
 }
 
-fn targets(table: Table) -> List<(Site, Kind)> {
-  table.remedies().map(remedy => (remedy.site, remedy.kind))
-}
-
-// Layouts 1 and 2, 3 and 4, and so on to 199 and 200.
-pub fn every_pair() -> List<List<u64>> { List.filled_by(100, n => layouts_from(u64(2 * n + 1), 2)) }
-
 fn learned_with_and_without_delay(without: u64, delayed: u64) -> Table {
   runs = watch([without], "", (edit heap) => { _ = set_freed_field(edit heap, [1]) })
     + watch([delayed], delay_of_34, (edit heap) => { _ = set_freed_field(edit heap, [1]) })
@@ -53,10 +45,6 @@ test "a run with a delay agrees with a run without it, if their layouts differ" 
   }
 
   expect learned_with_and_without_delay(3, 3).remedies().is_empty()
-}
-
-fn turn_over(edit heap: MendHeap, count: Size, size: Size = 16) {
-  for _ in 0..count { heap.free(heap.allocate(size, 1)) }
 }
 
 test "a million frees after a late write don't lengthen its delay" {

@@ -1,14 +1,11 @@
 // From a buggy program's runs to its table.
 
-import mendheap { Fault, Kind, MendHeap, Remedy, Site, Table, learn }
+import mendheap { Fault, MendHeap, Remedy, learn }
 import random
-import ./programs { Bug, Slip, gather, guilty_site, layouts_from, run_program }
+import ./helpers { layouts_from, targets }
+import ./programs { Bug, Slip, gather, guilty_site, run_program }
 
 type Length = Int where 1 <= it <= 400
-
-fn targets(table: Table) -> List<(Site, Kind)> {
-  table.remedies().map(remedy => (remedy.site, remedy.kind))
-}
 
 test "a correct program gets no remedy" (first: u64, work: u8) {
   diagnosis = learn(gather(layouts_from(first, 2), work, []))

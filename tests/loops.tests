@@ -1,9 +1,7 @@
 // Loops that set one field of each record, and run past their array.
 
 import mendheap { Fault, MendHeap, learn }
-import ./late_writes { every_pair }
-import ./programs { heap_with, layouts_from }
-import ./reads { learned, outcomes, watch }
+import ./helpers { every_pair, heap_with, layouts_from, learned, outcomes, watch }
 
 fn set_fields(edit heap: MendHeap, last: Int) {
   array = heap.allocate(800, 1)

@@ -1,36 +1,21 @@
 // How long an overrun is taken to be, when it touches others or stops inside a block.
 
-import mendheap { Evidence, MendHeap, Site, Table, learn }
+import mendheap { Evidence, MendHeap, Site, learn }
 import random
-import ./programs { heap_with, layouts_from }
+import ./helpers { filled, heap_with, layouts_from, learned, mended, watch }
 
 fn fill(edit heap: MendHeap, address: Int, length: Size) { heap.write(address, "x".repeat(length)) }
 
-// The table from layouts 1 and 2, which do the same work.
-fn learned<E>(work: fn(edit MendHeap) fails E) -> Table fails E {
-  runs = [u64(1), 2].map(layout => {
-    var heap = MendHeap(layout)
-    work(edit heap)
-    heap.evidence()
-  })
-
-  learn(runs).table
-}
-
 // Fills each block just after it's allocated.
 fn fill_new(edit heap: MendHeap, count: Size, size: Size, length: Size) -> List<Int> {
-  List.filled_by(count, _ => {
-    block = heap.allocate(size, 1)
-    fill(edit heap, block, length)
-    block
-  })
+  List.filled_by(count, _ => filled(edit heap, size, length))
 }
 
 test "a record that has outgrown every one of its blocks gets just the pad that it needs" {
   table = learned((edit heap) => { _ = fill_new(edit heap, 10_000, 16, 56) })
-  expect table.text() == "site 0x1 pad 40 space 400000\n"
+  expect table == "site 0x1 pad 40 space 400000\n"
 
-  var heap = MendHeap.with_remedies(3, table, 1_000_000)
+  var heap = mended(table)
   _ = fill_new(edit heap, 10_000, 16, 56)
   report = heap.report()
   expect report.usages[0].applied == 10_000 and report.left_out().is_empty()
@@ -42,7 +27,7 @@ test "the pad is the same if the blocks are all allocated first" {
     for block in blocks { fill(edit heap, block, 56) }
   })
 
-  expect table.text() == "site 0x1 pad 40 space 400000\n"
+  expect table == "site 0x1 pad 40 space 400000\n"
 }
 
 test "words that are stored in a row count as one write" {
@@ -53,14 +38,14 @@ test "words that are stored in a row count as one write" {
     }
   })
 
-  expect table.text() == "site 0x1 pad 40 space 8000\n"
+  expect table == "site 0x1 pad 40 space 8000\n"
 }
 
 test "an overrun that stops inside another block, or at its start, isn't stretched" {
   (size, length, text) =
     each((100, 140, "site 0x1 pad 40 space 8000\n"), (8, 64, "site 0x1 pad 56 space 11200\n"))
 
-  expect learned((edit heap) => { _ = fill_new(edit heap, 200, size, length) }).text() == text
+  expect learned((edit heap) => { _ = fill_new(edit heap, 200, size, length) }) == text
 }
 
 test "an overrun isn't carried on in a block that takes the place of the one where it stopped" {
@@ -72,7 +57,7 @@ test "an overrun isn't carried on in a block that takes the place of the one whe
     }
   })
 
-  expect table.text() == "site 0x1 pad 56 space 11200\n"
+  expect table == "site 0x1 pad 56 space 11200\n"
 }
 
 test "one long overrun among short ones is covered, and can be read back at once" {
@@ -82,7 +67,7 @@ test "one long overrun among short ones is covered, and can be read back at once
     expect heap.read(blocks[100], 2016) == "x".repeat(2016).bytes
   })
 
-  expect table.text() == "site 0x1 pad 2000 space 400000\n"
+  expect table == "site 0x1 pad 2000 space 400000\n"
 }
 
 data Block { address: Int, size: Int, site: Site }
@@ -145,7 +130,7 @@ test "a site's pad is its longest overrun, whatever that touches and wherever it
 }
 
 test "an overrun that's written in pieces, with other writes between, is covered" {
-  table = learned((edit heap) => {
+  runs = watch([1, 2], "", (edit heap) => {
     counter = heap.allocate(4, 2)
     blocks = fill_new(edit heap, 200, 16, 16)
     for piece in 0..100 {
@@ -154,6 +139,7 @@ test "an overrun that's written in pieces, with other writes between, is covered
     }
   })
 
+  table = learn(runs).table
   expect table.remedies().map(remedy => remedy.site) == [1] and table.remedies()[0].amount >= 1984
 }
 
@@ -167,7 +153,7 @@ test "text that's appended past its block is covered, wherever its pieces begin"
 ) {
   step = piece - Int(has_terminator)
   count = size / step + each(2, 3, 20)
-  table = learned((edit heap) => {
+  runs = watch([1, 2], "", (edit heap) => {
     counter = heap.allocate(4, 2)
     text = fill_new(edit heap, 60, size, size)[30]
     for at in 0..count {
@@ -176,6 +162,7 @@ test "text that's appended past its block is covered, wherever its pieces begin"
     }
   })
 
+  table = learn(runs).table
   [pad] = copy table.remedies() else panic("there should be one remedy")
   expect pad.site == 1 and pad.amount >= (count - 1) * step + piece - size
 }
@@ -200,7 +187,7 @@ test "an overrun that may have been carried on inside a block reaches that block
     fill(edit heap, first + resumes_at, 1)
   })
 
-  expect table.text() == "site 0x1 pad 128 space {30 * 128}\n"
+  expect table == "site 0x1 pad 128 space {30 * 128}\n"
 }
 
 test "overruns that touch count as one if another kind of write has a part in their damage" {
@@ -213,7 +200,7 @@ test "overruns that touch count as one if another kind of write has a part in th
     if not is_first { heap.store32(first + offset, 0) }
   })
 
-  expect table.text() == "site 0x1 pad 138 space {30 * 138}\n"
+  expect table == "site 0x1 pad 138 space {30 * 138}\n"
 }
 
 test "a row of writes that goes on into a held block isn't that block's early free" {
@@ -239,13 +226,14 @@ test "an overrun that enters a held block without a mark isn't that block's earl
 
 test "a row of writes that goes on in a block after it's freed is an early free" {
   length = each(8, 12)
-  table = learned((edit heap) => {
+  runs = watch([1, 2], "", (edit heap) => {
     block = heap.allocate(16, 1)
     fill(edit heap, block, 8)
     heap.free(block)
     fill(edit heap, block + 8, length)
   })
 
+  table = learn(runs).table
   expect table.remedies().map(remedy => remedy.kind) == [:delay]
 }
 

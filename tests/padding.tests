@@ -1,7 +1,8 @@
 // Later runs, with padding.
 
 import mendheap { MendHeap, OutOfMemory, Table, learn }
-import ./programs { Bug, gather, guilty_site, heap_with, layouts_from, run_program }
+import ./helpers { heap_with, layouts_from }
+import ./programs { Bug, gather, guilty_site, run_program }
 
 type Length = Int where 1 <= it <= 400
 

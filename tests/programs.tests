@@ -1,6 +1,6 @@
 // A program to run on the heap, with bugs that a test chooses.
 
-import mendheap { Evidence, MendHeap, Site, Table }
+import mendheap { Evidence, MendHeap, Site }
 import random
 
 pub const guilty_site: Site = 0xbad
@@ -77,13 +77,4 @@ pub fn gather(layouts: [u64], work: Int, bugs: [Bug]) -> List<Evidence> {
     _ = run_program(edit heap, work, bugs)
     heap.evidence()
   })
-}
-
-// Different layouts, chosen by a generated number.
-pub fn layouts_from(first: u64, count: Size) -> List<u64> {
-  List.filled_by(count, n => first +% u64(n))
-}
-
-pub fn heap_with(table: Str, budget: Size, layout: u64 = 1) -> MendHeap {
-  MendHeap.with_remedies(layout, Table.parse(table), budget)
 }

@@ -1,34 +1,8 @@
 // What bad reads earn.
 
-import mendheap { Evidence, Fault, MendHeap, learn }
+import mendheap { Fault, MendHeap, learn }
 import random
-import ./programs { heap_with }
-
-pub fn watch<E>(layouts: [u64], table: Str, work: fn(edit MendHeap) fails E) -> List<Evidence> {
-  layouts.map(layout => {
-    var heap = heap_with(table, 1_000_000, layout)
-    work(edit heap)
-    Evidence.from_bytes(heap.evidence().to_bytes())
-  })
-}
-
-// The table from layouts 1 and 2, which do the same work.
-pub fn learned<E>(work: fn(edit MendHeap) fails E) -> Text {
-  learn(watch([1, 2], "", work)).table.text()
-}
-
-pub fn mended(table: Str) -> MendHeap { heap_with(table, 1_000_000, layout: 3) }
-
-// What the report says of each remedy.
-pub fn outcomes(edit heap: MendHeap) -> List<Text> {
-  heap.report().text().lines()[1..].map(line => line.cut_text(": ").1 else "")
-}
-
-pub fn filled(edit heap: MendHeap, size: Size, letters: Size) -> Int {
-  block = heap.allocate(size, 1)
-  heap.write(block, "x".repeat(letters))
-  block
-}
+import ./helpers { filled, heap_with, learned, mended, outcomes, watch }
 
 // Returns how many fees were right.
 fn bill(edit heap: MendHeap) -> Int {

@@ -1,7 +1,7 @@
 // Strings that lack their terminators.
 
 import mendheap { Evidence, Fault, MendHeap, learn }
-import ./reads { filled, learned, mended, outcomes, watch }
+import ./helpers { filled, learned, mended, outcomes, watch }
 
 // Reads a byte at a time until it gets a zero. Returns how many came before that, or none if it
 // faults.
