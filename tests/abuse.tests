@@ -1,7 +1,7 @@
 // Programs that do anything at all, on a heap with remedies and a short budget.
 
 import mendheap { Fault, MendHeap, learn }
-import ./helpers { heap_with }
+import ./helpers { heap_with, layouts_from, watch }
 
 type BlockSize = Int where 0 <= it <= 60
 type Offset = Int where -100 <= it <= 200
@@ -47,15 +47,13 @@ test "whatever a program does, only its own writes change its live blocks" (
   budget: u8,
   steps: List<Step>,
 ) {
-  runs = [layout, layout +% 1].map(each => {
-    var heap = heap_with(table, budget, each)
+  runs = watch(layouts_from(layout, 2), table, (edit heap) => {
     misbehave(edit heap, steps)
     found = heap.evidence()
 
     // Everything was repaired, so nothing is found twice.
     expect heap.evidence().damage_count() == found.damage_count()
-    found
-  })
+  }, budget)
 
   expect learn(runs).unexplained >= 0
 }

@@ -1,6 +1,7 @@
 // The space that a learned delay asks for.
 
 import mendheap { Evidence, MendHeap, learn }
+import ./helpers { watch, watch_one }
 
 // Some visits in a row, with blocks of one size.
 data Visits { count: Int, size: Size }
@@ -24,14 +25,12 @@ fn visit(edit heap: MendHeap, work: [Visits], overrun: Str = "") {
   }
 }
 
-fn watch(layout: u64, work: [Visits], overrun: Str = "") -> Evidence {
-  var heap = MendHeap(layout)
-  visit(edit heap, work, overrun)
-  heap.evidence()
+fn watch_visits(layout: u64, work: [Visits]) -> Evidence {
+  watch_one(layout, "", (edit heap) => visit(edit heap, work))
 }
 
 fn watch_twice(work: [Visits], overrun: Str = "") -> List<Evidence> {
-  [watch(1, work, overrun), watch(2, work, overrun)]
+  watch([1, 2], "", (edit heap) => visit(edit heap, work, overrun))
 }
 
 fn delay_space(runs: [Evidence]) -> Size {
@@ -54,22 +53,18 @@ test "one large block among small ones doesn't keep a delay out of a budget that
 }
 
 test "a block that's never freed costs a delay nothing" {
-  runs = [u64(1), 2].map(layout => {
-    var heap = MendHeap(layout)
+  runs = watch([1, 2], "", (edit heap) => {
     _ = heap.allocate(500_000, 1)
     visit(edit heap, [Visits { count: 199, size: 32 }])
-    heap.evidence()
   })
 
   expect 1632 <= delay_space(runs) <= 3264
 }
 
 test "a run with fewer frees than the delay is priced by those alone" {
-  runs = [u64(1), 2].map(layout => {
-    var heap = MendHeap(layout)
+  runs = watch([1, 2], "", (edit heap) => {
     for _ in 0..50 { _ = heap.allocate(1000, 1) }
     visit(edit heap, [Visits { count: 1, size: 32 }])
-    heap.evidence()
   })
 
   expect learn(runs).table.text() == "site 0x1 delay 2 space 48\n"
@@ -86,7 +81,8 @@ test "large blocks that are freed together are added up" {
 }
 
 test "the run in which a delay would have taken most sets its space" {
-  expect 501_600 <= delay_space([watch(1, notes_only), watch(2, x_ray_and_notes)]) <= 1_003_200
+  runs = [watch_visits(1, notes_only), watch_visits(2, x_ray_and_notes)]
+  expect 501_600 <= delay_space(runs) <= 1_003_200
 }
 
 test "a delay's space includes the padding that was learned with it" {
@@ -115,6 +111,10 @@ const early_first: [u8] = embed "early_evidence/layout_1.bin"
 const early_second: [u8] = embed "early_evidence/layout_2.bin"
 
 test "early evidence opens, alone or beside new evidence, and its space isn't too small" {
-  first = each(Evidence.from_bytes(early_first), watch(1, x_ray_and_notes), watch(1, notes_only))
+  first = each(
+    Evidence.from_bytes(early_first),
+    watch_visits(1, x_ray_and_notes),
+    watch_visits(1, notes_only),
+  )
   expect 501_600 <= delay_space([first, Evidence.from_bytes(early_second)]) <= 17_000_544
 }

@@ -1,7 +1,7 @@
 // Later runs, with delayed frees.
 
-import mendheap { MendHeap, learn }
-import ./helpers { heap_with, layouts_from }
+import mendheap { learn }
+import ./helpers { heap_with, layouts_from, watch }
 import ./programs { Bug, Slip, gather, run_program }
 
 test "a block is kept as it was for just as many frees as its delay says" (layout: u64) {
@@ -48,12 +48,10 @@ test "a learned delay makes an early free harmless, and is learned again no long
   table = learn(gather(layouts_from(first, 2), work, bugs)).table
   [remedy] = copy table.remedies() else panic("there should be one remedy")
 
-  runs = layouts_from(first +% 2, 2).map(layout => {
-    var heap = MendHeap.with_remedies(layout, table, remedy.space)
+  runs = watch(layouts_from(first +% 2, 2), table.text(), (edit heap) => {
     expect run_program(edit heap, work, bugs) == 0
     expect heap.report().in_use() == [remedy] and heap.report().left_out().is_empty()
-    heap.evidence()
-  })
+  }, budget: remedy.space)
 
   [again] = copy learn(runs).table.remedies() else panic("there should be one remedy")
   expect again.target() == remedy.target() and again.amount <= remedy.amount
@@ -61,11 +59,9 @@ test "a learned delay makes an early free harmless, and is learned again no long
 
 test "a delay that's too short grows" {
   bugs = [Bug { slip: :stale_write(30), every_nth: 3 }]
-  runs = [u64(1), 2].map(layout => {
-    var heap = heap_with("site 0xbad delay 25 space 0", 1 << 20, layout)
+  runs = watch([1, 2], "site 0xbad delay 25 space 0", (edit heap) => {
     _ = run_program(edit heap, 1, bugs)
-    heap.evidence()
-  })
+  }, budget: 1 << 20)
 
   expect learn(runs).table.remedies()[0].amount > 30
 }

@@ -19,18 +19,26 @@ pub fn layouts_from(first: u64, count: Size) -> List<u64> {
 // Layouts 1 and 2, 3 and 4, and so on to 199 and 200.
 pub fn every_pair() -> List<List<u64>> { List.filled_by(100, n => layouts_from(u64(2 * n + 1), 2)) }
 
-// Does the same work in each layout. Returns each run's evidence, saved and opened again.
+// Does some work on a new heap. Returns the run's evidence, saved and opened again.
+pub fn watch_one<E>(
+  layout: u64,
+  table: Str,
+  work: fn(edit MendHeap) fails E,
+  budget: Size = ample_budget,
+) -> Evidence {
+  var heap = heap_with(table, budget, layout)
+  work(edit heap)
+  Evidence.from_bytes(heap.evidence().to_bytes())
+}
+
+// Does the same work in each layout.
 pub fn watch<E>(
   layouts: [u64],
   table: Str,
   work: fn(edit MendHeap) fails E,
   budget: Size = ample_budget,
 ) -> List<Evidence> {
-  layouts.map(layout => {
-    var heap = heap_with(table, budget, layout)
-    work(edit heap)
-    Evidence.from_bytes(heap.evidence().to_bytes())
-  })
+  layouts.map(layout => watch_one(layout, table, work, budget))
 }
 
 // The table from layouts 1 and 2, which do the same work with no remedies.

@@ -94,14 +94,12 @@ test "a last word that's stored is an overrun" {
 
 test "a held block's last word is only an early free" {
   table = "site 0x1 delay 2 space 30\n"
-  runs = [u64(1), 2].map(layout => {
-    var heap = heap_with(table, 1000, layout)
+  runs = watch([1, 2], table, (edit heap) => {
     block = heap.allocate(14, 1)
     heap.free(block)
     _ = heap.load32(block + 12)
     expect outcomes(edit heap) == ["still in use, struck 1 time in 1 block"]
-    heap.evidence()
-  })
+  }, budget: 1000)
 
   expect learn(runs).table.text() == table and learn(runs).unexplained == 0
 }

@@ -1,8 +1,8 @@
 // From a buggy program's runs to its table.
 
-import mendheap { Fault, MendHeap, Remedy, learn }
+import mendheap { Fault, Remedy, learn }
 import random
-import ./helpers { layouts_from, targets }
+import ./helpers { layouts_from, targets, watch }
 import ./programs { Bug, Slip, gather, guilty_site, run_program }
 
 type Length = Int where 1 <= it <= 400
@@ -43,14 +43,12 @@ test "an early free is found" (first: u64, work: u8) {
 }
 
 test "remedies are priced by their site's use of the heap, and the cheapest comes first" {
-  runs = [u64(1), 2].map(layout => {
-    var heap = MendHeap(layout)
+  runs = watch([1, 2], "", (edit heap) => {
     blocks = List.filled_by(10, _ => heap.allocate(24, 7))
     heap.write(blocks[0], "x".repeat(29))
     lone = heap.allocate(20, 8)
     heap.free(lone)
     heap.store32(lone, 0)
-    heap.evidence()
   })
 
   expect learn(runs).table.remedies() == [
@@ -68,11 +66,9 @@ test "an overrun that jumps its gap is found by comparing layouts" {
 test "writes that land far away blame none of the sites that they hit" {
   bug = Bug { slip: :overrun(600, 4), every_nth: 3 }
   work = each(0..10)
-  diagnosis = learn(layouts_from(1, 3).map(layout => {
+  diagnosis = learn(watch(layouts_from(1, 3), "", (edit heap) => {
     // One that starts outside the heap crashes the program, and what it did till then is evidence.
-    var heap = MendHeap(layout)
     _ = run_program(edit heap, work, [bug]) catch Fault(_) { 0 }
-    heap.evidence()
   }))
 
   expect diagnosis.table.remedies().is_empty() and diagnosis.unexplained > 0
@@ -81,15 +77,12 @@ test "writes that land far away blame none of the sites that they hit" {
 test "an overrun that jumps its gap is found among thousands of blocks" {
   first = u64(each(1, 11, 21))
   is_freed = each(false, true)
-  runs = layouts_from(first, 2).map(layout => {
-    var heap = MendHeap(layout)
+  runs = watch(layouts_from(first, 2), "", (edit heap) => {
     blocks = List.filled_by(5000, _ => heap.allocate(24, guilty_site))
     for block in blocks { heap.store32(block + 24 + 60, 0) }
     if is_freed {
       for block in blocks { heap.free(block) }
     }
-
-    heap.evidence()
   })
 
   expect learn(runs).table.text() == "site 0xbad pad 64 space {5000 * 64}\n"
@@ -99,29 +92,25 @@ test "an overrun that jumps its gap is found among thousands of blocks" {
 // bystanders.
 test "three layouts find an overrun that jumps into other blocks, in a heap of any size" {
   (count, most_live) = each((300, 300), (10_000, 10_000), (10_000, 100))
-  runs = layouts_from(1, 3).map(layout => {
-    var heap = MendHeap(layout), rng = random.new(1), live = List<Int>()
+  runs = watch(layouts_from(1, 3), "", (edit heap) => {
+    var rng = random.new(1), live = List<Int>()
     for _ in 0..count {
       block = heap.allocate(24, guilty_site)
       heap.store32(block + 24 + 30, 0)
       live.push(block)
       if live.size > most_live { heap.free(live.swap_remove(rng.below(live.size))) }
     }
-
-    heap.evidence()
   })
 
   expect learn(runs).table.remedies().map(each => (each.kind, each.amount)) == [(:pad, 34)]
 }
 
 test "repeating the layouts that found a bug doesn't lose its remedy" {
-  runs = layouts_from(1, 3).map(layout => {
-    var heap = MendHeap(layout)
+  runs = watch(layouts_from(1, 3), "", (edit heap) => {
     heap.write(heap.allocate(16, guilty_site), "x".repeat(20))
 
     // Five other sites write before their blocks, which nothing explains.
     for site in 1..=5 { heap.store32(heap.allocate(16, u64(site)) - 4, 0) }
-    heap.evidence()
   })
 
   expect learn(runs).table.text() == "site 0xbad pad 4 space 4\n"

@@ -114,15 +114,12 @@ test "a site's pad is its longest overrun, whatever that touches and wherever it
     ("site 0x1 pad 24 space 0\nsite 0x2 pad 200 space 0", 200),
   )
 
-  var runs = List<Evidence>(), longest = Map<Site, Int>()
-  for layout in layouts_from(first, 2) {
-    var heap = heap_with(table, 2000, layout)
+  var longest = Map<Site, Int>()
+  runs = watch(layouts_from(first, 2), table, (edit heap) => {
     for site, length in overrun_at_random(edit heap, work, most) {
       longest[site] = max(length, longest.get(site) else 0)
     }
-
-    runs.push(heap.evidence())
-  }
+  }, budget: 2000)
 
   diagnosis = learn(runs)
   pads = diagnosis.table.remedies().filter(remedy => remedy.kind is :pad)

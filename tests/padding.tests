@@ -1,7 +1,7 @@
 // Later runs, with padding.
 
 import mendheap { MendHeap, OutOfMemory, Table, learn }
-import ./helpers { heap_with, layouts_from }
+import ./helpers { heap_with, layouts_from, watch }
 import ./programs { Bug, gather, guilty_site, run_program }
 
 type Length = Int where 1 <= it <= 400
@@ -27,11 +27,9 @@ test "padded runs measure an overrun exactly, so learning from them tightens the
   table = learn(gather([1, 2], 1, bugs)).table
   expect table.remedies()[0].amount > 40
 
-  runs = [u64(3), 4].map(layout => {
-    var heap = MendHeap.with_remedies(layout, table, 1 << 20)
+  runs = watch([3, 4], table.text(), (edit heap) => {
     _ = run_program(edit heap, 1, bugs)
-    heap.evidence()
-  })
+  }, budget: 1 << 20)
 
   expect learn(runs).table.remedies().map(each => (each.site, each.amount)) == [(guilty_site, 40)]
 }
@@ -154,8 +152,7 @@ test "a pad keeps every overrun, and measures the longest, whenever the heap loo
   length: Length,
   later: List<(Bool, Length)>,
 ) {
-  runs = layouts_from(first, 2).map(layout => {
-    var heap = heap_with("site 0x7 pad 400 space 400", 400, layout)
+  runs = watch(layouts_from(first, 2), "site 0x7 pad 400 space 400", (edit heap) => {
     chart = heap.allocate(16, 7)
     var longest = 16 + length
     heap.write(chart, "x".repeat(longest))
@@ -167,8 +164,7 @@ test "a pad keeps every overrun, and measures the longest, whenever the heap loo
     }
 
     heap.free(chart)
-    heap.evidence()
-  })
+  }, budget: 400)
 
   diagnosis = learn(runs)
   need = max(length, later.map(step => step.1).max() else 0)
@@ -177,16 +173,14 @@ test "a pad keeps every overrun, and measures the longest, whenever the heap loo
 }
 
 test "a pad that's too short keeps what fits, and grows" (first: u64, length: Length) {
-  runs = layouts_from(first, 2).map(layout => {
-    var heap = heap_with("site 0x7 pad 7 space 7", 7, layout)
+  runs = watch(layouts_from(first, 2), "site 0x7 pad 7 space 7", (edit heap) => {
     chart = heap.allocate(16, 7)
     heap.write(chart, "x".repeat(23 + length))
     expect heap.report().usages[0].strikes == 1
     expect heap.peek(chart, 23) == "x".repeat(23).bytes
     heap.free(chart)
     expect heap.report().usages[0].strikes == 1
-    heap.evidence()
-  })
+  }, budget: 7)
 
   expect learn(runs).table.remedies().map(remedy => remedy.amount) == [7 + length]
 }

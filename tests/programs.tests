@@ -2,6 +2,7 @@
 
 import mendheap { Evidence, MendHeap, Site }
 import random
+import ./helpers { watch }
 
 pub const guilty_site: Site = 0xbad
 
@@ -72,9 +73,5 @@ fn use_freed(edit heap: MendHeap, freed: [Block], bug: Bug) {
 
 // Runs the program once in each of some layouts, with no remedies.
 pub fn gather(layouts: [u64], work: Int, bugs: [Bug]) -> List<Evidence> {
-  layouts.map(layout => {
-    var heap = MendHeap(layout)
-    _ = run_program(edit heap, work, bugs)
-    heap.evidence()
-  })
+  watch(layouts, "", (edit heap) => { _ = run_program(edit heap, work, bugs) })
 }

@@ -2,7 +2,7 @@
 
 import mendheap { Fault, MendHeap, learn }
 import random
-import ./helpers { filled, heap_with, learned, mended, outcomes, watch }
+import ./helpers { filled, heap_with, learned, mended, outcomes, watch, watch_one }
 
 // Returns how many fees were right.
 fn bill(edit heap: MendHeap) -> Int {
@@ -267,21 +267,22 @@ test "layouts have to agree on where their reads start" {
 }
 
 test "reads at any number of offsets leave little evidence, and the greatest need still counts" {
-  runs = [u64(1), 2].map(layout => {
-    var heap = heap_with("site 0x2 pad 100000 space 100000", 100_000, layout)
-    var rng = random.new(layout)
-    (freed, padded) = (heap.allocate(100_000, 1), heap.allocate(16, 2))
-    heap.free(freed)
-    for _ in 0..5000 {
-      _ = heap.read(freed + rng.below(100_000), 1)
-      _ = heap.read(padded + 16 + rng.below(90_000), 1)
-    }
+  table = "site 0x2 pad 100000 space 100000"
+  runs = [u64(1), 2].map(
+    layout => watch_one(layout, table, (edit heap) => {
+      var rng = random.new(layout)
+      (freed, padded) = (heap.allocate(100_000, 1), heap.allocate(16, 2))
+      heap.free(freed)
+      for _ in 0..5000 {
+        _ = heap.read(freed + rng.below(100_000), 1)
+        _ = heap.read(padded + 16 + rng.below(90_000), 1)
+      }
 
-    heap.free(heap.allocate(16, 1))
-    _ = heap.load32(freed + 99_996)
-    _ = heap.load32(padded + 100_012)
-    heap.evidence()
-  })
+      heap.free(heap.allocate(16, 1))
+      _ = heap.load32(freed + 99_996)
+      _ = heap.load32(padded + 100_012)
+    }, budget: 100_000)
+  )
 
   expect runs.all(run => run.bad_read_count() == 10_002 and run.to_bytes().size < 4000)
   diagnosis = learn(runs)
