@@ -1,44 +1,11 @@
 // The space that a learned delay asks for.
 
 import mendheap { Evidence, MendHeap, learn }
-import ./helpers { watch, watch_one }
-
-// Some visits in a row, with blocks of one size.
-data Visits { count: Int, size: Size }
-
-const x_ray_and_notes: List<Visits> = [
-  Visits { count: 1, size: 500_000 },
-  Visits { count: 199, size: 32 },
-]
-
-const notes_only: List<Visits> = [Visits { count: 200, size: 32 }]
-
-// Each visit writes to its block just after freeing it.
-fn visit(edit heap: MendHeap, work: [Visits], overrun: Str = "") {
-  for visits in work {
-    for _ in 0..visits.count {
-      block = heap.allocate(visits.size, 1)
-      heap.write(block + visits.size, overrun)
-      heap.free(block)
-      heap.write(block, [7, 7, 7, 7])
-    }
-  }
-}
-
-fn watch_visits(layout: u64, work: [Visits]) -> Evidence {
-  watch_one(layout, "", (edit heap) => visit(edit heap, work))
-}
+import ./helpers { watch }
+import ./programs { Visits, delay_space, notes_only, visit, watch_visits, x_ray_and_notes }
 
 fn watch_twice(work: [Visits], overrun: Str = "") -> List<Evidence> {
   watch([1, 2], "", (edit heap) => visit(edit heap, work, overrun))
-}
-
-fn delay_space(runs: [Evidence]) -> Size {
-  [delay] = learn(runs).table.remedies().filter(remedy => remedy.kind is :delay)
-    else panic("there should be one delay")
-
-  expect delay.site == 1 and delay.amount == 34
-  delay.space
 }
 
 test "one large block among small ones doesn't keep a delay out of a budget that it fits" {
@@ -104,17 +71,4 @@ test "a long run's evidence stays small" {
   var heap = MendHeap(1)
   for n in 0..200_000 { heap.free(heap.allocate(n % 1000, 1)) }
   expect heap.evidence().to_bytes().size < 400
-}
-
-// Runs of `x_ray_and_notes`, as the package's first version saved them. They can't be made again.
-const early_first: [u8] = embed "early_evidence/layout_1.bin"
-const early_second: [u8] = embed "early_evidence/layout_2.bin"
-
-test "early evidence opens, alone or beside new evidence, and its space isn't too small" {
-  first = each(
-    Evidence.from_bytes(early_first),
-    watch_visits(1, x_ray_and_notes),
-    watch_visits(1, notes_only),
-  )
-  expect 501_600 <= delay_space([first, Evidence.from_bytes(early_second)]) <= 17_000_544
 }

@@ -1,6 +1,6 @@
 // Strings that are read four bytes at a time.
 
-import mendheap { Evidence, MendHeap, learn }
+import mendheap { MendHeap, learn }
 import ./helpers { filled, heap_with, learned, mended, outcomes, watch }
 
 // Reads by words, until one has a zero.
@@ -19,15 +19,6 @@ test "strings that are read by words leave no evidence" {
   runs = watch([1, 2], "", scan_strings)
   expect runs.all(run => run.bad_read_count() == 0)
   expect learn(runs).table.remedies().is_empty() and learn(runs).unexplained == 0
-}
-
-// The runs of the test above, from when a last word was an overrun. They can't be made again.
-const blamed_first: [u8] = embed "word_evidence/layout_1.bin"
-const blamed_second: [u8] = embed "word_evidence/layout_2.bin"
-
-test "evidence that blamed last words gives the table that it gave" {
-  runs = [Evidence.from_bytes(blamed_first), Evidence.from_bytes(blamed_second)]
-  expect learn(runs).table.text() == "site 0x1 pad 3 space 600\n"
 }
 
 fn scan_and_overrun(edit heap: MendHeap) {

@@ -1,6 +1,6 @@
 // How long an overrun is taken to be, when it touches others or stops inside a block.
 
-import mendheap { Evidence, MendHeap, Site, learn }
+import mendheap { MendHeap, Site, learn }
 import random
 import ./helpers { filled, heap_with, layouts_from, learned, mended, watch }
 
@@ -232,14 +232,4 @@ test "a row of writes that goes on in a block after it's freed is an early free"
 
   table = learn(runs).table
   expect table.remedies().map(remedy => remedy.kind) == [:delay]
-}
-
-// Runs of 10,000 blocks of 16 bytes, each filled with 56, from when overruns that touched counted
-// as one. They can't be made again.
-const touching_first: [u8] = embed "touching_evidence/layout_1.bin"
-const touching_second: [u8] = embed "touching_evidence/layout_2.bin"
-
-test "saved evidence gives the table that it gave" {
-  runs = [Evidence.from_bytes(touching_first), Evidence.from_bytes(touching_second)]
-  expect learn(runs).table.text() == "site 0x1 pad 200 space 2000000\n"
 }

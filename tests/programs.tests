@@ -1,8 +1,8 @@
-// A program to run on the heap, with bugs that a test chooses.
+// Buggy programs that several files of tests run. The first has the bugs that a test chooses.
 
-import mendheap { Evidence, MendHeap, Site }
+import mendheap { Evidence, MendHeap, Site, learn }
 import random
-import ./helpers { watch }
+import ./helpers { watch, watch_one }
 
 pub const guilty_site: Site = 0xbad
 
@@ -74,4 +74,39 @@ fn use_freed(edit heap: MendHeap, freed: [Block], bug: Bug) {
 // Runs the program once in each of some layouts, with no remedies.
 pub fn gather(layouts: [u64], work: Int, bugs: [Bug]) -> List<Evidence> {
   watch(layouts, "", (edit heap) => { _ = run_program(edit heap, work, bugs) })
+}
+
+// Some visits in a row, with blocks of one size.
+pub data Visits { count: Int, size: Size }
+
+pub const x_ray_and_notes: List<Visits> = [
+  Visits { count: 1, size: 500_000 },
+  Visits { count: 199, size: 32 },
+]
+
+pub const notes_only: List<Visits> = [Visits { count: 200, size: 32 }]
+
+// Each visit writes to its block just after freeing it.
+pub fn visit(edit heap: MendHeap, work: [Visits], overrun: Str = "") {
+  for visits in work {
+    for _ in 0..visits.count {
+      block = heap.allocate(visits.size, 1)
+      heap.write(block + visits.size, overrun)
+      heap.free(block)
+      heap.write(block, [7, 7, 7, 7])
+    }
+  }
+}
+
+pub fn watch_visits(layout: u64, work: [Visits]) -> Evidence {
+  watch_one(layout, "", (edit heap) => visit(edit heap, work))
+}
+
+// The space that the visits' delay is learned with.
+pub fn delay_space(runs: [Evidence]) -> Size {
+  [delay] = learn(runs).table.remedies().filter(remedy => remedy.kind is :delay)
+    else panic("there should be one delay")
+
+  expect delay.site == 1 and delay.amount == 34
+  delay.space
 }

@@ -1,6 +1,6 @@
 // Strings that lack their terminators.
 
-import mendheap { Evidence, Fault, MendHeap, learn }
+import mendheap { Fault, MendHeap, learn }
 import ./helpers { filled, learned, mended, outcomes, watch }
 
 // Reads a byte at a time until it gets a zero. Returns how many came before that, or none if it
@@ -38,15 +38,6 @@ test "a string that overruns its block earns a pad with room for its terminator"
   var heap = mended(table)
   expect fill_and_search(edit heap, 1, 16, 23)[0] == 23
   expect outcomes(edit heap) == ["still in use, struck 2 times in 1 block"]
-}
-
-// The runs of the test above, from before reads were noticed. They can't be made again.
-const unread_first: [u8] = embed "search_evidence/layout_1.bin"
-const unread_second: [u8] = embed "search_evidence/layout_2.bin"
-
-test "evidence that was saved without reads gives the table that it gave" {
-  runs = [Evidence.from_bytes(unread_first), Evidence.from_bytes(unread_second)]
-  expect learn(runs).table.text() == "site 0x1 pad 7 space 7\n"
 }
 
 type BlockSize = Int where 1 <= it <= 100
