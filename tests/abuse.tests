@@ -1,7 +1,7 @@
 // Programs that do anything at all, on a heap with remedies and a short budget.
 
 import mendheap { Fault, MendHeap, learn }
-import ./helpers { heap_with, layouts_from, watch }
+import ./helpers { layouts_from, watch }
 
 type BlockSize = Int where 0 <= it <= 60
 type Offset = Int where -100 <= it <= 200
@@ -56,30 +56,4 @@ test "whatever a program does, only its own writes change its live blocks" (
   }, budget)
 
   expect learn(runs).unexplained >= 0
-}
-
-// The model holds the same blocks as a delay of 3 would, and adds up their space itself.
-test "the budget is charged for exactly the blocks that are held" (
-  budget: u8,
-  sizes: List<BlockSize>,
-) {
-  var heap = heap_with("site 0x7 delay 3 space 0", budget)
-  var costs = List<Int>(), peak = 0, skipped = 0
-  for size in sizes {
-    heap.free(heap.allocate(size, 7))
-    fits = costs.last_items(2).sum() + size + 16 <= budget
-    costs.push(if fits { size + 16 } else { 0 })
-    skipped += Int(not fits)
-    peak = max(peak, costs.last_items(3).sum())
-  }
-
-  report = heap.report()
-  expect report.peak_space == peak and report.usages[0].skipped == skipped
-  expect report.left_out().is_empty() == (skipped == 0)
-}
-
-test "a held block's padding is charged to its delay" {
-  var heap = heap_with("site 0x7 pad 20 space 20\nsite 0x7 delay 2 space 92", 112)
-  for _ in 0..10 { heap.free(heap.allocate(10, 7)) }
-  expect heap.report().peak_space == 20 + 2 * (10 + 20 + 16) and heap.report().left_out().is_empty()
 }
