@@ -118,6 +118,14 @@ test "a write may run off the end of the heap, up to its capacity" {
   expect heap.write(block, "x".repeat(1 << 16)) fails Fault { .. }
 }
 
+test "a write that would pass the capacity changes nothing, and leaves no evidence" {
+  var heap = MendHeap(1, capacity: 65_536)
+  block = heap.allocate(16, 1)
+  heap.write(block, "a".repeat(16))
+  expect heap.write(block, "x".repeat(70_000)) fails Fault { .. }
+  expect heap.read(block, 16) == "a".repeat(16).bytes and heap.evidence().damage_count() == 0
+}
+
 test "a block that doesn't fit is refused, and the heap goes on" {
   var heap = MendHeap(1, capacity: 1 << 16)
   expect heap.allocate(each(1 << 16, 1 << 32, 1 << 56), 1) fails OutOfMemory { .. }

@@ -275,3 +275,47 @@ test "late writes at ever-changing mixes of offsets don't keep adding to the evi
 
   expect sizes[1] < sizes[0] + 500
 }
+
+const delay_of_5 = "site 0x1 delay 5 space 1000"
+
+fn freed_block(edit heap: MendHeap) -> Int {
+  block = heap.allocate(16, 1)
+  heap.free(block)
+  block
+}
+
+test "a late write that runs past its block is only an overrun too if the block is held" {
+  (table, next_table) = each(
+    ("", "site 0x1 delay 2 space 32\n"),
+    (delay_of_5, "site 0x1 pad 4 space 4\nsite 0x1 delay 1 space 36\n"),
+  )
+
+  runs = watch([1, 2], table, (edit heap) => heap.write(freed_block(edit heap) + 12, "abcdefgh"))
+  expect learn(runs).table.text() == next_table
+}
+
+test "a held block's late write needs the delay that held it, or as much of it as had passed" {
+  (later_frees, table) =
+    each((0, "site 0x1 delay 3 space 96\n"), (10, "site 0x1 delay 5 space 160\n"))
+
+  runs = watch([1, 2], delay_of_5, (edit heap) => {
+    block = freed_block(edit heap)
+    turn_over(edit heap, 2)
+    heap.store32(block + 8, 7)
+    turn_over(edit heap, later_frees)
+  })
+
+  expect learn(runs).table.text() == table
+}
+
+test "a block's late writes count once each time that the heap looks at it" {
+  is_held = each(false, true)
+  var heap = heap_with(if is_held { delay_of_5 } else { "" }, 1_000_000)
+  block = freed_block(edit heap)
+  for offset in [0, 8] { heap.store32(block + offset, 7) }
+  for _ in 0..2 { expect heap.evidence().damage_count() == 1 }
+
+  heap.store32(block, 7)
+  expect heap.evidence().damage_count() == 2
+  if is_held { expect heap.report().usages[0].strikes == 2 }
+}

@@ -2,7 +2,7 @@
 
 import mendheap { Fault, Remedy, learn }
 import random
-import ./helpers { layouts_from, targets, watch }
+import ./helpers { layouts_from, targets, turn_over, watch }
 import ./programs { Bug, Slip, gather, guilty_site, run_program }
 
 type Length = Int where 1 <= it <= 400
@@ -40,6 +40,18 @@ test "an early free is found" (first: u64, work: u8) {
   slip = each<Slip>(:stale_write(0), :stale_write(3), :second_free(0))
   diagnosis = learn(gather(layouts_from(first, 3), work, [Bug { slip, every_nth: 5 }]))
   expect targets(diagnosis.table) == [(guilty_site, :delay)]
+}
+
+test "a second free needs a delay for the frees before it, and not for those after" {
+  table = learn(watch([1, 2], "", (edit heap) => {
+    block = heap.allocate(200, 1)
+    heap.free(block)
+    turn_over(edit heap, 3)
+    heap.free(block)
+    turn_over(edit heap, 50)
+  })).table
+
+  expect targets(table) == [(1, :delay)] and table.remedies()[0].amount == 8
 }
 
 test "remedies are priced by their site's use of the heap, and the cheapest comes first" {

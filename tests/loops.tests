@@ -20,6 +20,21 @@ test "any layouts agree on a loop's pad" {
   }
 }
 
+test "a loop's pad reaches its last store, though that faults" {
+  runs = [u64(1), 2].map(layout => {
+    var heap = MendHeap(layout, capacity: 65_536), faults = 0
+    array = heap.allocate(792, 1)
+    for at in 4..=39_988 by 24 {
+      heap.store32(array + at, 7) catch Fault(_) { faults += 1 }
+    }
+
+    expect faults > 0
+    heap.evidence()
+  })
+
+  expect learn(runs).table.text() == "site 0x1 pad 39200 space 39200\n"
+}
+
 test "setting two fields of each block, in the order of their addresses, does no damage" (
   layout: u64,
 ) {

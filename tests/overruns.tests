@@ -233,3 +233,11 @@ test "a row of writes that goes on in a block after it's freed is an early free"
   table = learn(runs).table
   expect table.remedies().map(remedy => remedy.kind) == [:delay]
 }
+
+test "a row of writes that goes on past a block after it's freed is that block's overrun" {
+  expect "site 0x1 pad 8 space 8\n" == learned((edit heap) => {
+    block = filled(edit heap, 16, 16)
+    heap.free(block)
+    fill(edit heap, block + 16, 8)
+  })
+}
