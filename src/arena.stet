@@ -31,8 +31,9 @@ const min_capacity = first_address + page_size + 2 * gap_size + moat_room
 
 pub type Capacity = Int where min_capacity <= it <= max_capacity
 
-// A held block has been freed by the program, but is being kept as it was.
-pub type State = unused | live | held | freed
+// A block that the program has freed is either held, which keeps it as it was, or released, which
+// fills its slot with the pattern and lets that be reused. "Freed" always means either of those.
+pub type State = unused | live | held | released
 
 // The bookkeeping is kept apart from the memory, where no stray write can reach it.
 pub data Slot {
@@ -84,7 +85,7 @@ pub fn Slot.has_freed_byte(self, address: u32) -> Bool {
   size = match @state {
     :unused | :live => 0
     :held => @size
-    :freed => @largest_freed
+    :released => @largest_freed
   }
 
   @address <= address < min(Int(@address) + size, @end)
@@ -458,7 +459,7 @@ pub inline fn Arena.vacate(edit self, index: u32) {
   claim @keeps_others(old self, index) and @block(index) is none
   claim if (old self).is_clean() { @is_clean() }
 
-  @slots[index].state = :freed
+  @slots[index].state = :released
   @wipe(index)
   @return_slot(index)
 }

@@ -13,8 +13,8 @@ import ./frees { FreeLog }
 import ./reads { ReadLog, ReadRow }
 import ./writes { LateWrites, WriteLog, reach }
 
-// A freed block is checked again after this many more frees from its site. So that a late write's
-// delay hardly depends on when it's found, no more frees than this count after it.
+// A released block is checked again after this many more frees from its site. So that a late
+// write's delay hardly depends on when it's found, no more frees than this count after it.
 const second_look = 16
 
 type Tally {
@@ -27,7 +27,7 @@ type Tally {
 
   // This is the site's clock. It wraps around, and only differences are used.
   frees: u32 = 0,
-  recently_freed: [u32; second_look] = [0; second_look],
+  recently_released: [u32; second_look] = [0; second_look],
 
   // The offsets in its blocks at which late writes have been logged.
   late_offsets: Set<u32> = Set(),
@@ -228,14 +228,14 @@ pub fn Inspector.release(edit self, index: u32) {
   }
 
   slot = @arena.slots[index]
-  earlier = replace(edit @tallies[slot.owner].recently_freed[slot.freed_at % second_look], index)
+  earlier = replace(edit @tallies[slot.owner].recently_released[slot.freed_at % second_look], index)
   @arena.vacate(index)
   @writes.forget_tail(index)
   for edit struck in @struck_by_reads {
     if not struck.is_empty() { struck.swap_remove(index) }
   }
 
-  if @arena.slots[earlier].state is :freed { @check(earlier) }
+  if @arena.slots[earlier].state is :released { @check(earlier) }
 }
 
 // Passes on the program's own write, which may land anywhere.
@@ -398,20 +398,20 @@ fn Inspector.check_held(edit self, index: u32) {
   @log_late(index, late, need, [@suspect(index, :held_write, need)])
 }
 
-// Logs any late writes to a block that isn't held. If they were a jump, it went at least to `end`.
-fn Inspector.check_freed(edit self, index: u32, end: u32 = 0) {
+// Logs any late writes to a released block. If they were a jump, it went at least to `end`.
+fn Inspector.check_released(edit self, index: u32, end: u32 = 0) {
   claim if (old self).is_undamaged() { @is_undamaged() }
   claim @has_only_looked(old self)
 
-  late = @take_late_if_freed(index) else return
+  late = @take_late_if_released(index) else return
   jump = Span { start: @arena.slots[index].address + late.first_offset(), end: max(late.end, end) }
   jumpers = late.live_nearby.values().map(slot => @overrun_from(slot, jump))
   @log_late(index, late, @delay_for_write(index), jumpers)
 }
 
 // A held block's late writes wait for `check_held`.
-fn Inspector.take_late_if_freed(edit self, index: u32) -> LateWrites? {
-  if @arena.slots[index].state is :freed { @writes.take_late(index) } else { none }
+fn Inspector.take_late_if_released(edit self, index: u32) -> LateWrites? {
+  if @arena.slots[index].state is :released { @writes.take_late(index) } else { none }
 }
 
 // Logs a block's late writes as one piece of damage, at their first offset. It only names another
@@ -437,7 +437,7 @@ fn Inspector.trace(edit self, origin: u32) {
   var damage = @arena.damage(origin) else {
     // A write can happen to leave the pattern as it was.
     if @writes.take_overrun(origin) is some(end) { @log_overrun(origin, end) }
-    @check_freed(origin)
+    @check_released(origin)
     return
   }
 
@@ -461,12 +461,12 @@ fn Inspector.trace(edit self, origin: u32) {
   }
 
   // Damage that's in doubt counts as one write, which stands for the overruns that end within it,
-  // and for what was written in the freed blocks that it ran over.
+  // and for what was written in the released blocks that it ran over.
   if is_in_doubt { @accuse(origin, damage, is_at_edge) }
   for culprit in origin..=last_damaged {
     invariant @has_only_looked(old self)
 
-    if is_in_doubt { _ = @take_late_if_freed(culprit) } else { @check_freed(culprit) }
+    if is_in_doubt { _ = @take_late_if_released(culprit) } else { @check_released(culprit) }
     end = @writes.take_overrun(culprit) else continue
     if not is_in_doubt or end > damage.end { @log_overrun(culprit, end) }
     if not is_in_doubt and @arena.slots[origin].has_block() {
@@ -490,8 +490,8 @@ fn Inspector.accuse(edit self, origin: u32, damage: Span, is_at_edge: Bool) {
   claim @has_only_looked(old self)
 
   slot = @arena.slots[origin]
-  if slot.state is :freed and @writes.has_late(origin) {
-    @check_freed(origin, damage.end)
+  if slot.state is :released and @writes.has_late(origin) {
+    @check_released(origin, damage.end)
     return
   }
 
@@ -500,7 +500,7 @@ fn Inspector.accuse(edit self, origin: u32, damage: Span, is_at_edge: Bool) {
   var suspects = List<Suspect>()
   match slot.state {
     :unused => {}
-    :freed => suspects.push(@suspect(origin, stale_write, @delay_for_write(origin)))
+    :released => suspects.push(@suspect(origin, stale_write, @delay_for_write(origin)))
     :live | :held => {
       suspects.push(@overrun_by(origin, damage))
       if slot.is_padded() { @count_strike(origin, :pad) }

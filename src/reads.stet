@@ -109,7 +109,7 @@ pub spec fn ReadRow.is_good(self, arena: Arena) -> Bool {
 }
 
 pub fn ReadRow.is_early_free(self, slot: Slot) -> Bool {
-  slot.state is :held | :freed and @start < slot.block_end()
+  slot.state is :held | :released and @start < slot.block_end()
 }
 
 // How far past its block's end a row starts, and ends.

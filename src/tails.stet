@@ -60,7 +60,7 @@ pub fn Tails.stop_at(edit self, arena: Arena, index: u32, end: u32) {
   var stop = Stop { index, landed_in: none, landed_in_freed: none }
   if arena.slots.get(arena.slot_around(end)) is some(slot) {
     if slot.state is :live { stop.landed_in = slot.serial }
-    if slot.state is :held | :freed { stop.landed_in_freed = slot.serial }
+    if slot.state is :held | :released { stop.landed_in_freed = slot.serial }
   }
 
   @stops[end] = stop
