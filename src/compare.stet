@@ -57,7 +57,7 @@ pub fn attribute(runs: [Evidence]) -> List<Charge> {
     before = inquiry.upheld.size
     for charges in reverse candidates {
       open = charges.filter(charge => inquiry.is_open(charge))
-      if inquiry.are_late_writes(open) { continue }
+      if open.is_empty() or inquiry.is_chance_jump(open) { continue }
       if inquiry.agrees_directly(open) or inquiry.agrees_on_blocks(open) {
         for charge in open { inquiry.uphold(charge) }
       }
@@ -71,7 +71,7 @@ pub fn attribute(runs: [Evidence]) -> List<Charge> {
   for charges in candidates {
     for charge in charges {
       is_guilty = guilty.has(target_of(charge.find_suspect(runs).cause))
-      if is_guilty and inquiry.is_direct(charge) { inquiry.uphold(charge) }
+      if is_guilty and inquiry.blames_damaged_block(charge) { inquiry.uphold(charge) }
     }
   }
 
@@ -106,7 +106,10 @@ fn Inquiry.damage(self, charge: Charge) -> read Damage { @runs[charge.run].damag
 
 fn Inquiry.is_open(self, charge: Charge) -> Bool { not @is_explained[charge.run][charge.damage] }
 
-fn Inquiry.is_direct(self, charge: Charge) -> Bool {
+// Whether a charge is against the very block that its damage is in, and not one that was nearby.
+// Direct damage lists that block first. A freed block may be listed again, for each other sign of
+// its late writes, and the blocks near it are only ever suspected of overruns.
+fn Inquiry.blames_damaged_block(self, charge: Charge) -> Bool {
   damage = @damage(charge)
   if charge.suspect == 0 { return damage.is_direct }
   damage.freed_block_site() is not none and not @is_overrun(charge)
@@ -118,13 +121,19 @@ fn Inquiry.is_overrun(self, charge: Charge) -> Bool {
 
 // A cause with a greater rank is tried sooner.
 fn Inquiry.rank(self, charges: [Charge]) -> (Int, Bool, Int) {
-  (@times(charges), @agrees_on_blocks(charges), charges.count(charge => @is_direct(charge)))
+  (
+    @times(charges),
+    @agrees_on_blocks(charges),
+    charges.count(charge => @blames_damaged_block(charge)),
+  )
 }
 
 // Whether these would make a jump that was only ever seen in freed blocks, and that explains no
 // more than half of the damage in their sites' freed blocks. Among many late writes, a few will be
 // the same distance from some live block by chance.
-fn Inquiry.are_late_writes(self, charges: [Charge]) -> Bool {
+fn Inquiry.is_chance_jump(self, charges: [Charge]) -> Bool {
+  require not charges.is_empty()
+
   var sites = Set<Site>()
   for charge in charges {
     site = @damage(charge).freed_block_site() else return false
@@ -140,8 +149,12 @@ fn Inquiry.agrees_directly(self, charges: [Charge]) -> Bool {
   var layouts = Set<u64>()
   for in_one_run in charges.chunks_by(charge => charge.run) {
     run = in_one_run[0].run
-    times =
-      in_one_run.sum(charge => if @is_direct(charge) { Int(@damage(charge).times) } else { 0 })
+    times = in_one_run.sum(charge => if @blames_damaged_block(charge) {
+      Int(@damage(charge).times)
+    } else {
+      0
+    })
+
     if times > @strays[run] { layouts.add(@runs[run].layout) }
   }
 

@@ -175,7 +175,7 @@ pub spec fn covers(entry: Damage, found: Damage) -> Bool {
 
 pub fn DamageLog.new() -> DamageLog { DamageLog {} }
 
-pub fn DamageLog.add(edit self, is_direct: Bool, take suspects: List<Suspect>) {
+pub fn DamageLog.add(edit self, take suspects: List<Suspect>, is_direct: Bool) {
   claim @found == old @found + [Damage { is_direct, suspects: old suspects }]
 
   @found = proof_only(@found + [Damage { is_direct, suspects }])

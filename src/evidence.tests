@@ -39,10 +39,13 @@ test "evidence against a site that it doesn't profile is refused" {
 test "a bug with ever-changing bystanders stops taking new entries, but is still measured" {
   var log = DamageLog()
   for n in 1..=3000 {
-    log.add(true, [
-      Suspect { cause: Cause { site: 7, sign: :stale_write(0) }, need: n, blocks: [] },
-      Suspect { cause: Cause { site: 7, sign: :overrun(u32(n)) }, need: 1, blocks: [] },
-    ])
+    log.add(
+      [
+        Suspect { cause: Cause { site: 7, sign: :stale_write(0) }, need: n, blocks: [] },
+        Suspect { cause: Cause { site: 7, sign: :overrun(u32(n)) }, need: 1, blocks: [] },
+      ],
+      is_direct: true,
+    )
   }
 
   damage = log.damage()
@@ -61,9 +64,10 @@ type BlockCount = Int where 1 <= it <= 300
 fn blocks_kept(found: [u32]) -> List<u32> {
   var log = DamageLog()
   for block in found {
-    log.add(false, [
-      Suspect { cause: Cause { site: 7, sign: :overrun(60) }, need: 64, blocks: [block] },
-    ])
+    log.add(
+      [Suspect { cause: Cause { site: 7, sign: :overrun(60) }, need: 64, blocks: [block] }],
+      is_direct: false,
+    )
   }
 
   log.damage()[0].suspects[0].blocks.sorted()

@@ -332,7 +332,7 @@ pub fn Inspector.log_second_free(edit self, index: u32) {
   claim @has_only_looked(old self)
 
   if @arena.slots[index].state is :held { @count_strike(index, :delay) }
-  @log.add(true, [@suspect(index, :second_free, @delay_needed(index))])
+  @log.add([@suspect(index, :second_free, @delay_needed(index))], is_direct: true)
 }
 
 pub fn Inspector.check_all(edit self) {
@@ -426,7 +426,10 @@ fn Inspector.log_late(edit self, index: u32, late: LateWrites, need: Amount, oth
     if logged.add(offset) { offsets.push(offset) }
   }
 
-  @log.add(true, offsets.map(offset => @suspect(index, :stale_write(offset), need)) + others)
+  @log.add(
+    offsets.map(offset => @suspect(index, :stale_write(offset), need)) + others,
+    is_direct: true,
+  )
 }
 
 // Logs and repairs any damage that starts in this slot, following it into the slots after it.
@@ -481,7 +484,7 @@ fn Inspector.log_overrun(edit self, index: u32, end: u32) {
 
   slot = @arena.slots[index]
   if slot.is_padded() { @count_strike(index, :pad) }
-  @log.add(true, [@overrun_by(index, Span { start: slot.block_end(), end })])
+  @log.add([@overrun_by(index, Span { start: slot.block_end(), end })], is_direct: true)
 }
 
 // Logs the ways in which damage that starts in this slot could have come about. It's at the edge if
@@ -522,7 +525,7 @@ fn Inspector.accuse(edit self, origin: u32, damage: Span, is_at_edge: Bool) {
     }
   }
 
-  @log.add(slot.has_block() or offset < slot.size, suspects)
+  @log.add(suspects, is_direct: slot.has_block() or offset < slot.size)
 }
 
 fn Inspector.count_strike(edit self, index: u32, kind: Kind) {

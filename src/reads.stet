@@ -154,9 +154,9 @@ pub spec fn ReadLog.is_empty(self) -> Bool { @log.found.size == 0 }
 
 // Logs each of a bad row's bugs. One that has none is stray.
 pub fn ReadLog.add(edit self, bugs: [Suspect]) {
-  if bugs.is_empty() { @log.add(false, []) }
+  if bugs.is_empty() { @log.add([], is_direct: false) }
   for bug in bugs {
-    @log.add(true, [Suspect { ..bug, cause: @sample(bug.cause) }])
+    @log.add([Suspect { ..bug, cause: @sample(bug.cause) }], is_direct: true)
   }
 }
 

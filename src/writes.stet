@@ -225,7 +225,7 @@ fn WriteLog.carry_on(edit self, index: u32, address: u32, edit log: DamageLog) -
   edit stops = @stops.get(index) else return false
   for end in [address, address + 1] {
     if edit stops.get(end) is some(kept) and kept.take() is some(suspect) {
-      log.add(true, [suspect])
+      log.add([suspect], is_direct: true)
     }
   }
 
