@@ -7,9 +7,14 @@
 //
 // A pool grows by a region of equal slots. After each region is a moat, which is one slot of a
 // random size that's never handed out.
+//
+// arena/checks.stet has the patterns' checks and repairs, and arena/spill.stet notes writes to
+// padding.
 
 import random
 import ./pattern { Pattern }
+
+part arena/checks, arena/spill
 
 // Addresses are stored in 32 bits.
 pub const max_capacity = 0xffff_ffff
@@ -94,11 +99,6 @@ pub fn Slot.has_freed_byte(self, address: u32) -> Bool {
 // Whether a delay is keeping this byte, as it does a block's padding and its spill too.
 pub fn Slot.has_held_byte(self, address: u32) -> Bool {
   @state is :held and @address <= address < @address + @pattern_offset()
-}
-
-// Where the pattern starts within the slot.
-fn Slot.pattern_offset(self) -> u32 {
-  if @has_block() { @size + max(@padding, @spill) } else { 0 }
 }
 
 // A block that's live or held, as claims see it.
@@ -225,17 +225,6 @@ pub spec fn Arena.has_only_grown(self, before: Arena) -> Bool {
   }
 }
 
-// Whether every pattern is whole, and no padding is newly written.
-pub spec fn Arena.is_clean(self) -> Bool {
-  every index, slot in @slots {
-    slot.is_clean(@memory[slot.address..slot.end], @pattern(u32(index)))
-  }
-}
-
-spec fn Slot.is_clean(self, bytes: [u8], pattern: Pattern) -> Bool {
-  pattern.fills(bytes, @pattern_offset()) and @new_spill_end == 0
-}
-
 pub spec fn Arena.has_live_block_at(self, address: Int) -> Bool {
   any index: u32 {
     @block(index) is some(block) and not block.is_held and block.address == address
@@ -285,21 +274,6 @@ spec fn Arena.is_listed(self, index: u32) -> Bool {
   }
 }
 
-// Whether all that has changed is patterns, and what the slots know of the writes to them.
-pub spec fn Arena.is_repair_of(self, before: Arena) -> Bool {
-  @keeps_all(before)
-    and @pools == before.pools
-    and @slots.size == before.slots.size
-    and every index, slot in @slots {
-      identical(slot, Slot {
-        ..before.slots[index],
-        spill: slot.spill,
-        new_spill_start: slot.new_spill_start,
-        new_spill_end: slot.new_spill_end,
-      })
-    }
-}
-
 pub fn Arena.new(layout: u64, capacity: Capacity) -> Arena {
   claim every index: u32 { result.block(index) is none }
   claim result.is_clean()
@@ -311,76 +285,7 @@ pub fn Arena.new(layout: u64, capacity: Capacity) -> Arena {
   arena
 }
 
-fn Arena.pattern(self, index: u32) -> Pattern { Pattern(@key, index) }
-
 fn Arena.bytes(self, index: u32) -> edit [u8] { @memory[@slots[index].address..@slots[index].end] }
-
-// The address from which a write to a slot is damage. That's past any block and its spill.
-pub fn Arena.watched_from(self, index: u32) -> u32 {
-  slot = @slots[index]
-  if slot.has_block() { slot.block_end() + slot.spill } else { slot.address }
-}
-
-pub inline fn Arena.is_intact(self, index: u32) -> Bool {
-  claim if @is_clean() { result }
-
-  @slots[index].new_spill_end == 0
-    and @pattern(index).is_intact(@bytes(index), @slots[index].pattern_offset())
-}
-
-// Whether damage reaches the end of a slot, and so may go on into the next.
-pub fn Arena.is_breached(self, index: u32) -> Bool {
-  @pattern(index).is_breached(@memory, @slots[index].end)
-}
-
-// The same as `is_breached(index - 1)`, but it doesn't have to fetch that slot's bookkeeping.
-pub inline fn Arena.is_entered(self, index: u32) -> Bool {
-  claim if @is_clean() { not result }
-
-  index > 0 and @pattern(index - 1).is_breached(@memory, @slots[index].address)
-}
-
-// Finds the part of a slot's padding and pattern that has been overwritten.
-pub fn Arena.damage(self, index: u32) -> Span? {
-  claim if @is_clean() { result is none }
-
-  slot = @slots[index]
-  in_pattern = @pattern_damage(index)
-  if slot.new_spill_end == 0 { return in_pattern }
-  Span {
-    start: slot.block_end() + slot.new_spill_start,
-    end: in_pattern?.end else (slot.block_end() + slot.new_spill_end),
-  }
-}
-
-fn Arena.pattern_damage(self, index: u32) -> Span? {
-  claim if @is_clean() { result is none }
-  claim if result is some(span) {
-    span.end <= @slots[index].end and @memory[span.end - 1] != @pattern(index).byte_at(span.end - 1)
-  }
-
-  slot = @slots[index]
-  changes = try @pattern(index).changes(@bytes(index), slot.pattern_offset())
-  Span { start: u32(slot.address + changes.first), end: u32(slot.address + changes.last + 1) }
-}
-
-// Makes a slot's pattern whole again. A padded block keeps what was written past its end, since
-// the program may read it back, and so its pattern gets shorter.
-pub fn Arena.repair(edit self, index: u32) {
-  claim @is_repair_of(old self)
-
-  slot = @slots[index]
-  if slot.has_block() and slot.is_padded() {
-    @pattern(index).fill_all(edit @memory[slot.end - gap_size..slot.end])
-    if @damage(index) is some(kept) { @slots[index].spill = kept.end - slot.address - slot.size }
-    @slots[index].new_spill_end = 0
-  } else {
-    @pattern(index).fill(edit @bytes(index), slot.pattern_offset())
-  }
-}
-
-// Writes the pattern over all of a slot.
-inline fn Arena.wipe(edit self, index: u32) { @pattern(index).fill_all(edit @bytes(index)) }
 
 // Takes a vacant slot of at least `size` bytes from one of the owner's pools. Returns none if there
 // is no room for one. Owners are numbered from 0.
@@ -522,32 +427,6 @@ pub fn Arena.write(edit self, address: Int, bytes: [u8]) -> Bool {
 
   @memory[address..address + bytes.size].copy_from(bytes)
   true
-}
-
-// Notes any padding that the program has just written over.
-pub fn Arena.note_padding_writes(edit self, written: Span) {
-  claim @is_repair_of(old self) and @memory == old @memory
-  claim if (old self).is_clean()
-      and (old self).is_in_live_block(written.start, written.end - written.start) {
-    @is_clean()
-  }
-
-  var index = @slot_around(written.start)
-  while index < @slots.size and @slots[index].address < written.end {
-    @slots[index].note_padding_write(written)
-    index += 1
-  }
-}
-
-fn Slot.note_padding_write(edit self, written: Span) {
-  if not @has_block() { return }
-  start = max(Int(written.start) - @block_end(), 0)
-  end = min(Int(written.end) - @block_end(), @padding)
-  if start >= end or end <= @spill { return }
-
-  new_start = u32(max(start, @spill))
-  if @new_spill_end == 0 or new_start < @new_spill_start { @new_spill_start = new_start }
-  @new_spill_end = max(@new_spill_end, u32(end))
 }
 
 // Makes sure that memory reaches to `end`, by adding a moat if it doesn't. Returns false if that

@@ -1,0 +1,103 @@
+// Checks and repairs the pattern that fills all of a slot but its block.
+
+part of arena
+
+fn Arena.pattern(self, index: u32) -> Pattern { Pattern(@key, index) }
+
+// Where the pattern starts within the slot.
+fn Slot.pattern_offset(self) -> u32 {
+  if @has_block() { @size + max(@padding, @spill) } else { 0 }
+}
+
+// Whether every pattern is whole, and no padding is newly written.
+pub spec fn Arena.is_clean(self) -> Bool {
+  every index, slot in @slots {
+    slot.is_clean(@memory[slot.address..slot.end], @pattern(u32(index)))
+  }
+}
+
+spec fn Slot.is_clean(self, bytes: [u8], pattern: Pattern) -> Bool {
+  pattern.fills(bytes, @pattern_offset()) and @new_spill_end == 0
+}
+
+// Whether all that has changed is patterns, and what the slots know of the writes to them.
+pub spec fn Arena.is_repair_of(self, before: Arena) -> Bool {
+  @keeps_all(before)
+    and @pools == before.pools
+    and @slots.size == before.slots.size
+    and every index, slot in @slots {
+      identical(slot, Slot {
+        ..before.slots[index],
+        spill: slot.spill,
+        new_spill_start: slot.new_spill_start,
+        new_spill_end: slot.new_spill_end,
+      })
+    }
+}
+
+// The address from which a write to a slot is damage. That's past any block and its spill.
+pub fn Arena.watched_from(self, index: u32) -> u32 {
+  slot = @slots[index]
+  if slot.has_block() { slot.block_end() + slot.spill } else { slot.address }
+}
+
+pub inline fn Arena.is_intact(self, index: u32) -> Bool {
+  claim if @is_clean() { result }
+
+  @slots[index].new_spill_end == 0
+    and @pattern(index).is_intact(@bytes(index), @slots[index].pattern_offset())
+}
+
+// Whether damage reaches the end of a slot, and so may go on into the next.
+pub fn Arena.is_breached(self, index: u32) -> Bool {
+  @pattern(index).is_breached(@memory, @slots[index].end)
+}
+
+// The same as `is_breached(index - 1)`, but it doesn't have to fetch that slot's bookkeeping.
+pub inline fn Arena.is_entered(self, index: u32) -> Bool {
+  claim if @is_clean() { not result }
+
+  index > 0 and @pattern(index - 1).is_breached(@memory, @slots[index].address)
+}
+
+// Finds the part of a slot's padding and pattern that has been overwritten.
+pub fn Arena.damage(self, index: u32) -> Span? {
+  claim if @is_clean() { result is none }
+
+  slot = @slots[index]
+  in_pattern = @pattern_damage(index)
+  if slot.new_spill_end == 0 { return in_pattern }
+  Span {
+    start: slot.block_end() + slot.new_spill_start,
+    end: in_pattern?.end else (slot.block_end() + slot.new_spill_end),
+  }
+}
+
+fn Arena.pattern_damage(self, index: u32) -> Span? {
+  claim if @is_clean() { result is none }
+  claim if result is some(span) {
+    span.end <= @slots[index].end and @memory[span.end - 1] != @pattern(index).byte_at(span.end - 1)
+  }
+
+  slot = @slots[index]
+  changes = try @pattern(index).changes(@bytes(index), slot.pattern_offset())
+  Span { start: u32(slot.address + changes.first), end: u32(slot.address + changes.last + 1) }
+}
+
+// Makes a slot's pattern whole again. A padded block keeps what was written past its end, since
+// the program may read it back, and so its pattern gets shorter.
+pub fn Arena.repair(edit self, index: u32) {
+  claim @is_repair_of(old self)
+
+  slot = @slots[index]
+  if slot.has_block() and slot.is_padded() {
+    @pattern(index).fill_all(edit @memory[slot.end - gap_size..slot.end])
+    if @damage(index) is some(kept) { @slots[index].spill = kept.end - slot.address - slot.size }
+    @slots[index].new_spill_end = 0
+  } else {
+    @pattern(index).fill(edit @bytes(index), slot.pattern_offset())
+  }
+}
+
+// Writes the pattern over all of a slot.
+inline fn Arena.wipe(edit self, index: u32) { @pattern(index).fill_all(edit @bytes(index)) }
