@@ -54,14 +54,8 @@ pub data Slot {
   padding: u32 = 0,
   serial: u32 = 0,
 
-  // How far a padded block is known to have been overrun, short of the slot's last gap. Those bytes
-  // are the program's now, so writing them again isn't damage.
-  spill: u32 = 0,
-
-  // Padding has no pattern in it, so writes to it are noted as they're made. These are the offsets
-  // from the block's end that have been written past the spill, and the end is 0 if there are none.
-  new_spill_start: u32 = 0,
-  new_spill_end: u32 = 0,
+  // What has been written past the block's end, if it's padded.
+  spill: Spill = Spill {},
 
   // When a block here was last freed, by its site's count of frees.
   was_freed: Bool = false,
@@ -71,8 +65,12 @@ pub data Slot {
   largest_freed: u32 = 0,
 }
 
-// The addresses from start up to, but not including, end.
+// The addresses, or offsets, from start up to but not including end.
 pub data Span { start: u32, end: u32 }
+
+const empty_span = Span { start: 0, end: 0 }
+
+fn Span.is_empty(self) -> Bool { @start >= @end }
 
 pub fn Slot.has_block(self) -> Bool { @state is :live | :held }
 
@@ -144,8 +142,8 @@ pub type Arena {
   claim every slot in @slots {
     slot.address + slot.size + slot.padding + gap_size <= slot.end <= @memory.size
       and slot.end - slot.address >= class_size(slot.class)
-      and slot.address + slot.size + slot.spill + gap_size <= slot.end
-      and slot.new_spill_end <= slot.padding
+      and slot.address + slot.size + slot.spill.kept + gap_size <= slot.end
+      and slot.spill.unchecked.end <= slot.padding
   }
 
   claim @slots.size <= 1 << 32
@@ -310,8 +308,7 @@ pub fn Arena.take_slot(edit self, owner: u32, size: Int) -> u32? {
   if vacant.size >= 3 {
     @slots.prefetch(vacant[vacant.size - 3])
     next = @slots[vacant[vacant.size - 2]]
-    @memory.prefetch(Int(next.address) - 8)
-    @memory.prefetch(Int(next.address) + 56)
+    prefetch_slot_start(@memory, next.address)
     @memory.prefetch(Int(next.end) - 1)
   }
 
@@ -331,8 +328,7 @@ pub inline fn Arena.occupy(edit self, index: u32, size: Size, padding: Size, ser
   edit slot = @slots[index]
   slot.state = :live
   slot.size = u32(size)
-  slot.spill = 0
-  slot.new_spill_end = 0
+  slot.spill = Spill {}
   slot.padding = u32(padding)
   slot.serial = serial
 }
@@ -386,8 +382,7 @@ pub fn Arena.slot_at(self, address: Int) -> u32? {
   claim never panics
 
   if not 0 <= address < @memory.size { return none }
-  @memory.prefetch(address - 8)
-  @memory.prefetch(address + 56)
+  prefetch_slot_start(@memory, u32(address))
   region = try @region_of_page.get(address / page_size)
   offset = try u32.of(address - region.address)
   position = offset / region.slot_size

@@ -6,7 +6,7 @@ fn Arena.pattern(self, index: u32) -> Pattern { Pattern(@key, index) }
 
 // Where the pattern starts within the slot.
 fn Slot.pattern_offset(self) -> u32 {
-  if @has_block() { @size + max(@padding, @spill) } else { 0 }
+  if @has_block() { @size + max(@padding, @spill.kept) } else { 0 }
 }
 
 // Whether every pattern is whole, and no padding is newly written.
@@ -17,7 +17,7 @@ pub spec fn Arena.is_clean(self) -> Bool {
 }
 
 spec fn Slot.is_clean(self, bytes: [u8], pattern: Pattern) -> Bool {
-  pattern.fills(bytes, @pattern_offset()) and @new_spill_end == 0
+  pattern.fills(bytes, @pattern_offset()) and @spill.unchecked.is_empty()
 }
 
 // Whether all that has changed is patterns, and what the slots know of the writes to them.
@@ -26,25 +26,20 @@ pub spec fn Arena.is_repair_of(self, before: Arena) -> Bool {
     and @pools == before.pools
     and @slots.size == before.slots.size
     and every index, slot in @slots {
-      identical(slot, Slot {
-        ..before.slots[index],
-        spill: slot.spill,
-        new_spill_start: slot.new_spill_start,
-        new_spill_end: slot.new_spill_end,
-      })
+      identical(slot, Slot { ..before.slots[index], spill: slot.spill })
     }
 }
 
-// The address from which a write to a slot is damage. That's past any block and its spill.
+// The address from which a write to a slot is damage. That's past any block and its kept spill.
 pub fn Arena.watched_from(self, index: u32) -> u32 {
   slot = @slots[index]
-  if slot.has_block() { slot.block_end() + slot.spill } else { slot.address }
+  if slot.has_block() { slot.block_end() + slot.spill.kept } else { slot.address }
 }
 
 pub inline fn Arena.is_intact(self, index: u32) -> Bool {
   claim if @is_clean() { result }
 
-  @slots[index].new_spill_end == 0
+  @slots[index].spill.unchecked.is_empty()
     and @pattern(index).is_intact(@bytes(index), @slots[index].pattern_offset())
 }
 
@@ -60,16 +55,27 @@ pub inline fn Arena.is_entered(self, index: u32) -> Bool {
   index > 0 and @pattern(index - 1).is_breached(@memory, @slots[index].address)
 }
 
+const cache_line = 64
+
+// Fetches what checking a slot reads first. `is_entered` loads the 8 bytes before the slot, and a
+// small block's gap is in their cache line or the next.
+inline fn prefetch_slot_start(memory: [u8], address: u32) {
+  word_before = Int(address) - 8
+  memory.prefetch(word_before)
+  memory.prefetch(word_before + cache_line)
+}
+
 // Finds the part of a slot's padding and pattern that has been overwritten.
 pub fn Arena.damage(self, index: u32) -> Span? {
   claim if @is_clean() { result is none }
 
   slot = @slots[index]
   in_pattern = @pattern_damage(index)
-  if slot.new_spill_end == 0 { return in_pattern }
+  in_padding = slot.spill.unchecked
+  if in_padding.is_empty() { return in_pattern }
   Span {
-    start: slot.block_end() + slot.new_spill_start,
-    end: in_pattern?.end else (slot.block_end() + slot.new_spill_end),
+    start: slot.block_end() + in_padding.start,
+    end: in_pattern?.end else (slot.block_end() + in_padding.end),
   }
 }
 
@@ -92,8 +98,9 @@ pub fn Arena.repair(edit self, index: u32) {
   slot = @slots[index]
   if slot.has_block() and slot.is_padded() {
     @pattern(index).fill_all(edit @memory[slot.end - gap_size..slot.end])
-    if @damage(index) is some(kept) { @slots[index].spill = kept.end - slot.address - slot.size }
-    @slots[index].new_spill_end = 0
+    if @damage(index) is some(damage) {
+      @slots[index].spill = Spill { kept: damage.end - slot.address - slot.size }
+    }
   } else {
     @pattern(index).fill(edit @bytes(index), slot.pattern_offset())
   }

@@ -4,6 +4,16 @@
 
 part of arena
 
+// Its offsets are from the block's end.
+pub data Spill {
+  // How far the block is known to have been overrun, short of the slot's last gap. Those bytes are
+  // the program's now, so writing them again isn't damage.
+  kept: u32 = 0,
+
+  // The padding beyond that which has been written since the slot was last checked.
+  unchecked: Span = empty_span,
+}
+
 // Notes any padding that the program has just written over.
 pub fn Arena.note_padding_writes(edit self, written: Span) {
   claim @is_repair_of(old self) and @memory == old @memory
@@ -21,11 +31,11 @@ pub fn Arena.note_padding_writes(edit self, written: Span) {
 
 fn Slot.note_padding_write(edit self, written: Span) {
   if not @has_block() { return }
-  start = max(Int(written.start) - @block_end(), 0)
+  start = max(Int(written.start) - @block_end(), @spill.kept)
   end = min(Int(written.end) - @block_end(), @padding)
-  if start >= end or end <= @spill { return }
+  if start >= end { return }
 
-  new_start = u32(max(start, @spill))
-  if @new_spill_end == 0 or new_start < @new_spill_start { @new_spill_start = new_start }
-  @new_spill_end = max(@new_spill_end, u32(end))
+  edit unchecked = @spill.unchecked
+  if unchecked.is_empty() or start < unchecked.start { unchecked.start = u32(start) }
+  unchecked.end = max(unchecked.end, u32(end))
 }
