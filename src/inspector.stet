@@ -307,11 +307,11 @@ fn Inspector.read_row_bugs(self) -> List<Suspect> {
   slot = @arena.slots[index]
   var bugs = List<Suspect>()
   if @read_row.is_early_free(slot) {
-    bugs.push(@suspect(index, :stale_read(@read_row.start - slot.address), @delay_needed(index)))
+    bugs.push(@suspect(slot, :stale_read(@read_row.start - slot.address), @delay_needed(index)))
   }
 
   if @read_row.overrun(slot) is some(overrun) {
-    bugs.push(@suspect(index, :overrun(overrun.offset), overrun.length))
+    bugs.push(@suspect(slot, :overrun(overrun.offset), overrun.length))
   }
 
   bugs
@@ -331,8 +331,9 @@ pub fn Inspector.age(self, index: u32) -> Int {
 pub fn Inspector.log_second_free(edit self, index: u32) {
   claim @has_only_looked(old self)
 
-  if @arena.slots[index].state is :held { @count_strike(index, :delay) }
-  @log.add([@suspect(index, :second_free, @delay_needed(index))], is_direct: true)
+  slot = @arena.slots[index]
+  if slot.state is :held { @count_strike(index, :delay) }
+  @log.add([@suspect(slot, :second_free, @delay_needed(index))], is_direct: true)
 }
 
 pub fn Inspector.check_all(edit self) {
@@ -395,7 +396,7 @@ fn Inspector.check_held(edit self, index: u32) {
   late = @writes.take_late(index) else return
   need = @age(index) + 1
   @count_strike(index, :delay)
-  @log_late(index, late, need, [@suspect(index, :held_write, need)])
+  @log_late(index, late, need, [@suspect(@arena.slots[index], :held_write, need)])
 }
 
 // Logs any late writes to a released block. If they were a jump, it went at least to `end`.
@@ -405,7 +406,7 @@ fn Inspector.check_released(edit self, index: u32, end: u32 = 0) {
 
   late = @take_late_if_released(index) else return
   jump = Span { start: @arena.slots[index].address + late.first_offset(), end: max(late.end, end) }
-  jumpers = late.live_nearby.values().map(slot => @overrun_from(slot, jump))
+  jumpers = late.live_nearby.values().map(slot => @overrun_by(slot, jump))
   @log_late(index, late, @delay_for_write(index), jumpers)
 }
 
@@ -419,7 +420,8 @@ fn Inspector.take_late_if_released(edit self, index: u32) -> LateWrites? {
 fn Inspector.log_late(edit self, index: u32, late: LateWrites, need: Amount, others: [Suspect]) {
   claim @has_only_looked(old self)
 
-  edit logged = @tallies[@arena.slots[index].owner].late_offsets
+  slot = @arena.slots[index]
+  edit logged = @tallies[slot.owner].late_offsets
   var offsets: List<u32> = [late.first_offset()]
   logged.add(offsets[0])
   for offset in late.offsets {
@@ -427,7 +429,7 @@ fn Inspector.log_late(edit self, index: u32, late: LateWrites, need: Amount, oth
   }
 
   @log.add(
-    offsets.map(offset => @suspect(index, :stale_write(offset), need)) + others,
+    offsets.map(offset => @suspect(slot, :stale_write(offset), need)) + others,
     is_direct: true,
   )
 }
@@ -473,7 +475,7 @@ fn Inspector.trace(edit self, origin: u32) {
     end = @writes.take_overrun(culprit) else continue
     if not is_in_doubt or end > damage.end { @log_overrun(culprit, end) }
     if not is_in_doubt and @arena.slots[origin].has_block() {
-      @writes.keep_for_later(@arena, end, @overrun_by(origin, damage))
+      @writes.keep_for_later(@arena, end, @overrun_by(@arena.slots[origin], damage))
     }
   }
 }
@@ -484,7 +486,7 @@ fn Inspector.log_overrun(edit self, index: u32, end: u32) {
 
   slot = @arena.slots[index]
   if slot.is_padded() { @count_strike(index, :pad) }
-  @log.add([@overrun_by(index, Span { start: slot.block_end(), end })], is_direct: true)
+  @log.add([@overrun_by(slot, Span { start: slot.block_end(), end })], is_direct: true)
 }
 
 // Logs the ways in which damage that starts in this slot could have come about. It's at the edge if
@@ -503,15 +505,15 @@ fn Inspector.accuse(edit self, origin: u32, damage: Span, is_at_edge: Bool) {
   var suspects = List<Suspect>()
   match slot.state {
     :unused => {}
-    :released => suspects.push(@suspect(origin, stale_write, @delay_for_write(origin)))
+    :released => suspects.push(@suspect(slot, stale_write, @delay_for_write(origin)))
     :live | :held => {
-      suspects.push(@overrun_by(origin, damage))
+      suspects.push(@overrun_by(slot, damage))
       if slot.is_padded() { @count_strike(origin, :pad) }
 
       // What's now a gap may have been part of an earlier, larger block.
       if slot.was_freed and offset < @tallies[slot.owner].profile.largest {
         suspects.push(Suspect {
-          ..@suspect(origin, stale_write, @delay_for_write(origin)),
+          ..@suspect(slot, stale_write, @delay_for_write(origin)),
           blocks: [],
         })
       }
@@ -521,7 +523,8 @@ fn Inspector.accuse(edit self, origin: u32, damage: Span, is_at_edge: Bool) {
   // Damage that starts right where a block or its spill ends is too telling to have come from afar.
   if not (slot.has_block() and is_at_edge) {
     for index in reverse origin.saturating_sub(reach)..origin {
-      if @arena.slots[index].state is not :unused { suspects.push(@overrun_by(index, damage)) }
+      nearby = @arena.slots[index]
+      if nearby.state is not :unused { suspects.push(@overrun_by(nearby, damage)) }
     }
   }
 
@@ -532,19 +535,12 @@ fn Inspector.count_strike(edit self, index: u32, kind: Kind) {
   @tallies[@arena.slots[index].owner].strikes[Int(kind)].increment_capped()
 }
 
-fn Inspector.overrun_by(self, index: u32, damage: Span) -> Suspect {
-  @overrun_from(@arena.slots[index], damage)
+fn Inspector.overrun_by(self, slot: Slot, damage: Span) -> Suspect {
+  @suspect(slot, :overrun(damage.start - slot.block_end()), damage.end - slot.block_end())
 }
 
-fn Inspector.overrun_from(self, slot: Slot, damage: Span) -> Suspect {
-  @suspect_in(slot, :overrun(damage.start - slot.block_end()), damage.end - slot.block_end())
-}
-
-fn Inspector.suspect(self, index: u32, sign: Sign, need: Amount) -> Suspect {
-  @suspect_in(@arena.slots[index], sign, need)
-}
-
-fn Inspector.suspect_in(self, slot: Slot, sign: Sign, need: Amount) -> Suspect {
+// This takes a slot and not its index, since a late write keeps its neighbors as they were.
+fn Inspector.suspect(self, slot: Slot, sign: Sign, need: Amount) -> Suspect {
   cause = Cause { site: @tallies[slot.owner].profile.site, sign }
   Suspect { cause, need, blocks: [slot.serial] }
 }
