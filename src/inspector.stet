@@ -6,7 +6,7 @@
 // A block's late writes are logged from what the write log saw too, since they may change no byte.
 // Bad reads do no damage, and are logged apart as each row of them ends.
 
-import ./arena { Arena, Block, Capacity, Slot, Span, first_address, gap_size }
+import ./arena { Arena, Block, Capacity, Slot, Span, Stretch, first_address, gap_size }
 import ./blame { Kind }
 import ./evidence { Amount, Cause, DamageLog, Evidence, Profile, Sign, Site, Suspect }
 import ./frees { FreeLog }
@@ -434,49 +434,55 @@ fn Inspector.log_late(edit self, index: u32, late: LateWrites, need: Amount, oth
   )
 }
 
-// Logs and repairs any damage that starts in this slot, following it into the slots after it.
+// Logs and repairs any damage that starts in this slot.
 fn Inspector.trace(edit self, origin: u32) {
   claim if (old self).is_undamaged() { @is_undamaged() }
   claim @has_only_looked(old self)
 
-  var damage = @arena.damage(origin) else {
+  stretch = @arena.repair_stretch(origin) else {
     // A write can happen to leave the pattern as it was.
     if @writes.take_overrun(origin) is some(end) { @log_overrun(origin, end) }
     @check_released(origin)
     return
   }
 
-  is_at_edge = damage.start == @arena.watched_from(origin)
-  var index = origin, last_damaged = origin, is_in_doubt = false
-  loop {
-    runs_on = @arena.is_breached(index) and index < @arena.slots.size - 1
-    @arena.repair(index)
-    last_damaged = index
-    if @writes.take_doubt(index) { is_in_doubt = true }
-    if not runs_on { break }
+  if @writes.take_doubt(stretch) { @log_as_one_write(stretch) } else { @log_each_write(stretch) }
+}
 
-    // A write that vanishes into a block is taken to reach that block's end, since too much
-    // padding is safer than too little.
-    index += 1
-    resumes_at = @arena.watched_from(index)
-    if @arena.slots[index].has_block() { damage.end = resumes_at }
-    more = @arena.damage(index) else break
-    if more.start > resumes_at + 1 { break }
-    damage.end = more.end
-  }
+// Logs the overruns and the late writes that a stretch of damage is wholly the work of.
+fn Inspector.log_each_write(edit self, stretch: Stretch) {
+  claim @has_only_looked(old self)
 
-  // Damage that's in doubt counts as one write, which stands for the overruns that end within it,
-  // and for what was written in the released blocks that it ran over.
-  if is_in_doubt { @accuse(origin, damage, is_at_edge) }
-  for culprit in origin..=last_damaged {
+  origin = @arena.slots[stretch.first]
+  for index in stretch.first..=stretch.last {
     invariant @has_only_looked(old self)
 
-    if is_in_doubt { _ = @take_late_if_released(culprit) } else { @check_released(culprit) }
-    end = @writes.take_overrun(culprit) else continue
-    if not is_in_doubt or end > damage.end { @log_overrun(culprit, end) }
-    if not is_in_doubt and @arena.slots[origin].has_block() {
-      @writes.keep_for_later(@arena, end, @overrun_by(@arena.slots[origin], damage))
+    @check_released(index)
+    end = @writes.take_overrun(index) else continue
+    @log_overrun(index, end)
+    if origin.has_block() {
+      @writes.keep_for_later(@arena, end, @overrun_by(origin, stretch.span))
     }
+  }
+}
+
+// Damage that's in doubt counts as one write, which stands for the overruns that end within it, and
+// for what was written in the released blocks that it ran over.
+fn Inspector.log_as_one_write(edit self, stretch: Stretch) {
+  claim @has_only_looked(old self)
+
+  if @arena.slots[stretch.first].state is :released and @writes.has_late(stretch.first) {
+    @check_released(stretch.first, stretch.span.end)
+  } else {
+    @accuse(stretch)
+  }
+
+  for index in stretch.first..=stretch.last {
+    invariant @has_only_looked(old self)
+
+    _ = @take_late_if_released(index)
+    end = @writes.take_overrun(index) else continue
+    if end > stretch.span.end { @log_overrun(index, end) }
   }
 }
 
@@ -489,17 +495,12 @@ fn Inspector.log_overrun(edit self, index: u32, end: u32) {
   @log.add([@overrun_by(slot, Span { start: slot.block_end(), end })], is_direct: true)
 }
 
-// Logs the ways in which damage that starts in this slot could have come about. It's at the edge if
-// it starts at the first byte that was being watched.
-fn Inspector.accuse(edit self, origin: u32, damage: Span, is_at_edge: Bool) {
+// Logs the ways in which a stretch of damage could have come about.
+fn Inspector.accuse(edit self, stretch: Stretch) {
   claim @has_only_looked(old self)
 
+  (origin, damage) = (stretch.first, stretch.span)
   slot = @arena.slots[origin]
-  if slot.state is :released and @writes.has_late(origin) {
-    @check_released(origin, damage.end)
-    return
-  }
-
   offset = damage.start - slot.address
   stale_write: Sign = :stale_write(offset)
   var suspects = List<Suspect>()
@@ -521,7 +522,7 @@ fn Inspector.accuse(edit self, origin: u32, damage: Span, is_at_edge: Bool) {
   }
 
   // Damage that starts right where a block or its spill ends is too telling to have come from afar.
-  if not (slot.has_block() and is_at_edge) {
+  if not (slot.has_block() and stretch.is_at_edge) {
     for index in reverse origin.saturating_sub(reach)..origin {
       nearby = @arena.slots[index]
       if nearby.state is not :unused { suspects.push(@overrun_by(nearby, damage)) }

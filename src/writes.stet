@@ -11,7 +11,7 @@
 // A write is late if it begins in a freed block, and isn't carrying another block's overrun on. If
 // it stays in that block it's known as well as an overrun is, and puts no damage in doubt.
 
-import ./arena { Arena, Slot, Span }
+import ./arena { Arena, Slot, Span, Stretch }
 import ./evidence { DamageLog, Suspect }
 import ./tails { Tails }
 
@@ -279,8 +279,15 @@ pub fn WriteLog.take_overrun(edit self, index: u32) -> u32? {
   @overrun_ends.swap_remove(index)
 }
 
-// Returns whether the damage in a slot that's being repaired was in doubt.
-pub fn WriteLog.take_doubt(edit self, index: u32) -> Bool { @in_doubt.swap_remove(index) }
+// Returns whether any of the damage that has just been repaired was in doubt.
+pub fn WriteLog.take_doubt(edit self, stretch: Stretch) -> Bool {
+  var is_in_doubt = false
+  for index in stretch.first..=stretch.last {
+    if @in_doubt.swap_remove(index) { is_in_doubt = true }
+  }
+
+  is_in_doubt
+}
 
 pub inline fn WriteLog.has_late(self, index: u32) -> Bool {
   not @late.is_empty() and @late.has(index)

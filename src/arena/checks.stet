@@ -44,7 +44,7 @@ pub inline fn Arena.is_intact(self, index: u32) -> Bool {
 }
 
 // Whether damage reaches the end of a slot, and so may go on into the next.
-pub fn Arena.is_breached(self, index: u32) -> Bool {
+fn Arena.is_breached(self, index: u32) -> Bool {
   @pattern(index).is_breached(@memory, @slots[index].end)
 }
 
@@ -66,7 +66,7 @@ inline fn prefetch_slot_start(memory: [u8], address: u32) {
 }
 
 // Finds the part of a slot's padding and pattern that has been overwritten.
-pub fn Arena.damage(self, index: u32) -> Span? {
+fn Arena.damage(self, index: u32) -> Span? {
   claim if @is_clean() { result is none }
 
   slot = @slots[index]
@@ -90,9 +90,39 @@ fn Arena.pattern_damage(self, index: u32) -> Span? {
   Span { start: u32(slot.address + changes.first), end: u32(slot.address + changes.last + 1) }
 }
 
+// One unbroken stretch of damage, which starts in slot `first` and was last seen in slot `last`.
+// It's at the edge if it starts at the first byte that was being watched.
+pub data Stretch { first: u32, last: u32, span: Span, is_at_edge: Bool }
+
+// Follows any damage that starts in this slot into the slots after it, and repairs it.
+pub fn Arena.repair_stretch(edit self, first: u32) -> Stretch? {
+  claim @is_repair_of(old self)
+  claim if (old self).is_clean() { @is_clean() and result is none }
+
+  span = try @damage(first)
+  var stretch = Stretch { first, last: first, span, is_at_edge: span.start == @watched_from(first) }
+  loop {
+    runs_on = @is_breached(stretch.last) and stretch.last < @slots.size - 1
+    @repair(stretch.last)
+    if not runs_on { break }
+
+    // A write that vanishes into a block is taken to reach that block's end, since too much
+    // padding is safer than too little.
+    next = stretch.last + 1
+    resumes_at = @watched_from(next)
+    if @slots[next].has_block() { stretch.span.end = resumes_at }
+    more = @damage(next) else break
+    if more.start > resumes_at + 1 { break }
+    stretch.span.end = more.end
+    stretch.last = next
+  }
+
+  stretch
+}
+
 // Makes a slot's pattern whole again. A padded block keeps what was written past its end, since
 // the program may read it back, and so its pattern gets shorter.
-pub fn Arena.repair(edit self, index: u32) {
+fn Arena.repair(edit self, index: u32) {
   claim @is_repair_of(old self)
 
   slot = @slots[index]
