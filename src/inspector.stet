@@ -3,19 +3,18 @@
 // Damage is traced from its first byte to its last, logged with its suspects, and then repaired, so
 // that it's only counted once. The blocks that an overrun merely ran over aren't suspected. If the
 // damage is wholly the work of overruns that the write log saw, each of those is logged instead.
-// A block's late writes are logged from what the write log saw too, since they may change no byte.
+// A block's late writes are logged from the late log, since they may change no byte.
 // Bad reads do no damage, and are logged apart as each row of them ends.
 
-import ./arena { Arena, Block, Capacity, Slot, Span, Stretch, first_address, gap_size }
+import ./arena {
+  Arena, Block, Capacity, Slot, Span, State, Stretch, first_address, gap_size, reach,
+}
 import ./blame { Kind }
 import ./evidence { Amount, Cause, DamageLog, Evidence, Profile, Sign, Site, Suspect }
 import ./frees { FreeLog }
+import ./late { LateLog, LateWrites, second_look }
 import ./reads { ReadLog, ReadRow }
-import ./writes { LateWrites, WriteLog, reach }
-
-// A released block is checked again after this many more frees from its site. So that a late
-// write's delay hardly depends on when it's found, no more frees than this count after it.
-const second_look = 16
+import ./writes { WriteLog }
 
 type Tally {
   profile: Profile,
@@ -28,9 +27,6 @@ type Tally {
   // This is the site's clock. It wraps around, and only differences are used.
   frees: u32 = 0,
   recently_released: [u32; second_look] = [0; second_look],
-
-  // The offsets in its blocks at which late writes have been logged.
-  late_offsets: Set<u32> = Set(),
 }
 
 pub type Inspector {
@@ -38,11 +34,9 @@ pub type Inspector {
   pub readonly layout: u64,
   log: DamageLog = DamageLog(),
   writes: WriteLog = WriteLog(),
+  late: LateLog = LateLog(),
   read_row: ReadRow = ReadRow.ended(),
   read_log: ReadLog = ReadLog(),
-
-  // By slot, its age when a write that may have been late last began in it.
-  waits: Map<u32, u32> = Map(),
 
   // The slots whose blocks have had a remedy struck by a read, by the remedy's kind.
   struck_by_reads: [Set<u32>; 2] = [Set(), Set()],
@@ -117,6 +111,7 @@ pub spec fn Inspector.keeps_histories(self, before: Inspector, changed: Int) -> 
 pub spec fn Inspector.is_undamaged(self) -> Bool {
   @arena.is_clean()
     and @writes.is_quiet()
+    and @late.is_quiet()
     and @log.found.size == 0
     and @read_row.is_good(@arena)
     and @read_log.is_empty()
@@ -126,6 +121,7 @@ pub spec fn Inspector.is_undamaged(self) -> Bool {
 pub spec fn Inspector.has_only_read(self, before: Inspector) -> Bool {
   identical(@arena, before.arena)
     and identical(@writes, before.writes)
+    and identical(@late, before.late)
     and identical(@log, before.log)
     and @keeps_histories(before, -1)
 }
@@ -224,7 +220,7 @@ pub fn Inspector.release(edit self, index: u32) {
 
   if @arena.slots[index].state is :held {
     @check(index)
-    @check_held(index)
+    @check_late(index, :held)
   }
 
   slot = @arena.slots[index]
@@ -251,10 +247,10 @@ pub fn Inspector.write(edit self, address: Int, bytes: [u8]) -> Bool {
     return false
   }
 
-  @writes.add(@arena, written, edit @log)
+  @writes.add(@arena, written, edit @log, edit @late)
   if not @writes.is_inside_block() { @arena.note_padding_writes(written) }
   if @writes.stray_origin() is some(index) and @arena.slots[index].was_freed {
-    @waits[index] = u32(@age(index))
+    @late.note_wait(index, u32(@age(index)))
   }
 
   true
@@ -307,7 +303,7 @@ fn Inspector.read_row_bugs(self) -> List<Suspect> {
   slot = @arena.slots[index]
   var bugs = List<Suspect>()
   if @read_row.is_early_free(slot) {
-    bugs.push(@suspect(slot, :stale_read(@read_row.start - slot.address), @delay_needed(index)))
+    bugs.push(@suspect(slot, :stale_read(@read_row.start - slot.address), delay_for(@age(index))))
   }
 
   if @read_row.overrun(slot) is some(overrun) {
@@ -333,7 +329,7 @@ pub fn Inspector.log_second_free(edit self, index: u32) {
 
   slot = @arena.slots[index]
   if slot.state is :held { @count_strike(index, :delay) }
-  @log.add([@suspect(slot, :second_free, @delay_needed(index))], is_direct: true)
+  @log.add([@suspect(slot, :second_free, delay_for(@age(index)))], is_direct: true)
 }
 
 pub fn Inspector.check_all(edit self) {
@@ -343,7 +339,7 @@ pub fn Inspector.check_all(edit self) {
   if @read_row.may_strike() { @count_read_strikes() }
   for index in 0..u32(@arena.slots.size) {
     @trace(index)
-    if @arena.slots[index].state is :held { @check_held(index) }
+    @check_late(index, :held)
   }
 }
 
@@ -374,7 +370,7 @@ inline fn Inspector.check(edit self, index: u32) {
   if not @arena.is_intact(index)
       or @arena.is_entered(index)
       or @writes.has_overrun(index)
-      or @writes.has_late(index) {
+      or @late.has_writes(index) {
     @investigate(index)
   }
 }
@@ -387,51 +383,35 @@ fn Inspector.investigate(edit self, index: u32) {
   for damaged in origin..=index { @trace(damaged) }
 }
 
-// The delay worked, so it needs no margin. One would double it each time that it was learned again.
-fn Inspector.check_held(edit self, index: u32) {
-  proved require @arena.block(index) is some(block) and block.is_held
+// Logs any late writes to a slot's block, if it's in this state. A released block's are logged
+// whenever it's traced. A held block's wait as long as they can, since its age is their need.
+fn Inspector.check_late(edit self, index: u32, state: State) {
   claim if (old self).is_undamaged() { @is_undamaged() }
   claim @has_only_looked(old self)
 
-  late = @writes.take_late(index) else return
-  need = @age(index) + 1
-  @count_strike(index, :delay)
-  @log_late(index, late, need, [@suspect(@arena.slots[index], :held_write, need)])
+  if @arena.slots[index].state == state and @late.take_writes(index) is some(late) {
+    @log_late(index, late)
+  }
 }
 
-// Logs any late writes to a released block. If they were a jump, it went at least to `end`.
-fn Inspector.check_released(edit self, index: u32, end: u32 = 0) {
-  claim if (old self).is_undamaged() { @is_undamaged() }
+// Logs a freed block's late writes as one piece of damage.
+fn Inspector.log_late(edit self, index: u32, late: LateWrites) {
   claim @has_only_looked(old self)
 
-  late = @take_late_if_released(index) else return
-  jump = Span { start: @arena.slots[index].address + late.first_offset(), end: max(late.end, end) }
-  jumpers = late.live_nearby.values().map(slot => @overrun_by(slot, jump))
-  @log_late(index, late, @delay_for_write(index), jumpers)
-}
-
-// A held block's late writes wait for `check_held`.
-fn Inspector.take_late_if_released(edit self, index: u32) -> LateWrites? {
-  if @arena.slots[index].state is :released { @writes.take_late(index) } else { none }
-}
-
-// Logs a block's late writes as one piece of damage, at their first offset. It only names another
-// offset if that's new to the site, or there would be an entry for each mix of them.
-fn Inspector.log_late(edit self, index: u32, late: LateWrites, need: Amount, others: [Suspect]) {
-  claim @has_only_looked(old self)
-
+  // A delay that worked needs no margin. One would double it each time that it was learned again.
   slot = @arena.slots[index]
-  edit logged = @tallies[slot.owner].late_offsets
-  var offsets: List<u32> = [late.first_offset()]
-  logged.add(offsets[0])
-  for offset in late.offsets {
-    if logged.add(offset) { offsets.push(offset) }
+  need = if slot.state is :held { @age(index) + 1 } else { @delay_for_write(index) }
+  offsets = @late.offsets_to_log(slot.owner, late)
+  var suspects = offsets.map(offset => @suspect(slot, :stale_write(offset), need))
+  if slot.state is :held {
+    @count_strike(index, :delay)
+    suspects.push(@suspect(slot, :held_write, need))
+  } else {
+    jump = Span { start: slot.address + offsets[0], end: late.end }
+    for _, nearby in late.live_nearby { suspects.push(@overrun_by(nearby, jump)) }
   }
 
-  @log.add(
-    offsets.map(offset => @suspect(slot, :stale_write(offset), need)) + others,
-    is_direct: true,
-  )
+  @log.add(suspects, is_direct: true)
 }
 
 // Logs and repairs any damage that starts in this slot.
@@ -442,7 +422,7 @@ fn Inspector.trace(edit self, origin: u32) {
   stretch = @arena.repair_stretch(origin) else {
     // A write can happen to leave the pattern as it was.
     if @writes.take_overrun(origin) is some(end) { @log_overrun(origin, end) }
-    @check_released(origin)
+    @check_late(origin, :released)
     return
   }
 
@@ -457,7 +437,7 @@ fn Inspector.log_each_write(edit self, stretch: Stretch) {
   for index in stretch.first..=stretch.last {
     invariant @has_only_looked(old self)
 
-    @check_released(index)
+    @check_late(index, :released)
     end = @writes.take_overrun(index) else continue
     @log_overrun(index, end)
     if origin.has_block() {
@@ -471,8 +451,8 @@ fn Inspector.log_each_write(edit self, stretch: Stretch) {
 fn Inspector.log_as_one_write(edit self, stretch: Stretch) {
   claim @has_only_looked(old self)
 
-  if @arena.slots[stretch.first].state is :released and @writes.has_late(stretch.first) {
-    @check_released(stretch.first, stretch.span.end)
+  if @late.take_as_one(@arena, stretch) is some(late) {
+    @log_late(stretch.first, late)
   } else {
     @accuse(stretch)
   }
@@ -480,7 +460,6 @@ fn Inspector.log_as_one_write(edit self, stretch: Stretch) {
   for index in stretch.first..=stretch.last {
     invariant @has_only_looked(old self)
 
-    _ = @take_late_if_released(index)
     end = @writes.take_overrun(index) else continue
     if end > stretch.span.end { @log_overrun(index, end) }
   }
@@ -546,12 +525,11 @@ fn Inspector.suspect(self, slot: Slot, sign: Sign, need: Amount) -> Suspect {
   Suspect { cause, need, blocks: [slot.serial] }
 }
 
-// Twice the delay that would have kept the slot's last freed block until now. The margin is for
-// an address that's from an earlier block in the slot, or that the program will use again.
-fn Inspector.delay_needed(self, index: u32) -> Amount { 2 * (@age(index) + 1) }
-
-// The same for a write, which may have been made long before it's found.
+// The delay for a write to a slot, which may have been made long before it's found.
 fn Inspector.delay_for_write(self, index: u32) -> Amount {
-  wait = @waits.get(index) else return @delay_needed(index)
-  min(@delay_needed(index), 2 * (Int(wait) + second_look + 1))
+  delay_for(@late.wait(index, @age(index)))
 }
+
+// Twice the delay that would have kept a block for this many more frees. The margin is for an
+// address that's from an earlier block in the slot, or that the program will use again.
+fn delay_for(wait: Int) -> Amount { 2 * (wait + 1) }

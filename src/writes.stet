@@ -11,8 +11,9 @@
 // A write is late if it begins in a freed block, and isn't carrying another block's overrun on. If
 // it stays in that block it's known as well as an overrun is, and puts no damage in doubt.
 
-import ./arena { Arena, Slot, Span, Stretch }
+import ./arena { Arena, Span, Stretch }
 import ./evidence { DamageLog, Suspect }
+import ./late { LateLog }
 import ./tails { Tails }
 
 // Writes that each began where the one before ended, with nothing allocated in between.
@@ -74,23 +75,6 @@ fn Row.overrun(edit self, index: u32) {
 // on.
 type Stops = Map<u32, Suspect?>
 
-// How many slots back to look for a block whose overrun may have jumped its own gap.
-pub const reach = 4
-
-// The late writes to one block since the heap last looked at it.
-pub data LateWrites {
-  // Where each row of them began in the block, and the address at which the furthest one ended.
-  offsets: Set<u32> = Set(),
-  end: u32 = 0,
-
-  // The slots within reach whose blocks were live, and so may have jumped to it, as they were then.
-  live_nearby: Map<u32, Slot> = Map(),
-}
-
-pub fn LateWrites.first_offset(self) -> u32 {
-  @offsets.keys().min() else panic("a late write has an offset")
-}
-
 pub type WriteLog {
   row: Row = Row {},
 
@@ -102,24 +86,30 @@ pub type WriteLog {
   overrun_ends: Map<u32, u32> = Map(),
   in_doubt: Set<u32> = Set(),
   stops: Map<u32, Stops> = Map(),
-  late: Map<u32, LateWrites> = Map(),
 }
 
 pub fn WriteLog.new() -> WriteLog { WriteLog {} }
 
-// Whether there's no overrun or late write to log, and no overrun to carry on.
+// Whether there's no overrun to log, and none to carry on.
 pub spec fn WriteLog.is_quiet(self) -> Bool {
-  @overrun_ends.size == 0 and @stops.size == 0 and @late.size == 0 and @row.kind is not :overrun(_)
+  @overrun_ends.size == 0 and @stops.size == 0 and @row.kind is not :overrun(_)
 }
 
 // Notes a write that has just been made. If it may be carrying on an overrun that has already been
 // measured, that one is logged again, as damage that's in doubt.
-pub inline fn WriteLog.add(edit self, arena: Arena, written: Span, edit log: DamageLog) {
+pub inline fn WriteLog.add(
+  edit self,
+  arena: Arena,
+  written: Span,
+  edit log: DamageLog,
+  edit late: LateLog,
+) {
   require written.start < written.end
   claim (old log.found).is_prefix_of(log.found)
   claim if (old self).is_quiet()
+      and (old late).is_quiet()
       and arena.is_in_live_block(written.start, written.end - written.start) {
-    @is_quiet() and log.found == old log.found
+    @is_quiet() and log.found == old log.found and late.is_quiet()
   }
 
   if @row.kind is :ended or @row.end != written.start { @begin_row(arena, written.start, edit log) }
@@ -136,7 +126,7 @@ pub inline fn WriteLog.add(edit self, arena: Arena, written: Span, edit log: Dam
   }
 
   if @row.kind is not :inside(_) or @row.may_carry_on or @row.appends_to is not none {
-    @follow(arena, written)
+    @follow(arena, written, edit late)
   }
 }
 
@@ -156,31 +146,23 @@ pub fn WriteLog.add_fault(edit self, arena: Arena, attempted: Span) {
 }
 
 // This is kept apart from `add`, so that a correct write stays quick.
-fn WriteLog.follow(edit self, arena: Arena, written: Span) {
+fn WriteLog.follow(edit self, arena: Arena, written: Span, edit late: LateLog) {
   if @row.kind is :overrun(index) { @extend_overrun(arena, index, written) }
 
   slot = arena.slots[@row.origin]
   is_late = not @row.is_appended
     and (slot.has_held_byte(written.start)
       or (@row.kind is :stray and slot.has_freed_byte(written.start)))
-  if is_late { @note_late(arena, written) }
+  if is_late {
+    offset = @row.late_offset else (written.start - slot.address)
+    @row.late_offset = offset
+    late.add(arena, @row.origin, offset, written.end)
+  }
 
   is_known = is_late and slot.has_freed_byte(written.end - 1)
   if (@row.kind is :stray and not is_known) or @row.may_carry_on { @doubt(arena, written) }
   if @row.kind is not :inside(_) { @tails.add(arena, @row.origin, written) }
   if @row.appends_to is some(index) { @tails.add(arena, index, written) }
-}
-
-fn WriteLog.note_late(edit self, arena: Arena, written: Span) {
-  offset = @row.late_offset else (written.start - arena.slots[@row.origin].address)
-  @row.late_offset = offset
-
-  edit late = @late.get_or_insert(@row.origin, LateWrites {})
-  late.offsets.add(offset)
-  late.end = max(late.end, written.end)
-  for index in reverse @row.origin.saturating_sub(reach)..@row.origin {
-    if arena.slots[index].state is :live { late.live_nearby[index] = arena.slots[index] }
-  }
 }
 
 // Whether the last write was wholly inside a live block.
@@ -287,17 +269,6 @@ pub fn WriteLog.take_doubt(edit self, stretch: Stretch) -> Bool {
   }
 
   is_in_doubt
-}
-
-pub inline fn WriteLog.has_late(self, index: u32) -> Bool {
-  not @late.is_empty() and @late.has(index)
-}
-
-// Returns the late writes to a slot's block, for logging.
-pub fn WriteLog.take_late(edit self, index: u32) -> LateWrites? {
-  claim if (old self).is_quiet() { @is_quiet() and result is none }
-
-  @late.swap_remove(index)
 }
 
 // Keeps a suspect to log if the overrun that ends here turns out to be carried on.

@@ -90,6 +90,9 @@ fn Arena.pattern_damage(self, index: u32) -> Span? {
   Span { start: u32(slot.address + changes.first), end: u32(slot.address + changes.last + 1) }
 }
 
+// How many slots back from some damage to look for a block whose overrun may have jumped its gap.
+pub const reach = 4
+
 // One unbroken stretch of damage, which starts in slot `first` and was last seen in slot `last`.
 // It's at the edge if it starts at the first byte that was being watched.
 pub data Stretch { first: u32, last: u32, span: Span, is_at_edge: Bool }
