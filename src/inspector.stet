@@ -195,7 +195,7 @@ pub fn Inspector.retire(edit self, index: u32) {
     .map(block => Block { ..block, freed_at: @tallies[block.owner].frees })
 
   @check(index)
-  @writes.forget_stops(index)
+  @writes.note_free(index)
 
   edit tally = @tallies[@arena.slots[index].owner]
   tally.live -= 1
@@ -226,7 +226,7 @@ pub fn Inspector.release(edit self, index: u32) {
   slot = @arena.slots[index]
   earlier = replace(edit @tallies[slot.owner].recently_released[slot.freed_at % second_look], index)
   @arena.vacate(index)
-  @writes.forget_tail(index)
+  @writes.note_release(index)
   for edit struck in @struck_by_reads {
     if not struck.is_empty() { struck.swap_remove(index) }
   }
@@ -441,7 +441,7 @@ fn Inspector.log_each_write(edit self, stretch: Stretch) {
     end = @writes.take_overrun(index) else continue
     @log_overrun(index, end)
     if origin.has_block() {
-      @writes.keep_for_later(@arena, end, @overrun_by(origin, stretch.span))
+      @writes.keep_for_later(end, @overrun_by(origin, stretch.span))
     }
   }
 }

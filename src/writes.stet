@@ -14,6 +14,7 @@
 import ./arena { Arena, Span, Stretch }
 import ./evidence { DamageLog, Suspect }
 import ./late { LateLog }
+import ./stops { CarryOn, Stops }
 import ./tails { Tails }
 
 // Writes that each began where the one before ended, with nothing allocated in between.
@@ -25,15 +26,9 @@ type Row {
   start: u32 = 0,
   stride: Stride? = none,
 
-  // The slot in which it began, and that of any other block whose tail it may be adding to.
+  // The slot in which it began.
   origin: u32 = 0,
-  appends_to: u32? = none,
-
-  // Whether it began where an overrun had stopped.
-  may_carry_on: Bool = false,
-
-  // Whether it began where another block's tail had stopped in a freed block.
-  is_appended: Bool = false,
+  carries_on: CarryOn = CarryOn {},
 
   // The offset in its block at which its first late write began.
   late_offset: u32? = none,
@@ -70,29 +65,24 @@ fn Row.overrun(edit self, index: u32) {
   @kind = :overrun(@origin)
 }
 
-// The addresses in a block at which overruns stopped. One whose damage has been measured has the
-// suspect that would have been logged had that damage been in doubt, since a write may yet carry it
-// on.
-type Stops = Map<u32, Suspect?>
-
 pub type WriteLog {
   row: Row = Row {},
+  pub readonly tails: Tails = Tails(),
+  stops: Stops = Stops(),
 
   // The same as a stop's suspect, for a row that hasn't stopped yet.
   row_if_carried_on: Suspect? = none,
-  pub readonly tails: Tails = Tails(),
 
   // The rest are by slot. This is where its longest overrun ends, until that has been logged.
   overrun_ends: Map<u32, u32> = Map(),
   in_doubt: Set<u32> = Set(),
-  stops: Map<u32, Stops> = Map(),
 }
 
 pub fn WriteLog.new() -> WriteLog { WriteLog {} }
 
 // Whether there's no overrun to log, and none to carry on.
 pub spec fn WriteLog.is_quiet(self) -> Bool {
-  @overrun_ends.size == 0 and @stops.size == 0 and @row.kind is not :overrun(_)
+  @overrun_ends.size == 0 and @stops.has_no_overrun() and @row.kind is not :overrun(_)
 }
 
 // Notes a write that has just been made. If it may be carrying on an overrun that has already been
@@ -125,9 +115,7 @@ pub inline fn WriteLog.add(
     }
   }
 
-  if @row.kind is not :inside(_) or @row.may_carry_on or @row.appends_to is not none {
-    @follow(arena, written, edit late)
-  }
+  if @row.kind is not :inside(_) or @row.carries_on.is_any() { @follow(arena, written, edit late) }
 }
 
 // Notes a write that has faulted, if it was part of a loop. Loops can step off the end of the heap,
@@ -150,7 +138,7 @@ fn WriteLog.follow(edit self, arena: Arena, written: Span, edit late: LateLog) {
   if @row.kind is :overrun(index) { @extend_overrun(arena, index, written) }
 
   slot = arena.slots[@row.origin]
-  is_late = not @row.is_appended
+  is_late = @row.carries_on.overrun_in != :freed_block
     and (slot.has_held_byte(written.start)
       or (@row.kind is :stray and slot.has_freed_byte(written.start)))
   if is_late {
@@ -160,9 +148,12 @@ fn WriteLog.follow(edit self, arena: Arena, written: Span, edit late: LateLog) {
   }
 
   is_known = is_late and slot.has_freed_byte(written.end - 1)
-  if (@row.kind is :stray and not is_known) or @row.may_carry_on { @doubt(arena, written) }
+  if (@row.kind is :stray and not is_known) or @row.carries_on.overrun_in == :live_block {
+    @doubt(arena, written)
+  }
+
   if @row.kind is not :inside(_) { @tails.add(arena, @row.origin, written) }
-  if @row.appends_to is some(index) { @tails.add(arena, index, written) }
+  if @row.carries_on.tail_of is some(index) { @tails.add(arena, index, written) }
 }
 
 // Whether the last write was wholly inside a live block.
@@ -193,48 +184,30 @@ fn WriteLog.begin_row(edit self, arena: Arena, address: u32, edit log: DamageLog
   is_inside = arena.slots[index].has_live_byte(address)
   @row.origin = index
   @row.late_offset = none
-  @row.appends_to = @tails.carried_on_at(arena.slots[index], address)
-  @row.is_appended =
-    @row.appends_to is not none and @tails.is_carried_on_in_freed(arena.slots[index], address)
+  @row.carries_on = @stops.carry_on(arena.slots[index], address, edit log)
   @row.kind = if is_inside { :inside(index) } else { :stray }
-  @row.may_carry_on = is_inside and not @stops.is_empty() and @carry_on(index, address, edit log)
   if @row.stride is not none and not is_inside { @row.overrun(index) }
-}
-
-// Returns whether an overrun stopped at this address in a block, or just after it, as appended text
-// begins on its terminator. If that overrun has been measured, it's logged again.
-fn WriteLog.carry_on(edit self, index: u32, address: u32, edit log: DamageLog) -> Bool {
-  edit stops = @stops.get(index) else return false
-  for end in [address, address + 1] {
-    if edit stops.get(end) is some(kept) and kept.take() is some(suspect) {
-      log.add([suspect], is_direct: true)
-    }
-  }
-
-  stops.has(address) or stops.has(address + 1)
 }
 
 // This has to come before a block is allocated, since an overrun isn't carried on in a later block.
 pub inline fn WriteLog.end_row(edit self, arena: Arena) {
   claim if (old self).is_quiet() { @is_quiet() }
 
-  if @row.kind is :overrun(_) | :stray or @row.appends_to is not none { @note_stop(arena) }
+  if @row.kind is :overrun(_) | :stray or @row.carries_on.tail_of is not none { @note_stop(arena) }
   @row.kind = :ended
 }
 
 fn WriteLog.note_stop(edit self, arena: Arena) {
-  if @row.kind is :overrun(_) { @add_stop(arena, @row.end) }
-  if @row.kind is not :inside(_) { @tails.stop_at(arena, @row.origin, @row.end) }
-  if @row.appends_to.take() is some(index) { @tails.stop_at(arena, index, @row.end) }
+  if @row.kind is :overrun(_) {
+    @stops.add_overrun(arena, @row.end, @row_if_carried_on.take())
+  }
+
+  if @row.kind is not :inside(_) { @stop_tail(arena, @row.origin) }
+  if @row.carries_on.tail_of.take() is some(index) { @stop_tail(arena, index) }
 }
 
-fn WriteLog.add_stop(edit self, arena: Arena, end: u32) {
-  if_carried_on = @row_if_carried_on.take()
-  index = arena.slot_around(end)
-  slot = arena.slots.get(index) else return
-  if slot.has_live_byte(end) or slot.has_live_byte(end - 1) {
-    @stops.get_or_insert(index, Map())[end] = if_carried_on
-  }
+fn WriteLog.stop_tail(edit self, arena: Arena, index: u32) {
+  if @tails.has(index) { @stops.move_tail(arena, index, @row.end) }
 }
 
 // Puts in doubt the damage that a write did, and any that runs into the block where it began.
@@ -272,19 +245,25 @@ pub fn WriteLog.take_doubt(edit self, stretch: Stretch) -> Bool {
 }
 
 // Keeps a suspect to log if the overrun that ends here turns out to be carried on.
-pub fn WriteLog.keep_for_later(edit self, arena: Arena, end: u32, suspect: Suspect) {
+pub fn WriteLog.keep_for_later(edit self, end: u32, take suspect: Suspect) {
   if @row.kind is :overrun(_) and @row.end == end {
     @row_if_carried_on = suspect
-  } else if edit @stops.get(arena.slot_around(end)) is some(stops) and stops.has(end) {
-    stops[end] = suspect
+  } else {
+    @stops.keep_for_later(end, suspect)
   }
 }
 
-// Forgets the overruns that stopped in a block that's being freed.
-pub inline fn WriteLog.forget_stops(edit self, index: u32) {
+// An overrun isn't carried on in a block once that has been freed.
+pub inline fn WriteLog.note_free(edit self, index: u32) {
   claim if (old self).is_quiet() { @is_quiet() }
 
-  if not @stops.is_empty() { @stops.swap_remove(index) }
+  @stops.forget_overruns(index)
 }
 
-pub inline fn WriteLog.forget_tail(edit self, index: u32) { @tails.forget(index) }
+// A block's tail lasts as long as its padding would.
+pub inline fn WriteLog.note_release(edit self, index: u32) {
+  claim if (old self).is_quiet() { @is_quiet() }
+
+  @tails.forget(index)
+  @stops.forget_tail(index)
+}
