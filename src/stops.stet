@@ -40,8 +40,8 @@ pub type Stops {
 
   // For forgetting them, by slot: the address of its block's TailEnd, and those of the OverrunEnds
   // that are in its block.
-  tail_ends: Map<u32, u32> = Map(),
-  overrun_ends: Map<u32, List<u32>> = Map(),
+  of_tails: Map<u32, u32> = Map(),
+  in_live_blocks: Map<u32, List<u32>> = Map(),
 }
 
 pub fn Stops.new() -> Stops { Stops {} }
@@ -86,7 +86,7 @@ pub fn Stops.add_overrun(edit self, arena: Arena, end: u32, take if_carried_on: 
   if not (slot.has_live_byte(end) or slot.has_live_byte(end - 1)) { return }
 
   edit stop = @by_address.get_or_insert(end, Stop {})
-  if stop.overrun is none { @overrun_ends.get_or_insert(index, []).push(end) }
+  if stop.overrun is none { @in_live_blocks.get_or_insert(index, []).push(end) }
   stop.overrun = OverrunEnd { if_carried_on }
 }
 
@@ -100,8 +100,8 @@ pub fn Stops.keep_for_later(edit self, end: u32, take suspect: Suspect) {
 pub inline fn Stops.forget_overruns(edit self, index: u32) {
   claim if (old self).has_no_overrun() { @has_no_overrun() }
 
-  if @overrun_ends.is_empty() { return }
-  ends = @overrun_ends.swap_remove(index) else return
+  if @in_live_blocks.is_empty() { return }
+  ends = @in_live_blocks.swap_remove(index) else return
   for end in ends {
     edit stop = @by_address[end]
     stop.overrun = none
@@ -116,7 +116,7 @@ pub fn Stops.move_tail(edit self, arena: Arena, index: u32, end: u32) {
   @forget_tail(index)
   if end < arena.slots[index].end { return }
 
-  @tail_ends[index] = end
+  @of_tails[index] = end
   @by_address.get_or_insert(end, Stop {}).tail = TailEnd { index, landed_in: landing(arena, end) }
 }
 
@@ -133,8 +133,8 @@ fn landing(arena: Arena, address: u32) -> Landing? {
 pub inline fn Stops.forget_tail(edit self, index: u32) {
   claim if (old self).has_no_overrun() { @has_no_overrun() }
 
-  if @tail_ends.is_empty() { return }
-  end = @tail_ends.swap_remove(index) else return
+  if @of_tails.is_empty() { return }
+  end = @of_tails.swap_remove(index) else return
 
   // Another block's tail may have stopped at the same address since.
   edit stop = @by_address.get(end) else return

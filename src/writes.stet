@@ -1,72 +1,19 @@
 // Follows the program's writes, since damage alone can't tell one long overrun from several that
 // touch.
 //
-// A row of writes counts as one write. If it begins inside a live block and runs past its end, it's
-// an overrun of that block, and its length is known. Damage is in doubt if any other write had a
-// part in it, or one that may have been carrying an overrun on.
-//
-// Rows that are evenly spaced make a loop. Once a loop writes outside the live blocks, the rest of
-// it is one row, and an overrun of the block in which it began.
-//
-// A write is late if it begins in a freed block, and isn't carrying another block's overrun on. If
-// it stays in that block it's known as well as an overrun is, and puts no damage in doubt.
+// rows.stet says what kind of write each one is, and stops.stet whether it carries another on. This
+// keeps what they add up to: each block's longest overrun, and which damage is in doubt. That's
+// damage in which a stray write had a part, or one that may have been carrying an overrun on.
 
 import ./arena { Arena, Span, Stretch }
 import ./evidence { DamageLog, Suspect }
 import ./late { LateLog }
-import ./stops { CarryOn, Stops }
+import ./rows { WriteRow }
+import ./stops { Stops }
 import ./tails { Tails }
 
-// Writes that each began where the one before ended, with nothing allocated in between.
-type Row {
-  kind: RowKind = :ended,
-  end: u32 = 0,
-
-  // Where it began, or where its loop's last step did.
-  start: u32 = 0,
-  stride: Stride? = none,
-
-  // The slot in which it began.
-  origin: u32 = 0,
-  carries_on: CarryOn = CarryOn {},
-
-  // The offset in its block at which its first late write began.
-  late_offset: u32? = none,
-}
-
-// The number is the slot of the block in which the row began.
-type RowKind = inside(u32) | overrun(u32) | stray | ended
-
-// Each of a loop's rows begins `step` bytes after the one before, and the first was in slot
-// `array`.
-type Stride { array: u32, step: u32 }
-
-// The loop that a write at this address, in slot `index`, would be the next step of. It takes two
-// rows in one live block to begin one, and a step that would keep a third in that block's slot.
-inline fn Row.stride_to(self, arena: Arena, index: u32, address: u32) -> Stride? {
-  if @stride is none and index != @origin { return none }
-  if @kind is :stray | :ended or address <= @end { return none }
-
-  step = address - @start
-  if @stride is some(stride) and stride.step == step {
-    array = arena.slots[stride.array]
-    return if array.state is :live or address >= array.block_end() { some(stride) } else { none }
-  }
-
-  if @kind != :inside(index) { return none }
-  slot = arena.slots[index]
-  if not slot.has_live_byte(address) or step >= slot.end - address { return none }
-  Stride { array: index, step }
-}
-
-// Makes it an overrun of the block in this slot, or of its loop's array if it has one.
-fn Row.overrun(edit self, index: u32) {
-  @origin = @stride?.array else index
-  @kind = :overrun(@origin)
-}
-
 pub type WriteLog {
-  row: Row = Row {},
+  row: WriteRow = WriteRow.ended(),
   pub readonly tails: Tails = Tails(),
   stops: Stops = Stops(),
 
@@ -103,55 +50,39 @@ pub inline fn WriteLog.add(
   }
 
   if @row.kind is :ended or @row.end != written.start { @begin_row(arena, written.start, edit log) }
-  @row.end = written.end
-
-  if @row.kind is :inside(index) {
-    // The block may have been freed since the row began.
-    slot = arena.slots[index]
-    if not (slot.has_live_byte(written.start) or written.start == slot.block_end()) {
-      @row.kind = :stray
-    } else if written.end > slot.block_end() {
-      @row.overrun(index)
-    }
-  }
-
+  @row.extend(arena, written)
   if @row.kind is not :inside(_) or @row.carries_on.is_any() { @follow(arena, written, edit late) }
 }
 
-// Notes a write that has faulted, if it was part of a loop. Loops can step off the end of the heap,
-// where a row would have extended it.
+// Notes a write that has faulted, which only counts as part of a loop.
 pub fn WriteLog.add_fault(edit self, arena: Arena, attempted: Span) {
-  stride = @row.stride else return
-  if @row.stride_to(arena, arena.slot_around(attempted.start), attempted.start) == stride {
-    @row.start = attempted.start
-  } else if @row.kind is not :overrun(_) or @row.end != attempted.start {
+  if @row.add_fault(arena, attempted) { @extend_overrun(arena, @row.origin, attempted) }
+}
+
+fn WriteLog.begin_row(edit self, arena: Arena, address: u32, edit log: DamageLog) {
+  index = arena.slot_around(address)
+  stride = @row.stride_to(arena, index, address)
+  if stride is not none and @row.kind is :overrun(_) {
+    @row.step_to(address)
     return
   }
 
-  @row.end = attempted.end
-  @row.overrun(stride.array)
-  @extend_overrun(arena, stride.array, attempted)
+  @end_row(arena)
+  carries_on = @stops.carry_on(arena.slots[index], address, edit log)
+  @row = WriteRow(arena, index, address, stride, carries_on)
 }
 
-// This is kept apart from `add`, so that a correct write stays quick.
+// Notes all that a write may mean. This is kept apart from `add`, so that a correct write stays
+// quick.
 fn WriteLog.follow(edit self, arena: Arena, written: Span, edit late: LateLog) {
   if @row.kind is :overrun(index) { @extend_overrun(arena, index, written) }
 
-  slot = arena.slots[@row.origin]
-  is_late = @row.carries_on.overrun_in != :freed_block
-    and (slot.has_held_byte(written.start)
-      or (@row.kind is :stray and slot.has_freed_byte(written.start)))
-  if is_late {
-    offset = @row.late_offset else (written.start - slot.address)
-    @row.late_offset = offset
-    late.add(arena, @row.origin, offset, written.end)
+  origin = arena.slots[@row.origin]
+  if @row.is_late(origin, written) {
+    late.add(arena, @row.origin, @row.late_offset(origin, written), written.end)
   }
 
-  is_known = is_late and slot.has_freed_byte(written.end - 1)
-  if (@row.kind is :stray and not is_known) or @row.carries_on.overrun_in == :live_block {
-    @doubt(arena, written)
-  }
-
+  if @row.casts_doubt(origin, written) { @doubt(arena, written) }
   if @row.kind is not :inside(_) { @tails.add(arena, @row.origin, written) }
   if @row.carries_on.tail_of is some(index) { @tails.add(arena, index, written) }
 }
@@ -174,27 +105,12 @@ fn WriteLog.extend_overrun(edit self, arena: Arena, index: u32, written: Span) {
   }
 }
 
-fn WriteLog.begin_row(edit self, arena: Arena, address: u32, edit log: DamageLog) {
-  index = arena.slot_around(address)
-  @row.stride = @row.stride_to(arena, index, address)
-  @row.start = address
-  if @row.stride is not none and @row.kind is :overrun(_) { return }
-
-  @end_row(arena)
-  is_inside = arena.slots[index].has_live_byte(address)
-  @row.origin = index
-  @row.late_offset = none
-  @row.carries_on = @stops.carry_on(arena.slots[index], address, edit log)
-  @row.kind = if is_inside { :inside(index) } else { :stray }
-  if @row.stride is not none and not is_inside { @row.overrun(index) }
-}
-
 // This has to come before a block is allocated, since an overrun isn't carried on in a later block.
 pub inline fn WriteLog.end_row(edit self, arena: Arena) {
   claim if (old self).is_quiet() { @is_quiet() }
 
   if @row.kind is :overrun(_) | :stray or @row.carries_on.tail_of is not none { @note_stop(arena) }
-  @row.kind = :ended
+  @row = WriteRow.ended()
 }
 
 fn WriteLog.note_stop(edit self, arena: Arena) {
@@ -203,7 +119,7 @@ fn WriteLog.note_stop(edit self, arena: Arena) {
   }
 
   if @row.kind is not :inside(_) { @stop_tail(arena, @row.origin) }
-  if @row.carries_on.tail_of.take() is some(index) { @stop_tail(arena, index) }
+  if @row.carries_on.tail_of is some(index) { @stop_tail(arena, index) }
 }
 
 fn WriteLog.stop_tail(edit self, arena: Arena, index: u32) {
