@@ -180,7 +180,12 @@ pub fn DamageLog.add(edit self, take suspects: List<Suspect>, is_direct: Bool) {
 
   @found = proof_only(@found + [Damage { is_direct, suspects }])
   var key = (is_direct, suspects.map(suspect => suspect.cause))
-  if is_direct and not @entries.has(key) {
+  if edit @entries.get(key) is some(same) {
+    same.merge(suspects)
+    return
+  }
+
+  if is_direct {
     edit entry_count = @entry_counts.get_or_insert(suspects[0].cause, 0)
     if entry_count < sampled_bystanders {
       entry_count += 1

@@ -21,7 +21,7 @@ pub type WriteRow {
 
   // The slot in which it began, or its loop's array once that's overrun.
   pub readonly origin: u32 = 0,
-  pub readonly carries_on: CarryOn = CarryOn {},
+  pub readonly carries_on: CarryOn? = none,
 
   // The offset in its block at which its first late write began.
   first_late_offset: u32? = none,
@@ -36,30 +36,34 @@ pub type Stride { array: u32, step: u32 }
 
 pub fn WriteRow.ended() -> WriteRow { WriteRow {} }
 
-// A row that begins at this address in slot `index`, and has yet to write anything.
-pub inline fn WriteRow.new(
+// Becomes a row that begins at this address in slot `index`, for `extend` to add its first write
+// to. It's edited in place, since copying a new one in is measurably slower.
+pub inline fn WriteRow.begin(
+  edit self,
   arena: Arena,
   index: u32,
   address: u32,
   stride: Stride?,
-  carries_on: CarryOn,
-) -> WriteRow {
-  var row = WriteRow {
-    kind: :stray,
-    end: address,
-    start: address,
-    stride,
-    origin: index,
-    carries_on,
-  }
+  carries_on: CarryOn?,
+) {
+  @start = address
+  @origin = index
+  @stride = stride
+  @carries_on = carries_on
+  @first_late_offset = none
 
   if arena.slots[index].has_live_byte(address) {
-    row.kind = :inside(index)
-  } else if stride is not none {
-    row.overrun(index)
+    @kind = :inside(index)
+  } else if stride is none {
+    @kind = :stray
+  } else {
+    @overrun(index)
   }
+}
 
-  row
+pub inline fn WriteRow.finish(edit self) {
+  @kind = :ended
+  @carries_on = none
 }
 
 // Adds a write from where the row had got to.
@@ -121,7 +125,7 @@ pub fn WriteRow.add_fault(edit self, arena: Arena, attempted: Span) -> Bool {
 // Whether its last write began in a freed block, and wasn't carrying another block's overrun on.
 // `origin` is the row's slot.
 pub fn WriteRow.is_late(self, origin: Slot, written: Span) -> Bool {
-  @carries_on.overrun_in != :freed_block
+  @carries_on?.overrun_in != :freed_block
     and (origin.has_held_byte(written.start)
       or (@kind is :stray and origin.has_freed_byte(written.start)))
 }
@@ -136,6 +140,6 @@ pub fn WriteRow.late_offset(edit self, origin: Slot, written: Span) -> u32 {
 // Whether its last write leaves it unknown how its damage came about. A late write that stays in
 // its block is known as well as an overrun is.
 pub fn WriteRow.casts_doubt(self, origin: Slot, written: Span) -> Bool {
-  if @carries_on.overrun_in == :live_block { return true }
+  if @carries_on?.overrun_in == :live_block { return true }
   @kind is :stray and not (@is_late(origin, written) and origin.has_freed_byte(written.end - 1))
 }

@@ -10,6 +10,9 @@ import ./arena { Arena, Span }
 type Tail {
   // The offsets from the block's end at which the program last wrote something other than zero.
   nonzero: BitSet = BitSet(),
+
+  // The address at which its last row of writes ended.
+  end: u32 = 0,
 }
   // No tail is this long, so a search for a zero finds one at an offset that fits.
   claim not @nonzero.has(u32.max_value())
@@ -39,10 +42,14 @@ pub fn Tails.has_zero(self, index: u32, offset: u32) -> Bool {
   not (@by_slot.get(index) is some(tail) and tail.nonzero.has(offset))
 }
 
-// Whether the block in this slot has been written past its end.
-pub fn Tails.has(self, index: u32) -> Bool { @by_slot.has(index) }
+// Notes where a row of writes ended, if this slot's block has a tail. Returns where that ended
+// before.
+pub fn Tails.move_end(edit self, index: u32, end: u32) -> u32? {
+  edit tail = @by_slot.get(index) else return none
+  replace(edit tail.end, end)
+}
 
-// Forgets a block that's being released.
-pub inline fn Tails.forget(edit self, index: u32) {
-  if not @by_slot.is_empty() { @by_slot.swap_remove(index) }
+// Forgets a block that's being released. Returns where its tail ended, if it had one.
+pub inline fn Tails.forget(edit self, index: u32) -> u32? {
+  if @by_slot.is_empty() { none } else { @by_slot.swap_remove(index)?.end }
 }

@@ -5,7 +5,7 @@
 // keeps what they add up to: each block's longest overrun, and which damage is in doubt. That's
 // damage in which a stray write had a part, or one that may have been carrying an overrun on.
 
-import ./arena { Arena, Span, Stretch }
+import ./arena { Arena, Span, Stretch, live_byte_is_not_freed }
 import ./evidence { DamageLog, Suspect }
 import ./late { LateLog }
 import ./rows { WriteRow }
@@ -32,26 +32,24 @@ pub spec fn WriteLog.is_quiet(self) -> Bool {
   @overrun_ends.size == 0 and @stops.has_no_overrun() and @row.kind is not :overrun(_)
 }
 
-// Notes a write that has just been made. If it may be carrying on an overrun that has already been
-// measured, that one is logged again, as damage that's in doubt.
-pub inline fn WriteLog.add(
-  edit self,
-  arena: Arena,
-  written: Span,
-  edit log: DamageLog,
-  edit late: LateLog,
-) {
+// Adds a write that has just been made to its row. If it may be carrying on an overrun that has
+// already been measured, that one is logged again, as damage that's in doubt.
+pub inline fn WriteLog.add(edit self, arena: Arena, written: Span, edit log: DamageLog) {
   require written.start < written.end
   claim (old log.found).is_prefix_of(log.found)
   claim if (old self).is_quiet()
-      and (old late).is_quiet()
       and arena.is_in_live_block(written.start, written.end - written.start) {
-    @is_quiet() and log.found == old log.found and late.is_quiet()
+    @is_quiet() and log.found == old log.found
   }
 
   if @row.kind is :ended or @row.end != written.start { @begin_row(arena, written.start, edit log) }
   @row.extend(arena, written)
-  if @row.kind is not :inside(_) or @row.carries_on.is_any() { @follow(arena, written, edit late) }
+}
+
+// Whether the last write was wholly inside a live block, and carried nothing on. Any other has to
+// be followed.
+pub inline fn WriteLog.is_plain(self) -> Bool {
+  @row.kind is :inside(_) and @row.carries_on is none
 }
 
 // Notes a write that has faulted, which only counts as part of a loop.
@@ -69,22 +67,29 @@ fn WriteLog.begin_row(edit self, arena: Arena, address: u32, edit log: DamageLog
 
   @end_row(arena)
   carries_on = @stops.carry_on(arena.slots[index], address, edit log)
-  @row = WriteRow(arena, index, address, stride, carries_on)
+  @row.begin(arena, index, address, stride, carries_on)
 }
 
-// Notes all that a write may mean. This is kept apart from `add`, so that a correct write stays
-// quick.
-fn WriteLog.follow(edit self, arena: Arena, written: Span, edit late: LateLog) {
+// Notes all that the last write may mean.
+pub inline fn WriteLog.follow(edit self, arena: Arena, written: Span, edit late: LateLog) {
+  proved require written.start < written.end
+  claim if (old self).is_quiet()
+      and (old late).is_quiet()
+      and arena.is_in_live_block(written.start, written.end - written.start) {
+    @is_quiet() and late.is_quiet()
+  }
+
   if @row.kind is :overrun(index) { @extend_overrun(arena, index, written) }
 
   origin = arena.slots[@row.origin]
+  proof live_byte_is_not_freed(arena, @row.origin, written)
   if @row.is_late(origin, written) {
     late.add(arena, @row.origin, @row.late_offset(origin, written), written.end)
   }
 
   if @row.casts_doubt(origin, written) { @doubt(arena, written) }
   if @row.kind is not :inside(_) { @tails.add(arena, @row.origin, written) }
-  if @row.carries_on.tail_of is some(index) { @tails.add(arena, index, written) }
+  if @row.carries_on?.tail_of is some(index) { @tails.add(arena, index, written) }
 }
 
 // Whether the last write was wholly inside a live block.
@@ -109,8 +114,8 @@ fn WriteLog.extend_overrun(edit self, arena: Arena, index: u32, written: Span) {
 pub inline fn WriteLog.end_row(edit self, arena: Arena) {
   claim if (old self).is_quiet() { @is_quiet() }
 
-  if @row.kind is :overrun(_) | :stray or @row.carries_on.tail_of is not none { @note_stop(arena) }
-  @row = WriteRow.ended()
+  if @row.kind is :overrun(_) | :stray or @row.carries_on is not none { @note_stop(arena) }
+  @row.finish()
 }
 
 fn WriteLog.note_stop(edit self, arena: Arena) {
@@ -119,11 +124,12 @@ fn WriteLog.note_stop(edit self, arena: Arena) {
   }
 
   if @row.kind is not :inside(_) { @stop_tail(arena, @row.origin) }
-  if @row.carries_on.tail_of is some(index) { @stop_tail(arena, index) }
+  if @row.carries_on?.tail_of is some(index) { @stop_tail(arena, index) }
 }
 
 fn WriteLog.stop_tail(edit self, arena: Arena, index: u32) {
-  if @tails.has(index) { @stops.move_tail(arena, index, @row.end) }
+  earlier = @tails.move_end(index, @row.end) else return
+  @stops.move_tail(arena, index, earlier, @row.end)
 }
 
 // Puts in doubt the damage that a write did, and any that runs into the block where it began.
@@ -180,6 +186,5 @@ pub inline fn WriteLog.note_free(edit self, index: u32) {
 pub inline fn WriteLog.note_release(edit self, index: u32) {
   claim if (old self).is_quiet() { @is_quiet() }
 
-  @tails.forget(index)
-  @stops.forget_tail(index)
+  if @tails.forget(index) is some(end) { @stops.forget_tail(index, end) }
 }
