@@ -238,16 +238,6 @@ pub spec fn Arena.is_in_live_block(self, address: Int, size: Int) -> Bool {
   }
 }
 
-// A write within a live block doesn't begin in any slot's freed block, or in what a delay is
-// keeping.
-pub proof fn live_byte_is_not_freed(arena: Arena, index: u32, written: Span) {
-  require index < arena.slots.size, written.start < written.end
-  claim if arena.is_in_live_block(written.start, written.end - written.start) {
-    not arena.slots[index].has_freed_byte(written.start)
-      and not arena.slots[index].has_held_byte(written.start)
-  }
-}
-
 // Whether a read is one aligned word that begins inside a live block, though it may end past it.
 pub spec fn Arena.is_word_of_live_block(self, address: Int, size: Int) -> Bool {
   size == 4 and address % 4 == 0 and @is_in_live_block(address, 1)

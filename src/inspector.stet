@@ -1,10 +1,10 @@
 // Hands out and takes back the arena's slots, and checks their patterns as it does.
 //
-// Damage is traced from its first byte to its last, logged with its suspects, and then repaired, so
-// that it's only counted once. The blocks that an overrun merely ran over aren't suspected. If the
-// damage is wholly the work of overruns that the write log saw, each of those is logged instead.
-// A block's late writes are logged from the late log, since they may change no byte.
-// Bad reads do no damage, and are logged apart as each row of them ends.
+// The arena follows each stretch of damage to its end and repairs it, so that it's only counted
+// once, and this decides what to log for it. If it's wholly the work of overruns and late writes
+// that were seen as they were made, each of those is logged. Otherwise it's logged as one write,
+// and the blocks that it merely ran over aren't suspected. Bad reads do no damage, and are logged
+// apart as each row of them ends.
 
 import hint
 import ./arena {
@@ -444,8 +444,6 @@ fn Inspector.log_each_write(edit self, stretch: Stretch) {
 
   origin = @arena.slots[stretch.first]
   for index in stretch.first..=stretch.last {
-    invariant @has_only_looked(old self)
-
     @check_late(index, :released)
     end = @writes.take_overrun(index) else continue
     @log_overrun(index, end)
@@ -467,8 +465,6 @@ fn Inspector.log_as_one_write(edit self, stretch: Stretch) {
   }
 
   for index in stretch.first..=stretch.last {
-    invariant @has_only_looked(old self)
-
     end = @writes.take_overrun(index) else continue
     if end > stretch.span.end { @log_overrun(index, end) }
   }

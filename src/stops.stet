@@ -58,7 +58,7 @@ pub inline fn Stops.carry_on(edit self, slot: Slot, address: u32, edit log: Dama
 }
 
 fn Stops.look_up(edit self, slot: Slot, address: u32, edit log: DamageLog) -> CarryOn? {
-  hint.no_inline()  // This would slow a correct program's writes, which never get here.
+  hint.no_inline()  // So that a correct program's writes, which never get here, stay quick.
   is_inside = slot.has_live_byte(address)
   var found = CarryOn {}, nearest_tail: TailEnd? = none
   for past in u32(0)..2 {
@@ -70,6 +70,7 @@ fn Stops.look_up(edit self, slot: Slot, address: u32, edit log: DamageLog) -> Ca
     }
   }
 
+  // A tail can be added to anywhere but in a live block that came later.
   if nearest_tail is some(tail) {
     kind: BlockKind = if is_inside { :live_block } else { :freed_block }
     is_same_block = tail.landed_in == Landing { kind, serial: slot.serial }

@@ -5,7 +5,7 @@
 // keeps what they add up to: each block's longest overrun, and which damage is in doubt. That's
 // damage in which a stray write had a part, or one that may have been carrying an overrun on.
 
-import ./arena { Arena, Span, Stretch, live_byte_is_not_freed }
+import ./arena { Arena, Span, Stretch }
 import ./evidence { DamageLog, Suspect }
 import ./late { LateLog }
 import ./rows { WriteRow }
@@ -82,7 +82,6 @@ pub inline fn WriteLog.follow(edit self, arena: Arena, written: Span, edit late:
   if @row.kind is :overrun(index) { @extend_overrun(arena, index, written) }
 
   origin = arena.slots[@row.origin]
-  proof live_byte_is_not_freed(arena, @row.origin, written)
   if @row.is_late(origin, written) {
     late.add(arena, @row.origin, @row.late_offset(origin, written), written.end)
   }
