@@ -6,7 +6,6 @@
 // and the blocks that it merely ran over aren't suspected. Bad reads do no damage, and are logged
 // apart as each row of them ends.
 
-import hint
 import ./arena {
   Arena, Block, Capacity, Slot, Span, State, Stretch, first_address, gap_size, reach,
 }
@@ -237,7 +236,6 @@ pub fn Inspector.release(edit self, index: u32) {
 
 // Passes on the program's own write, which may land anywhere.
 pub fn Inspector.write(edit self, address: Int, bytes: [u8]) -> Bool {
-  hint.no_inline()  // So that MendHeap.write stays small enough to be inlined in its callers.
   is_in_heap = @arena.write(address, bytes)
   if bytes.is_empty() or not first_address <= address <= @arena.capacity - bytes.size {
     return is_in_heap
@@ -257,7 +255,6 @@ pub fn Inspector.write(edit self, address: Int, bytes: [u8]) -> Bool {
 fn Inspector.follow_write(edit self, written: Span) {
   proved require written.start < written.end
 
-  hint.no_inline()  // So that a correct write stays quick.
   @writes.follow(@arena, written, edit @late)
   if not @writes.is_inside_block() { @arena.note_padding_writes(written) }
   if @writes.stray_origin() is some(index) and @arena.slots[index].was_freed {

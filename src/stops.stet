@@ -3,7 +3,6 @@
 // A write carries on from a stop if it begins there, or on the byte before, as appended text begins
 // on its terminator. It then isn't the new write that it looks like.
 
-import hint
 import ./arena { Arena, Slot }
 import ./evidence { DamageLog, Suspect }
 
@@ -58,7 +57,6 @@ pub inline fn Stops.carry_on(edit self, slot: Slot, address: u32, edit log: Dama
 }
 
 fn Stops.look_up(edit self, slot: Slot, address: u32, edit log: DamageLog) -> CarryOn? {
-  hint.no_inline()  // So that a correct program's writes, which never get here, stay quick.
   is_inside = slot.has_live_byte(address)
   var found = CarryOn {}, nearest_tail: TailEnd? = none
   for past in u32(0)..2 {
