@@ -20,7 +20,12 @@ pub data CarryOn {
 pub type BlockKind = live_block | freed_block
 
 // What stopped at one address. Each part is forgotten at its own time, and the stop with the last.
-type Stop { tail: TailEnd? = none, overrun: OverrunEnd? = none }
+type Stop {
+  tail: TailEnd? = none,
+
+  // Whether an overrun ended here, in a live block. This lasts until that block is freed.
+  has_overrun: Bool = false,
+}
 
 // The tail of the block in slot `index` ends here, outside that slot. This lasts until that block
 // is released or its tail stops elsewhere, or until another's stops here.
@@ -29,13 +34,12 @@ type TailEnd { index: u32, landed_in: Landing? }
 // The block that was at a stop when it was made. Nothing is carried on inside a later one.
 type Landing { kind: BlockKind, serial: u32 }
 
-// An overrun ended here, in a live block. This lasts until that block is freed. Once the overrun
-// has been measured, it has the suspect that would have been logged had its damage been in doubt.
-// That's boxed, since most stops have none.
-type OverrunEnd { if_carried_on: Box<Suspect>? }
-
 pub type Stops {
   by_address: Map<u32, Stop> = Map(),
+
+  // By address, for an overrun that has been measured, the suspect that would have been logged had
+  // its damage been in doubt. Most stops have none, and are quicker without room for it.
+  if_carried_on: Map<u32, Suspect> = Map(),
 
   // By slot, the addresses in its live block at which overruns stopped, for forgetting them.
   in_live_blocks: Map<u32, List<u32>> = Map(),
@@ -44,7 +48,7 @@ pub type Stops {
 pub fn Stops.new() -> Stops { Stops {} }
 
 pub spec fn Stops.has_no_overrun(self) -> Bool {
-  every _, stop in @by_address { stop.overrun is none }
+  every _, stop in @by_address { not stop.has_overrun }
 }
 
 // What a row that begins at this address in a slot carries on. If that's an overrun which has been
@@ -60,11 +64,13 @@ fn Stops.look_up(edit self, slot: Slot, address: u32, edit log: DamageLog) -> Ca
   is_inside = slot.has_live_byte(address)
   var found = CarryOn {}, nearest_tail: TailEnd? = none
   for past in u32(0)..2 {
-    edit stop = @by_address.get(address + past) else continue
+    stop = @by_address.get(address + past) else continue
     if nearest_tail is none { nearest_tail = stop.tail }
-    if is_inside and edit stop.overrun is some(overrun) {
+    if is_inside and stop.has_overrun {
       found.overrun_in = :live_block
-      if overrun.if_carried_on.take() is some(kept) { log.add([take kept.value], is_direct: true) }
+      if @if_carried_on.swap_remove(address + past) is some(suspect) {
+        log.add([suspect], is_direct: true)
+      }
     }
   }
 
@@ -86,14 +92,19 @@ pub fn Stops.add_overrun(edit self, arena: Arena, end: u32, take if_carried_on: 
   if not (slot.has_live_byte(end) or slot.has_live_byte(end - 1)) { return }
 
   edit stop = @by_address.get_or_insert(end, Stop {})
-  if stop.overrun is none { @in_live_blocks.get_or_insert(index, []).push(end) }
-  stop.overrun = OverrunEnd { if_carried_on: if_carried_on.map(suspect => Box.of(suspect)) }
+  if stop.has_overrun {
+    @if_carried_on.swap_remove(end)
+  } else {
+    stop.has_overrun = true
+    @in_live_blocks.get_or_insert(index, []).push(end)
+  }
+
+  if if_carried_on is some(suspect) { @if_carried_on[end] = suspect }
 }
 
 // Keeps a suspect to log if an overrun that stopped here turns out to be carried on.
 pub fn Stops.keep_for_later(edit self, end: u32, take suspect: Suspect) {
-  edit stop = @by_address.get(end) else return
-  if edit stop.overrun is some(overrun) { overrun.if_carried_on = Box.of(suspect) }
+  if @by_address.get(end) is some(stop) and stop.has_overrun { @if_carried_on[end] = suspect }
 }
 
 // Forgets the overruns that stopped in a block that's being freed.
@@ -103,8 +114,9 @@ pub inline fn Stops.forget_overruns(edit self, index: u32) {
   if @in_live_blocks.is_empty() { return }
   ends = @in_live_blocks.swap_remove(index) else return
   for end in ends {
+    @if_carried_on.swap_remove(end)
     edit stop = @by_address[end]
-    stop.overrun = none
+    stop.has_overrun = false
     if stop.tail is none { @by_address.swap_remove(end) }
   }
 }
@@ -123,10 +135,10 @@ pub fn Stops.move_tail(edit self, arena: Arena, index: u32, earlier: u32, end: u
 
 fn landing(arena: Arena, address: u32) -> Landing? {
   slot = try arena.slots.get(arena.slot_around(address))
-  match slot.state {
-    :unused => none
-    :live => Landing { kind: :live_block, serial: slot.serial }
-    :held | :released => Landing { kind: :freed_block, serial: slot.serial }
+  if slot.state is :unused { return none }
+  Landing {
+    kind: if slot.state is :live { :live_block } else { :freed_block },
+    serial: slot.serial,
   }
 }
 
@@ -134,9 +146,9 @@ fn landing(arena: Arena, address: u32) -> Landing? {
 pub fn Stops.forget_tail(edit self, index: u32, end: u32) {
   claim if (old self).has_no_overrun() { @has_no_overrun() }
 
+  var stop = @by_address.swap_remove(end) else return
+
   // Another block's tail may have stopped at the same address since.
-  edit stop = @by_address.get(end) else return
-  if stop.tail?.index != index { return }
-  stop.tail = none
-  if stop.overrun is none { @by_address.swap_remove(end) }
+  if stop.tail?.index == index { stop.tail = none }
+  if stop.tail is not none or stop.has_overrun { @by_address[end] = stop }
 }
